@@ -1,0 +1,38 @@
+// The range of each number that the caller supplies.
+//
+// The ranges are tested here, and aren't on the types of the exports, because a broken `where`
+// stops a C program. An operator's typing mistake should only be refused.
+
+pub const max_height_mm = 400_000
+pub const max_flow_l_per_s = 100_000_000
+pub const max_millidegrees = 40_000
+pub const max_silt_mg_per_l = 100_000
+pub const max_oxygen_mg_per_l = 30
+
+// A number that the caller supplies, with its lowest and highest values.
+pub table Input   | low: Int | high: Int {
+  millidegrees    | 0        | max_millidegrees
+  silt_ug_per_l   | 0        | max_silt_mg_per_l * 1000
+  oxygen_ug_per_l | 0        | max_oxygen_mg_per_l * 1000
+}
+
+// Says which number was refused, and the range that it had to be in. If it came from a list,
+// `index` is its position there, and otherwise that's 0.
+pub data Refusal { input: Input, index: Int, value: Int, low: Int, high: Int }
+
+Refusal is Shown {
+  fn text(self) -> Text {
+    "{@input.name} (item {@index}) is {@value}, but has to be from {@low} to {@high}"
+  }
+}
+
+pub fn Input.check(self, value: Int, index: Int = 0) fails Refusal {
+  @check_between(value, @low, @high, index)
+}
+
+// For a number whose range depends on others, such as a height that has to be above the last one.
+pub fn Input.check_between(self, value: Int, low: Int, high: Int, index: Int) fails Refusal {
+  claim succeeds == (low <= value <= high)
+
+  if not low <= value <= high { fail Refusal { input: self, index, value, low, high } }
+}

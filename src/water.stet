@@ -1,0 +1,98 @@
+// A parcel is a body of well-mixed water, such as a layer. Its water and silt are whole units, so
+// that parcels can be split and merged any number of times without drifting.
+
+import ./input { Input, Refusal, max_millidegrees, max_oxygen_mg_per_l, max_silt_mg_per_l }
+
+// What a sample of water is like. 1,000 millidegrees are 1 °C, and 1,000 µg/L are 1 mg/L.
+pub data Quality { millidegrees: Int, silt_ug_per_l: Int, oxygen_ug_per_l: Int }
+
+pub fn Quality.check(self, index: Int) fails Refusal {
+  Input.millidegrees.check(@millidegrees, index)
+  Input.silt_ug_per_l.check(@silt_ug_per_l, index)
+  Input.oxygen_ug_per_l.check(@oxygen_ug_per_l, index)
+}
+
+pub const max_celsius = F64(max_millidegrees) / 1000.0
+pub const max_oxygen = F64(max_oxygen_mg_per_l)
+
+pub type Celsius = F64 where 0.0 <= it <= max_celsius
+pub type Oxygen = F64 where 0.0 <= it <= max_oxygen  // In mg/L.
+
+// The most silt that this much water can carry still fits in an Int.
+pub type Litres = Int where 1 <= it <= 90_000_000_000_000
+
+pub data Parcel { litres: Litres, silt_mg: Int, celsius: Celsius, oxygen: Oxygen }
+  where 0 <= silt_mg <= litres * max_silt_mg_per_l
+
+// The quality has to have been checked.
+pub fn Parcel.new(litres: Litres, quality: Quality) -> Parcel {
+  claim result.litres == litres
+
+  Parcel {
+    litres,
+    silt_mg: litres.mul_div(quality.silt_ug_per_l, 1000, :floor) else panic("unchecked silt"),
+    celsius: F64(quality.millidegrees) / 1000.0,
+    oxygen: F64(quality.oxygen_ug_per_l) / 1000.0,
+  }
+}
+
+pub fn Parcel.quality(self) -> Quality {
+  Quality {
+    millidegrees: whole(@celsius * 1000.0),
+    silt_ug_per_l: @silt_mg.mul_div(1000, @litres, :ceiling) else panic("more silt than water"),
+    oxygen_ug_per_l: whole(@oxygen * 1000.0),
+  }
+}
+
+// Rounds an amount that the model has worked out to the nearest whole unit.
+pub fn whole(amount: F64) -> Int {
+  amount.round().to_int() else panic("{amount} is out of range")
+}
+
+// Returns the density in µg/L, of which a million are 1 kg/m³. It's a whole number, so that any two
+// parcels have a definite order.
+pub fn Parcel.density(self) -> Int {
+  // This is the formula of Tanaka and others (2001), in which water is densest just under 4 °C.
+  from_densest = @celsius - 3.983035
+  expansion =
+    from_densest * from_densest * (@celsius + 301.797) / (522528.9 * (@celsius + 69.34881))
+
+  // Silt is 2.65 times as dense as the water that it displaces, so each mg adds 623 µg.
+  clear_water = (999_974_950.0 * (1.0 - expansion)).to_int() else never
+  clear_water + (@silt_mg.mul_div(623, @litres, :floor) else never)
+}
+
+// Mixes two parcels into one.
+pub fn merge(a: Parcel, b: Parcel) -> Parcel {
+  claim result.litres == a.litres + b.litres
+  claim result.silt_mg == a.silt_mg + b.silt_mg
+
+  litres = a.litres + b.litres
+  share = F64(b.litres) / F64(litres)
+  Parcel {
+    litres,
+    silt_mg: a.silt_mg + b.silt_mg,
+    celsius: toward(a.celsius, b.celsius, share),
+    oxygen: toward(a.oxygen, b.oxygen, share),
+  }
+}
+
+// Divides a parcel into one of the given size, and the rest.
+pub fn Parcel.split(self, litres: Int) -> (Parcel, Parcel) {
+  require 1 <= litres < @litres
+  claim result.0.litres == litres and result.0.litres + result.1.litres == @litres
+  claim result.0.silt_mg + result.1.silt_mg == @silt_mg
+
+  // The silt is shared in proportion, to within a milligram.
+  claim (result.0.silt_mg * @litres - @silt_mg * litres).abs() < @litres
+
+  silt_mg = @silt_mg.mul_div(litres, @litres, :floor) else never
+  part = Parcel { ..self, litres, silt_mg }
+  rest = Parcel { ..self, litres: @litres - litres, silt_mg: @silt_mg - silt_mg }
+  (part, rest)
+}
+
+// Goes a share of the way, from 0 to 1, between two values. Rounding can't take it past either.
+pub fn toward(from: F64, to: F64, share: F64) -> F64 {
+  (from + (to - from) * share).clamp(min(from, to), max(from, to))
+}
