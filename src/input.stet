@@ -10,10 +10,14 @@ pub const max_silt_mg_per_l = 100_000
 pub const max_oxygen_mg_per_l = 30
 
 // A number that the caller supplies, with its lowest and highest values.
-pub table Input   | low: Int | high: Int {
-  millidegrees    | 0        | max_millidegrees
-  silt_ug_per_l   | 0        | max_silt_mg_per_l * 1000
-  oxygen_ug_per_l | 0        | max_oxygen_mg_per_l * 1000
+pub table Input     | low: Int | high: Int {
+  millidegrees      | 0        | max_millidegrees
+  silt_ug_per_l     | 0        | max_silt_mg_per_l * 1000
+  oxygen_ug_per_l   | 0        | max_oxygen_mg_per_l * 1000
+  contour_count     | 2        | max_height_mm + 1
+  contour_height_mm | 0        | max_height_mm
+  contour_area_m2   | 0        | 10_000_000_000
+  basin_litres      | 1        | 80_000_000_000_000
 }
 
 // Says which number was refused, and the range that it had to be in. If it came from a list,
@@ -31,6 +35,10 @@ pub fn Input.check(self, value: Int, index: Int = 0) fails Refusal {
 }
 
 // For a number whose range depends on others, such as a height that has to be above the last one.
+pub fn Input.check_from(self, value: Int, low: Int, index: Int) fails Refusal {
+  @check_between(value, low, @high, index)
+}
+
 pub fn Input.check_between(self, value: Int, low: Int, high: Int, index: Int) fails Refusal {
   claim succeeds == (low <= value <= high)
 

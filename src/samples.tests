@@ -1,5 +1,6 @@
 // Water and basins for the tests, in everyday units.
 
+import ./basin { Contour }
 import ./water { Parcel, Quality, whole }
 
 // Silt and oxygen are in mg/L.
@@ -14,3 +15,13 @@ pub fn quality(celsius: F64, silt: Int = 0, oxygen: Int = 10) -> Quality {
 pub fn parcel(litres: Int, celsius: F64, silt: Int = 0, oxygen: Int = 10) -> Parcel {
   Parcel(litres, quality(celsius, silt, oxygen))
 }
+
+pub fn contour(height_mm: Int, area_m2: Int) -> Contour { Contour { height_mm, area_m2 } }
+
+// A drowned valley that's 50 m deep, and holds 135 million m³.
+pub fn valley() -> List<Contour> {
+  [contour(0, 0), contour(10_000, 600_000), contour(30_000, 3_000_000), contour(50_000, 6_600_000)]
+}
+
+// A tank that's 10 m deep with straight sides, in which each millimetre is 1,000 litres.
+pub fn tank() -> List<Contour> { [contour(0, 1000), contour(10_000, 1000)] }
