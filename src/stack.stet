@@ -1,0 +1,131 @@
+// The stack of layers, which is a list of parcels from the floor up. Nothing here adds or removes
+// any water or silt.
+
+import ./basin { Basin }
+import ./water { Parcel, merge }
+
+// Layers are merged and split to keep them about this thick.
+pub const min_thickness_mm = 250
+pub const max_thickness_mm = 1000
+
+pub spec fn litres_in(layers: [Parcel]) -> Int { layers.sum(layer => layer.litres) }
+pub spec fn silt_in(layers: [Parcel]) -> Int { layers.sum(layer => layer.silt_mg) }
+
+pub spec fn hold_the_same(a: [Parcel], b: [Parcel]) -> Bool {
+  litres_in(a) == litres_in(b) and silt_in(a) == silt_in(b)
+}
+
+// No layer lies above a lighter one.
+pub spec fn is_stable(layers: [Parcel]) -> Bool {
+  every upper in 0..layers.size {
+    every lower in 0..upper { layers[upper].density() <= layers[lower].density() }
+  }
+}
+
+// Mixes a layer with the one above it.
+pub fn merge_with_next(edit layers: List<Parcel>, at: Int) {
+  require 0 <= at < layers.size - 1
+  claim hold_the_same(layers, old layers) and layers.size == old layers.size - 1
+
+  upper = layers.remove(at + 1)
+  layers[at] = merge(layers[at], upper)
+}
+
+// Divides a layer in two, of which the lower has this many litres.
+fn split_layer(edit layers: List<Parcel>, at: Int, litres: Int) {
+  require 0 <= at < layers.size, 1 <= litres < layers[at].litres
+  claim hold_the_same(layers, old layers) and layers.size == old layers.size + 1
+
+  (lower, upper) = layers[at].split(litres)
+  layers[at] = lower
+  layers.insert(at + 1, upper)
+}
+
+// Mixes each layer that's heavier than the one beneath it into that one, as sinking water does.
+pub fn convect(edit layers: List<Parcel>) {
+  claim hold_the_same(layers, old layers)
+
+  var at = 1
+  while at < layers.size {
+    invariant hold_the_same(layers, old layers)
+
+    if layers[at].density() > layers[at - 1].density() {
+      merge_with_next(edit layers, at - 1)
+      at = max(at - 1, 1)
+    } else {
+      at += 1
+    }
+  }
+}
+
+// Merges thin layers, splits thick ones, and leaves them in order of density.
+pub fn restack(edit layers: List<Parcel>, basin: Basin) {
+  claim hold_the_same(layers, old layers)
+  claim is_stable(layers)
+
+  merge_thin_layers(edit layers, basin)
+  split_thick_layers(edit layers, basin)
+
+  // Even a stable stack can need this. A mixture of waters from either side of 4 °C is heavier than
+  // both, and a split leaves an odd milligram in one part.
+  sort_by_density(edit layers)
+}
+
+fn sort_by_density(edit layers: List<Parcel>) {
+  claim hold_the_same(layers, old layers)
+  claim is_stable(layers)
+
+  layers.sort_with((a, b) => a.density() > b.density())
+}
+
+fn merge_thin_layers(edit layers: List<Parcel>, basin: Basin) {
+  claim hold_the_same(layers, old layers)
+
+  var at = 0, beneath = 0
+  while at < layers.size and layers.size > 1 {
+    invariant hold_the_same(layers, old layers)
+
+    thickness = basin.height_of(beneath + layers[at].litres) - basin.height_of(beneath)
+    if thickness >= min_thickness_mm {
+      beneath += layers[at].litres
+      at += 1
+      continue
+    }
+
+    if at > 0 and is_more_like_lower(layers, at) {
+      at -= 1
+      beneath -= layers[at].litres
+    }
+
+    merge_with_next(edit layers, at)
+  }
+}
+
+// A thin layer joins the neighbor that it's most like, so that a sharp boundary stays sharp.
+fn is_more_like_lower(layers: [Parcel], at: Int) -> Bool {
+  upper = layers.get(at + 1) else return true
+  density = layers[at].density()
+  (layers[at - 1].density() - density).abs() <= (upper.density() - density).abs()
+}
+
+fn split_thick_layers(edit layers: List<Parcel>, basin: Basin) {
+  claim hold_the_same(layers, old layers)
+
+  var at = 0, beneath = 0
+  while at < layers.size {
+    invariant hold_the_same(layers, old layers)
+
+    bottom = basin.height_of(beneath)
+    thickness = basin.height_of(beneath + layers[at].litres) - bottom
+    if thickness > max_thickness_mm {
+      pieces = thickness.ceil_div(max_thickness_mm)
+      litres = basin.litres_below(bottom + thickness / pieces) - beneath
+
+      // At the tip of a very narrow basin, one litre can be thicker than the limit.
+      if layers[at].litres > 1 { split_layer(edit layers, at, max(litres, 1)) }
+    }
+
+    beneath += layers[at].litres
+    at += 1
+  }
+}
