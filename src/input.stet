@@ -18,6 +18,7 @@ pub table Input     | low: Int | high: Int {
   contour_height_mm | 0        | max_height_mm
   contour_area_m2   | 0        | 10_000_000_000
   basin_litres      | 1        | 80_000_000_000_000
+  band_top_mm       | 1        | max_height_mm
 }
 
 // Says which number was refused, and the range that it had to be in. If it came from a list,

@@ -1,6 +1,7 @@
 // Water and basins for the tests, in everyday units.
 
 import ./basin { Contour }
+import ./lake { Band }
 import ./water { Parcel, Quality, whole }
 
 // Silt and oxygen are in mg/L.
@@ -25,3 +26,7 @@ pub fn valley() -> List<Contour> {
 
 // A tank that's 10 m deep with straight sides, in which each millimetre is 1,000 litres.
 pub fn tank() -> List<Contour> { [contour(0, 1000), contour(10_000, 1000)] }
+
+pub fn band(top_mm: Int, celsius: F64, silt: Int = 0, oxygen: Int = 10) -> Band {
+  Band { top_mm, quality: quality(celsius, silt, oxygen) }
+}

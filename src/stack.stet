@@ -22,6 +22,36 @@ pub spec fn is_stable(layers: [Parcel]) -> Bool {
   }
 }
 
+pub fn total_litres(layers: [Parcel]) -> Int {
+  claim result == litres_in(layers)
+
+  layers.sum(layer => layer.litres)
+}
+
+pub fn total_silt(layers: [Parcel]) -> Int {
+  claim result == silt_in(layers)
+
+  layers.sum(layer => layer.silt_mg)
+}
+
+// The part of the basin that one layer fills.
+pub data Slab { bottom_mm: Int, top_mm: Int }
+
+// Returns a slab for each layer.
+pub fn survey(layers: [Parcel], basin: Basin) -> List<Slab> {
+  claim result.size == layers.size
+
+  var slabs = List<Slab>(), litres = 0, bottom_mm = 0
+  for layer in layers {
+    litres += layer.litres
+    top_mm = basin.height_of(litres)
+    slabs.push(Slab { bottom_mm, top_mm })
+    bottom_mm = top_mm
+  }
+
+  slabs
+}
+
 // Mixes a layer with the one above it.
 pub fn merge_with_next(edit layers: List<Parcel>, at: Int) {
   require 0 <= at < layers.size - 1
