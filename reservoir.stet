@@ -2,10 +2,12 @@
 //
 // Heights are in millimetres above the basin's deepest point, and lists go from the floor up.
 
+import ./src/budget { Budget }
 import ./src/input { Refusal }
-import ./src/lake { Lake, Setup }
+import ./src/lake { Conditions, Lake, Setup, opening }
+import ./src/outflow { Delivery }
 import ./src/stack { is_stable }
-import ./src/water { Quality }
+import ./src/water { Parcel, Quality }
 
 // A reservoir, and all the water in it.
 pub type Reservoir { lake: Lake }
@@ -23,6 +25,40 @@ export fn Reservoir.silt_mg(self) -> Int { @lake.silt_mg() }
 
 // Returns the height of the surface, rounded up. There's water above every lower height.
 export fn Reservoir.surface_mm(self) -> Int { @lake.surface_mm() }
+
+// What happened in one step.
+pub data Report {
+  budget: Budget,
+  deliveries: List<Delivery>,  // One for each release.
+}
+
+// A longer step is taken in parts, so that its length makes little difference to the result.
+const longest_part_seconds = 3600
+
+// Moves time on. If a number is refused, nothing changes.
+export fn Reservoir.step(edit self, conditions: Conditions) -> Report fails Refusal {
+  claim if succeeds {
+    @litres() == (old self).litres() + result.budget.litres_gained()
+  }
+
+  claim if succeeds {
+    @silt_mg() == (old self).silt_mg() + result.budget.silt_gained()
+  }
+
+  claim if fails { identical(self, old self) }
+
+  conditions.check()
+
+  var budget = Budget {}, drawn = List<Parcel?>.filled(conditions.releases.size, none)
+  for start in 0..conditions.seconds by longest_part_seconds {
+    invariant opening(@lake, budget) == opening(old @lake, Budget {}) and is_stable(@lake.layers)
+
+    seconds = min(conditions.seconds - start, longest_part_seconds)
+    @lake.advance(conditions, seconds, edit budget, edit drawn)
+  }
+
+  Report { budget, deliveries: drawn.map(outflow.delivery_of) }
+}
 
 // One horizontal layer of well-mixed water.
 pub data Layer {

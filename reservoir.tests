@@ -1,5 +1,6 @@
 import ./src/basin { Contour }
 import ./src/lake { Band }
+import ./src/outflow { Release }
 import ./src/samples { band, quality, tank, valley }
 
 fn filled(contours: [Contour], bands: [Band]) -> Reservoir { Reservoir(Setup { contours, bands }) }
@@ -36,4 +37,60 @@ test "bands that are out of order, over the crest or not water are refused" {
   expect filled(tank(), [band(5, -1.0)]) fails Refusal { input: :millidegrees, .. }
   expect filled(tank(), [band(5, 9.0, silt: -1)]) fails Refusal { input: :silt_ug_per_l, .. }
   expect filled(tank(), [band(5, 9.0, oxygen: 31)]) fails Refusal { input: :oxygen_ug_per_l, .. }
+}
+
+// The tank, with 4 m of cold, muddy water under 4 m that's warm and clear.
+fn two_waters() -> Reservoir {
+  filled(tank(), [band(4000, 8.0, silt: 90), band(8000, 20.0, silt: 2)])
+}
+
+fn release(height_mm: Int, flow_l_per_s: Int) -> Release { Release { height_mm, flow_l_per_s } }
+fn releasing(seconds: Int, releases: [Release]) -> Conditions { Conditions { seconds, releases } }
+
+test "each gate delivers the water at its own height" {
+  var reservoir = two_waters()
+  report = reservoir.step(releasing(10, [release(1500, 300), release(6500, 200), release(8000, 9)]))
+  expect report.deliveries == [
+    Delivery { litres: 3000, silt_mg: 270_000, quality: quality(8.0, silt: 90) },
+    Delivery { litres: 2000, silt_mg: 4000, quality: quality(20.0, silt: 2) },
+    Delivery { litres: 0, silt_mg: 0, quality: none },
+  ]
+  expect report.budget.released_litres == 5000 and report.budget.released_silt_mg == 274_000
+}
+
+test "a low gate vents the mud, and then draws the water that has come down to it" {
+  var reservoir = two_waters()
+  report = reservoir.step(releasing(5, [release(0, 1_000_000)]))
+  expect report.deliveries[0].silt_mg == 4_000_000 * 90 + 1_000_000 * 2
+  expect reservoir.profile().all(layer => layer.quality.silt_ug_per_l <= 2000)
+}
+
+test "a gate lowers the surface only as far as itself" {
+  height_mm = each(0, 2500, 7999)
+  var reservoir = two_waters()
+  report = reservoir.step(releasing(60, [release(height_mm, 100_000_000)]))
+  expect report.deliveries[0].litres == (8000 - height_mm) * 1000
+  expect reservoir.surface_mm() == height_mm
+}
+
+test "a long step releases for every one of its seconds" {
+  var reservoir = two_waters()
+  expect reservoir.step(releasing(7201, [release(0, 10)])).deliveries[0].litres == 72_010
+}
+
+test "a step with a bad time or release is refused" {
+  var reservoir = two_waters()
+  expect reservoir.step(releasing(each(0, 86_401), [])) fails Refusal { input: :seconds, .. }
+  expect reservoir.step(releasing(1, [release(0, 1), release(-1, 1)])) fails Refusal {
+    input: :gate_height_mm,
+    index: 1,
+    ..,
+  }
+
+  expect reservoir.step(releasing(1, [release(0, -1)])) fails Refusal {
+    input: :release_flow_l_per_s,
+    ..,
+  }
+
+  expect reservoir.profile() == two_waters().profile()
 }

@@ -10,15 +10,18 @@ pub const max_silt_mg_per_l = 100_000
 pub const max_oxygen_mg_per_l = 30
 
 // A number that the caller supplies, with its lowest and highest values.
-pub table Input     | low: Int | high: Int {
-  millidegrees      | 0        | max_millidegrees
-  silt_ug_per_l     | 0        | max_silt_mg_per_l * 1000
-  oxygen_ug_per_l   | 0        | max_oxygen_mg_per_l * 1000
-  contour_count     | 2        | max_height_mm + 1
-  contour_height_mm | 0        | max_height_mm
-  contour_area_m2   | 0        | 10_000_000_000
-  basin_litres      | 1        | 80_000_000_000_000
-  band_top_mm       | 1        | max_height_mm
+pub table Input        | low: Int | high: Int {
+  millidegrees         | 0        | max_millidegrees
+  silt_ug_per_l        | 0        | max_silt_mg_per_l * 1000
+  oxygen_ug_per_l      | 0        | max_oxygen_mg_per_l * 1000
+  contour_count        | 2        | max_height_mm + 1
+  contour_height_mm    | 0        | max_height_mm
+  contour_area_m2      | 0        | 10_000_000_000
+  basin_litres         | 1        | 80_000_000_000_000
+  band_top_mm          | 1        | max_height_mm
+  seconds              | 1        | 86_400
+  gate_height_mm       | 0        | max_height_mm
+  release_flow_l_per_s | 0        | max_flow_l_per_s
 }
 
 // Says which number was refused, and the range that it had to be in. If it came from a list,

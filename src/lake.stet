@@ -1,7 +1,9 @@
-// The water in a basin.
+// The water in a basin, and the order in which things happen to it.
 
 import ./basin { Basin, Contour }
+import ./budget { Budget }
 import ./input { Input, Refusal }
+import ./outflow { Release, litres_of, silt_of }
 import ./stack { is_stable, litres_in, silt_in }
 import ./water { Parcel, Quality }
 
@@ -15,6 +17,17 @@ pub data Setup {
 
   // The water, from the floor up to the surface. With no bands, the basin is dry.
   bands: [Band],
+}
+
+// What happens to a reservoir during one step. Each rate is steady for the whole step.
+pub data Conditions {
+  seconds: Int,  // Up to a day.
+  releases: [Release],
+}
+
+pub fn Conditions.check(self) fails Refusal {
+  Input.seconds.check(@seconds)
+  for i, release in @releases { release.check(i) }
 }
 
 pub data Lake { basin: Basin, layers: List<Parcel> }
@@ -45,3 +58,58 @@ fn fill(basin: Basin, bands: [Band]) -> List<Parcel> fails Refusal {
 pub fn Lake.litres(self) -> Int { stack.total_litres(@layers) }
 pub fn Lake.silt_mg(self) -> Int { stack.total_silt(@layers) }
 pub fn Lake.surface_mm(self) -> Int { @basin.height_of(@litres()) }
+
+// Returns the position of the layer that's at a height, or none if that isn't under water.
+pub fn Lake.layer_at(self, height_mm: Size) -> Size? {
+  claim (result is not none) == (height_mm < @surface_mm())
+  claim if result is some(at) { at < @layers.size }
+
+  if height_mm >= @surface_mm() { return none }
+
+  var litres_left = @basin.litres_below(height_mm)
+  for at, layer in @layers {
+    if litres_left < layer.litres { return at }
+    litres_left -= layer.litres
+  }
+
+  panic("no layer reaches a height that's under the surface")
+}
+
+// The water and silt that there must have been before the budget's gains and losses. Keeping these
+// the same is what it means for a budget to be complete.
+pub spec fn opening(lake: Lake, budget: Budget) -> (Int, Int) {
+  (litres_in(lake.layers) - budget.litres_gained(), silt_in(lake.layers) - budget.silt_gained())
+}
+
+// Runs the model for a short time. `drawn` has what each release has delivered so far.
+pub fn Lake.advance(
+  edit self,
+  conditions: Conditions,
+  seconds: Int,
+  edit budget: Budget,
+  edit drawn: [Parcel?],
+) {
+  claim opening(self, budget) == opening(old self, old budget)
+  claim is_stable(@layers)
+
+  for i, release in conditions.releases {
+    invariant opening(self, budget) == opening(old self, old budget)
+
+    parcel = @release(release.height_mm, release.flow_l_per_s * seconds, edit budget) else continue
+    outflow.collect(edit drawn[i], parcel)
+  }
+
+  stack.restack(edit @layers, @basin)
+}
+
+// A gate can only let out the water that's above it.
+fn Lake.release(edit self, height_mm: Size, litres: Int, edit budget: Budget) -> Parcel? {
+  claim opening(self, budget) == opening(old self, old budget)
+
+  at = try @layer_at(height_mm)
+  above = @litres() - @basin.litres_below(height_mm)
+  released = outflow.draw(edit @layers, at, min(litres, above))
+  budget.released_litres += litres_of(released)
+  budget.released_silt_mg += silt_of(released)
+  released
+}
