@@ -1,7 +1,9 @@
 import ./src/basin { Contour }
+import ./src/input { Input }
 import ./src/lake { Band }
 import ./src/outflow { Release }
-import ./src/samples { band, quality, tank, valley }
+import ./src/samples { band, mild, quality, tank, valley }
+import ./src/weather { Weather }
 
 fn filled(contours: [Contour], bands: [Band]) -> Reservoir { Reservoir(Setup { contours, bands }) }
 
@@ -45,7 +47,10 @@ fn two_waters() -> Reservoir {
 }
 
 fn release(height_mm: Int, flow_l_per_s: Int) -> Release { Release { height_mm, flow_l_per_s } }
-fn releasing(seconds: Int, releases: [Release]) -> Conditions { Conditions { seconds, releases } }
+
+fn releasing(seconds: Int, releases: [Release]) -> Conditions {
+  Conditions { seconds, weather: mild, releases }
+}
 
 test "each gate delivers the water at its own height" {
   var reservoir = two_waters()
@@ -93,4 +98,38 @@ test "a step with a bad time or release is refused" {
   }
 
   expect reservoir.profile() == two_waters().profile()
+}
+
+fn waiting(seconds: Int, weather: Weather) -> Conditions {
+  Conditions { ..releasing(seconds, []), weather }
+}
+
+fn Reservoir.temperatures(self) -> List<Int> { @profile().map(layer => layer.quality.millidegrees) }
+
+test "sunshine layers the water, and a cold night mixes the top of it again" {
+  var reservoir = filled(valley(), [band(40_000, 10.0)])
+  _ = reservoir.step(waiting(43_200, Weather { ..mild, sunlight_w_per_m2: 600 }))
+  evening = reservoir.temperatures().reversed()
+  expect evening[0] > evening[1] + 1000 and evening[39] == 10_000
+
+  _ = reservoir.step(waiting(86_400, Weather { ..mild, air_millidegrees: -5000, cloud_percent: 0 }))
+  morning = reservoir.temperatures().reversed()
+  expect morning[0] < evening[0] and morning[0] == morning[1]
+}
+
+test "impossible weather is refused" {
+  (weather, input) = each(
+    (Weather { ..mild, air_millidegrees: 60_001 }, Input.air_millidegrees),
+    (Weather { ..mild, humidity_percent: 101 }, Input.humidity_percent),
+    (Weather { ..mild, cloud_percent: -1 }, Input.cloud_percent),
+    (Weather { ..mild, sunlight_w_per_m2: -1 }, Input.sunlight_w_per_m2),
+    (Weather { ..mild, wind_mm_per_s: -1 }, Input.wind_mm_per_s),
+  )
+  expect refused_input(waiting(60, weather)) == input
+}
+
+fn refused_input(conditions: Conditions) -> Input? {
+  var reservoir = two_waters()
+  _ = reservoir.step(conditions) catch refusal { return refusal.input }
+  none
 }

@@ -22,6 +22,11 @@ pub table Input        | low: Int | high: Int {
   seconds              | 1        | 86_400
   gate_height_mm       | 0        | max_height_mm
   release_flow_l_per_s | 0        | max_flow_l_per_s
+  air_millidegrees     | -70_000  | 60_000
+  humidity_percent     | 0        | 100
+  cloud_percent        | 0        | 100
+  sunlight_w_per_m2    | 0        | 2000
+  wind_mm_per_s        | 0        | 100_000
 }
 
 // Says which number was refused, and the range that it had to be in. If it came from a list,

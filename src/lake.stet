@@ -2,10 +2,12 @@
 
 import ./basin { Basin, Contour }
 import ./budget { Budget }
+import ./heat
 import ./input { Input, Refusal }
 import ./outflow { Release, litres_of, silt_of }
-import ./stack { is_stable, litres_in, silt_in }
+import ./stack { hold_the_same, is_stable, litres_in, silt_in }
 import ./water { Parcel, Quality }
+import ./weather { Weather }
 
 // Water of one quality, from the top of the band before it, or the floor, up to this height.
 pub data Band { top_mm: Int, quality: Quality }
@@ -22,11 +24,13 @@ pub data Setup {
 // What happens to a reservoir during one step. Each rate is steady for the whole step.
 pub data Conditions {
   seconds: Int,  // Up to a day.
+  weather: Weather,
   releases: [Release],
 }
 
 pub fn Conditions.check(self) fails Refusal {
   Input.seconds.check(@seconds)
+  @weather.check()
   for i, release in @releases { release.check(i) }
 }
 
@@ -99,7 +103,16 @@ pub fn Lake.advance(
     outflow.collect(edit drawn[i], parcel)
   }
 
+  @warm_and_mix(conditions.weather, F64(seconds))
   stack.restack(edit @layers, @basin)
+}
+
+fn Lake.warm_and_mix(edit self, weather: Weather, seconds: F64) {
+  claim hold_the_same(@layers, old @layers)
+
+  slabs = stack.survey(@layers, @basin)
+  heat.exchange(edit @layers, slabs, weather, seconds)
+  stack.convect(edit @layers)
 }
 
 // A gate can only let out the water that's above it.

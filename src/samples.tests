@@ -3,6 +3,7 @@
 import ./basin { Contour }
 import ./lake { Band }
 import ./water { Parcel, Quality, whole }
+import ./weather { Weather }
 
 // Silt and oxygen are in mg/L.
 pub fn quality(celsius: F64, silt: Int = 0, oxygen: Int = 10) -> Quality {
@@ -29,4 +30,13 @@ pub fn tank() -> List<Contour> { [contour(0, 1000), contour(10_000, 1000)] }
 
 pub fn band(top_mm: Int, celsius: F64, silt: Int = 0, oxygen: Int = 10) -> Band {
   Band { top_mm, quality: quality(celsius, silt, oxygen) }
+}
+
+// A calm, damp and overcast night at 15 °C.
+pub const mild = Weather {
+  air_millidegrees: 15_000,
+  humidity_percent: 100,
+  cloud_percent: 100,
+  sunlight_w_per_m2: 0,
+  wind_mm_per_s: 0,
 }

@@ -35,7 +35,13 @@ pub fn total_silt(layers: [Parcel]) -> Int {
 }
 
 // The part of the basin that one layer fills.
-pub data Slab { bottom_mm: Int, top_mm: Int }
+pub data Slab {
+  bottom_mm: Int,
+  top_mm: Int,
+  bottom_m2: F64,
+  top_m2: F64,
+  thickness_m: F64,  // This comes from the volume, so it isn't 0 even if the two heights are equal.
+}
 
 // Returns a slab for each layer.
 pub fn survey(layers: [Parcel], basin: Basin) -> List<Slab> {
@@ -45,7 +51,9 @@ pub fn survey(layers: [Parcel], basin: Basin) -> List<Slab> {
   for layer in layers {
     litres += layer.litres
     top_mm = basin.height_of(litres)
-    slabs.push(Slab { bottom_mm, top_mm })
+    (bottom_m2, top_m2) = (basin.area_at(bottom_mm), basin.area_at(top_mm))
+    thickness_m = F64(layer.litres) / 1000.0 / ((bottom_m2 + top_m2) / 2.0)
+    slabs.push(Slab { bottom_mm, top_mm, bottom_m2, top_m2, thickness_m })
     bottom_mm = top_mm
   }
 

@@ -44,6 +44,8 @@ pub fn Parcel.quality(self) -> Quality {
   }
 }
 
+pub fn Parcel.silt_mg_per_l(self) -> F64 { F64(@silt_mg) / F64(@litres) }
+
 // Rounds an amount that the model has worked out to the nearest whole unit.
 pub fn whole(amount: F64) -> Int {
   amount.round().to_int() else panic("{amount} is out of range")
