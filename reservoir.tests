@@ -124,6 +124,7 @@ test "impossible weather is refused" {
     (Weather { ..mild, cloud_percent: -1 }, Input.cloud_percent),
     (Weather { ..mild, sunlight_w_per_m2: -1 }, Input.sunlight_w_per_m2),
     (Weather { ..mild, wind_mm_per_s: -1 }, Input.wind_mm_per_s),
+    (Weather { ..mild, rain_um_per_hour: -1 }, Input.rain_um_per_hour),
   )
   expect refused_input(waiting(60, weather)) == input
 }
@@ -132,4 +133,35 @@ fn refused_input(conditions: Conditions) -> Input? {
   var reservoir = two_waters()
   _ = reservoir.step(conditions) catch refusal { return refusal.input }
   none
+}
+
+test "rain raises the surface, and spills once the basin is full" {
+  var reservoir = filled(tank(), [band(9990, 14.0, silt: 10)])
+  shower = waiting(3600, Weather { ..mild, rain_um_per_hour: 6000 })
+  expect reservoir.step(shower).budget.spilled_litres == 0 and reservoir.surface_mm() == 9996
+
+  budget = reservoir.step(shower).budget
+  expect budget.rain_litres == 6000 and budget.spilled_litres == 2000
+  expect reservoir.surface_mm() == 10_000
+}
+
+const dry_wind = Weather {
+  ..mild,
+  air_millidegrees: 25_000,
+  humidity_percent: 30,
+  wind_mm_per_s: 4000,
+}
+
+test "a dry wind takes a few millimetres a day, and leaves the silt" {
+  var reservoir = two_waters()
+  budget = reservoir.step(waiting(86_400, dry_wind)).budget
+  expect 3000 < budget.evaporated_litres < 6000
+  expect reservoir.silt_mg() + budget.settled_silt_mg == two_waters().silt_mg()
+}
+
+test "a puddle that dries up leaves its silt on the bed" {
+  var reservoir = filled(tank(), [band(1, 20.0, silt: 7)])
+  budget = reservoir.step(waiting(86_400, dry_wind)).budget
+  expect (budget.evaporated_litres, budget.settled_silt_mg) == (1000, 7000)
+  expect reservoir.profile().is_empty()
 }

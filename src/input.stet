@@ -27,6 +27,7 @@ pub table Input        | low: Int | high: Int {
   cloud_percent        | 0        | 100
   sunlight_w_per_m2    | 0        | 2000
   wind_mm_per_s        | 0        | 100_000
+  rain_um_per_hour     | 0        | 300_000
 }
 
 // Says which number was refused, and the range that it had to be in. If it came from a list,

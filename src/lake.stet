@@ -6,7 +6,7 @@ import ./heat
 import ./input { Input, Refusal }
 import ./outflow { Release, litres_of, silt_of }
 import ./stack { hold_the_same, is_stable, litres_in, silt_in }
-import ./water { Parcel, Quality }
+import ./water { Parcel, Quality, saturated_oxygen, whole }
 import ./weather { Weather }
 
 // Water of one quality, from the top of the band before it, or the floor, up to this height.
@@ -96,6 +96,8 @@ pub fn Lake.advance(
   claim opening(self, budget) == opening(old self, old budget)
   claim is_stable(@layers)
 
+  @evaporate(conditions.weather, F64(seconds), edit budget)
+  @rain(conditions.weather, F64(seconds), edit budget)
   for i, release in conditions.releases {
     invariant opening(self, budget) == opening(old self, old budget)
 
@@ -103,6 +105,7 @@ pub fn Lake.advance(
     outflow.collect(edit drawn[i], parcel)
   }
 
+  @spill(edit budget)
   @warm_and_mix(conditions.weather, F64(seconds))
   stack.restack(edit @layers, @basin)
 }
@@ -125,4 +128,41 @@ fn Lake.release(edit self, height_mm: Size, litres: Int, edit budget: Budget) ->
   budget.released_litres += litres_of(released)
   budget.released_silt_mg += silt_of(released)
   released
+}
+
+fn Lake.surface_m2(self) -> F64 { @basin.area_at(@surface_mm()) }
+
+fn Lake.rain(edit self, weather: Weather, seconds: F64, edit budget: Budget) {
+  claim opening(self, budget) == opening(old self, old budget)
+
+  litres = whole(weather.rainfall() * @surface_m2() * seconds)
+  if litres == 0 { return }
+
+  celsius = heat.liquid(weather.air_celsius())
+  @layers.push(Parcel { litres, silt_mg: 0, celsius, oxygen: saturated_oxygen(celsius) })
+  budget.rain_litres += litres
+}
+
+// The silt stays behind, in the top layer or else on the bed.
+fn Lake.evaporate(edit self, weather: Weather, seconds: F64, edit budget: Budget) {
+  claim opening(self, budget) == opening(old self, old budget)
+
+  top = @layers.last() else return
+  litres = whole(weather.evaporation(top.celsius) * @surface_m2() * seconds)
+  vapor = outflow.draw_from_top(edit @layers, litres) else return
+  budget.evaporated_litres += vapor.litres
+  budget.settled_silt_mg += if @layers.is_empty() {
+    vapor.silt_mg
+  } else {
+    @layers[@layers.size - 1].absorb(vapor.silt_mg)
+  }
+}
+
+fn Lake.spill(edit self, edit budget: Budget) {
+  claim opening(self, budget) == opening(old self, old budget)
+
+  excess = @litres() - @basin.capacity
+  spilled = outflow.draw_from_top(edit @layers, excess)
+  budget.spilled_litres += litres_of(spilled)
+  budget.spilled_silt_mg += silt_of(spilled)
 }

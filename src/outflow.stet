@@ -56,3 +56,7 @@ pub fn draw(edit layers: List<Parcel>, at: Size, litres: Int) -> Parcel? {
 
   drawn
 }
+
+pub fn draw_from_top(edit layers: List<Parcel>, litres: Int) -> Parcel? {
+  draw(edit layers, layers.size, litres)
+}

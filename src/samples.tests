@@ -39,4 +39,5 @@ pub const mild = Weather {
   cloud_percent: 100,
   sunlight_w_per_m2: 0,
   wind_mm_per_s: 0,
+  rain_um_per_hour: 0,
 }

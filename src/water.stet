@@ -94,6 +94,21 @@ pub fn Parcel.split(self, litres: Int) -> (Parcel, Parcel) {
   (part, rest)
 }
 
+// Adds as much of this silt as the water can carry, and returns the rest.
+pub fn Parcel.absorb(edit self, silt_mg: Int) -> Int {
+  require silt_mg >= 0
+  claim @litres == old @litres and @silt_mg + result == old @silt_mg + silt_mg
+  claim result >= 0
+
+  absorbed = min(silt_mg, @litres * max_silt_mg_per_l - @silt_mg)
+  @silt_mg += absorbed
+  silt_mg - absorbed
+}
+
+// Returns the oxygen that water at this temperature settles at, when it's open to the air at sea
+// level.
+pub fn saturated_oxygen(celsius: Celsius) -> Oxygen { 468.0 / (31.6 + celsius) }
+
 // Goes a share of the way, from 0 to 1, between two values. Rounding can't take it past either.
 pub fn toward(from: F64, to: F64, share: F64) -> F64 {
   (from + (to - from) * share).clamp(min(from, to), max(from, to))

@@ -38,3 +38,13 @@ test "the largest and muddiest parcel can be measured and split" {
   largest = parcel(90_000_000_000_000, 40.0, silt: 100_000, oxygen: 30)
   expect largest.quality() == muddiest and largest.split(7).1.quality() == muddiest
 }
+
+test "saturated oxygen is within 2% of the tables" {
+  (celsius, mg_per_l) = each((0.0, 14.62), (10.0, 11.29), (20.0, 9.09), (30.0, 7.56))
+  expect (saturated_oxygen(celsius) / mg_per_l - 1.0).abs() < 0.02
+}
+
+test "water takes up silt only until it's as thick as it can be" {
+  var slurry = parcel(2, 10.0, silt: 99_999)
+  expect slurry.absorb(5) == 3 and slurry.silt_mg == 200_000
+}
