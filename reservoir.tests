@@ -165,3 +165,23 @@ test "a puddle that dries up leaves its silt on the bed" {
   expect (budget.evaporated_litres, budget.settled_silt_mg) == (1000, 7000)
   expect reservoir.profile().is_empty()
 }
+
+fn summer_valley() -> Reservoir { filled(valley(), [band(34_000, 8.0), band(40_000, 18.0)]) }
+
+// Returns how far down the water is as warm as at the surface.
+fn Reservoir.mixed_depth_mm(self) -> Int {
+  profile = @profile()
+  surface = profile[profile.size - 1].quality.millidegrees
+  (profile.last_where(layer => layer.quality.millidegrees < surface - 100)
+    else return @surface_mm()).depth_mm
+}
+
+test "a gale deepens the warm water, where a breeze hardly does" {
+  var breeze = summer_valley(), gale = summer_valley()
+  _ = breeze.step(waiting(86_400, Weather { ..mild, wind_mm_per_s: 2000 }))
+  _ = gale.step(waiting(86_400, Weather { ..mild, wind_mm_per_s: 15_000 }))
+  expect breeze.mixed_depth_mm() < 6500
+
+  // By hand, the gale's 1.3 GJ mix down to 16 m. Its cooling and the eddies add a few more.
+  expect 16_000 < gale.mixed_depth_mm() < 21_000
+}

@@ -4,6 +4,7 @@ import ./basin { Basin, Contour }
 import ./budget { Budget }
 import ./heat
 import ./input { Input, Refusal }
+import ./mixing
 import ./outflow { Release, litres_of, silt_of }
 import ./stack { hold_the_same, is_stable, litres_in, silt_in }
 import ./water { Parcel, Quality, saturated_oxygen, whole }
@@ -115,7 +116,11 @@ fn Lake.warm_and_mix(edit self, weather: Weather, seconds: F64) {
 
   slabs = stack.survey(@layers, @basin)
   heat.exchange(edit @layers, slabs, weather, seconds)
+  mixing.diffuse(edit @layers, slabs, @surface_m2(), seconds)
   stack.convect(edit @layers)
+
+  joules = mixing.wind_work(weather.wind_m_per_s(), @surface_m2(), seconds)
+  mixing.stir(edit @layers, stack.survey(@layers, @basin), joules)
 }
 
 // A gate can only let out the water that's above it.

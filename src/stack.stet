@@ -43,6 +43,8 @@ pub data Slab {
   thickness_m: F64,  // This comes from the volume, so it isn't 0 even if the two heights are equal.
 }
 
+pub fn Slab.middle_m(self) -> F64 { F64(@bottom_mm + @top_mm) / 2000.0 }
+
 // Returns a slab for each layer.
 pub fn survey(layers: [Parcel], basin: Basin) -> List<Slab> {
   claim result.size == layers.size
@@ -52,7 +54,7 @@ pub fn survey(layers: [Parcel], basin: Basin) -> List<Slab> {
     litres += layer.litres
     top_mm = basin.height_of(litres)
     (bottom_m2, top_m2) = (basin.area_at(bottom_mm), basin.area_at(top_mm))
-    thickness_m = F64(layer.litres) / 1000.0 / ((bottom_m2 + top_m2) / 2.0)
+    thickness_m = layer.m3() / ((bottom_m2 + top_m2) / 2.0)
     slabs.push(Slab { bottom_mm, top_mm, bottom_m2, top_m2, thickness_m })
     bottom_mm = top_mm
   }

@@ -12,6 +12,9 @@ pub fn Quality.check(self, index: Int) fails Refusal {
   Input.oxygen_ug_per_l.check(@oxygen_ug_per_l, index)
 }
 
+pub const gravity = 9.81
+pub const water_kg_per_m3 = 1000.0
+
 pub const max_celsius = F64(max_millidegrees) / 1000.0
 pub const max_oxygen = F64(max_oxygen_mg_per_l)
 
@@ -44,6 +47,8 @@ pub fn Parcel.quality(self) -> Quality {
   }
 }
 
+pub fn Parcel.m3(self) -> F64 { F64(@litres) / 1000.0 }
+pub fn Parcel.kg_per_m3(self) -> F64 { F64(@density()) / 1e6 }
 pub fn Parcel.silt_mg_per_l(self) -> F64 { F64(@silt_mg) / F64(@litres) }
 
 // Rounds an amount that the model has worked out to the nearest whole unit.
