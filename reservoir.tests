@@ -1,11 +1,16 @@
 import ./src/basin { Contour }
 import ./src/input { Input }
-import ./src/lake { Band }
+import ./src/lake { Band, Sediment }
 import ./src/outflow { Release }
 import ./src/samples { band, mild, quality, tank, valley }
 import ./src/weather { Weather }
 
-fn filled(contours: [Contour], bands: [Band]) -> Reservoir { Reservoir(Setup { contours, bands }) }
+const inert = Sediment { settling_mm_per_day: 0, bed_oxygen_mg_per_m2_day: 0 }
+const clay = Sediment { settling_mm_per_day: 300, bed_oxygen_mg_per_m2_day: 1000 }
+
+fn filled(contours: [Contour], bands: [Band], sediment: Sediment = inert) -> Reservoir {
+  Reservoir(Setup { contours, bands, sediment })
+}
 
 test "a new reservoir holds its bands" {
   reservoir = filled(tank(), [band(2000, 6.0, silt: 50), band(2500, 20.0)])
@@ -184,4 +189,33 @@ test "a gale deepens the warm water, where a breeze hardly does" {
 
   // By hand, the gale's 1.3 GJ mix down to 16 m. Its cooling and the eddies add a few more.
   expect 16_000 < gale.mixed_depth_mm() < 21_000
+}
+
+test "over a calm month, the water clears and the deep oxygen dwindles" {
+  var reservoir =
+    filled(valley(), [band(14_000, 8.0, silt: 50), band(20_000, 18.0, silt: 50)], clay)
+  for _ in 0..30 {
+    _ = reservoir.step(waiting(86_400, Weather {
+      ..mild,
+      sunlight_w_per_m2: 120,
+      wind_mm_per_s: 1500,
+    }))
+  }
+
+  profile = reservoir.profile()
+  (deep, top) = (profile[0].quality, profile[profile.size - 1].quality)
+  expect top.silt_ug_per_l < 10_000 and top.silt_ug_per_l < deep.silt_ug_per_l
+  expect deep.oxygen_ug_per_l < 5000 and top.oxygen_ug_per_l > 8000
+}
+
+test "impossible sediment is refused" {
+  expect filled(tank(), [], Sediment { ..clay, settling_mm_per_day: -1 }) fails Refusal {
+    input: :settling_mm_per_day,
+    ..,
+  }
+
+  expect filled(tank(), [], Sediment { ..clay, bed_oxygen_mg_per_m2_day: -1 }) fails Refusal {
+    input: :bed_oxygen_mg_per_m2_day,
+    ..,
+  }
 }

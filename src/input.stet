@@ -10,24 +10,26 @@ pub const max_silt_mg_per_l = 100_000
 pub const max_oxygen_mg_per_l = 30
 
 // A number that the caller supplies, with its lowest and highest values.
-pub table Input        | low: Int | high: Int {
-  millidegrees         | 0        | max_millidegrees
-  silt_ug_per_l        | 0        | max_silt_mg_per_l * 1000
-  oxygen_ug_per_l      | 0        | max_oxygen_mg_per_l * 1000
-  contour_count        | 2        | max_height_mm + 1
-  contour_height_mm    | 0        | max_height_mm
-  contour_area_m2      | 0        | 10_000_000_000
-  basin_litres         | 1        | 80_000_000_000_000
-  band_top_mm          | 1        | max_height_mm
-  seconds              | 1        | 86_400
-  gate_height_mm       | 0        | max_height_mm
-  release_flow_l_per_s | 0        | max_flow_l_per_s
-  air_millidegrees     | -70_000  | 60_000
-  humidity_percent     | 0        | 100
-  cloud_percent        | 0        | 100
-  sunlight_w_per_m2    | 0        | 2000
-  wind_mm_per_s        | 0        | 100_000
-  rain_um_per_hour     | 0        | 300_000
+pub table Input            | low: Int | high: Int {
+  millidegrees             | 0        | max_millidegrees
+  silt_ug_per_l            | 0        | max_silt_mg_per_l * 1000
+  oxygen_ug_per_l          | 0        | max_oxygen_mg_per_l * 1000
+  contour_count            | 2        | max_height_mm + 1
+  contour_height_mm        | 0        | max_height_mm
+  contour_area_m2          | 0        | 10_000_000_000
+  basin_litres             | 1        | 80_000_000_000_000
+  band_top_mm              | 1        | max_height_mm
+  seconds                  | 1        | 86_400
+  gate_height_mm           | 0        | max_height_mm
+  release_flow_l_per_s     | 0        | max_flow_l_per_s
+  air_millidegrees         | -70_000  | 60_000
+  humidity_percent         | 0        | 100
+  cloud_percent            | 0        | 100
+  sunlight_w_per_m2        | 0        | 2000
+  wind_mm_per_s            | 0        | 100_000
+  rain_um_per_hour         | 0        | 300_000
+  settling_mm_per_day      | 0        | 10_000
+  bed_oxygen_mg_per_m2_day | 0        | 20_000
 }
 
 // Says which number was refused, and the range that it had to be in. If it came from a list,

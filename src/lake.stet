@@ -6,12 +6,24 @@ import ./heat
 import ./input { Input, Refusal }
 import ./mixing
 import ./outflow { Release, litres_of, silt_of }
+import ./oxygen
+import ./silt
 import ./stack { hold_the_same, is_stable, litres_in, silt_in }
-import ./water { Parcel, Quality, saturated_oxygen, whole }
+import ./water { Parcel, Quality, saturated_oxygen, seconds_per_day, whole }
 import ./weather { Weather }
 
 // Water of one quality, from the top of the band before it, or the floor, up to this height.
 pub data Band { top_mm: Int, quality: Quality }
+
+// How a reservoir's silt and bed behave.
+pub data Sediment {
+  settling_mm_per_day: Int,       // About 100 for clay, and 1,000 for fine silt.
+  bed_oxygen_mg_per_m2_day: Int,  // What the bed uses at 20 °C, which is often 500 to 2,000.
+}
+
+fn Sediment.fall_m(self, seconds: F64) -> F64 {
+  F64(@settling_mm_per_day) / 1000.0 * seconds / seconds_per_day
+}
 
 // How a reservoir starts.
 pub data Setup {
@@ -20,6 +32,8 @@ pub data Setup {
 
   // The water, from the floor up to the surface. With no bands, the basin is dry.
   bands: [Band],
+
+  sediment: Sediment,
 }
 
 // What happens to a reservoir during one step. Each rate is steady for the whole step.
@@ -35,16 +49,18 @@ pub fn Conditions.check(self) fails Refusal {
   for i, release in @releases { release.check(i) }
 }
 
-pub data Lake { basin: Basin, layers: List<Parcel> }
+pub data Lake { basin: Basin, sediment: Sediment, layers: List<Parcel> }
 
 pub fn Lake.new(setup: Setup) -> Lake fails Refusal {
   claim if succeeds { is_stable(result.layers) }
 
+  Input.settling_mm_per_day.check(setup.sediment.settling_mm_per_day)
+  Input.bed_oxygen_mg_per_m2_day.check(setup.sediment.bed_oxygen_mg_per_m2_day)
   basin = Basin(setup.contours)
   var layers = fill(basin, setup.bands)
   stack.convect(edit layers)
   stack.restack(edit layers, basin)
-  Lake { basin, layers }
+  Lake { basin, sediment: setup.sediment, layers }
 }
 
 fn fill(basin: Basin, bands: [Band]) -> List<Parcel> fails Refusal {
@@ -107,8 +123,18 @@ pub fn Lake.advance(
   }
 
   @spill(edit budget)
+  @settle(F64(seconds), edit budget)
   @warm_and_mix(conditions.weather, F64(seconds))
   stack.restack(edit @layers, @basin)
+}
+
+// Lets the silt fall, and the decay in it and in the bed use up oxygen.
+fn Lake.settle(edit self, seconds: F64, edit budget: Budget) {
+  claim opening(self, budget) == opening(old self, old budget)
+
+  slabs = stack.survey(@layers, @basin)
+  budget.settled_silt_mg += silt.settle(edit @layers, slabs, @sediment.fall_m(seconds))
+  oxygen.consume(edit @layers, slabs, F64(@sediment.bed_oxygen_mg_per_m2_day), seconds)
 }
 
 fn Lake.warm_and_mix(edit self, weather: Weather, seconds: F64) {
@@ -121,6 +147,7 @@ fn Lake.warm_and_mix(edit self, weather: Weather, seconds: F64) {
 
   joules = mixing.wind_work(weather.wind_m_per_s(), @surface_m2(), seconds)
   mixing.stir(edit @layers, stack.survey(@layers, @basin), joules)
+  oxygen.aerate(edit @layers, @surface_m2(), weather.wind_m_per_s(), seconds)
 }
 
 // A gate can only let out the water that's above it.

@@ -12,6 +12,7 @@ pub fn Quality.check(self, index: Int) fails Refusal {
   Input.oxygen_ug_per_l.check(@oxygen_ug_per_l, index)
 }
 
+pub const seconds_per_day = 86_400.0
 pub const gravity = 9.81
 pub const water_kg_per_m3 = 1000.0
 
@@ -109,6 +110,19 @@ pub fn Parcel.absorb(edit self, silt_mg: Int) -> Int {
   @silt_mg += absorbed
   silt_mg - absorbed
 }
+
+// Removes and returns the silt that settles out while it falls this many times the parcel's
+// thickness. The parcel stays well mixed, so it never quite clears.
+pub fn Parcel.drop_silt(edit self, thicknesses: F64) -> Int {
+  claim @litres == old @litres and @silt_mg + result == old @silt_mg
+
+  dropped = share_of(@silt_mg, 1.0 - (-thicknesses).exp())
+  @silt_mg -= dropped
+  dropped
+}
+
+// Returns a share, from 0 to 1, of an amount. A float can round a large one up past the whole.
+pub fn share_of(amount: Int, share: F64) -> Int { min(whole(F64(amount) * share), amount) }
 
 // Returns the oxygen that water at this temperature settles at, when it's open to the air at sea
 // level.
