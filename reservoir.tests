@@ -2,6 +2,7 @@ import ./src/basin { Contour }
 import ./src/input { Input }
 import ./src/lake { Band, Sediment }
 import ./src/outflow { Release }
+import ./src/river { Inflow }
 import ./src/samples { band, mild, quality, tank, valley }
 import ./src/weather { Weather }
 
@@ -54,7 +55,7 @@ fn two_waters() -> Reservoir {
 fn release(height_mm: Int, flow_l_per_s: Int) -> Release { Release { height_mm, flow_l_per_s } }
 
 fn releasing(seconds: Int, releases: [Release]) -> Conditions {
-  Conditions { seconds, weather: mild, releases }
+  Conditions { seconds, weather: mild, inflows: [], releases }
 }
 
 test "each gate delivers the water at its own height" {
@@ -218,4 +219,32 @@ test "impossible sediment is refused" {
     input: :bed_oxygen_mg_per_m2_day,
     ..,
   }
+}
+
+fn river(m3_per_s: Int, celsius: F64, silt: Int) -> Inflow {
+  Inflow { flow_l_per_s: m3_per_s * 1000, quality: quality(celsius, silt) }
+}
+
+fn flooding(seconds: Int, inflows: [Inflow]) -> Conditions {
+  Conditions { ..releasing(seconds, []), inflows }
+}
+
+fn Reservoir.muddiest_layer(self) -> Layer {
+  @profile().max_by(layer => layer.quality.silt_ug_per_l) else panic("the basin is dry")
+}
+
+test "a flood spreads over the top, slides in between or runs along the floor, by its density" {
+  (celsius, silt, low, high) =
+    each((25.0, 300, 39_000, 41_000), (12.0, 300, 32_000, 36_000), (12.0, 9000, 0, 1))
+  var reservoir = summer_valley()
+  budget = reservoir.step(flooding(10_800, [river(200, celsius, silt)])).budget
+  expect budget.river_litres == 2_160_000_000 and budget.river_silt_mg == 2_160_000_000 * silt
+  expect low <= reservoir.muddiest_layer().bottom_mm < high
+}
+
+test "a river fills a dry basin, and then goes over the crest" {
+  var reservoir = filled(tank(), [])
+  budget = reservoir.step(flooding(3600, [river(3, 10.0, 20)])).budget
+  expect (budget.spilled_litres, budget.spilled_silt_mg) == (800_000, 16_000_000)
+  expect reservoir.surface_mm() == 10_000
 }

@@ -1,19 +1,21 @@
 // All the water and silt that came and went in one step.
 pub data Budget {
+  river_litres: Int = 0,
   rain_litres: Int = 0,
   evaporated_litres: Int = 0,
   released_litres: Int = 0,  // Through the gates.
   spilled_litres: Int = 0,   // Over the crest.
 
+  river_silt_mg: Int = 0,
   released_silt_mg: Int = 0,
   spilled_silt_mg: Int = 0,
   settled_silt_mg: Int = 0,  // Onto the bed, where it stays.
 }
 
 pub spec fn Budget.litres_gained(self) -> Int {
-  @rain_litres - @evaporated_litres - @released_litres - @spilled_litres
+  @river_litres + @rain_litres - @evaporated_litres - @released_litres - @spilled_litres
 }
 
 pub spec fn Budget.silt_gained(self) -> Int {
-  -@released_silt_mg - @spilled_silt_mg - @settled_silt_mg
+  @river_silt_mg - @released_silt_mg - @spilled_silt_mg - @settled_silt_mg
 }

@@ -30,6 +30,8 @@ pub table Input            | low: Int | high: Int {
   rain_um_per_hour         | 0        | 300_000
   settling_mm_per_day      | 0        | 10_000
   bed_oxygen_mg_per_m2_day | 0        | 20_000
+  inflow_l_per_s           | 0        | max_flow_l_per_s
+  total_inflow_l_per_s     | 0        | max_flow_l_per_s
 }
 
 // Says which number was refused, and the range that it had to be in. If it came from a list,

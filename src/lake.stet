@@ -7,6 +7,7 @@ import ./input { Input, Refusal }
 import ./mixing
 import ./outflow { Release, litres_of, silt_of }
 import ./oxygen
+import ./river { Inflow }
 import ./silt
 import ./stack { hold_the_same, is_stable, litres_in, silt_in }
 import ./water { Parcel, Quality, saturated_oxygen, seconds_per_day, whole }
@@ -40,12 +41,14 @@ pub data Setup {
 pub data Conditions {
   seconds: Int,  // Up to a day.
   weather: Weather,
+  inflows: [Inflow],
   releases: [Release],
 }
 
 pub fn Conditions.check(self) fails Refusal {
   Input.seconds.check(@seconds)
   @weather.check()
+  river.check(@inflows)
   for i, release in @releases { release.check(i) }
 }
 
@@ -114,6 +117,12 @@ pub fn Lake.advance(
   claim is_stable(@layers)
 
   @evaporate(conditions.weather, F64(seconds), edit budget)
+  for inflow in conditions.inflows {
+    invariant opening(self, budget) == opening(old self, old budget)
+
+    @receive(inflow, seconds, edit budget)
+  }
+
   @rain(conditions.weather, F64(seconds), edit budget)
   for i, release in conditions.releases {
     invariant opening(self, budget) == opening(old self, old budget)
@@ -148,6 +157,18 @@ fn Lake.warm_and_mix(edit self, weather: Weather, seconds: F64) {
   joules = mixing.wind_work(weather.wind_m_per_s(), @surface_m2(), seconds)
   mixing.stir(edit @layers, stack.survey(@layers, @basin), joules)
   oxygen.aerate(edit @layers, @surface_m2(), weather.wind_m_per_s(), seconds)
+}
+
+fn Lake.receive(edit self, inflow: Inflow, seconds: Int, edit budget: Budget) {
+  claim opening(self, budget) == opening(old self, old budget)
+
+  if inflow.flow_l_per_s == 0 { return }
+
+  water = Parcel(inflow.flow_l_per_s * seconds, inflow.quality)
+  budget.river_litres += water.litres
+  budget.river_silt_mg += water.silt_mg
+  current = river.plunge(edit @layers, stack.survey(@layers, @basin), water)
+  @layers.insert(stack.resting_place(@layers, current), current)
 }
 
 // A gate can only let out the water that's above it.

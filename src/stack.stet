@@ -62,6 +62,14 @@ pub fn survey(layers: [Parcel], basin: Basin) -> List<Slab> {
   slabs
 }
 
+// Returns the position at which this water would float, which is on top of the heavier layers.
+pub fn resting_place(layers: [Parcel], water: Parcel) -> Size {
+  claim result <= layers.size
+
+  density = water.density()
+  layers.find_where(layer => layer.density() <= density) else layers.size
+}
+
 // Mixes a layer with the one above it.
 pub fn merge_with_next(edit layers: List<Parcel>, at: Int) {
   require 0 <= at < layers.size - 1

@@ -1,0 +1,47 @@
+// A river's water sinks down the bed until it's no heavier than the lake around it, and then slides
+// toward the dam at that depth.
+
+import ./input { Input, Refusal }
+import ./stack { Slab, litres_in, silt_in }
+import ./water { Parcel, Quality, merge, whole }
+
+// What one river brings.
+pub data Inflow { flow_l_per_s: Int, quality: Quality }
+
+pub fn check(inflows: [Inflow]) fails Refusal {
+  var total = 0
+  for i, inflow in inflows {
+    Input.inflow_l_per_s.check(inflow.flow_l_per_s, i)
+    inflow.quality.check(i)
+    total += inflow.flow_l_per_s
+    Input.total_inflow_l_per_s.check(total, i)
+  }
+}
+
+// A sinking current grows by this share for each metre that it descends.
+const entrainment_per_m = 0.02
+
+// Sinks river water through the layers, and returns it along with what it dragged in from them.
+pub fn plunge(edit layers: List<Parcel>, slabs: [Slab], river_water: Parcel) -> Parcel {
+  claim litres_in(layers) + result.litres == litres_in(old layers) + river_water.litres
+  claim silt_in(layers) + result.silt_mg == silt_in(old layers) + river_water.silt_mg
+
+  var current = river_water
+  for i in reverse 0..layers.size {
+    invariant litres_in(layers) + current.litres == litres_in(old layers) + river_water.litres
+    invariant silt_in(layers) + current.silt_mg == silt_in(old layers) + river_water.silt_mg
+
+    if current.density() <= layers[i].density() { break }
+
+    // Even a flood that's larger than the lake leaves some of each layer.
+    wanted = F64(current.litres) * entrainment_per_m * slabs[i].thickness_m
+    litres = min(whole(wanted), layers[i].litres / 2)
+    if litres == 0 { continue }
+
+    (dragged, rest) = layers[i].split(litres)
+    layers[i] = rest
+    current = merge(current, dragged)
+  }
+
+  current
+}
