@@ -7,7 +7,7 @@ import ./src/input { Refusal }
 import ./src/lake { Conditions, Lake, Setup, opening }
 import ./src/outflow { Delivery }
 import ./src/stack { is_stable }
-import ./src/water { Parcel, Quality }
+import ./src/water { Parcel, Quality, whole }
 
 // A reservoir, and all the water in it.
 pub type Reservoir { lake: Lake }
@@ -17,7 +17,7 @@ pub type Reservoir { lake: Lake }
 // Fills a basin. Bands that are heavier than those beneath them sink and mix at once.
 export fn Reservoir.new(setup: Setup) -> Reservoir fails Refusal { Reservoir { lake: Lake(setup) } }
 
-// Returns all the water that the reservoir holds.
+// Returns all the water that the reservoir holds, in its layers and on its way to them.
 export fn Reservoir.litres(self) -> Int { @lake.litres() }
 
 // Returns all the silt that's suspended in its water.
@@ -80,7 +80,7 @@ export fn Reservoir.profile(self) -> List<Layer> {
     }
   }
 
-  slabs = stack.survey(@lake.layers, @lake.basin)
+  slabs = @lake.survey()
   surface_mm = @surface_mm()
   List.filled_by(slabs.size, i => {
     layer = @lake.layers[i]
@@ -93,6 +93,31 @@ export fn Reservoir.profile(self) -> List<Layer> {
       density_ug_per_l: layer.density(),
       quality: layer.quality(),
     }
+  })
+}
+
+// River water that's in the reservoir, but hasn't yet reached the dam.
+pub data Approach {
+  river: Int,      // The position of its inflow.
+  height_mm: Int,  // Where it would arrive, as the layers are now.
+  seconds_to_dam: Int,
+  litres: Int,
+  silt_mg: Int,
+  quality: Quality,
+}
+
+// Returns the river water that's on its way, in the order that it set out. The gates and the
+// profile show nothing of it yet.
+export fn Reservoir.approaches(self) -> List<Approach> {
+  slabs = @lake.survey()
+  @lake.plumes.map(plume => Approach {
+    river: plume.river,
+    height_mm: slabs.get(stack.resting_place(@lake.layers, plume.water))?.bottom_mm
+      else @surface_mm(),
+    seconds_to_dam: whole(plume.seconds_left.ceil()),
+    litres: plume.water.litres,
+    silt_mg: plume.water.silt_mg,
+    quality: plume.water.quality(),
   })
 }
 

@@ -3,7 +3,7 @@ import ./src/input { Input }
 import ./src/lake { Band, Sediment }
 import ./src/outflow { Release }
 import ./src/river { Inflow }
-import ./src/samples { band, mild, quality, tank, valley }
+import ./src/samples { band, inflow, mild, quality, tank, valley }
 import ./src/weather { Weather }
 
 const inert = Sediment { settling_mm_per_day: 0, bed_oxygen_mg_per_m2_day: 0 }
@@ -221,10 +221,6 @@ test "impossible sediment is refused" {
   }
 }
 
-fn river(m3_per_s: Int, celsius: F64, silt: Int) -> Inflow {
-  Inflow { flow_l_per_s: m3_per_s * 1000, quality: quality(celsius, silt) }
-}
-
 fn flooding(seconds: Int, inflows: [Inflow]) -> Conditions {
   Conditions { ..releasing(seconds, []), inflows }
 }
@@ -237,14 +233,42 @@ test "a flood spreads over the top, slides in between or runs along the floor, b
   (celsius, silt, low, high) =
     each((25.0, 300, 39_000, 41_000), (12.0, 300, 32_000, 36_000), (12.0, 9000, 0, 1))
   var reservoir = summer_valley()
-  budget = reservoir.step(flooding(10_800, [river(200, celsius, silt)])).budget
+  budget = reservoir.step(flooding(10_800, [inflow(200, celsius, silt, distance_m: 0)])).budget
   expect budget.river_litres == 2_160_000_000 and budget.river_silt_mg == 2_160_000_000 * silt
   expect low <= reservoir.muddiest_layer().bottom_mm < high
 }
 
 test "a river fills a dry basin, and then goes over the crest" {
   var reservoir = filled(tank(), [])
-  budget = reservoir.step(flooding(3600, [river(3, 10.0, 20)])).budget
+  budget = reservoir.step(flooding(3600, [inflow(3, 10.0, 20)])).budget
   expect (budget.spilled_litres, budget.spilled_silt_mg) == (800_000, 16_000_000)
   expect reservoir.surface_mm() == 10_000
+}
+
+test "a distant flood raises the surface at once, but its mud takes days to reach the dam" {
+  var reservoir = summer_valley()
+  _ = reservoir.step(flooding(21_600, [inflow(200, 12.0, 300, distance_m: 30_000)]))
+  expect reservoir.surface_mm() > 40_800
+
+  first = reservoir.approaches()[0]
+  expect 32_000 < first.height_mm < 36_000 and 2 * 86_400 < first.seconds_to_dam < 3 * 86_400
+
+  var seconds = 0
+  while reservoir.muddiest_layer().silt_mg == 0 {
+    _ = reservoir.step(waiting(3600, mild))
+    seconds += 3600
+  }
+
+  expect first.seconds_to_dam <= seconds < first.seconds_to_dam + 3600
+  expect (reservoir.muddiest_layer().bottom_mm - first.height_mm).abs() < 1500
+}
+
+test "a gate can drain river water that was still on its way" {
+  var reservoir = two_waters()
+  _ = reservoir.step(flooding(1000, [inflow(1, 12.0, 300)]))
+  expect reservoir.approaches().size == 1
+
+  stored = reservoir.litres()
+  budget = reservoir.step(releasing(1, [release(0, 100_000_000)])).budget
+  expect budget.released_litres == stored - budget.evaporated_litres
 }

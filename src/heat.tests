@@ -1,10 +1,9 @@
-import ./basin { Basin }
-import ./samples { mild, parcel, tank, valley }
+import ./samples { mild, parcel, room_in, tank, valley }
 import ./stack
 
 fn after(seconds: F64, weather: Weather, start: [Parcel]) -> List<F64> {
   var layers = copy start
-  exchange(edit layers, stack.survey(start, Basin(tank())), weather, seconds)
+  exchange(edit layers, stack.survey(start, room_in(tank())), weather, seconds)
   layers.map(layer => layer.celsius)
 }
 
@@ -26,11 +25,11 @@ test "sunlight warms the top most, and mud keeps it from the depths" {
 }
 
 test "all the sunlight that isn't reflected ends up in the water" {
-  basin = Basin(valley())
-  var dark: List<Parcel> = [parcel(basin.litres_below(10_000), 15.0)]
-  stack.restack(edit dark, basin)
+  room = room_in(valley())
+  var dark: List<Parcel> = [parcel(room.litres_below(10_000), 15.0)]
+  stack.restack(edit dark, room)
   var lit = copy dark
-  slabs = stack.survey(dark, basin)
+  slabs = stack.survey(dark, room)
   exchange(edit dark, slabs, mild, 1.0)
   exchange(edit lit, slabs, sunny, 1.0)
 

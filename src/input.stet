@@ -32,6 +32,8 @@ pub table Input            | low: Int | high: Int {
   bed_oxygen_mg_per_m2_day | 0        | 20_000
   inflow_l_per_s           | 0        | max_flow_l_per_s
   total_inflow_l_per_s     | 0        | max_flow_l_per_s
+  river_distance_m         | 0        | 1_000_000
+  river_width_m            | 1        | 100_000
 }
 
 // Says which number was refused, and the range that it had to be in. If it came from a list,

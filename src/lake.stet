@@ -7,9 +7,11 @@ import ./input { Input, Refusal }
 import ./mixing
 import ./outflow { Release, litres_of, silt_of }
 import ./oxygen
+import ./plume { Plume, litres_in_plumes, silt_in_plumes }
 import ./river { Inflow }
+import ./room { Room }
 import ./silt
-import ./stack { hold_the_same, is_stable, litres_in, silt_in }
+import ./stack { Slab, is_stable, litres_in, silt_in }
 import ./water { Parcel, Quality, saturated_oxygen, seconds_per_day, whole }
 import ./weather { Weather }
 
@@ -52,7 +54,12 @@ pub fn Conditions.check(self) fails Refusal {
   for i, release in @releases { release.check(i) }
 }
 
-pub data Lake { basin: Basin, sediment: Sediment, layers: List<Parcel> }
+pub data Lake {
+  basin: Frozen<Basin>,
+  sediment: Sediment,
+  layers: List<Parcel>,
+  plumes: List<Plume> = [],
+}
 
 pub fn Lake.new(setup: Setup) -> Lake fails Refusal {
   claim if succeeds { is_stable(result.layers) }
@@ -60,10 +67,11 @@ pub fn Lake.new(setup: Setup) -> Lake fails Refusal {
   Input.settling_mm_per_day.check(setup.sediment.settling_mm_per_day)
   Input.bed_oxygen_mg_per_m2_day.check(setup.sediment.bed_oxygen_mg_per_m2_day)
   basin = Basin(setup.contours)
-  var layers = fill(basin, setup.bands)
-  stack.convect(edit layers)
-  stack.restack(edit layers, basin)
-  Lake { basin, sediment: setup.sediment, layers }
+  layers = fill(basin, setup.bands)
+  var lake = Lake { basin: Frozen.of(basin), sediment: setup.sediment, layers }
+  stack.convect(edit lake.layers)
+  stack.restack(edit lake.layers, lake.room())
+  lake
 }
 
 fn fill(basin: Basin, bands: [Band]) -> List<Parcel> fails Refusal {
@@ -79,9 +87,15 @@ fn fill(basin: Basin, bands: [Band]) -> List<Parcel> fails Refusal {
   layers
 }
 
-pub fn Lake.litres(self) -> Int { stack.total_litres(@layers) }
-pub fn Lake.silt_mg(self) -> Int { stack.total_silt(@layers) }
+pub fn Lake.litres(self) -> Int { stack.total_litres(@layers) + plume.total_litres(@plumes) }
+pub fn Lake.silt_mg(self) -> Int { stack.total_silt(@layers) + plume.total_silt(@plumes) }
 pub fn Lake.surface_mm(self) -> Int { @basin.height_of(@litres()) }
+
+pub fn Lake.room(self) -> Room {
+  Room { basin: @basin, stacked: stack.total_litres(@layers), stored: @litres() }
+}
+
+pub fn Lake.survey(self) -> List<Slab> { stack.survey(@layers, @room()) }
 
 // Returns the position of the layer that's at a height, or none if that isn't under water.
 pub fn Lake.layer_at(self, height_mm: Size) -> Size? {
@@ -90,7 +104,7 @@ pub fn Lake.layer_at(self, height_mm: Size) -> Size? {
 
   if height_mm >= @surface_mm() { return none }
 
-  var litres_left = @basin.litres_below(height_mm)
+  var litres_left = @room().litres_below(height_mm)
   for at, layer in @layers {
     if litres_left < layer.litres { return at }
     litres_left -= layer.litres
@@ -102,7 +116,9 @@ pub fn Lake.layer_at(self, height_mm: Size) -> Size? {
 // The water and silt that there must have been before the budget's gains and losses. Keeping these
 // the same is what it means for a budget to be complete.
 pub spec fn opening(lake: Lake, budget: Budget) -> (Int, Int) {
-  (litres_in(lake.layers) - budget.litres_gained(), silt_in(lake.layers) - budget.silt_gained())
+  litres = litres_in(lake.layers) + litres_in_plumes(lake.plumes)
+  silt_mg = silt_in(lake.layers) + silt_in_plumes(lake.plumes)
+  (litres - budget.litres_gained(), silt_mg - budget.silt_gained())
 }
 
 // Runs the model for a short time. `drawn` has what each release has delivered so far.
@@ -117,12 +133,14 @@ pub fn Lake.advance(
   claim is_stable(@layers)
 
   @evaporate(conditions.weather, F64(seconds), edit budget)
-  for inflow in conditions.inflows {
+  budget.settled_silt_mg += plume.travel(edit @plumes, seconds, @sediment.fall_m(F64(seconds)))
+  for i, inflow in conditions.inflows {
     invariant opening(self, budget) == opening(old self, old budget)
 
-    @receive(inflow, seconds, edit budget)
+    @receive(i, inflow, seconds, edit budget)
   }
 
+  @land_plumes(leaving: 0)
   @rain(conditions.weather, F64(seconds), edit budget)
   for i, release in conditions.releases {
     invariant opening(self, budget) == opening(old self, old budget)
@@ -134,32 +152,33 @@ pub fn Lake.advance(
   @spill(edit budget)
   @settle(F64(seconds), edit budget)
   @warm_and_mix(conditions.weather, F64(seconds))
-  stack.restack(edit @layers, @basin)
+  stack.restack(edit @layers, @room())
 }
 
 // Lets the silt fall, and the decay in it and in the bed use up oxygen.
 fn Lake.settle(edit self, seconds: F64, edit budget: Budget) {
   claim opening(self, budget) == opening(old self, old budget)
 
-  slabs = stack.survey(@layers, @basin)
+  slabs = @survey()
   budget.settled_silt_mg += silt.settle(edit @layers, slabs, @sediment.fall_m(seconds))
   oxygen.consume(edit @layers, slabs, F64(@sediment.bed_oxygen_mg_per_m2_day), seconds)
 }
 
 fn Lake.warm_and_mix(edit self, weather: Weather, seconds: F64) {
-  claim hold_the_same(@layers, old @layers)
+  claim opening(self, Budget {}) == opening(old self, Budget {})
 
-  slabs = stack.survey(@layers, @basin)
+  slabs = @survey()
+  surface_m2 = (slabs.last() else return).top_m2
   heat.exchange(edit @layers, slabs, weather, seconds)
-  mixing.diffuse(edit @layers, slabs, @surface_m2(), seconds)
+  mixing.diffuse(edit @layers, slabs, surface_m2, seconds)
   stack.convect(edit @layers)
 
-  joules = mixing.wind_work(weather.wind_m_per_s(), @surface_m2(), seconds)
-  mixing.stir(edit @layers, stack.survey(@layers, @basin), joules)
-  oxygen.aerate(edit @layers, @surface_m2(), weather.wind_m_per_s(), seconds)
+  joules = mixing.wind_work(weather.wind_m_per_s(), surface_m2, seconds)
+  mixing.stir(edit @layers, @survey(), joules)
+  oxygen.aerate(edit @layers, surface_m2, weather.wind_m_per_s(), seconds)
 }
 
-fn Lake.receive(edit self, inflow: Inflow, seconds: Int, edit budget: Budget) {
+fn Lake.receive(edit self, index: Size, inflow: Inflow, seconds: Int, edit budget: Budget) {
   claim opening(self, budget) == opening(old self, old budget)
 
   if inflow.flow_l_per_s == 0 { return }
@@ -167,17 +186,40 @@ fn Lake.receive(edit self, inflow: Inflow, seconds: Int, edit budget: Budget) {
   water = Parcel(inflow.flow_l_per_s * seconds, inflow.quality)
   budget.river_litres += water.litres
   budget.river_silt_mg += water.silt_mg
-  current = river.plunge(edit @layers, stack.survey(@layers, @basin), water)
-  @layers.insert(stack.resting_place(@layers, current), current)
+  contrast = if @layers.last() is some(top) { water.kg_per_m3() - top.kg_per_m3() } else { 0.0 }
+  current = river.plunge(edit @layers, @survey(), water)
+  plume.launch(edit @plumes, Plume(index, inflow, current, seconds, contrast))
+}
+
+// Adds the plumes that have reached the dam to the stack. They can't fill more than half of the
+// lake, so the leading ones arrive early if they would once `leaving` litres have gone.
+fn Lake.land_plumes(edit self, leaving: Int) {
+  claim opening(self, Budget {}) == opening(old self, Budget {})
+
+  most_upstream = (@litres() - leaving) / 2
+  while @plumes.find_min_by(each => each.seconds_left) is some(at) {
+    invariant opening(self, Budget {}) == opening(old self, Budget {})
+
+    if @plumes[at].seconds_left > 0.0 and plume.total_litres(@plumes) <= most_upstream { return }
+    water = @plumes.remove(at).water
+    @layers.insert(stack.resting_place(@layers, water), water)
+  }
+}
+
+fn Lake.draw_from_top(edit self, litres: Int) -> Parcel? {
+  @land_plumes(leaving: litres)
+  outflow.draw_from_top(edit @layers, litres)
 }
 
 // A gate can only let out the water that's above it.
 fn Lake.release(edit self, height_mm: Size, litres: Int, edit budget: Budget) -> Parcel? {
   claim opening(self, budget) == opening(old self, old budget)
 
-  at = try @layer_at(height_mm)
-  above = @litres() - @basin.litres_below(height_mm)
-  released = outflow.draw(edit @layers, at, min(litres, above))
+  if height_mm >= @surface_mm() { return none }
+
+  leaving = min(litres, @litres() - @basin.litres_below(height_mm))
+  @land_plumes(leaving)
+  released = outflow.draw(edit @layers, try @layer_at(height_mm), leaving)
   budget.released_litres += litres_of(released)
   budget.released_silt_mg += silt_of(released)
   released
@@ -202,7 +244,7 @@ fn Lake.evaporate(edit self, weather: Weather, seconds: F64, edit budget: Budget
 
   top = @layers.last() else return
   litres = whole(weather.evaporation(top.celsius) * @surface_m2() * seconds)
-  vapor = outflow.draw_from_top(edit @layers, litres) else return
+  vapor = @draw_from_top(litres) else return
   budget.evaporated_litres += vapor.litres
   budget.settled_silt_mg += if @layers.is_empty() {
     vapor.silt_mg
@@ -214,8 +256,8 @@ fn Lake.evaporate(edit self, weather: Weather, seconds: F64, edit budget: Budget
 fn Lake.spill(edit self, edit budget: Budget) {
   claim opening(self, budget) == opening(old self, old budget)
 
-  excess = @litres() - @basin.capacity
-  spilled = outflow.draw_from_top(edit @layers, excess)
+  excess = max(@litres() - @basin.capacity, 0)
+  spilled = @draw_from_top(excess)
   budget.spilled_litres += litres_of(spilled)
   budget.spilled_silt_mg += silt_of(spilled)
 }

@@ -1,8 +1,7 @@
-import ./basin { Basin }
-import ./samples { parcel, tank }
+import ./samples { parcel, room_in, tank }
 import ./stack
 
-fn slabs_of(layers: [Parcel]) -> List<Slab> { stack.survey(layers, Basin(tank())) }
+fn slabs_of(layers: [Parcel]) -> List<Slab> { stack.survey(layers, room_in(tank())) }
 
 // A metre of each, in the tank.
 fn cold_and_warm() -> List<Parcel> { [parcel(1_000_000, 10.0, silt: 40), parcel(1_000_000, 20.0)] }

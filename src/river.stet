@@ -5,14 +5,21 @@ import ./input { Input, Refusal }
 import ./stack { Slab, litres_in, silt_in }
 import ./water { Parcel, Quality, merge, whole }
 
-// What one river brings.
-pub data Inflow { flow_l_per_s: Int, quality: Quality }
+// What one river brings. Give each river the same position in every step's list.
+pub data Inflow {
+  flow_l_per_s: Int,
+  quality: Quality,
+  distance_m: Int,  // From where it enters the reservoir to the dam.
+  width_m: Int,     // Of the drowned valley that it follows.
+}
 
 pub fn check(inflows: [Inflow]) fails Refusal {
   var total = 0
   for i, inflow in inflows {
     Input.inflow_l_per_s.check(inflow.flow_l_per_s, i)
     inflow.quality.check(i)
+    Input.river_distance_m.check(inflow.distance_m, i)
+    Input.river_width_m.check(inflow.width_m, i)
     total += inflow.flow_l_per_s
     Input.total_inflow_l_per_s.check(total, i)
   }

@@ -1,11 +1,10 @@
-import ./basin { Basin }
-import ./samples { parcel, quality, tank }
+import ./samples { parcel, quality, room_in, tank }
 import ./stack
 
 // Returns the water after it has plunged into 2 m at 20 °C over 2 m at 8 °C.
 fn plunged(river_water: Parcel) -> Parcel {
   var layers: List<Parcel> = [8.0, 8.0, 20.0, 20.0].map(celsius => parcel(1_000_000, celsius))
-  plunge(edit layers, stack.survey(layers, Basin(tank())), river_water)
+  plunge(edit layers, stack.survey(layers, room_in(tank())), river_water)
 }
 
 test "a current drags in water only from the layers that it sinks through" {
@@ -19,8 +18,10 @@ test "a huge flood takes half of each layer" {
 }
 
 test "rivers are refused singly, and when they add up to too much" {
-  amazon = Inflow { flow_l_per_s: 60_000_000, quality: quality(25.0) }
+  amazon = samples.inflow(60_000, 25.0, 0)
   expect check([amazon]) succeeds
+  expect check([Inflow { ..amazon, distance_m: -1 }]) fails Refusal { input: :river_distance_m, .. }
+  expect check([Inflow { ..amazon, width_m: 0 }]) fails Refusal { input: :river_width_m, .. }
   expect check([amazon, amazon]) fails Refusal { input: :total_inflow_l_per_s, index: 1, .. }
   expect check([Inflow { ..amazon, flow_l_per_s: -1 }]) fails Refusal { input: :inflow_l_per_s, .. }
   expect check([Inflow { ..amazon, quality: quality(41.0) }]) fails Refusal {

@@ -1,7 +1,9 @@
 // Water and basins for the tests, in everyday units.
 
-import ./basin { Contour }
+import ./basin { Basin, Contour }
 import ./lake { Band }
+import ./river { Inflow }
+import ./room { Room }
 import ./water { Parcel, Quality, whole }
 import ./weather { Weather }
 
@@ -40,4 +42,18 @@ pub const mild = Weather {
   sunlight_w_per_m2: 0,
   wind_mm_per_s: 0,
   rain_um_per_hour: 0,
+}
+
+// The whole of a basin, as when no river water is on its way.
+pub fn room_in(contours: [Contour]) -> Room {
+  Room { basin: Frozen.of(Basin(contours)), stacked: 1, stored: 1 }
+}
+
+pub fn inflow(m3_per_s: Int, celsius: F64, silt: Int, distance_m: Int = 20_000) -> Inflow {
+  Inflow {
+    flow_l_per_s: m3_per_s * 1000,
+    quality: quality(celsius, silt),
+    distance_m,
+    width_m: 300,
+  }
 }

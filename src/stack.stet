@@ -1,7 +1,7 @@
 // The stack of layers, which is a list of parcels from the floor up. Nothing here adds or removes
 // any water or silt.
 
-import ./basin { Basin }
+import ./room { Room }
 import ./water { Parcel, merge }
 
 // Layers are merged and split to keep them about this thick.
@@ -46,14 +46,14 @@ pub data Slab {
 pub fn Slab.middle_m(self) -> F64 { F64(@bottom_mm + @top_mm) / 2000.0 }
 
 // Returns a slab for each layer.
-pub fn survey(layers: [Parcel], basin: Basin) -> List<Slab> {
+pub fn survey(layers: [Parcel], room: Room) -> List<Slab> {
   claim result.size == layers.size
 
   var slabs = List<Slab>(), litres = 0, bottom_mm = 0
   for layer in layers {
     litres += layer.litres
-    top_mm = basin.height_of(litres)
-    (bottom_m2, top_m2) = (basin.area_at(bottom_mm), basin.area_at(top_mm))
+    top_mm = room.height_of(litres)
+    (bottom_m2, top_m2) = (room.area_at(bottom_mm), room.area_at(top_mm))
     thickness_m = layer.m3() / ((bottom_m2 + top_m2) / 2.0)
     slabs.push(Slab { bottom_mm, top_mm, bottom_m2, top_m2, thickness_m })
     bottom_mm = top_mm
@@ -107,12 +107,12 @@ pub fn convect(edit layers: List<Parcel>) {
 }
 
 // Merges thin layers, splits thick ones, and leaves them in order of density.
-pub fn restack(edit layers: List<Parcel>, basin: Basin) {
+pub fn restack(edit layers: List<Parcel>, room: Room) {
   claim hold_the_same(layers, old layers)
   claim is_stable(layers)
 
-  merge_thin_layers(edit layers, basin)
-  split_thick_layers(edit layers, basin)
+  merge_thin_layers(edit layers, room)
+  split_thick_layers(edit layers, room)
 
   // Even a stable stack can need this. A mixture of waters from either side of 4 °C is heavier than
   // both, and a split leaves an odd milligram in one part.
@@ -126,14 +126,14 @@ fn sort_by_density(edit layers: List<Parcel>) {
   layers.sort_with((a, b) => a.density() > b.density())
 }
 
-fn merge_thin_layers(edit layers: List<Parcel>, basin: Basin) {
+fn merge_thin_layers(edit layers: List<Parcel>, room: Room) {
   claim hold_the_same(layers, old layers)
 
   var at = 0, beneath = 0
   while at < layers.size and layers.size > 1 {
     invariant hold_the_same(layers, old layers)
 
-    thickness = basin.height_of(beneath + layers[at].litres) - basin.height_of(beneath)
+    thickness = room.height_of(beneath + layers[at].litres) - room.height_of(beneath)
     if thickness >= min_thickness_mm {
       beneath += layers[at].litres
       at += 1
@@ -156,18 +156,18 @@ fn is_more_like_lower(layers: [Parcel], at: Int) -> Bool {
   (layers[at - 1].density() - density).abs() <= (upper.density() - density).abs()
 }
 
-fn split_thick_layers(edit layers: List<Parcel>, basin: Basin) {
+fn split_thick_layers(edit layers: List<Parcel>, room: Room) {
   claim hold_the_same(layers, old layers)
 
   var at = 0, beneath = 0
   while at < layers.size {
     invariant hold_the_same(layers, old layers)
 
-    bottom = basin.height_of(beneath)
-    thickness = basin.height_of(beneath + layers[at].litres) - bottom
+    bottom = room.height_of(beneath)
+    thickness = room.height_of(beneath + layers[at].litres) - bottom
     if thickness > max_thickness_mm {
       pieces = thickness.ceil_div(max_thickness_mm)
-      litres = basin.litres_below(bottom + thickness / pieces) - beneath
+      litres = room.litres_below(bottom + thickness / pieces) - beneath
 
       // At the tip of a very narrow basin, one litre can be thicker than the limit.
       if layers[at].litres > 1 { split_layer(edit layers, at, max(litres, 1)) }

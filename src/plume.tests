@@ -1,0 +1,29 @@
+import ./samples { inflow, parcel }
+
+// An hour of a river that's 20 km from the dam, in a valley that's 300 m wide.
+fn hour_of(index: Size, m3_per_s: Int, contrast: F64) -> Plume {
+  Plume(index, inflow(m3_per_s, 12.0, 100), parcel(m3_per_s * 3_600_000, 12.0, 100), 3600, contrast)
+}
+
+test "a larger or heavier flood comes sooner, and even a trickle comes in the end" {
+  (m3_per_s, contrast, hours) =
+    each((300, 1.0, 35.0), (300, -1.0, 35.0), (300, 8.0, 17.0), (10, 1.0, 108.0), (10, 0.0, 278.0))
+  expect (hour_of(0, m3_per_s, contrast).seconds_left / 3600.0).round() == hours
+}
+
+test "each river gathers its own plume, for an hour" {
+  var plumes = List<Plume>()
+  for _ in 0..4 {
+    _ = travel(edit plumes, 1200, 0.0)
+    for index in 0..2 { launch(edit plumes, hour_of(index, 1, 1.0)) }
+  }
+
+  expect plumes.map(plume => (plume.river, plume.water.litres / 3_600_000))
+    == [(0, 3), (1, 3), (0, 1), (1, 1)]
+}
+
+test "a thin plume drops more of its silt on the way than a thick one" {
+  var plumes: List<Plume> = [hour_of(0, 300, 1.0), hour_of(1, 10, 1.0)]
+  _ = travel(edit plumes, 86_400, 0.3)
+  expect plumes.map(plume => plume.water.silt_mg_per_l().round()) == [95.0, 63.0]
+}
