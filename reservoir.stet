@@ -6,6 +6,7 @@ import ./src/budget { Budget }
 import ./src/input { Refusal }
 import ./src/lake { Conditions, Lake, Setup, opening }
 import ./src/outflow { Delivery }
+import ./src/overturn { Layering }
 import ./src/stack { is_stable }
 import ./src/water { Parcel, Quality, whole }
 
@@ -26,10 +27,14 @@ export fn Reservoir.silt_mg(self) -> Int { @lake.silt_mg() }
 // Returns the height of the surface, rounded up. There's water above every lower height.
 export fn Reservoir.surface_mm(self) -> Int { @lake.surface_mm() }
 
+// Says whether the water is layered, and warns when it could soon turn over.
+export fn Reservoir.layering(self) -> Layering { @lake.layering }
+
 // What happened in one step.
 pub data Report {
   budget: Budget,
   deliveries: List<Delivery>,  // One for each release.
+  overturned: Bool,  // The water had been layered, and became the same from top to bottom.
 }
 
 // A longer step is taken in parts, so that its length makes little difference to the result.
@@ -50,14 +55,19 @@ export fn Reservoir.step(edit self, conditions: Conditions) -> Report fails Refu
   conditions.check()
 
   var budget = Budget {}, drawn = List<Parcel?>.filled(conditions.releases.size, none)
+  var overturned = false
   for start in 0..conditions.seconds by longest_part_seconds {
     invariant opening(@lake, budget) == opening(old @lake, Budget {}) and is_stable(@lake.layers)
 
     seconds = min(conditions.seconds - start, longest_part_seconds)
+    was_layered = @lake.layering is not :mixed
     @lake.advance(conditions, seconds, edit budget, edit drawn)
+    if was_layered and @lake.layering is :mixed and not @lake.layers.is_empty() {
+      overturned = true
+    }
   }
 
-  Report { budget, deliveries: drawn.map(outflow.delivery_of) }
+  Report { budget, deliveries: drawn.map(outflow.delivery_of), overturned }
 }
 
 // One horizontal layer of well-mixed water.

@@ -272,3 +272,35 @@ test "a gate can drain river water that was still on its way" {
   budget = reservoir.step(releasing(1, [release(0, 100_000_000)])).budget
   expect budget.released_litres == stored - budget.evaporated_litres
 }
+
+// A day's mean weather, in a temperate place. Day 0 is the coldest.
+fn season(day: Int) -> Weather {
+  summer = -(F64(day) / 365.0 * 6.2832).cos()
+  Weather {
+    ..mild,
+    air_millidegrees: whole(12_000.0 + 9000.0 * summer),
+    humidity_percent: 75,
+    cloud_percent: 50,
+    sunlight_w_per_m2: whole(150.0 + 100.0 * summer),
+    wind_mm_per_s: 4000,
+  }
+}
+
+test "the autumn overturn comes once, with days of warning, and brings oxygen to the floor" {
+  var reservoir = filled(valley(), [band(18_000, 9.0, oxygen: 2), band(26_000, 18.0)], clay)
+  expect reservoir.layering() == :layered
+
+  var warned_days = 0, overturn_days = List<Int>()
+  for day in 240..330 {
+    if reservoir.layering() is :overturn_near { warned_days += 1 }
+    if reservoir.step(waiting(86_400, season(day))).overturned { overturn_days.push(day) }
+  }
+
+  expect overturn_days.size == 1 and 3 <= warned_days <= 40
+  expect reservoir.layering() == :mixed and reservoir.profile()[0].quality.oxygen_ug_per_l > 8000
+}
+
+test "draining the basin isn't an overturn" {
+  var reservoir = two_waters()
+  expect not reservoir.step(releasing(1, [release(0, 100_000_000)])).overturned
+}

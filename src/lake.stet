@@ -6,6 +6,7 @@ import ./heat
 import ./input { Input, Refusal }
 import ./mixing
 import ./outflow { Release, litres_of, silt_of }
+import ./overturn { Layering }
 import ./oxygen
 import ./plume { Plume, litres_in_plumes, silt_in_plumes }
 import ./river { Inflow }
@@ -59,6 +60,7 @@ pub data Lake {
   sediment: Sediment,
   layers: List<Parcel>,
   plumes: List<Plume> = [],
+  layering: Layering = :mixed,
 }
 
 pub fn Lake.new(setup: Setup) -> Lake fails Refusal {
@@ -71,6 +73,9 @@ pub fn Lake.new(setup: Setup) -> Lake fails Refusal {
   var lake = Lake { basin: Frozen.of(basin), sediment: setup.sediment, layers }
   stack.convect(edit lake.layers)
   stack.restack(edit lake.layers, lake.room())
+
+  // There's no history, so any layers at all count, however weak they are.
+  lake.layering = overturn.assess(:layered, lake.layers, lake.survey(), 0.0)
   lake
 }
 
@@ -153,6 +158,7 @@ pub fn Lake.advance(
   @settle(F64(seconds), edit budget)
   @warm_and_mix(conditions.weather, F64(seconds))
   stack.restack(edit @layers, @room())
+  @layering = overturn.assess(@layering, @layers, @survey(), conditions.weather.wind_m_per_s())
 }
 
 // Lets the silt fall, and the decay in it and in the bed use up oxygen.

@@ -1,0 +1,49 @@
+// Watches for a full overturn, which brings the deep water's silt and lack of oxygen up to every
+// gate.
+
+import ./mixing
+import ./stack { Slab }
+import ./water { Parcel, seconds_per_day }
+
+pub type Layering =
+  | mixed          // The water is much the same at every depth, or the basin is dry.
+  | layered        // The layers would stand up to two days of strong wind.
+  | overturn_near  // They wouldn't, so this is the warning.
+
+// These are differences in density between the top and the deep water, in µg/L. The gap between
+// them keeps a sunny afternoon in winter from counting as a season of layers.
+const layered_contrast = 100_000
+const mixed_contrast = 5000
+
+// The lowest twentieth of the water doesn't count, since a pool of mud can lie there all winter.
+const ignored_parts = 20
+
+// The warning assumes this wind, unless a stronger one is blowing.
+const strong_wind_m_per_s = 10.0
+const warning_seconds = 2.0 * seconds_per_day
+
+// Returns how the water is layered now, given how it was.
+pub fn assess(was: Layering, layers: [Parcel], slabs: [Slab], wind_m_per_s: F64) -> Layering {
+  top = layers.last() else return :mixed
+  deep = deep_layer(layers)
+  contrast = layers[deep].density() - top.density()
+  if contrast < if was is :mixed { layered_contrast } else { mixed_contrast } { return :mixed }
+
+  needed = mixing.lifting_costs(layers, slabs)[deep..].sum()
+  wind = max(wind_m_per_s, strong_wind_m_per_s)
+  available = mixing.wind_work(wind, slabs[slabs.size - 1].top_m2, warning_seconds)
+
+  // A warning is only lifted with some room to spare, so that it doesn't come and go each day.
+  margin = if was is :overturn_near { 1.5 } else { 1.0 }
+  if needed < available * margin { :overturn_near } else { :layered }
+}
+
+fn deep_layer(layers: [Parcel]) -> Size {
+  var litres_left = stack.total_litres(layers) / ignored_parts, at = 0
+  while litres_left >= layers[at].litres {
+    litres_left -= layers[at].litres
+    at += 1
+  }
+
+  at
+}

@@ -1,0 +1,35 @@
+import ./samples { contour, parcel, room_in }
+
+// Assesses 40 layers of a metre each, of which the top 10 are at one temperature and the rest at 8
+// °C.
+fn assessed(was: Layering, top_celsius: F64, wind_m_per_s: F64, floor_silt: Int = 0) -> Layering {
+  var layers = List.filled(30, parcel(1000, 8.0)) + List.filled(10, parcel(1000, top_celsius))
+  layers[0] = parcel(1000, 8.0, floor_silt)
+  assess(
+    was,
+    layers,
+    stack.survey(layers, room_in([contour(0, 1), contour(40_000, 1)])),
+    wind_m_per_s,
+  )
+}
+
+test assessed {
+  // Strong layers are only at risk in a storm.
+  :layered, 20.0, 3.0       => :layered
+  :layered, 20.0, 30.0      => :overturn_near
+
+  // Weak ones are at risk even in a calm.
+  :layered, 9.0, 0.0        => :overturn_near
+  :overturn_near, 8.0, 0.0  => :mixed
+
+  // Near a threshold, it stays as it was.
+  :mixed, 9.0, 0.0          => :mixed
+  :layered, 10.0, 0.0       => :layered
+  :overturn_near, 10.0, 0.0 => :overturn_near
+  :overturn_near, 12.0, 0.0 => :layered
+}
+
+test "a pool of mud on the floor doesn't hide an overturn" {
+  expect assessed(:layered, 9.0, 0.0, floor_silt: 9000) == :overturn_near
+  expect assessed(:overturn_near, 8.0, 0.0, floor_silt: 9000) == :mixed
+}
