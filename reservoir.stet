@@ -2,6 +2,7 @@
 //
 // Heights are in millimetres above the basin's deepest point, and lists go from the floor up.
 
+import ./src/advice { Advice, Request, is_honest }
 import ./src/budget { Budget }
 import ./src/input { Refusal }
 import ./src/lake { Conditions, Lake, Setup, opening }
@@ -129,6 +130,44 @@ export fn Reservoir.approaches(self) -> List<Approach> {
     silt_mg: plume.water.silt_mg,
     quality: plume.water.quality(),
   })
+}
+
+// Returns the water at a height on the dam, or none if that's under the floor, or at or above the
+// surface.
+export fn Reservoir.quality_at(self, height_mm: Int) -> Quality? {
+  claim (result is not none) == (0 <= height_mm < @surface_mm())
+
+  at = try @lake.layer_at(try Size.of(height_mm))
+  @lake.layers[at].quality()
+}
+
+// Suggests the clearest blend of gates that supplies the demand within the limits. If it finds
+// none, it suggests the nearest, and says what that misses. It goes by the water that's at each
+// gate now.
+export fn Reservoir.advise(self, request: Request) -> Advice fails Refusal {
+  claim if succeeds { result.draws.size == request.gates.size }
+
+  // A gate above the surface is never suggested, and none is asked for more than it can pass.
+  claim if succeeds {
+    every i, gate in request.gates {
+      0
+        <= result.draws[i].flow_l_per_s
+        <= if gate.height_mm < @surface_mm() { gate.capacity_l_per_s } else { 0 }
+    }
+  }
+
+  claim if succeeds and result.clearest_gate is some(best) {
+    request.gates[best].height_mm < @surface_mm()
+  }
+
+  // A blend that misses a limit says so, going by the water that's really at the gates.
+  claim if succeeds { is_honest(result, request.demand_l_per_s, request.limits) }
+  claim if succeeds {
+    every i, gate in request.gates { result.draws[i].quality == @quality_at(gate.height_mm) }
+  }
+
+  request.check()
+  advice.advise(request, request.gates.map(gate => @quality_at(gate.height_mm)))
 }
 
 // Returns a sentence that says what was refused, and why.

@@ -1,9 +1,11 @@
+import ./src/advice { Gate }
 import ./src/basin { Contour }
+import ./src/blend { Limits }
 import ./src/input { Input }
 import ./src/lake { Band, Sediment }
 import ./src/outflow { Release }
 import ./src/river { Inflow }
-import ./src/samples { band, inflow, mild, quality, tank, valley }
+import ./src/samples { band, drinkable, inflow, mild, quality, tank, valley }
 import ./src/weather { Weather }
 
 const inert = Sediment { settling_mm_per_day: 0, bed_oxygen_mg_per_m2_day: 0 }
@@ -303,4 +305,60 @@ test "the autumn overturn comes once, with days of warning, and brings oxygen to
 test "draining the basin isn't an overturn" {
   var reservoir = two_waters()
   expect not reservoir.step(releasing(1, [release(0, 100_000_000)])).overturned
+}
+
+fn gate(height_mm: Int, capacity_l_per_s: Int = 100) -> Gate {
+  Gate { height_mm, capacity_l_per_s }
+}
+
+fn asking(demand_l_per_s: Int, gates: [Gate]) -> Request {
+  Request { gates, demand_l_per_s, limits: drinkable }
+}
+
+test "the water at each height is that of the profile's layer there" {
+  var reservoir = summer_valley()
+  _ = reservoir.step(flooding(86_400, [inflow(200, 12.0, 300)]))
+  expect not reservoir.approaches().is_empty()
+  for layer in reservoir.profile() {
+    expect reservoir.quality_at(layer.bottom_mm) == layer.quality
+    expect reservoir.quality_at(layer.top_mm - 1) == layer.quality
+  }
+}
+
+test "only a working gate under the surface is suggested" {
+  gates = [gate(400_000), gate(8000), gate(1000), gate(6000, capacity_l_per_s: 0), gate(7999)]
+  advice = two_waters().advise(asking(105, gates))
+  expect advice.draws.map(draw => draw.flow_l_per_s) == [0, 0, 5, 0, 100]
+  expect advice.clearest_gate == 4 and advice.is_acceptable
+}
+
+test "a request with a bad number is refused" {
+  reservoir = two_waters()
+  expect reservoir.advise(asking(1, List.filled(65, gate(0)))) fails Refusal {
+    input: :gate_count,
+    ..,
+  }
+
+  expect reservoir.advise(asking(1, [gate(-1)])) fails Refusal { input: :gate_height_mm, .. }
+  expect reservoir.advise(asking(1, [gate(0, -1)])) fails Refusal {
+    input: :gate_capacity_l_per_s,
+    ..,
+  }
+
+  expect reservoir.advise(asking(-1, [])) fails Refusal { input: :demand_l_per_s, .. }
+}
+
+test "limits that make no sense are refused" {
+  (limits, input) = each(
+    (Limits { ..drinkable, max_silt_ug_per_l: -1 }, Input.max_silt_ug_per_l),
+    (Limits { ..drinkable, min_oxygen_ug_per_l: 30_001 }, Input.min_oxygen_ug_per_l),
+    (Limits { ..drinkable, min_millidegrees: -1 }, Input.min_millidegrees),
+    (Limits { ..drinkable, max_millidegrees: 3999 }, Input.max_millidegrees),
+  )
+  _ = two_waters().advise(Request { ..asking(1, []), limits }) catch refusal {
+    expect refusal.input == input
+    return
+  }
+
+  panic("the limits were accepted")
 }

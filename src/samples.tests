@@ -1,6 +1,7 @@
 // Water and basins for the tests, in everyday units.
 
 import ./basin { Basin, Contour }
+import ./blend { Limits }
 import ./lake { Band }
 import ./river { Inflow }
 import ./room { Room }
@@ -56,4 +57,11 @@ pub fn inflow(m3_per_s: Int, celsius: F64, silt: Int, distance_m: Int = 20_000) 
     distance_m,
     width_m: 300,
   }
+}
+
+pub const drinkable = Limits {
+  max_silt_ug_per_l: 10_000,
+  min_oxygen_ug_per_l: 5000,
+  min_millidegrees: 4000,
+  max_millidegrees: 20_000,
 }

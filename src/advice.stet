@@ -1,0 +1,195 @@
+// Suggests which gates to draw from, and says plainly what that would deliver. The verdict is
+// worked out afresh from the flows, in whole numbers, so it doesn't depend on how good the search
+// was.
+
+import ./blend { Limits, Source }
+import ./input { Input, Refusal }
+import ./water { Quality }
+
+// An intake in the dam. Give one that's out of service no capacity.
+pub data Gate { height_mm: Int, capacity_l_per_s: Int }
+
+// What the operator wants to deliver, and the gates to choose from.
+pub data Request { gates: [Gate], demand_l_per_s: Int, limits: Limits }
+
+pub fn Request.check(self) fails Refusal {
+  Input.gate_count.check(@gates.size)
+  for i, gate in @gates {
+    Input.gate_height_mm.check(gate.height_mm, i)
+    Input.gate_capacity_l_per_s.check(gate.capacity_l_per_s, i)
+  }
+
+  Input.demand_l_per_s.check(@demand_l_per_s)
+  Input.max_silt_ug_per_l.check(@limits.max_silt_ug_per_l)
+  Input.min_oxygen_ug_per_l.check(@limits.min_oxygen_ug_per_l)
+  Input.min_millidegrees.check(@limits.min_millidegrees)
+  Input.max_millidegrees.check_from(@limits.max_millidegrees, @limits.min_millidegrees, 0)
+}
+
+// The flow that's suggested for one gate, and the water that's at it. A dry gate has none.
+pub data Draw { flow_l_per_s: Int, quality: Quality? }
+
+// The ways in which a blend isn't what was asked for.
+pub data Misses {
+  too_little_water: Bool,
+  too_muddy: Bool,
+  too_little_oxygen: Bool,
+  too_cold: Bool,
+  too_warm: Bool,
+}
+
+// A suggested blend of gates.
+pub data Advice {
+  is_acceptable: Bool,  // It has none of the misses.
+  misses: Misses,
+  draws: List<Draw>,  // One for each gate.
+  flow_l_per_s: Int,
+  quality: Quality?,     // Of the blend, if anything flows.
+  clearest_gate: Size?,  // The working gate under water that has the least silt, if there is one.
+}
+
+pub spec fn flow_in(draws: [Draw]) -> Int { draws.sum(draw => draw.flow_l_per_s) }
+
+pub spec fn silt_in(draws: [Draw]) -> Int {
+  draws.sum(draw => draw.flow_l_per_s * (draw.quality?.silt_ug_per_l else 0))
+}
+
+pub spec fn oxygen_in(draws: [Draw]) -> Int {
+  draws.sum(draw => draw.flow_l_per_s * (draw.quality?.oxygen_ug_per_l else 0))
+}
+
+pub spec fn warmth_in(draws: [Draw]) -> Int {
+  draws.sum(draw => draw.flow_l_per_s * (draw.quality?.millidegrees else 0))
+}
+
+// Each miss is reported exactly when the draws, mixed together, have it.
+pub spec fn is_honest(advice: Advice, demand: Int, limits: Limits) -> Bool {
+  (draws, misses, flow) = (advice.draws, advice.misses, flow_in(advice.draws))
+  advice.flow_l_per_s == flow
+    and misses.too_little_water == (flow < demand)
+    and misses.too_muddy == (silt_in(draws) > limits.max_silt_ug_per_l * flow)
+    and misses.too_little_oxygen == (oxygen_in(draws) < limits.min_oxygen_ug_per_l * flow)
+    and misses.too_cold == (warmth_in(draws) < limits.min_millidegrees * flow)
+    and misses.too_warm == (warmth_in(draws) > limits.max_millidegrees * flow)
+    and advice.is_acceptable
+      == not (misses.too_little_water
+        or misses.too_muddy
+        or misses.too_little_oxygen
+        or misses.too_cold
+        or misses.too_warm)
+}
+
+// `waters` has the water at each gate, or none if it's dry. The request has to have been checked.
+pub fn advise(request: Request, waters: [Quality?]) -> Advice {
+  require waters.size == request.gates.size
+  claim is_honest(result, request.demand_l_per_s, request.limits)
+  claim result.draws.size == waters.size
+  claim every i, draw in result.draws {
+    draw.quality == waters[i] and 0 <= draw.flow_l_per_s <= usable(request.gates[i], waters[i])
+  }
+
+  // It's short of the demand only if every usable gate is wide open.
+  claim result.flow_l_per_s <= request.demand_l_per_s
+  claim if result.misses.too_little_water {
+    every i, draw in result.draws { draw.flow_l_per_s == usable(request.gates[i], waters[i]) }
+  }
+
+  claim is_clearest(result.clearest_gate, request.gates, waters)
+
+  sources = List.filled_by(waters.size, i => source_of(request.gates[i], waters[i]))
+  flows = if sources.sum(source => source.capacity) < request.demand_l_per_s {
+    sources.map(source => Int(source.capacity))
+  } else {
+    blend.search(sources, request.demand_l_per_s)
+  }
+
+  draws = List.filled_by(waters.size, i => Draw { flow_l_per_s: flows[i], quality: waters[i] })
+  judge(draws, request, clearest_source(sources))
+}
+
+pub spec fn usable(gate: Gate, water: Quality?) -> Int {
+  if water is none { 0 } else { gate.capacity_l_per_s }
+}
+
+fn source_of(gate: Gate, water: Quality?) -> Source {
+  quality = water else return Source {
+    capacity: 0,
+    quality: Quality { millidegrees: 0, silt_ug_per_l: 0, oxygen_ug_per_l: 0 },
+  }
+
+  Source { capacity: gate.capacity_l_per_s, quality }
+}
+
+pub spec fn is_clearest(choice: Size?, gates: [Gate], waters: [Quality?]) -> Bool {
+  best = choice else return every i in 0..gates.size { usable(gates[i], waters[i]) == 0 }
+  best < gates.size and usable(gates[best], waters[best]) > 0 and every i in 0..gates.size {
+    usable(gates[i], waters[i]) == 0
+      or (waters[best]?.silt_ug_per_l else 0) <= (waters[i]?.silt_ug_per_l else 0)
+  }
+}
+
+fn clearest_source(sources: [Source]) -> Size? {
+  claim if result is some(best) { best < sources.size and sources[best].capacity > 0 }
+  claim every source in sources {
+    source.capacity == 0
+      or (result is some(best)
+        and sources[best].quality.silt_ug_per_l <= source.quality.silt_ug_per_l)
+  }
+
+  best = try sources.find_min_by(source => (source.capacity == 0, source.quality.silt_ug_per_l))
+  if sources[best].capacity > 0 { best } else { none }
+}
+
+fn judge(take draws: List<Draw>, request: Request, clearest_gate: Size?) -> Advice {
+  claim is_honest(result, request.demand_l_per_s, request.limits)
+  claim result.draws == old draws and result.clearest_gate == clearest_gate
+
+  var flow = 0, silt = 0, oxygen = 0, warmth = 0
+  for i, draw in draws {
+    invariant flow == flow_in(draws[..i]) and silt == silt_in(draws[..i])
+    invariant oxygen == oxygen_in(draws[..i]) and warmth == warmth_in(draws[..i])
+
+    flow += draw.flow_l_per_s
+    water = draw.quality else continue
+    silt += draw.flow_l_per_s * water.silt_ug_per_l
+    oxygen += draw.flow_l_per_s * water.oxygen_ug_per_l
+    warmth += draw.flow_l_per_s * water.millidegrees
+  }
+
+  limits = request.limits
+  misses = Misses {
+    too_little_water: flow < request.demand_l_per_s,
+    too_muddy: silt > limits.max_silt_ug_per_l * flow,
+    too_little_oxygen: oxygen < limits.min_oxygen_ug_per_l * flow,
+    too_cold: warmth < limits.min_millidegrees * flow,
+    too_warm: warmth > limits.max_millidegrees * flow,
+  }
+
+  // Each is rounded so that a blend which misses a limit never appears to be at it.
+  quality: Quality? = if flow == 0 {
+    none
+  } else {
+    Quality {
+      millidegrees: if misses.too_warm { warmth.ceil_div(flow) } else { warmth / flow },
+      silt_ug_per_l: silt.ceil_div(flow),
+      oxygen_ug_per_l: oxygen / flow,
+    }
+  }
+
+  Advice {
+    is_acceptable: misses == no_misses,
+    misses,
+    draws,
+    flow_l_per_s: flow,
+    quality,
+    clearest_gate,
+  }
+}
+
+const no_misses = Misses {
+  too_little_water: false,
+  too_muddy: false,
+  too_little_oxygen: false,
+  too_cold: false,
+  too_warm: false,
+}
