@@ -100,7 +100,7 @@ pub fn advise(request: Request, waters: [Quality?]) -> Advice {
   flows = if sources.sum(source => source.capacity) < request.demand_l_per_s {
     sources.map(source => Int(source.capacity))
   } else {
-    blend.search(sources, request.demand_l_per_s)
+    blend.search(sources, request.demand_l_per_s, request.limits)
   }
 
   draws = List.filled_by(waters.size, i => Draw { flow_l_per_s: flows[i], quality: waters[i] })

@@ -1,5 +1,6 @@
 // Searches for the clearest blend of gates.
 
+import ./simplex { Constraint }
 import ./water { Quality }
 
 // What the blended water has to be like. A blend that's exactly at a limit meets it.
@@ -22,12 +23,142 @@ pub spec fn is_allotment(flows: [Int], sources: [Source], total: Int) -> Bool {
     and every i in 0..flows.size { 0 <= flows[i] <= sources[i].capacity }
 }
 
-// Returns a flow for each source.
-pub fn search(sources: [Source], total: Size) -> List<Int> {
+// One of the limits, as what each source's water is over it by. A blend meets the limit if these,
+// weighed by its flows, add up to 0 or less.
+type Rule { excesses: List<Int> }
+
+// The rules are in order of importance. If they can't all be met, a later one gives way.
+fn rules_for(sources: [Source], limits: Limits) -> [Rule; 4] {
+  waters = sources.map(source => source.quality)
+  [
+    Rule { excesses: waters.map(water => water.silt_ug_per_l - limits.max_silt_ug_per_l) },
+    Rule { excesses: waters.map(water => limits.min_oxygen_ug_per_l - water.oxygen_ug_per_l) },
+    Rule { excesses: waters.map(water => limits.min_millidegrees - water.millidegrees) },
+    Rule { excesses: waters.map(water => water.millidegrees - limits.max_millidegrees) },
+  ]
+}
+
+// How far a blend misses the limits on silt, oxygen and temperature, and then how muddy it is. A
+// lower score is better.
+type Score = (Int, Int, Int, Int)
+
+fn score(flows: [Int], rules: [Rule; 4]) -> Score {
+  var totals = [0; 4]
+  for r, rule in rules {
+    for i, flow in flows { totals[r] += flow * rule.excesses[i] }
+  }
+
+  [silt, oxygen, cold, warm] = totals
+  (max(silt, 0), max(oxygen, 0), max(cold, 0) + max(warm, 0), silt)
+}
+
+// The best blend often sits right on a limit, and rounding it to whole L/s can tip it over. So it's
+// also sought inside the limits, by what moving this many L/s between sources could change.
+const margins = [0.0, 0.25, 2.0]
+
+// Returns a flow for each source, which together have about the lowest score that there is.
+pub fn search(sources: [Source], total: Size, limits: Limits) -> List<Int> {
   proved require total <= total_capacity(sources)
   claim is_allotment(result, sources, total)
 
-  allot(clearest_first(sources, total), sources, total)
+  rules = rules_for(sources, limits)
+  var best = allot(clearest_first(sources, total), sources, total)
+
+  // No blend is clearer than that one, so only the other limits can be a reason to look further.
+  if score(best, rules) is (_, 0, 0, _) { return best }
+
+  for margin in margins {
+    invariant is_allotment(best, sources, total)
+
+    var flows = allot(solve(sources, total, rules, margin), sources, total)
+    polish(edit flows, sources, rules)
+    if score(flows, rules) < score(best, rules) { best = flows }
+  }
+
+  best
+}
+
+// Finds the best flows that needn't be whole. The unknowns are each source's share of the total,
+// and then how far each rule is missed.
+fn solve(sources: [Source], total: Int, rules: [Rule; 4], margin: F64) -> List<F64> {
+  count = sources.size + rules.size
+  no_misses = List.filled(rules.size, 0.0)
+
+  // The shares add up to 1 at most, and the first goal is to get them there.
+  var constraints: List<Constraint> = [
+    Constraint { weights: List.filled(sources.size, 1.0) + no_misses, most: 1.0 },
+  ]
+  var goals: List<List<F64>> = [List.filled(sources.size, -1.0) + no_misses]
+  for i, source in sources {
+    constraints.push(Constraint {
+      weights: only(i, count),
+      most: F64(source.capacity) / F64(total),
+    })
+  }
+
+  for r, rule in rules {
+    var weights = rule.weights(sources, margin / F64(total)) + no_misses
+    weights[sources.size + r] = -1.0
+    constraints.push(Constraint { weights, most: 0.0 })
+    goals.push(only(sources.size + r, count))
+  }
+
+  goals.push(rules[0].weights(sources, 0.0) + no_misses)
+  simplex.minimize(count, goals, constraints)[..sources.size].map(share => share * F64(total))
+}
+
+// Returns weights that pick out one unknown.
+fn only(unknown: Int, count: Size) -> List<F64> {
+  List.filled_by(count, i => if i == unknown { 1.0 } else { 0.0 })
+}
+
+// Returns the excesses scaled to about 1, and made stricter by a share of their spread.
+fn Rule.weights(self, sources: [Source], tightening: F64) -> List<F64> {
+  var lowest = 0, highest = 0
+  for i, excess in @excesses {
+    if sources[i].capacity > 0 {
+      (lowest, highest) = (min(lowest, excess), max(highest, excess))
+    }
+  }
+
+  // If every source meets the rule, or none does, rounding can't tip a blend over it.
+  margin = if lowest < 0 < highest { tightening } else { 0.0 }
+  spread = F64(max(highest - lowest, 1))
+  List.filled_by(sources.size, i => if sources[i].capacity > 0 {
+    F64(@excesses[i]) / spread + margin
+  } else {
+    0.0
+  })
+}
+
+// This only has to take back what rounding and the margins cost, which is a few L/s.
+const polishing_rounds = 8
+
+// Moves 1 L/s at a time from one source to another, wherever that improves the score.
+fn polish(edit flows: List<Int>, sources: [Source], rules: [Rule; 4]) {
+  proved require is_allotment(flows, sources, flows.sum())
+  claim is_allotment(flows, sources, (old flows).sum())
+
+  var best = score(flows, rules)
+  for _ in 0..polishing_rounds {
+    invariant is_allotment(flows, sources, (old flows).sum())
+
+    at_start = best
+    for pair in 0..flows.size * flows.size {
+      invariant is_allotment(flows, sources, (old flows).sum())
+
+      (from, to) = (pair / flows.size, pair % flows.size)
+      if from == to or flows[from] == 0 or flows[to] == sources[to].capacity { continue }
+
+      var moved = copy flows
+      moved[from] -= 1
+      moved[to] += 1
+      new_score = score(moved, rules)
+      if new_score < best { (flows, best) = (moved, new_score) }
+    }
+
+    if best == at_start { return }
+  }
 }
 
 fn clearest_first(sources: [Source], total: Int) -> List<F64> {
