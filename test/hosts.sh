@@ -10,3 +10,10 @@ compile() {
 
 compile test_reservoir
 dist/test_reservoir
+
+# The trainer's year has to show the flood coming, and warn of the overturn before it happens.
+compile trainer
+dist/trainer > dist/year.txt
+grep -q 'Mud is on its way' dist/year.txt
+test "$(grep -c 'has overturned' dist/year.txt)" = 1
+sed -n '/Mud is on its way/,/has overturned/p' dist/year.txt | grep -q 'could overturn'

@@ -61,8 +61,65 @@ static void test_bad_setup_is_explained(void) {
   reservoir_drop_Text(&text);
 }
 
+static const reservoir_Weather overcast = {.air_millidegrees = 15000, .humidity_percent = 80, .cloud_percent = 100};
+
+static void test_step_balances(void) {
+  reservoir_Reservoir tank = new_tank();
+  reservoir_Inflow river = {.flow_l_per_s = 90, .quality = {12000, 400000, 9000}, .distance_m = 100, .width_m = 5};
+  reservoir_Release release = {.height_mm = 1000, .flow_l_per_s = 40};
+  reservoir_Conditions day = {.seconds = 86400, .weather = overcast, .inflows = {&river, 1}, .releases = {&release, 1}};
+  reservoir_ReportOrRefusal report = reservoir_Reservoir_step(&tank, &day);
+  EXPECT(report.kind == reservoir_ReportOrRefusal_ok);
+
+  reservoir_Budget budget = report.ok.budget;
+  EXPECT(budget.river_litres == 90 * 86400 && budget.spilled_litres > 0);
+  EXPECT(report.ok.deliveries.size == 1 && report.ok.deliveries.data[0].litres == 40 * 86400);
+  EXPECT(reservoir_Reservoir_litres(&tank) ==
+         8000000 + budget.river_litres - budget.evaporated_litres - budget.released_litres - budget.spilled_litres);
+  EXPECT(reservoir_Reservoir_silt_mg(&tank) ==
+         368000000 + budget.river_silt_mg - budget.released_silt_mg - budget.spilled_silt_mg - budget.settled_silt_mg);
+  expect_sound_profile(&tank);
+  reservoir_drop_Report(&report.ok);
+  reservoir_drop_Reservoir(&tank);
+}
+
+static void test_bad_step_is_survived(void) {
+  reservoir_Reservoir tank = new_tank();
+  reservoir_Release releases[] = {{.height_mm = 0, .flow_l_per_s = 40}, {.height_mm = 0, .flow_l_per_s = INT64_MAX}};
+  reservoir_Conditions minute = {.seconds = 60, .weather = overcast, .releases = {releases, COUNT(releases)}};
+  reservoir_ReportOrRefusal report = reservoir_Reservoir_step(&tank, &minute);
+  EXPECT(report.kind == reservoir_ReportOrRefusal_failed);
+  EXPECT(report.failed.input == reservoir_Input_release_flow_l_per_s && report.failed.index == 1);
+  EXPECT(reservoir_Reservoir_litres(&tank) == 8000000);
+  reservoir_drop_Reservoir(&tank);
+}
+
+static void test_advice(void) {
+  reservoir_Reservoir tank = new_tank();
+  const reservoir_Gate gates[] = {{1000, 500}, {6000, 500}, {9000, 500}};
+  reservoir_Request request = {
+    .gates = {gates, COUNT(gates)},
+    .demand_l_per_s = 440,
+    .limits = {.max_silt_ug_per_l = 10000, .min_oxygen_ug_per_l = 5000, .min_millidegrees = 0, .max_millidegrees = 15000},
+  };
+  reservoir_AdviceOrRefusal advice = reservoir_Reservoir_advise(&tank, &request);
+  EXPECT(advice.kind == reservoir_AdviceOrRefusal_ok);
+
+  // It adds all the cold water that the silt limit allows, which isn't enough. The top gate is dry.
+  const reservoir_Draw *draws = advice.ok.draws.data;
+  EXPECT(draws[0].flow_l_per_s == 40 && draws[1].flow_l_per_s == 400);
+  EXPECT(draws[2].flow_l_per_s == 0 && !draws[2].quality.is_some);
+  EXPECT(!advice.ok.is_acceptable && advice.ok.misses.too_warm && !advice.ok.misses.too_muddy);
+  EXPECT(advice.ok.clearest_gate.is_some && advice.ok.clearest_gate.value == 1);
+  reservoir_drop_Advice(&advice.ok);
+  reservoir_drop_Reservoir(&tank);
+}
+
 int main(void) {
   test_new_reservoir();
   test_bad_setup_is_explained();
+  test_step_balances();
+  test_bad_step_is_survived();
+  test_advice();
   puts("The C tests passed.");
 }
