@@ -362,3 +362,33 @@ test "limits that make no sense are refused" {
 
   panic("the limits were accepted")
 }
+
+fn Reservoir.top(self) -> Quality {
+  @quality_at(@surface_mm() - 1) else panic("the basin is dry")
+}
+
+test "a film of drizzle doesn't keep the lake from cooling" {
+  frost = Weather { ..mild, air_millidegrees: 0, wind_mm_per_s: 3000 }
+  var dry = summer_valley(), drizzly = summer_valley()
+  _ = dry.step(waiting(86_400, frost))
+  _ = drizzly.step(waiting(86_400, Weather { ..frost, rain_um_per_hour: 10 }))
+  expect dry.top().millidegrees < 17_000
+  expect (drizzly.top().millidegrees - dry.top().millidegrees).abs() < 20
+}
+
+test "short steps give much the same lake as long ones" {
+  weather = Weather { ..dry_wind, sunlight_w_per_m2: 250, rain_um_per_hour: 200 }
+  inflows = [inflow(100, 12.0, 300, distance_m: 3000)]
+  lakes = [86_400, 120].map(seconds => {
+    var reservoir = filled(valley(), [band(14_000, 8.0), band(20_000, 18.0)], clay)
+    conditions = Conditions { seconds, weather, inflows, releases: [release(5000, 3000)] }
+    for _ in 0..86_400 / seconds { _ = reservoir.step(conditions) }
+    reservoir
+  })
+
+  (long, short) = (lakes[0], lakes[1])
+  expect (long.surface_mm() - short.surface_mm()).abs() <= 1
+  expect (long.top().millidegrees - short.top().millidegrees).abs() < 100
+  expect (long.silt_mg() - short.silt_mg()).abs() < long.silt_mg() / 50
+  expect (long.muddiest_layer().bottom_mm - short.muddiest_layer().bottom_mm).abs() <= 1000
+}

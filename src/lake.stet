@@ -155,6 +155,9 @@ pub fn Lake.advance(
   }
 
   @spill(edit budget)
+
+  // A film of rain or river water that was left on top would shield the lake from the weather.
+  stack.merge_thin_layers(edit @layers, @room())
   @settle(F64(seconds), edit budget)
   @warm_and_mix(conditions.weather, F64(seconds))
   stack.restack(edit @layers, @room())

@@ -126,7 +126,7 @@ fn sort_by_density(edit layers: List<Parcel>) {
   layers.sort_with((a, b) => a.density() > b.density())
 }
 
-fn merge_thin_layers(edit layers: List<Parcel>, room: Room) {
+pub fn merge_thin_layers(edit layers: List<Parcel>, room: Room) {
   claim hold_the_same(layers, old layers)
 
   var at = 0, beneath = 0
