@@ -31,6 +31,12 @@ test "bands that are upside down mix" {
   expect reservoir.profile().map(layer => layer.quality) == List.filled(4, quality(15.0))
 }
 
+test "very thin bands are gathered into layers" {
+  reservoir = filled(tank(), List.filled_by(1000, i => band(i + 1, 10.0 + F64(i / 250))))
+  expect reservoir.profile().map(layer => (layer.top_mm, layer.quality.millidegrees))
+    == [(250, 10_000), (500, 11_000), (750, 12_000), (1000, 13_000)]
+}
+
 test "a basin may start dry" {
   reservoir = filled(valley(), [])
   expect reservoir.surface_mm() == 0 and reservoir.profile().is_empty()

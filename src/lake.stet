@@ -79,14 +79,23 @@ pub fn Lake.new(setup: Setup) -> Lake fails Refusal {
   lake
 }
 
+// A run of very thin bands becomes one layer here, which is far quicker than merging them later.
 fn fill(basin: Basin, bands: [Band]) -> List<Parcel> fails Refusal {
-  var layers = List<Parcel>(), bottom_mm = 0
+  var layers = List<Parcel>(), band_bottom_mm = 0, layer_bottom_mm = 0
   for i, band in bands {
-    Input.band_top_mm.check_between(band.top_mm, bottom_mm + 1, basin.crest_mm, i)
+    Input.band_top_mm.check_between(band.top_mm, band_bottom_mm + 1, basin.crest_mm, i)
     band.quality.check(i)
-    litres = basin.litres_below(band.top_mm) - basin.litres_below(bottom_mm)
-    if litres > 0 { layers.push(Parcel(litres, band.quality)) }
-    bottom_mm = band.top_mm
+    litres = basin.litres_below(band.top_mm) - basin.litres_below(band_bottom_mm)
+    if litres > 0 {
+      layers.push(Parcel(litres, band.quality))
+      if layers.size > 1 and band.top_mm - layer_bottom_mm <= stack.min_thickness_mm {
+        stack.merge_with_next(edit layers, layers.size - 2)
+      } else {
+        layer_bottom_mm = band_bottom_mm
+      }
+    }
+
+    band_bottom_mm = band.top_mm
   }
 
   layers

@@ -11,6 +11,9 @@ compile() {
 compile test_reservoir
 dist/test_reservoir
 
+compile largest
+dist/largest
+
 # The trainer's year has to show the flood coming, and warn of the overturn before it happens.
 compile trainer
 dist/trainer > dist/year.txt

@@ -1,0 +1,57 @@
+// Runs the largest inputs that the library accepts: the deepest and fullest basin with a contour and
+// a band for every millimetre, the greatest and muddiest flood, and the most gates.
+#include <stdio.h>
+#include <stdlib.h>
+#include "reservoir.h"
+
+enum { DEPTH_MM = 400000, GATES = 64, RIVERS = 20, MOST_L_PER_S = 100000000, MOST_SILT = 100000000 };
+
+static void expect(bool is_true, const char *what) {
+  if (is_true) return;
+  fprintf(stderr, "FAILED: %s\n", what);
+  exit(1);
+}
+
+static reservoir_Contour contours[DEPTH_MM + 1];
+static reservoir_Band bands[DEPTH_MM];
+
+static reservoir_Reservoir fill(void) {
+  for (int64_t mm = 0; mm <= DEPTH_MM; mm++) contours[mm] = (reservoir_Contour){mm, mm * 1000};
+  for (int64_t mm = 0; mm < DEPTH_MM; mm++) {
+    bands[mm] = (reservoir_Band){mm + 1, {4000 + mm * mm / 5000000, MOST_SILT - mm, mm * 37 % 12000}};
+  }
+  reservoir_Setup setup = {{contours, DEPTH_MM + 1}, {bands, DEPTH_MM}, {300, 1000}};
+  reservoir_ReservoirOrRefusal made = reservoir_Reservoir_new(&setup);
+  expect(made.kind == reservoir_ReservoirOrRefusal_ok, "the basin is accepted");
+  expect(reservoir_Reservoir_litres(&made.ok) == 80000000000000, "it holds 80 cubic kilometres");
+  return made.ok;
+}
+
+static void advise(const reservoir_Reservoir *reservoir) {
+  reservoir_Gate gates[GATES];
+  for (int i = 0; i < GATES; i++) gates[i] = (reservoir_Gate){i * (DEPTH_MM / GATES), MOST_L_PER_S / 20};
+  reservoir_Request request = {{gates, GATES}, MOST_L_PER_S, {MOST_SILT, 5000, 9000, 9100}};
+  reservoir_AdviceOrRefusal advice = reservoir_Reservoir_advise(reservoir, &request);
+  expect(advice.kind == reservoir_AdviceOrRefusal_ok && advice.ok.is_acceptable, "a blend is found");
+  reservoir_drop_Advice(&advice.ok);
+}
+
+static void flood_for_a_day(reservoir_Reservoir *reservoir) {
+  reservoir_Inflow rivers[RIVERS];
+  reservoir_Release releases[GATES];
+  for (int i = 0; i < RIVERS; i++) rivers[i] = (reservoir_Inflow){MOST_L_PER_S / RIVERS, {i * 2000, MOST_SILT, 9000}, 1000000, 1000};
+  for (int i = 0; i < GATES; i++) releases[i] = (reservoir_Release){i * (DEPTH_MM / GATES), MOST_L_PER_S / 100};
+  reservoir_Conditions day = {86400, {20000, 50, 50, 2000, 100000, 300000}, {rivers, RIVERS}, {releases, GATES}};
+  reservoir_ReportOrRefusal report = reservoir_Reservoir_step(reservoir, &day);
+  expect(report.kind == reservoir_ReportOrRefusal_ok, "the flood is accepted");
+  expect(reservoir_Reservoir_surface_mm(reservoir) == DEPTH_MM, "the basin stays full");
+  reservoir_drop_Report(&report.ok);
+}
+
+int main(void) {
+  reservoir_Reservoir reservoir = fill();
+  advise(&reservoir);
+  for (int day = 0; day < 3; day++) flood_for_a_day(&reservoir);
+  reservoir_drop_Reservoir(&reservoir);
+  puts("The largest inputs passed.");
+}
