@@ -2,7 +2,7 @@
 //
 // Heights are in millimetres above the basin's deepest point, and lists go from the floor up.
 
-import ./src/advice { Advice, Request, is_honest }
+import ./src/advice { Advice, Request, is_clearest, is_honest, usable }
 import ./src/budget { Budget }
 import ./src/input { Refusal }
 import ./src/lake { Conditions, Lake, Setup, opening }
@@ -164,6 +164,16 @@ export fn Reservoir.advise(self, request: Request) -> Advice fails Refusal {
   claim if succeeds { is_honest(result, request.demand_l_per_s, request.limits) }
   claim if succeeds {
     every i, gate in request.gates { result.draws[i].quality == @quality_at(gate.height_mm) }
+  }
+
+  // It falls short only with every usable gate wide open, and the gate that it calls clearest is.
+  claim if succeeds { result.flow_l_per_s <= request.demand_l_per_s }
+  claim if succeeds and result.misses.too_little_water {
+    every i, draw in result.draws { draw.flow_l_per_s == usable(request.gates[i], draw.quality) }
+  }
+
+  claim if succeeds {
+    is_clearest(result.clearest_gate, request.gates, result.draws.map(draw => draw.quality))
   }
 
   request.check()
