@@ -1,9 +1,10 @@
-import ./samples { mild, parcel, room_in, tank, valley }
+import ./basin { Basin }
+import ./samples { all_of, mild, parcel, tank, valley }
 import ./stack
 
 fn after(seconds: F64, weather: Weather, start: [Parcel]) -> List<F64> {
   var layers = copy start
-  exchange(edit layers, stack.survey(start, room_in(tank())), weather, seconds)
+  exchange(edit layers, stack.survey(start, all_of(Basin(tank()))), weather, seconds)
   layers.map(layer => layer.celsius)
 }
 
@@ -25,7 +26,7 @@ test "sunlight warms the top most, and mud keeps it from the depths" {
 }
 
 test "all the sunlight that isn't reflected ends up in the water" {
-  room = room_in(valley())
+  room = all_of(Basin(valley()))
   var dark: List<Parcel> = [parcel(room.litres_below(10_000), 15.0)]
   stack.restack(edit dark, room)
   var lit = copy dark

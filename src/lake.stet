@@ -56,7 +56,7 @@ pub fn Conditions.check(self) fails Refusal {
 }
 
 pub data Lake {
-  basin: Frozen<Basin>,
+  basin: Basin,
   sediment: Sediment,
   layers: List<Parcel>,
   plumes: List<Plume> = [],
@@ -70,9 +70,9 @@ pub fn Lake.new(setup: Setup) -> Lake fails Refusal {
   Input.bed_oxygen_mg_per_m2_day.check(setup.sediment.bed_oxygen_mg_per_m2_day)
   basin = Basin(setup.contours)
   layers = fill(basin, setup.bands)
-  var lake = Lake { basin: Frozen.of(basin), sediment: setup.sediment, layers }
+  var lake = Lake { basin, sediment: setup.sediment, layers }
   stack.convect(edit lake.layers)
-  stack.restack(edit lake.layers, lake.room())
+  stack.restack(edit lake.layers, room_for(lake.basin, lake.layers, []))
 
   // There's no history, so any layers at all count, however weak they are.
   lake.layering = overturn.assess(:layered, lake.layers, lake.survey(), 0.0)
@@ -105,10 +105,15 @@ pub fn Lake.litres(self) -> Int { stack.total_litres(@layers) + plume.total_litr
 pub fn Lake.silt_mg(self) -> Int { stack.total_silt(@layers) + plume.total_silt(@plumes) }
 pub fn Lake.surface_mm(self) -> Int { @basin.height_of(@litres()) }
 
-pub fn Lake.room(self) -> Room {
-  Room { basin: @basin, stacked: stack.total_litres(@layers), stored: @litres() }
+// This takes the lake's parts, so that the layers can be edited while the room is in use.
+fn room_for(basin: Basin, layers: [Parcel], plumes: [Plume]) -> Room {
+  from basin
+
+  stacked = stack.total_litres(layers)
+  Room { basin, stacked, stored: stacked + plume.total_litres(plumes) }
 }
 
+fn Lake.room(self) -> Room { room_for(@basin, @layers, @plumes) }
 pub fn Lake.survey(self) -> List<Slab> { stack.survey(@layers, @room()) }
 
 // Returns the position of the layer that's at a height, or none if that isn't under water.
@@ -166,10 +171,10 @@ pub fn Lake.advance(
   @spill(edit budget)
 
   // A film of rain or river water that was left on top would shield the lake from the weather.
-  stack.merge_thin_layers(edit @layers, @room())
+  stack.merge_thin_layers(edit @layers, room_for(@basin, @layers, @plumes))
   @settle(F64(seconds), edit budget)
   @warm_and_mix(conditions.weather, F64(seconds))
-  stack.restack(edit @layers, @room())
+  stack.restack(edit @layers, room_for(@basin, @layers, @plumes))
   @layering = overturn.assess(@layering, @layers, @survey(), conditions.weather.wind_m_per_s())
 }
 

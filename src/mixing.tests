@@ -1,7 +1,8 @@
-import ./samples { parcel, room_in, tank }
+import ./basin { Basin }
+import ./samples { all_of, parcel, tank }
 import ./stack
 
-fn slabs_of(layers: [Parcel]) -> List<Slab> { stack.survey(layers, room_in(tank())) }
+fn slabs_of(layers: [Parcel]) -> List<Slab> { stack.survey(layers, all_of(Basin(tank()))) }
 
 // A metre of each, in the tank.
 fn cold_and_warm() -> List<Parcel> { [parcel(1_000_000, 10.0, silt: 40), parcel(1_000_000, 20.0)] }

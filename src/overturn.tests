@@ -1,4 +1,5 @@
-import ./samples { contour, parcel, room_in }
+import ./basin { Basin }
+import ./samples { all_of, contour, parcel }
 
 // Assesses 40 layers of a metre each, of which the top 10 are at one temperature and the rest at 8
 // °C.
@@ -8,7 +9,7 @@ fn assessed(was: Layering, top_celsius: F64, wind_m_per_s: F64, floor_silt: Int 
   assess(
     was,
     layers,
-    stack.survey(layers, room_in([contour(0, 1), contour(40_000, 1)])),
+    stack.survey(layers, all_of(Basin([contour(0, 1), contour(40_000, 1)]))),
     wind_m_per_s,
   )
 }

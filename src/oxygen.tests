@@ -1,10 +1,11 @@
-import ./samples { parcel, room_in, tank }
+import ./basin { Basin }
+import ./samples { all_of, parcel, tank }
 import ./stack
 
 // Returns the mg/L that each of two layers in the tank uses in a day, by the first minute's rate.
 fn daily_use(celsius: F64, silt: Int, bed_demand: F64) -> List<F64> {
   var layers = List.filled(2, parcel(1_000_000, celsius, silt, oxygen: 10))
-  consume(edit layers, stack.survey(layers, room_in(tank())), bed_demand, 60.0)
+  consume(edit layers, stack.survey(layers, all_of(Basin(tank()))), bed_demand, 60.0)
   layers.map(layer => ((10.0 - layer.oxygen) * 1440.0 * 1000.0).round() / 1000.0)
 }
 
@@ -17,7 +18,7 @@ test "muddy water uses more" { expect daily_use(20.0, 1000, 0.0) == [0.495, 0.49
 
 test "oxygen runs out, but doesn't go below zero" {
   var layers: List<Parcel> = [parcel(1, 30.0)]
-  consume(edit layers, stack.survey(layers, room_in(tank())), 10_000.0, 3600.0)
+  consume(edit layers, stack.survey(layers, all_of(Basin(tank()))), 10_000.0, 3600.0)
   expect layers[0].oxygen == 0.0
 }
 

@@ -1,10 +1,11 @@
-import ./samples { parcel, quality, room_in, tank }
+import ./basin { Basin }
+import ./samples { all_of, parcel, quality, tank }
 import ./stack
 
 // Returns the water after it has plunged into 2 m at 20 °C over 2 m at 8 °C.
 fn plunged(river_water: Parcel) -> Parcel {
   var layers: List<Parcel> = [8.0, 8.0, 20.0, 20.0].map(celsius => parcel(1_000_000, celsius))
-  plunge(edit layers, stack.survey(layers, room_in(tank())), river_water)
+  plunge(edit layers, stack.survey(layers, all_of(Basin(tank()))), river_water)
 }
 
 test "a current drags in water only from the layers that it sinks through" {

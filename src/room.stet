@@ -4,7 +4,7 @@ import ./basin { Basin }
 // the dam fills the upstream end, so it raises the surface before it joins the stack. That leaves
 // the stack the same share of the basin's area at every height.
 pub data Room {
-  basin: Frozen<Basin>,
+  basin: read Basin,
   stacked: Int,  // The litres in the stack.
   stored: Int,   // The litres in the whole basin.
 }

@@ -46,9 +46,7 @@ pub const mild = Weather {
 }
 
 // The whole of a basin, as when no river water is on its way.
-pub fn room_in(contours: [Contour]) -> Room {
-  Room { basin: Frozen.of(Basin(contours)), stacked: 1, stored: 1 }
-}
+pub fn all_of(basin: Basin) -> Room { Room { basin, stacked: 1, stored: 1 } }
 
 pub fn inflow(m3_per_s: Int, celsius: F64, silt: Int, distance_m: Int = 20_000) -> Inflow {
   Inflow {

@@ -1,9 +1,10 @@
-import ./samples { parcel, room_in, tank, valley }
+import ./basin { Basin }
+import ./samples { all_of, parcel, tank, valley }
 import ./stack
 
 test "silt falls into the layer beneath, and from the lowest onto the bed" {
   var layers: List<Parcel> = [parcel(1_000_000, 8.0, silt: 10), parcel(1_000_000, 20.0, silt: 100)]
-  on_bed = settle(edit layers, stack.survey(layers, room_in(tank())), 0.01)
+  on_bed = settle(edit layers, stack.survey(layers, all_of(Basin(tank()))), 0.01)
 
   // Each loses 1 - e^-0.01 of its silt.
   expect on_bed == 99_502
@@ -11,7 +12,7 @@ test "silt falls into the layer beneath, and from the lowest onto the bed" {
 }
 
 test "the sloping sides catch silt, so it doesn't pile up in the narrow depths" {
-  room = room_in(valley())
+  room = all_of(Basin(valley()))
   var layers: List<Parcel> = [parcel(room.litres_below(10_000), 8.0, silt: 100)]
   stack.restack(edit layers, room)
   on_bed = settle(edit layers, stack.survey(layers, room), 0.001)
@@ -23,6 +24,6 @@ test "the sloping sides catch silt, so it doesn't pile up in the narrow depths" 
 
 test "silt that can't fit in the layer beneath goes to the bed" {
   var layers: List<Parcel> = [parcel(1, 8.0), parcel(1_000_000, 20.0, silt: 100)]
-  on_bed = settle(edit layers, stack.survey(layers, room_in(tank())), 1000.0)
+  on_bed = settle(edit layers, stack.survey(layers, all_of(Basin(tank()))), 1000.0)
   expect (layers[0].silt_mg, on_bed) == (100_000, 99_900_000)
 }

@@ -1,4 +1,5 @@
-import ./samples { contour, parcel, room_in, tank, valley }
+import ./basin { Basin }
+import ./samples { all_of, contour, parcel, tank, valley }
 
 fn temperatures(layers: [Parcel]) -> List<Int> { layers.map(layer => layer.quality().millidegrees) }
 
@@ -15,7 +16,7 @@ test "water near freezing floats on water at 4 °C" {
 }
 
 test "a thick layer is split evenly by height" {
-  room = room_in(valley())
+  room = all_of(Basin(valley()))
   var layers: List<Parcel> = [parcel(room.litres_below(3000), 10.0)]
   restack(edit layers, room)
   expect layers.map(layer => layer.litres) == [30_000_000, 90_000_000, 150_000_000]
@@ -28,18 +29,18 @@ test "a thin layer joins the neighbor that it's most like" {
     parcel(100_000, celsius),
     parcel(400_000, 20.0),
   ]
-  restack(edit layers, room_in(tank()))
+  restack(edit layers, all_of(Basin(tank())))
   expect temperatures(layers) == expected
 }
 
 test "a mixture that's heavier than both its parts sinks" {
   var layers: List<Parcel> = [parcel(500_000, 5.0), parcel(300_000, 5.1), parcel(150_000, 2.6)]
-  restack(edit layers, room_in(tank()))
+  restack(edit layers, all_of(Basin(tank())))
   expect temperatures(layers) == [4267, 5000]
 }
 
 test "the tip of a needle of a basin is split as far as whole litres allow" {
-  room = room_in([contour(0, 0), contour(400_000, 1)])
+  room = all_of(Basin([contour(0, 0), contour(400_000, 1)]))
   var layers: List<Parcel> = [parcel(10, 10.0)]
   restack(edit layers, room)
   expect layers.map(layer => layer.litres).sum() == 10 and layers.size >= 3
@@ -49,6 +50,6 @@ type Slices = List<(u8, u8)> where it.size <= 19
 
 test "restacking leaves layers of a useful thickness" (slices: Slices) {
   var layers = slices.map(((size, warmth)) => parcel(1 + Int(size) * 2000, F64(warmth) / 10.0))
-  restack(edit layers, room_in(tank()))
+  restack(edit layers, all_of(Basin(tank())))
   expect layers.size <= 1 or layers.all(layer => 249_000 < layer.litres <= 1_001_000)
 }
