@@ -7,7 +7,12 @@ SPEC.md is a brief, so these were decided here. The owner may want them otherwis
   blend keeps to the silt limit, then to oxygen, then to temperature. It says what it misses.
 - **What are the quality limits?** The most silt, the least oxygen and a range of temperatures. The
   caller gives them with each request.
-- **Is a gate exactly at the surface dry?** Yes, since there's no water above it to draw.
+- **Is a gate exactly at the surface dry?** Yes, since there's no water above it to draw. One that's
+  a millimetre under counts in full. If a gate needs cover, give it a higher height or no capacity.
+- **Should advice avoid mud that's still on its way?** It doesn't. It goes by the water at the gates
+  now, and the trainer can show `approaches` beside it.
+- **How early is an overturn warned of?** When two days of a 10 m/s wind, or of the present wind if
+  that's stronger, could mix the lake. In the sample year that's 18 days ahead.
 
 ## Rules that must always hold
 1. After each step, no layer lies above a lighter one.
@@ -16,3 +21,23 @@ SPEC.md is a brief, so these were decided here. The owner may want them otherwis
 4. A gate above the surface is never suggested, and no gate is asked for more than it can pass.
 5. A blend that misses a quality limit, or falls short of the demand, says so.
 6. A bad number from the trainer is refused by name, and leaves the reservoir as it was.
+
+## Other rules that a user would notice
+- Layers are kept about 0.25 to 1 m thick. A thin one joins the neighbor that's nearest in density.
+- A step that's longer than an hour is taken an hour at a time.
+- What comes or goes is rounded to whole litres and milligrams in each step, so very short steps on a
+  small pond can round its rain, evaporation or settling away.
+- Water over the last contour spills at once, from the top.
+- A gate draws from the layer at its height, and then from those that come down to it. It stops when
+  the surface reaches it. Releases are taken in the order that they're listed.
+- A step doesn't know a gate's capacity. It releases what the trainer sets.
+- River water raises the surface at once, and joins the layers when it reaches the dam. It moves at
+  2 cm/s or more, and only loses silt on the way. It arrives early if it would otherwise be more than
+  half of the lake.
+- Evaporation leaves its silt behind. Silt that reaches the bed never rises again.
+- Water counts as layered once its top is 0.1 kg/m³ lighter than its deep water, and as mixed once
+  that's under 0.005. Going from one to the other is an overturn, unless the basin has run dry. The
+  lowest twentieth of the water is left out. A new reservoir is layered from 0.005.
+- An overturn warning is lifted when the layers are half again as strong as it takes to raise one.
+- A blend is judged on the qualities that the profile shows, in which silt is rounded up. Of gates
+  that are equally clear, the first in the list is named as the clearest.

@@ -1,2 +1,99 @@
 # Layers in the Reservoir
-A library for C that stacks a reservoir's water by density, and suggests which gates to draw from.
+A library for a control room's trainer, written in Stet and called from C. It keeps a reservoir as a
+stack of horizontal layers, ordered by density. The weather warms, cools and stirs them, silt
+settles, and the deep oxygen dwindles. A muddy river sinks to the depth that matches its density, and
+reaches the dam days later. The library returns depth profiles, warns of a full overturn, and
+suggests the clearest blend of gates.
+
+## Try it
+    stet release reservoir.stet --lib c -o dist/c
+    cc -O2 -iquote dist/c hosts/c/trainer.c dist/c/libreservoir.a -pthread -lm -o dist/trainer
+    dist/trainer
+
+The sample trainer runs a year in hourly steps, which takes a few seconds. In July, a flood slides in
+under the warm water, and the advice moves from the 35 m gate to the ones beneath:
+
+```
+    Warmth, in steps of 3 C   Silt, .:+*# from clear     Deep  L/s from the gate at  Silt
+Day |floor               crest|floor               crest|   O2   12m  24m  35m  44m  mg/L
+    Mud is on its way at 33 m, and will reach the dam in 41 hours.
+191 |111111111122222223345777 |........................ |  6.5     0    0 1040 1960   0.3
+192 |111111111122222233345777 |................+#*..... |  6.5     0  884    0 2116   0.4
+196 |111111111222222233344677 |.............:+*###*:... |  6.4   798    0    0 2202   0.4
+```
+
+## Call it
+```c
+#include <stdio.h>
+#include "reservoir.h"
+
+int main(void) {
+  // Heights are in mm above the deepest point. A quality is millidegrees, and µg/L of silt and oxygen.
+  reservoir_Contour contours[] = {{0, 0}, {30000, 2000000}};
+  reservoir_Band bands[] = {{18000, {8000, 20000, 7000}}, {25000, {21000, 2000, 9000}}};
+  reservoir_Setup setup = {.contours = {contours, 2}, .bands = {bands, 2}, .sediment = {150, 900}};
+  reservoir_ReservoirOrRefusal lake = reservoir_Reservoir_new(&setup);
+  if (lake.kind != reservoir_ReservoirOrRefusal_ok) return 1;
+
+  reservoir_Conditions hour = {.seconds = 3600, .weather = {.air_millidegrees = 20000, .humidity_percent = 70}};
+  reservoir_ReportOrRefusal report = reservoir_Reservoir_step(&lake.ok, &hour);
+  if (report.kind != reservoir_ReportOrRefusal_ok) return 1;
+  reservoir_drop_Report(&report.ok);
+
+  reservoir_Gate gates[] = {{10000, 2000}, {22000, 2000}, {28000, 2000}};
+  reservoir_Request request = {
+    .gates = {gates, 3},
+    .demand_l_per_s = 1300,
+    .limits = {.max_silt_ug_per_l = 10000, .min_oxygen_ug_per_l = 5000, .max_millidegrees = 18000},
+  };
+  reservoir_AdviceOrRefusal advice = reservoir_Reservoir_advise(&lake.ok, &request);
+  if (advice.kind != reservoir_AdviceOrRefusal_ok) return 1;
+  for (size_t i = 0; i < 3; i++) printf("Gate %zu: %d L/s\n", i, (int)advice.ok.draws.data[i].flow_l_per_s);
+  puts(advice.ok.is_acceptable ? "Within the limits" : "Misses a limit");
+
+  reservoir_drop_Advice(&advice.ok);
+  reservoir_drop_Reservoir(&lake.ok);
+}
+```
+
+| `reservoir_Reservoir_…` | What it does |
+|-|-|
+| `new` | Fills a basin, given its contours, its water and how its silt behaves |
+| `step` | Runs from a second to a day of weather, inflows and releases, and reports what came and went |
+| `profile`, `quality_at` | Return every layer at the dam, or the water at one height |
+| `approaches` | Returns the river water that's on its way, with its height and when it will arrive |
+| `layering` | Says whether the lake is mixed, layered or near an overturn |
+| `advise` | Suggests a flow for each gate, names the clearest one, and says which limits are missed |
+| `litres`, `silt_mg`, `surface_mm` | Return the totals and the water's level |
+
+The generated reservoir.h describes every field. All numbers are integers, with their units in their
+names. One that's out of range comes back as a `Refusal`, which `reservoir_explain` puts into words.
+src/input.stet has the ranges, which allow up to 400 m of depth, 80 km³ of water and 64 gates. Free
+each result that holds a list or text with its `reservoir_drop_…` function.
+
+## What's proved
+These hold for every call that returns.
+- In a new reservoir, after each step and in every profile, no layer lies above a lighter one. The
+  formula for density is only tested, against published values.
+- Splitting and merging layers keep every litre of water and every milligram of silt.
+- In a step, the water and silt in the reservoir change by exactly what its budget says. That the
+  gates' deliveries add up to the budget's releases is only tested.
+- A step that's refused changes nothing. Which numbers are refused is only tested.
+- A gate at or above the surface gets no flow, and isn't named as the clearest. No gate is asked for
+  more than its capacity. The basin's volumes, which give the surface's height, are only tested.
+- Each miss is reported exactly when the suggested flows have it, going by what `quality_at` returns
+  for each gate. That this agrees with the profile is only tested.
+- A blend never exceeds the demand, and falls short only when every gate under water is wide open.
+- The gate that's named as clearest has the least silt of the working gates under water.
+
+## What's only tested
+- The physics: heat, wind, settling, oxygen, rivers and the overturn warning. It uses textbook
+  formulas, and hasn't been fitted to a real reservoir, so it's for training and not for running one.
+- That the blend is the clearest within the limits. It's compared with a search by brute force. Since
+  flows are whole L/s, it can overlook a blend that only just fits, and it then reports a miss.
+- That no accepted input stops the program. Overflows and indexes are checked at run time, and a
+  failed check would abort the process. Tests draw inputs from the ends of every range.
+- The C interface, by the programs in hosts/c/.
+
+The model has no ice or salt, so its water is fresh and stays between 0 and 40 °C. A gate draws from
+the one layer at its height, where a real one pulls on a thicker band as its flow grows.

@@ -1,3 +1,5 @@
+// The account of a step, which the proofs show to be complete.
+
 // All the water and silt that came and went in one step.
 pub data Budget {
   river_litres: Int = 0,
