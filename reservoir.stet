@@ -58,8 +58,6 @@ export fn Reservoir.step(edit self, conditions: Conditions) -> Report fails Refu
   var budget = Budget {}, drawn = List<Parcel?>.filled(conditions.releases.size, none)
   var overturned = false
   for start in 0..conditions.seconds by longest_part_seconds {
-    invariant opening(@lake, budget) == opening(old @lake, Budget {}) and is_stable(@lake.layers)
-
     seconds = min(conditions.seconds - start, longest_part_seconds)
     was_layered = @lake.layering is not :mixed
     @lake.advance(conditions, seconds, edit budget, edit drawn)

@@ -146,6 +146,7 @@ fn judge(take draws: List<Draw>, request: Request, clearest_gate: Size?) -> Advi
 
   var flow = 0, silt = 0, oxygen = 0, warmth = 0
   for i, draw in draws {
+    // Each total is the sum that `is_honest` speaks of, over the draws so far.
     invariant flow == flow_in(draws[..i]) and silt == silt_in(draws[..i])
     invariant oxygen == oxygen_in(draws[..i]) and warmth == warmth_in(draws[..i])
 

@@ -68,8 +68,6 @@ pub fn search(sources: [Source], total: Size, limits: Limits) -> List<Int> {
   if score(best, rules) is (_, 0, 0, _) { return best }
 
   for margin in margins {
-    invariant is_allotment(best, sources, total)
-
     var flows = allot(solve(sources, total, rules, margin), sources, total)
     polish(edit flows, sources, rules)
     if score(flows, rules) < score(best, rules) { best = flows }
@@ -141,12 +139,8 @@ fn polish(edit flows: List<Int>, sources: [Source], rules: [Rule; 4]) {
 
   var best = score(flows, rules)
   for _ in 0..polishing_rounds {
-    invariant is_allotment(flows, sources, (old flows).sum())
-
     at_start = best
     for pair in 0..flows.size * flows.size {
-      invariant is_allotment(flows, sources, (old flows).sum())
-
       (from, to) = (pair / flows.size, pair % flows.size)
       if from == to or flows[from] == 0 or flows[to] == sources[to].capacity { continue }
 

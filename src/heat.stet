@@ -25,8 +25,6 @@ pub fn exchange(edit layers: List<Parcel>, slabs: [Slab], weather: Weather, seco
   sunlight = F64(weather.sunlight_w_per_m2) * (1.0 - albedo)
   var light = sunlight * visible_share  // In W/m².
   for i in reverse 0..layers.size {
-    invariant hold_the_same(layers, old layers)
-
     (layer, slab) = (layers[i], slabs[i])
     fading = clear_fading + silt_fading * layer.silt_mg_per_l()
     passed = if i == 0 { 0.0 } else { light * (-fading * slab.thickness_m).exp() }

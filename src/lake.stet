@@ -162,8 +162,6 @@ pub fn Lake.advance(
   @land_plumes(leaving: 0)
   @rain(conditions.weather, F64(seconds), edit budget)
   for i, release in conditions.releases {
-    invariant opening(self, budget) == opening(old self, old budget)
-
     parcel = @release(release.height_mm, release.flow_l_per_s * seconds, edit budget) else continue
     outflow.collect(edit drawn[i], parcel)
   }

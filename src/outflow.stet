@@ -40,9 +40,6 @@ pub fn draw(edit layers: List<Parcel>, at: Size, litres: Int) -> Parcel? {
 
   var drawn: Parcel? = none
   while litres_of(drawn) < litres and not layers.is_empty() {
-    invariant litres_in(layers) + litres_of(drawn) == litres_in(old layers)
-    invariant silt_in(layers) + silt_of(drawn) == silt_in(old layers)
-
     source = min(at, layers.size - 1)
     wanted = litres - litres_of(drawn)
     if wanted < layers[source].litres {

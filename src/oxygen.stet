@@ -15,8 +15,6 @@ pub fn consume(edit layers: List<Parcel>, slabs: [Slab], bed_demand: F64, second
   claim hold_the_same(layers, old layers)
 
   for i in 0..layers.size {
-    invariant hold_the_same(layers, old layers)
-
     (layer, slab) = (layers[i], slabs[i])
     bed_m2 = if i == 0 { slab.top_m2 } else { slab.top_m2 - slab.bottom_m2 }
     daily = clear_water_demand

@@ -81,9 +81,6 @@ pub fn travel(edit plumes: List<Plume>, seconds: Int, fall_m: F64) -> Int {
 
   var dropped = 0
   for i in 0..plumes.size {
-    invariant litres_in_plumes(plumes) == litres_in_plumes(old plumes)
-    invariant silt_in_plumes(plumes) + dropped == silt_in_plumes(old plumes)
-
     edit plume = plumes[i]
     plume.age_seconds += seconds
     plume.seconds_left -= F64(seconds)

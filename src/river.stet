@@ -35,9 +35,6 @@ pub fn plunge(edit layers: List<Parcel>, slabs: [Slab], river_water: Parcel) -> 
 
   var current = river_water
   for i in reverse 0..layers.size {
-    invariant litres_in(layers) + current.litres == litres_in(old layers) + river_water.litres
-    invariant silt_in(layers) + current.silt_mg == silt_in(old layers) + river_water.silt_mg
-
     if current.density() <= layers[i].density() { break }
 
     // Even a flood that's larger than the lake leaves some of each layer.

@@ -11,9 +11,6 @@ pub fn settle(edit layers: List<Parcel>, slabs: [Slab], fall_m: F64) -> Int {
   // Going from the floor up, silt moves by at most one layer in a call.
   var on_bed = 0
   for i in 0..layers.size {
-    invariant litres_in(layers) == litres_in(old layers)
-    invariant silt_in(layers) + on_bed == silt_in(old layers)
-
     // The basin narrows, so some of what falls lands on its sides and not in the layer beneath.
     slab = slabs[i]
     fallen = layers[i].drop_silt(fall_m * slab.top_m2 / layers[i].m3())

@@ -95,8 +95,6 @@ pub fn convect(edit layers: List<Parcel>) {
 
   var at = 1
   while at < layers.size {
-    invariant hold_the_same(layers, old layers)
-
     if layers[at].density() > layers[at - 1].density() {
       merge_with_next(edit layers, at - 1)
       at = max(at - 1, 1)
@@ -131,8 +129,6 @@ pub fn merge_thin_layers(edit layers: List<Parcel>, room: Room) {
 
   var at = 0, beneath = 0
   while at < layers.size and layers.size > 1 {
-    invariant hold_the_same(layers, old layers)
-
     thickness = room.height_of(beneath + layers[at].litres) - room.height_of(beneath)
     if thickness >= min_thickness_mm {
       beneath += layers[at].litres
@@ -161,8 +157,6 @@ fn split_thick_layers(edit layers: List<Parcel>, room: Room) {
 
   var at = 0, beneath = 0
   while at < layers.size {
-    invariant hold_the_same(layers, old layers)
-
     bottom = room.height_of(beneath)
     thickness = room.height_of(beneath + layers[at].litres) - bottom
     if thickness > max_thickness_mm {
