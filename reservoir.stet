@@ -3,6 +3,7 @@
 // Heights are in millimetres above the basin's deepest point, and lists go from the floor up.
 
 import ./src/advice { Advice, Request, is_clearest, is_honest, usable }
+import ./src/basin { Contour, volume_below }
 import ./src/budget { Budget }
 import ./src/input { Refusal }
 import ./src/lake { Conditions, Lake, Setup, opening }
@@ -16,8 +17,15 @@ pub type Reservoir { lake: Lake }
   // No layer lies above a lighter one.
   claim is_stable(@lake.layers)
 
+spec fn Reservoir.contours(self) -> [Contour] { @lake.basin.contours }
+spec fn Reservoir.crest_mm(self) -> Int { @contours().last()?.height_mm else 0 }
+
 // Fills a basin. Bands that are heavier than those beneath them sink and mix at once.
-export fn Reservoir.new(setup: Setup) -> Reservoir fails Refusal { Reservoir { lake: Lake(setup) } }
+export fn Reservoir.new(setup: Setup) -> Reservoir fails Refusal {
+  claim if succeeds { result.contours() == setup.contours }
+
+  Reservoir { lake: Lake(setup) }
+}
 
 // Returns all the water that the reservoir holds, in its layers and on its way to them.
 export fn Reservoir.litres(self) -> Int { @lake.litres() }
@@ -26,7 +34,16 @@ export fn Reservoir.litres(self) -> Int { @lake.litres() }
 export fn Reservoir.silt_mg(self) -> Int { @lake.silt_mg() }
 
 // Returns the height of the surface, rounded up. There's water above every lower height.
-export fn Reservoir.surface_mm(self) -> Int { @lake.surface_mm() }
+export fn Reservoir.surface_mm(self) -> Int {
+  claim 0 <= result <= @crest_mm()
+
+  // A height is under water exactly when the basin beneath it can't hold all that there is.
+  claim every height_mm in 0..@crest_mm() {
+    (height_mm < result) == (volume_below(@contours(), height_mm) < @litres())
+  }
+
+  @lake.surface_mm()
+}
 
 // Says whether the water is layered, and warns when it could soon turn over.
 export fn Reservoir.layering(self) -> Layering { @lake.layering }
@@ -51,6 +68,7 @@ export fn Reservoir.step(edit self, conditions: Conditions) -> Report fails Refu
     @silt_mg() == (old self).silt_mg() + result.budget.silt_gained()
   }
 
+  claim @contours() == (old self).contours()
   claim if fails { identical(self, old self) }
 
   conditions.check()

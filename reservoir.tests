@@ -1,5 +1,4 @@
 import ./src/advice { Gate }
-import ./src/basin { Contour }
 import ./src/blend { Limits }
 import ./src/input { Input }
 import ./src/lake { Band, Sediment }

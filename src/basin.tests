@@ -35,3 +35,30 @@ test "a shape that isn't a basin is refused" {
   expect Basin([contour(0, 0), contour(9, 0)]) fails Refusal { input: :contour_area_m2, .. }
   expect Basin([floor, contour(400_000, 10_000_000_000)]) fails Refusal { input: :basin_litres, .. }
 }
+
+// Each step up is in mm, and each step out is in m².
+type Steps = List<(u8, u8)> where 1 <= it.size <= 6
+
+test "the volume is that of a pile of 1 mm slices, to a litre for each contour" (
+  floor_m2: u8,
+  steps: Steps,
+) {
+  var contours: List<Contour> = [contour(0, 1 + Int(floor_m2))]
+  for (up, out) in steps {
+    below = contours[contours.size - 1]
+    contours.push(contour(below.height_mm + 1 + up, below.area_m2 + out))
+  }
+
+  basin = Basin(contours)
+  var litres = 0.0
+  for i in 1..contours.size {
+    (below, above) = (contours[i - 1], contours[i])
+    slope = F64(above.area_m2 - below.area_m2) / F64(above.height_mm - below.height_mm)
+    for height_mm in below.height_mm..above.height_mm {
+      area_m2 = F64(below.area_m2) + slope * (F64(height_mm - below.height_mm) + 0.5)
+      litres += area_m2
+      expect (basin.area_at(height_mm) - area_m2).abs() < 1e-6
+      expect -1e-6 < litres - F64(basin.litres_below(height_mm + 1)) < F64(i)
+    }
+  }
+}

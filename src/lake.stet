@@ -64,7 +64,9 @@ pub data Lake {
 }
 
 pub fn Lake.new(setup: Setup) -> Lake fails Refusal {
-  claim if succeeds { is_stable(result.layers) }
+  claim if succeeds {
+    is_stable(result.layers) and result.basin.contours == setup.contours
+  }
 
   Input.settling_mm_per_day.check(setup.sediment.settling_mm_per_day)
   Input.bed_oxygen_mg_per_m2_day.check(setup.sediment.bed_oxygen_mg_per_m2_day)
