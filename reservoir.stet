@@ -2,6 +2,7 @@
 //
 // Heights are in millimetres above the basin's deepest point, and lists go from the floor up.
 
+import ./src/accepted
 import ./src/advice { Advice, Request, is_clearest, is_honest, usable }
 import ./src/basin { Contour, volume_below }
 import ./src/budget { Budget }
@@ -18,10 +19,12 @@ pub type Reservoir { lake: Lake }
   claim is_stable(@lake.layers)
 
 spec fn Reservoir.contours(self) -> [Contour] { @lake.basin.contours }
-spec fn Reservoir.crest_mm(self) -> Int { @contours().last()?.height_mm else 0 }
+spec fn Reservoir.crest_mm(self) -> Int { accepted.crest_of(@contours()) }
 
 // Fills a basin. Bands that are heavier than those beneath them sink and mix at once.
 export fn Reservoir.new(setup: Setup) -> Reservoir fails Refusal {
+  claim succeeds == accepted.is_setup(setup)
+  claim if fails refusal { accepted.is_fault_in_setup(refusal, setup) }
   claim if succeeds { result.contours() == setup.contours }
 
   Reservoir { lake: Lake(setup) }
@@ -60,6 +63,9 @@ const longest_part_seconds = 3600
 
 // Moves time on. If a number is refused, nothing changes.
 export fn Reservoir.step(edit self, conditions: Conditions) -> Report fails Refusal {
+  claim succeeds == accepted.are_conditions(conditions)
+  claim if fails refusal { accepted.is_fault_in_conditions(refusal, conditions) }
+
   claim if succeeds {
     @litres() == (old self).litres() + result.budget.litres_gained()
   }
@@ -161,6 +167,9 @@ export fn Reservoir.quality_at(self, height_mm: Int) -> Quality? {
 // none, it suggests the nearest, and says what that misses. It goes by the water that's at each
 // gate now.
 export fn Reservoir.advise(self, request: Request) -> Advice fails Refusal {
+  claim succeeds == accepted.is_request(request)
+  claim if fails refusal { accepted.is_fault_in_request(refusal, request) }
+
   claim if succeeds { result.draws.size == request.gates.size }
 
   // A gate above the surface is never suggested, and none is asked for more than it can pass.

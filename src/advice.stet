@@ -2,6 +2,7 @@
 // worked out afresh from the flows, in whole numbers, so it doesn't depend on how good the search
 // was.
 
+import ./accepted
 import ./blend { Limits, Source }
 import ./input { Input, Refusal }
 import ./water { Quality }
@@ -13,6 +14,9 @@ pub data Gate { height_mm: Int, capacity_l_per_s: Int }
 pub data Request { gates: [Gate], demand_l_per_s: Int, limits: Limits }
 
 pub fn Request.check(self) fails Refusal {
+  claim succeeds == accepted.is_request(self)
+  claim if fails refusal { accepted.is_fault_in_request(refusal, self) }
+
   Input.gate_count.check(@gates.size)
   for i, gate in @gates {
     Input.gate_height_mm.check(gate.height_mm, i)

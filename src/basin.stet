@@ -3,6 +3,7 @@
 
 part proofs/basin
 
+import ./accepted
 import ./input { Input, Refusal }
 
 // The area that the water covers when its surface is at this height.
@@ -73,6 +74,8 @@ spec fn are_zones_of(zones: [Zone], contours: [Contour]) -> Bool {
 
 // The contours go from the deepest point up to the spillway's crest, and never get smaller.
 pub fn Basin.new(contours: [Contour]) -> Basin fails Refusal {
+  claim succeeds == accepted.is_basin(contours)
+  claim if fails refusal { accepted.is_fault_in_basin(refusal, contours) }
   claim if succeeds { result.contours == contours }
 
   Input.contour_count.check(contours.size)

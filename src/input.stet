@@ -64,6 +64,7 @@ pub fn Input.check_from(self, value: Int, low: Int, index: Int) fails Refusal {
 
 pub fn Input.check_between(self, value: Int, low: Int, high: Int, index: Int) fails Refusal {
   claim succeeds == (low <= value <= high)
+  claim if fails refusal { refusal == Refusal { input: self, index, value, low, high } }
 
   if not low <= value <= high { fail Refusal { input: self, index, value, low, high } }
 }

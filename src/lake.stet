@@ -1,5 +1,6 @@
 // The water in a basin, and the order in which things happen to it.
 
+import ./accepted
 import ./basin { Basin, Contour }
 import ./budget { Budget }
 import ./heat
@@ -49,6 +50,9 @@ pub data Conditions {
 }
 
 pub fn Conditions.check(self) fails Refusal {
+  claim succeeds == accepted.are_conditions(self)
+  claim if fails refusal { accepted.is_fault_in_conditions(refusal, self) }
+
   Input.seconds.check(@seconds)
   @weather.check()
   river.check(@inflows)
@@ -64,6 +68,8 @@ pub data Lake {
 }
 
 pub fn Lake.new(setup: Setup) -> Lake fails Refusal {
+  claim succeeds == accepted.is_setup(setup)
+  claim if fails refusal { accepted.is_fault_in_setup(refusal, setup) }
   claim if succeeds {
     is_stable(result.layers) and result.basin.contours == setup.contours
   }
@@ -83,8 +89,13 @@ pub fn Lake.new(setup: Setup) -> Lake fails Refusal {
 
 // A run of very thin bands becomes one layer here, which is far quicker than merging them later.
 fn fill(basin: Basin, bands: [Band]) -> List<Parcel> fails Refusal {
+  claim succeeds == accepted.are_bands(bands, basin.crest_mm)
+  claim if fails refusal { accepted.is_fault_in_bands(refusal, bands) }
+
   var layers = List<Parcel>(), band_bottom_mm = 0, layer_bottom_mm = 0
   for i, band in bands {
+    invariant band_bottom_mm == accepted.top_of(bands[..i])
+
     Input.band_top_mm.check_between(band.top_mm, band_bottom_mm + 1, basin.crest_mm, i)
     band.quality.check(i)
     litres = basin.litres_below(band.top_mm) - basin.litres_below(band_bottom_mm)

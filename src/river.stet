@@ -1,6 +1,7 @@
 // A river's water sinks down the bed until it's no heavier than the lake around it, and then slides
 // toward the dam at that depth.
 
+import ./accepted
 import ./input { Input, Refusal }
 import ./stack { Slab, litres_in, silt_in }
 import ./water { Parcel, Quality, merge, whole }
@@ -13,9 +14,16 @@ pub data Inflow {
   width_m: Int,     // Of the drowned valley that it follows.
 }
 
+pub spec fn total_flow(inflows: [Inflow]) -> Int { inflows.sum(inflow => inflow.flow_l_per_s) }
+
 pub fn check(inflows: [Inflow]) fails Refusal {
+  claim succeeds == accepted.are_inflows(inflows)
+  claim if fails refusal { accepted.is_fault_in_inflows(refusal, inflows) }
+
   var total = 0
   for i, inflow in inflows {
+    invariant total == total_flow(inflows[..i]) and 0 <= total <= 100_000_000
+
     Input.inflow_l_per_s.check(inflow.flow_l_per_s, i)
     inflow.quality.check(i)
     Input.river_distance_m.check(inflow.distance_m, i)
