@@ -7,7 +7,7 @@ import ./src/advice { Advice, Request, is_clearest, is_honest, usable }
 import ./src/basin { Contour, volume_below }
 import ./src/budget { Budget }
 import ./src/input { Refusal }
-import ./src/lake { Conditions, Lake, Setup, opening }
+import ./src/lake { Conditions, Lake, Setup, opening, silt_in_bands }
 import ./src/outflow { Delivery }
 import ./src/overturn { Layering }
 import ./src/stack { is_stable }
@@ -26,6 +26,12 @@ export fn Reservoir.new(setup: Setup) -> Reservoir fails Refusal {
   claim succeeds == accepted.is_setup(setup)
   claim if fails refusal { accepted.is_fault_in_setup(refusal, setup) }
   claim if succeeds { result.contours() == setup.contours }
+
+  // It holds the water and the silt of its bands.
+  claim if succeeds {
+    result.litres() == volume_below(setup.contours, accepted.top_of(setup.bands))
+      and result.silt_mg() == silt_in_bands(setup.contours, setup.bands)
+  }
 
   Reservoir { lake: Lake(setup) }
 }

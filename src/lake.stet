@@ -1,7 +1,7 @@
 // The water in a basin, and the order in which things happen to it.
 
 import ./accepted
-import ./basin { Basin, Contour }
+import ./basin { Basin, Contour, volume_below, volume_grows }
 import ./budget { Budget }
 import ./heat
 import ./input { Input, Refusal }
@@ -19,6 +19,14 @@ import ./weather { Weather }
 
 // Water of one quality, from the top of the band before it, or the floor, up to this height.
 pub data Band { top_mm: Int, quality: Quality }
+
+// The silt in these bands, each of which is rounded down to a milligram.
+pub spec fn silt_in_bands(contours: [Contour], bands: [Band]) -> Int {
+  band = bands.last() else return 0
+  beneath = bands[..bands.size - 1]
+  litres = volume_below(contours, band.top_mm) - volume_below(contours, accepted.top_of(beneath))
+  silt_in_bands(contours, beneath) + litres * band.quality.silt_ug_per_l / 1000
+}
 
 // How a reservoir's silt and bed behave.
 pub data Sediment {
@@ -71,7 +79,11 @@ pub fn Lake.new(setup: Setup) -> Lake fails Refusal {
   claim succeeds == accepted.is_setup(setup)
   claim if fails refusal { accepted.is_fault_in_setup(refusal, setup) }
   claim if succeeds {
-    is_stable(result.layers) and result.basin.contours == setup.contours
+    is_stable(result.layers)
+      and result.basin.contours == setup.contours
+      and result.plumes.is_empty()
+      and litres_in(result.layers) == volume_below(setup.contours, accepted.top_of(setup.bands))
+      and silt_in(result.layers) == silt_in_bands(setup.contours, setup.bands)
   }
 
   Input.settling_mm_per_day.check(setup.sediment.settling_mm_per_day)
@@ -91,14 +103,22 @@ pub fn Lake.new(setup: Setup) -> Lake fails Refusal {
 fn fill(basin: Basin, bands: [Band]) -> List<Parcel> fails Refusal {
   claim succeeds == accepted.are_bands(bands, basin.crest_mm)
   claim if fails refusal { accepted.is_fault_in_bands(refusal, bands) }
+  claim if succeeds {
+    litres_in(result) == volume_below(basin.contours, accepted.top_of(bands))
+  }
+
+  claim if succeeds { silt_in(result) == silt_in_bands(basin.contours, bands) }
 
   var layers = List<Parcel>(), band_bottom_mm = 0, layer_bottom_mm = 0
   for i, band in bands {
     invariant band_bottom_mm == accepted.top_of(bands[..i])
+    invariant litres_in(layers) == volume_below(basin.contours, band_bottom_mm)
+    invariant silt_in(layers) == silt_in_bands(basin.contours, bands[..i])
 
     Input.band_top_mm.check_between(band.top_mm, band_bottom_mm + 1, basin.crest_mm, i)
     band.quality.check(i)
     litres = basin.litres_below(band.top_mm) - basin.litres_below(band_bottom_mm)
+    proof volume_grows(basin.contours, band_bottom_mm, band.top_mm)
     if litres > 0 {
       layers.push(Parcel(litres, band.quality))
       if layers.size > 1 and band.top_mm - layer_bottom_mm <= stack.min_thickness_mm {

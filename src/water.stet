@@ -31,6 +31,7 @@ pub data Parcel { litres: Litres, silt_mg: Int, celsius: Celsius, oxygen: Oxygen
 // The quality has to have been checked.
 pub fn Parcel.new(litres: Litres, quality: Quality) -> Parcel {
   claim result.litres == litres
+  claim if quality.silt_ug_per_l >= 0 { result.silt_mg == litres * quality.silt_ug_per_l / 1000 }
 
   Parcel {
     litres,
