@@ -21,6 +21,7 @@ SPEC.md is a brief, so these were decided here. The owner may want them otherwis
 4. A gate above the surface is never suggested, and no gate is asked for more than it can pass.
 5. A blend that misses a quality limit, or falls short of the demand, says so.
 6. A bad number from the trainer is refused by name, and leaves the reservoir as it was.
+7. A gate delivers no more than was set, and never draws the water beneath it.
 
 ## Other rules that a user would notice
 - Layers are kept about 0.25 to 1 m thick. A thin one joins the neighbor that's nearest in density.
@@ -28,8 +29,10 @@ SPEC.md is a brief, so these were decided here. The owner may want them otherwis
 - What comes or goes is rounded to whole litres and milligrams in each step, so very short steps on a
   small pond can round its rain, evaporation or settling away.
 - Water over the last contour spills at once, from the top.
-- A gate draws from the layer at its height, and then from those that come down to it. It stops when
-  the surface reaches it. Releases are taken in the order that they're listed.
+- A gate draws the water that's next above it, and then what comes down to it. It stops when the
+  surface reaches it. Releases are taken in the order that they're listed.
+- River water on its way holds up the surface, but no gate can reach it. If the layers above a gate
+  run out for that reason, the top of those beneath rises to the gate, and is drawn.
 - A step doesn't know a gate's capacity. It releases what the trainer sets.
 - River water raises the surface at once, and joins the layers when it reaches the dam. It moves at
   2 cm/s or more, and only loses silt on the way. It arrives early if it would otherwise be more than

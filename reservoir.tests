@@ -83,6 +83,12 @@ test "a low gate vents the mud, and then draws the water that has come down to i
   expect reservoir.profile().all(layer => layer.quality.silt_ug_per_l <= 2000)
 }
 
+test "a gate near the top of the mud draws only the mud that's above it" {
+  var reservoir = two_waters()
+  report = reservoir.step(releasing(1, [release(3990, 500_000)]))
+  expect report.deliveries[0].silt_mg == 10_000 * 90 + 490_000 * 2
+}
+
 test "a gate lowers the surface only as far as itself" {
   height_mm = each(0, 2500, 7999)
   var reservoir = two_waters()
@@ -278,6 +284,14 @@ test "a gate can drain river water that was still on its way" {
   stored = reservoir.litres()
   budget = reservoir.step(releasing(1, [release(0, 100_000_000)])).budget
   expect budget.released_litres == stored - budget.evaporated_litres
+}
+
+test "a gate lowers a surface that river water holds up, without the mud or the river" {
+  var reservoir = two_waters()
+  _ = reservoir.step(flooding(1000, [inflow(1, 25.0, 300)]))
+  delivery = reservoir.step(releasing(1, [release(7000, 100_000_000)])).deliveries[0]
+  expect reservoir.surface_mm() == 7000 and reservoir.approaches().size == 1
+  expect delivery.silt_mg < delivery.litres * 3
 }
 
 // A day's mean weather, in a temperate place. Day 0 is the coldest.

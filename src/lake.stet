@@ -6,7 +6,7 @@ import ./budget { Budget }
 import ./heat
 import ./input { Input, Refusal }
 import ./mixing
-import ./outflow { Release, litres_of, silt_of }
+import ./outflow { Release, keeps_lowest, litres_of, silt_of }
 import ./overturn { Layering }
 import ./oxygen
 import ./plume { Plume, litres_in_plumes, silt_in_plumes }
@@ -149,20 +149,20 @@ fn room_for(basin: Basin, layers: [Parcel], plumes: [Plume]) -> Room {
 fn Lake.room(self) -> Room { room_for(@basin, @layers, @plumes) }
 pub fn Lake.survey(self) -> List<Slab> { stack.survey(@layers, @room()) }
 
+// The litres of the stack that are below a height. With no river water on its way, that's all that
+// the basin holds there.
+pub spec fn Lake.stacked_below(self, height_mm: Int) -> Int {
+  stored = litres_in(@layers) + litres_in_plumes(@plumes)
+  volume_below(@basin.contours, height_mm) * litres_in(@layers) / max(stored, 1)
+}
+
 // Returns the position of the layer that's at a height, or none if that isn't under water.
 pub fn Lake.layer_at(self, height_mm: Size) -> Size? {
   claim (result is not none) == (height_mm < @surface_mm())
   claim if result is some(at) { at < @layers.size }
 
   if height_mm >= @surface_mm() { return none }
-
-  var litres_left = @room().litres_below(height_mm)
-  for at, layer in @layers {
-    if litres_left < layer.litres { return at }
-    litres_left -= layer.litres
-  }
-
-  panic("no layer reaches a height that's under the surface")
+  stack.locate(@layers, @room().litres_below(height_mm)).0
 }
 
 // The water and silt that there must have been before the budget's gains and losses. Keeping these
@@ -249,6 +249,7 @@ fn Lake.receive(edit self, index: Size, inflow: Inflow, seconds: Int, edit budge
 // lake, so the leading ones arrive early if they would once `leaving` litres have gone.
 fn Lake.land_plumes(edit self, leaving: Int) {
   claim opening(self, Budget {}) == opening(old self, Budget {})
+  claim min(leaving, opening(self, Budget {}).0) <= litres_in(@layers)
 
   most_upstream = (@litres() - leaving) / 2
   while @plumes.find_min_by(each => each.seconds_left) is some(at) {
@@ -273,10 +274,30 @@ fn Lake.release(edit self, height_mm: Size, litres: Int, edit budget: Budget) ->
 
   leaving = min(litres, @litres() - @basin.litres_below(height_mm))
   @land_plumes(leaving)
-  released = outflow.draw(edit @layers, try @layer_at(height_mm), leaving)
+  released = @draw_at(height_mm, leaving)
   budget.released_litres += litres_of(released)
   budget.released_silt_mg += silt_of(released)
   released
+}
+
+// River water that's on its way holds up the surface, so the stack can have less above a gate than
+// is leaving. The gate then goes on to take the top of the stack, which stays level with it.
+fn Lake.draw_at(edit self, height_mm: Size, litres: Size) -> Parcel? {
+  proved require litres <= litres_in(@layers)
+  claim litres_of(result) == litres
+  claim litres_in(@layers) + litres_of(result) == litres_in(old @layers)
+  claim silt_in(@layers) + silt_of(result) == silt_in(old @layers)
+
+  // What's beneath the gate stays, apart from that.
+  claim keeps_lowest(
+    @layers,
+    old @layers,
+    min((old self).stacked_below(height_mm), litres_in(@layers)),
+  )
+
+  room = @room()
+  kept = min(room.litres_below(height_mm), room.stacked - litres)
+  outflow.draw_above(edit @layers, kept, litres)
 }
 
 fn Lake.surface_m2(self) -> F64 { @basin.area_at(@surface_mm()) }

@@ -1,7 +1,7 @@
 // Takes water out of the stack.
 
 import ./input { Input, Refusal }
-import ./stack { litres_in, silt_in }
+import ./stack { litres_add_up, litres_in, silt_in }
 import ./water { Parcel, Quality, merge }
 
 // The flow that the operator has set for the gate at this height.
@@ -32,14 +32,64 @@ pub fn collect(edit drawn: Parcel?, parcel: Parcel) {
   drawn = if drawn is some(earlier) { merge(earlier, parcel) } else { parcel }
 }
 
-// Draws from the layer at a position, and then from each one that falls into its place. It stops
-// early only if the stack runs out.
-pub fn draw(edit layers: List<Parcel>, at: Size, litres: Int) -> Parcel? {
+// The lowest `kept` litres are where they were. The layers that lie wholly within them are
+// untouched, and one that's partly within them is still there, with at least that part.
+pub spec fn keeps_lowest(layers: [Parcel], before: [Parcel], kept: Int) -> Bool {
+  every i, was in before {
+    within = kept - litres_in(before[..i])
+    if within >= was.litres {
+      i < layers.size and identical(layers[i], was)
+    } else if within > 0 {
+      i < layers.size
+        and within <= layers[i].litres <= was.litres
+        and identical((layers[i].celsius, layers[i].oxygen), (was.celsius, was.oxygen))
+    } else {
+      true
+    }
+  }
+}
+
+// Draws the water that lies on top of the stack's lowest `kept` litres, and then what comes down to
+// take its place.
+pub fn draw_above(edit layers: List<Parcel>, kept: Size, litres: Size) -> Parcel? {
+  proved require kept + litres <= litres_in(layers)
+  claim litres_of(result) == litres and keeps_lowest(layers, old layers, kept)
   claim litres_in(layers) + litres_of(result) == litres_in(old layers)
   claim silt_in(layers) + silt_of(result) == silt_in(old layers)
 
+  if litres == 0 { return none }
+
+  (at, staying) = stack.locate(layers, kept)
+  proof litres_add_up(layers)
+  if staying == 0 { return draw(edit layers, at, litres) }
+
+  (part, rest) = layers[at].split(min(litres, layers[at].litres - staying))
+  layers[at] = rest
+  var drawn = draw(edit layers, at + 1, litres - part.litres)
+  collect(edit drawn, part)
+  drawn
+}
+
+// Draws from the layer at a position, and then from each one that falls into its place. When there
+// are no more of those, it goes on downward. It stops early only if the stack runs out.
+fn draw(edit layers: List<Parcel>, at: Size, litres: Int) -> Parcel? {
+  claim litres_of(result) == max(min(litres, litres_in(old layers)), 0)
+  claim litres_in(layers) + litres_of(result) == litres_in(old layers)
+  claim silt_in(layers) + silt_of(result) == silt_in(old layers)
+
+  spec is_enough_above = at <= (old layers).size and litres <= litres_in((old layers)[at..])
+  claim if is_enough_above {
+    at <= layers.size and identical(layers[..at], (old layers)[..at])
+  }
+
   var drawn: Parcel? = none
   while litres_of(drawn) < litres and not layers.is_empty() {
+    invariant litres_of(drawn) <= max(litres, 0)
+    invariant litres_in(layers) + litres_of(drawn) == litres_in(old layers)
+    invariant if is_enough_above {
+      at <= layers.size and identical(layers[..at], (old layers)[..at])
+    }
+
     source = min(at, layers.size - 1)
     wanted = litres - litres_of(drawn)
     if wanted < layers[source].litres {

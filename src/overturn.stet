@@ -39,11 +39,5 @@ pub fn assess(was: Layering, layers: [Parcel], slabs: [Slab], wind_m_per_s: F64)
 }
 
 fn deep_layer(layers: [Parcel]) -> Size {
-  var litres_left = stack.total_litres(layers) / ignored_parts, at = 0
-  while litres_left >= layers[at].litres {
-    litres_left -= layers[at].litres
-    at += 1
-  }
-
-  at
+  stack.locate(layers, stack.total_litres(layers) / ignored_parts).0
 }

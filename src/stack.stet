@@ -34,6 +34,33 @@ pub fn total_silt(layers: [Parcel]) -> Int {
   layers.sum(layer => layer.silt_mg)
 }
 
+// Each layer starts where the one beneath it ends.
+pub proof fn litres_add_up(layers: [Parcel]) {
+  claim every upper in 0..=layers.size {
+    every lower in 0..upper {
+      litres_in(layers[..lower]) + layers[lower].litres <= litres_in(layers[..upper])
+    }
+  }
+}
+
+// Finds the point that has this many litres beneath it. Returns the position of the layer that
+// it's in, and how many of those litres are that layer's.
+pub fn locate(layers: [Parcel], litres: Int) -> (Size, Int) {
+  claim result.0 < layers.size and litres_in(layers[..result.0]) + result.1 == litres
+  claim if litres >= 0 { 0 <= result.1 < layers[result.0].litres }
+
+  var litres_left = litres
+  for at, layer in layers {
+    invariant litres_in(layers[..at]) + litres_left == litres
+    invariant litres < 0 or litres_left >= 0
+
+    if litres_left < layer.litres { return (at, litres_left) }
+    litres_left -= layer.litres
+  }
+
+  panic("the stack has no more than {litres} litres")
+}
+
 // The part of the basin that one layer fills.
 pub data Slab {
   bottom_mm: Int,
