@@ -3,11 +3,12 @@
 // Heights are in millimetres above the basin's deepest point, and lists go from the floor up.
 
 import ./src/accepted
+import ./src/account { Account, has_rivers }
 import ./src/advice { Advice, Request, is_clearest, is_honest, usable }
 import ./src/basin { Contour, volume_below }
 import ./src/budget { Budget }
 import ./src/input { Refusal }
-import ./src/lake { Conditions, Lake, Setup, opening, silt_in_bands }
+import ./src/lake { Conditions, Lake, Setup, account_of, are_deliveries, opening, silt_in_bands }
 import ./src/outflow { Delivery }
 import ./src/overturn { Layering }
 import ./src/stack { is_stable }
@@ -80,17 +81,49 @@ export fn Reservoir.step(edit self, conditions: Conditions) -> Report fails Refu
     @silt_mg() == (old self).silt_mg() + result.budget.silt_gained()
   }
 
+  claim if succeeds {
+    has_rivers(result.budget, conditions.inflows, conditions.seconds)
+  }
+
+  claim if succeeds { result.budget.follows(Budget {}) }
+  claim if succeeds { @litres() <= volume_below(@contours(), @crest_mm()) }
+
+  // The deliveries add up to the budget's releases, and each is right for its gate.
+  claim if succeeds {
+    result.deliveries.size == conditions.releases.size
+      and result.deliveries.sum(delivery => delivery.litres) == result.budget.released_litres
+      and result.deliveries.sum(delivery => delivery.silt_mg) == result.budget.released_silt_mg
+  }
+
+  claim if succeeds {
+    every i, release in conditions.releases {
+      Account {
+        contours: @contours(),
+        opening_litres: (old self).litres(),
+        budget: result.budget,
+      }.allows(release, conditions.seconds, result.deliveries[i].litres)
+    }
+  }
+
   claim @contours() == (old self).contours()
   claim if fails { identical(self, old self) }
 
   conditions.check()
 
   var budget = Budget {}, drawn = List<Parcel?>.filled(conditions.releases.size, none)
-  var overturned = false
-  for start in 0..conditions.seconds by longest_part_seconds {
-    seconds = min(conditions.seconds - start, longest_part_seconds)
+  var overturned = false, elapsed = 0
+  while elapsed < conditions.seconds {
+    invariant elapsed == conditions.seconds
+      or (0 <= elapsed < conditions.seconds and elapsed % 3600 == 0)
+    invariant opening(@lake, budget) == opening(old @lake, Budget {}) and budget.follows(Budget {})
+    invariant has_rivers(budget, conditions.inflows, elapsed)
+    invariant are_deliveries(drawn, conditions.releases, elapsed, account_of(@lake, budget))
+    invariant elapsed == 0 or @lake.stored() <= @lake.basin.capacity
+
+    seconds = min(conditions.seconds - elapsed, longest_part_seconds)
     was_layered = @lake.layering is not :mixed
-    @lake.advance(conditions, seconds, edit budget, edit drawn)
+    @lake.advance(conditions, proof_only(elapsed), seconds, edit budget, edit drawn)
+    elapsed += seconds
     if was_layered and @lake.layering is :mixed and not @lake.layers.is_empty() {
       overturned = true
     }

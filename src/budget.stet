@@ -14,8 +14,21 @@ pub data Budget {
   settled_silt_mg: Int = 0,  // Onto the bed, where it stays.
 }
 
-pub spec fn Budget.litres_gained(self) -> Int {
-  @river_litres + @rain_litres - @evaporated_litres - @released_litres - @spilled_litres
+pub spec fn Budget.litres_added(self) -> Int { @river_litres + @rain_litres }
+
+pub spec fn Budget.litres_removed(self) -> Int {
+  @evaporated_litres + @released_litres + @spilled_litres
+}
+
+pub spec fn Budget.litres_gained(self) -> Int { @litres_added() - @litres_removed() }
+
+// No flow of water has run backward since the earlier budget.
+pub spec fn Budget.follows(self, earlier: Budget) -> Bool {
+  @river_litres >= earlier.river_litres
+    and @rain_litres >= earlier.rain_litres
+    and @evaporated_litres >= earlier.evaporated_litres
+    and @released_litres >= earlier.released_litres
+    and @spilled_litres >= earlier.spilled_litres
 }
 
 pub spec fn Budget.silt_gained(self) -> Int {

@@ -1,6 +1,7 @@
 // The water in a basin, and the order in which things happen to it.
 
 import ./accepted
+import ./account { Account }
 import ./basin { Basin, Contour, volume_below, volume_grows }
 import ./budget { Budget }
 import ./heat
@@ -10,7 +11,7 @@ import ./outflow { Release, keeps_lowest, litres_of, silt_of }
 import ./overturn { Layering }
 import ./oxygen
 import ./plume { Plume, litres_in_plumes, silt_in_plumes }
-import ./river { Inflow }
+import ./river { Inflow, silt_brought, total_flow }
 import ./room { Room }
 import ./silt
 import ./stack { Slab, is_stable, litres_in, silt_in }
@@ -149,11 +150,12 @@ fn room_for(basin: Basin, layers: [Parcel], plumes: [Plume]) -> Room {
 fn Lake.room(self) -> Room { room_for(@basin, @layers, @plumes) }
 pub fn Lake.survey(self) -> List<Slab> { stack.survey(@layers, @room()) }
 
+pub spec fn Lake.stored(self) -> Int { litres_in(@layers) + litres_in_plumes(@plumes) }
+
 // The litres of the stack that are below a height. With no river water on its way, that's all that
 // the basin holds there.
 pub spec fn Lake.stacked_below(self, height_mm: Int) -> Int {
-  stored = litres_in(@layers) + litres_in_plumes(@plumes)
-  volume_below(@basin.contours, height_mm) * litres_in(@layers) / max(stored, 1)
+  volume_below(@basin.contours, height_mm) * litres_in(@layers) / max(@stored(), 1)
 }
 
 // Returns the position of the layer that's at a height, or none if that isn't under water.
@@ -168,37 +170,55 @@ pub fn Lake.layer_at(self, height_mm: Size) -> Size? {
 // The water and silt that there must have been before the budget's gains and losses. Keeping these
 // the same is what it means for a budget to be complete.
 pub spec fn opening(lake: Lake, budget: Budget) -> (Int, Int) {
-  litres = litres_in(lake.layers) + litres_in_plumes(lake.plumes)
   silt_mg = silt_in(lake.layers) + silt_in_plumes(lake.plumes)
-  (litres - budget.litres_gained(), silt_mg - budget.silt_gained())
+  (lake.stored() - budget.litres_gained(), silt_mg - budget.silt_gained())
+}
+
+pub spec fn account_of(lake: Lake, budget: Budget) -> Account {
+  Account { contours: lake.basin.contours, opening_litres: opening(lake, budget).0, budget }
+}
+
+// What the gates have drawn in this many seconds is right for each, and adds up to the budget's.
+pub spec fn are_deliveries(
+  drawn: [Parcel?],
+  releases: [Release],
+  seconds: Int,
+  account: Account,
+) -> Bool {
+  drawn.size == releases.size
+    and adds_up(drawn, account.budget)
+    and every i, release in releases { account.allows(release, seconds, litres_of(drawn[i])) }
+}
+
+spec fn adds_up(drawn: [Parcel?], budget: Budget) -> Bool {
+  drawn.sum(each => litres_of(each)) == budget.released_litres
+    and drawn.sum(each => silt_of(each)) == budget.released_silt_mg
 }
 
 // Runs the model for a short time. `drawn` has what each release has delivered so far.
 pub fn Lake.advance(
   edit self,
   conditions: Conditions,
-  seconds: Int,
+  elapsed: ProofOnly<Int>,
+  seconds: Size,
   edit budget: Budget,
   edit drawn: [Parcel?],
 ) {
+  proved require accepted.are_conditions(conditions) and budget.follows(Budget {})
+  proved require are_deliveries(drawn, conditions.releases, elapsed, account_of(self, budget))
+  claim are_deliveries(drawn, conditions.releases, elapsed + seconds, account_of(self, budget))
+  claim budget.river_litres == old budget.river_litres + total_flow(conditions.inflows) * seconds
+  claim budget.river_silt_mg == old budget.river_silt_mg + silt_brought(conditions.inflows, seconds)
+  claim budget.follows(old budget) and @stored() <= @basin.capacity
   claim opening(self, budget) == opening(old self, old budget)
   claim is_stable(@layers)
 
   @evaporate(conditions.weather, F64(seconds), edit budget)
   budget.settled_silt_mg += plume.travel(edit @plumes, seconds, @sediment.fall_m(F64(seconds)))
-  for i, inflow in conditions.inflows {
-    invariant opening(self, budget) == opening(old self, old budget)
-
-    @receive(i, inflow, seconds, edit budget)
-  }
-
+  @receive_all(conditions.inflows, seconds, edit budget)
   @land_plumes(leaving: 0)
   @rain(conditions.weather, F64(seconds), edit budget)
-  for i, release in conditions.releases {
-    parcel = @release(release.height_mm, release.flow_l_per_s * seconds, edit budget) else continue
-    outflow.collect(edit drawn[i], parcel)
-  }
-
+  @release_all(conditions.releases, elapsed, seconds, edit budget, edit drawn)
   @spill(edit budget)
 
   // A film of rain or river water that was left on top would shield the lake from the weather.
@@ -232,8 +252,29 @@ fn Lake.warm_and_mix(edit self, weather: Weather, seconds: F64) {
   oxygen.aerate(edit @layers, surface_m2, weather.wind_m_per_s(), seconds)
 }
 
-fn Lake.receive(edit self, index: Size, inflow: Inflow, seconds: Int, edit budget: Budget) {
+fn Lake.receive_all(edit self, inflows: [Inflow], seconds: Size, edit budget: Budget) {
+  proved require accepted.are_inflows(inflows)
   claim opening(self, budget) == opening(old self, old budget)
+  claim budget.river_litres == old budget.river_litres + total_flow(inflows) * seconds
+  claim budget.river_silt_mg == old budget.river_silt_mg + silt_brought(inflows, seconds)
+  claim budget.follows(old budget)
+
+  for i, inflow in inflows {
+    invariant opening(self, budget) == opening(old self, old budget) and budget.follows(old budget)
+    invariant budget.river_litres == old budget.river_litres + total_flow(inflows[..i]) * seconds
+    invariant budget.river_silt_mg == old budget.river_silt_mg + silt_brought(inflows[..i], seconds)
+
+    @receive(i, inflow, seconds, edit budget)
+  }
+}
+
+fn Lake.receive(edit self, index: Size, inflow: Inflow, seconds: Int, edit budget: Budget) {
+  proved require inflow.quality.silt_ug_per_l >= 0
+  spec litres = inflow.flow_l_per_s * seconds
+  claim opening(self, budget) == opening(old self, old budget)
+  claim budget.river_litres == old budget.river_litres + litres and litres >= 0
+  claim budget.river_silt_mg
+    == old budget.river_silt_mg + litres * inflow.quality.silt_ug_per_l / 1000
 
   if inflow.flow_l_per_s == 0 { return }
 
@@ -249,7 +290,7 @@ fn Lake.receive(edit self, index: Size, inflow: Inflow, seconds: Int, edit budge
 // lake, so the leading ones arrive early if they would once `leaving` litres have gone.
 fn Lake.land_plumes(edit self, leaving: Int) {
   claim opening(self, Budget {}) == opening(old self, Budget {})
-  claim min(leaving, opening(self, Budget {}).0) <= litres_in(@layers)
+  claim min(leaving, @stored()) <= litres_in(@layers)
 
   most_upstream = (@litres() - leaving) / 2
   while @plumes.find_min_by(each => each.seconds_left) is some(at) {
@@ -266,8 +307,39 @@ fn Lake.draw_from_top(edit self, litres: Int) -> Parcel? {
   outflow.draw_from_top(edit @layers, litres)
 }
 
-// A gate can only let out the water that's above it.
-fn Lake.release(edit self, height_mm: Size, litres: Int, edit budget: Budget) -> Parcel? {
+fn Lake.release_all(
+  edit self,
+  releases: [Release],
+  elapsed: ProofOnly<Int>,
+  seconds: Size,
+  edit budget: Budget,
+  edit drawn: [Parcel?],
+) {
+  proved require are_deliveries(drawn, releases, elapsed, account_of(self, budget))
+  proved require budget.follows(Budget {})
+  claim are_deliveries(drawn, releases, elapsed + seconds, account_of(self, budget))
+  claim opening(self, budget) == opening(old self, old budget) and budget.follows(old budget)
+
+  for i, release in releases {
+    invariant opening(self, budget) == opening(old self, old budget) and budget.follows(old budget)
+    invariant adds_up(drawn, budget)
+    invariant every j, each in releases {
+      account_of(self, budget)
+        .allows(each, elapsed + if j < i { seconds } else { 0 }, litres_of(drawn[j]))
+    }
+
+    parcel = @release(release.height_mm, release.flow_l_per_s * seconds, edit budget) else continue
+    outflow.collect(edit drawn[i], parcel)
+  }
+}
+
+// A gate lets out what was set, or else all the water that's above it.
+fn Lake.release(edit self, height_mm: Size, litres: Size, edit budget: Budget) -> Parcel? {
+  spec above = (old self).stored() - volume_below(old @basin.contours, height_mm)
+  claim litres_of(result)
+    == if height_mm < @basin.crest_mm { min(litres, max(above, 0)) } else { 0 }
+  claim budget.released_litres == old budget.released_litres + litres_of(result)
+  claim budget.released_silt_mg == old budget.released_silt_mg + silt_of(result)
   claim opening(self, budget) == opening(old self, old budget)
 
   if height_mm >= @surface_mm() { return none }
@@ -303,7 +375,7 @@ fn Lake.draw_at(edit self, height_mm: Size, litres: Size) -> Parcel? {
 fn Lake.surface_m2(self) -> F64 { @basin.area_at(@surface_mm()) }
 
 fn Lake.rain(edit self, weather: Weather, seconds: F64, edit budget: Budget) {
-  claim opening(self, budget) == opening(old self, old budget)
+  claim opening(self, budget) == opening(old self, old budget) and budget.follows(old budget)
 
   litres = whole(weather.rainfall() * @surface_m2() * seconds)
   if litres == 0 { return }
@@ -315,7 +387,7 @@ fn Lake.rain(edit self, weather: Weather, seconds: F64, edit budget: Budget) {
 
 // The silt stays behind, in the top layer or else on the bed.
 fn Lake.evaporate(edit self, weather: Weather, seconds: F64, edit budget: Budget) {
-  claim opening(self, budget) == opening(old self, old budget)
+  claim opening(self, budget) == opening(old self, old budget) and budget.follows(old budget)
 
   top = @layers.last() else return
   litres = whole(weather.evaporation(top.celsius) * @surface_m2() * seconds)
@@ -329,7 +401,8 @@ fn Lake.evaporate(edit self, weather: Weather, seconds: F64, edit budget: Budget
 }
 
 fn Lake.spill(edit self, edit budget: Budget) {
-  claim opening(self, budget) == opening(old self, old budget)
+  claim opening(self, budget) == opening(old self, old budget) and budget.follows(old budget)
+  claim @stored() == min((old self).stored(), @basin.capacity)
 
   excess = max(@litres() - @basin.capacity, 0)
   spilled = @draw_from_top(excess)

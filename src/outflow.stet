@@ -17,6 +17,9 @@ pub fn Release.check(self, index: Int) fails Refusal {
 pub data Delivery { litres: Int, silt_mg: Int, quality: Quality? }
 
 pub fn delivery_of(drawn: Parcel?) -> Delivery {
+  claim result.litres == litres_of(drawn) and result.silt_mg == silt_of(drawn)
+  claim (result.quality is none) == (result.litres == 0)
+
   parcel = drawn else return Delivery { litres: 0, silt_mg: 0, quality: none }
   Delivery { litres: parcel.litres, silt_mg: parcel.silt_mg, quality: parcel.quality() }
 }

@@ -16,6 +16,10 @@ pub data Inflow {
 
 pub spec fn total_flow(inflows: [Inflow]) -> Int { inflows.sum(inflow => inflow.flow_l_per_s) }
 
+pub spec fn silt_brought(inflows: [Inflow], seconds: Int) -> Int {
+  inflows.sum(inflow => inflow.flow_l_per_s * seconds * inflow.quality.silt_ug_per_l / 1000)
+}
+
 pub fn check(inflows: [Inflow]) fails Refusal {
   claim succeeds == accepted.are_inflows(inflows)
   claim if fails refusal { accepted.is_fault_in_inflows(refusal, inflows) }
