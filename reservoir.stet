@@ -11,7 +11,7 @@ import ./src/input { Refusal }
 import ./src/lake { Conditions, Lake, Setup, account_of, are_deliveries, opening, silt_in_bands }
 import ./src/outflow { Delivery }
 import ./src/overturn { Layering }
-import ./src/stack { is_stable }
+import ./src/stack { is_stable, litres_add_up }
 import ./src/water { Parcel, Quality, whole }
 
 // A reservoir, and all the water in it.
@@ -152,8 +152,34 @@ export fn Reservoir.profile(self) -> List<Layer> {
     }
   }
 
+  // The layers stand on each other, from the floor to the surface.
+  claim every i, layer in result {
+    layer.bottom_mm == (if i == 0 { 0 } else { result[i - 1].top_mm })
+      and layer.bottom_mm <= layer.top_mm
+      and layer.depth_mm == @surface_mm() - layer.top_mm
+  }
+
+  claim if result.last() is some(top) { top.depth_mm == 0 }
+
+  claim every i, layer in result {
+    water = @lake.layers[i]
+    (layer.litres, layer.silt_mg, layer.density_ug_per_l, layer.quality)
+      == (water.litres, water.silt_mg, water.density(), water.quality())
+  }
+
+  claim every i, layer in result {
+    every height_mm in 0..@crest_mm() {
+      (layer.bottom_mm <= height_mm < layer.top_mm) == @lake.has_layer_at(i, height_mm)
+    }
+  }
+
   slabs = @lake.survey()
   surface_mm = @surface_mm()
+  prove if slabs.last() is some(top) { top.top_mm == surface_mm } by {
+    lower = min(slabs[slabs.size - 1].top_mm, surface_mm)
+    cases volume_below(@contours(), lower) < @lake.stored()
+  }
+
   List.filled_by(slabs.size, i => {
     layer = @lake.layers[i]
     Layer {
@@ -198,7 +224,17 @@ export fn Reservoir.approaches(self) -> List<Approach> {
 export fn Reservoir.quality_at(self, height_mm: Int) -> Quality? {
   claim (result is not none) == (0 <= height_mm < @surface_mm())
 
+  // It's the water of the profile's layer at that height.
+  claim if @profile() returns layers {
+    result == layers.first_where(layer => layer.bottom_mm <= height_mm < layer.top_mm)?.quality
+  }
+
   at = try @lake.layer_at(try Size.of(height_mm))
+  proof litres_add_up(@lake.layers)
+  prove if @profile() returns layers {
+    every i, layer in layers { (layer.bottom_mm <= height_mm < layer.top_mm) == (i == at) }
+  }
+
   @lake.layers[at].quality()
 }
 

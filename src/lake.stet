@@ -148,7 +148,28 @@ fn room_for(basin: Basin, layers: [Parcel], plumes: [Plume]) -> Room {
 }
 
 fn Lake.room(self) -> Room { room_for(@basin, @layers, @plumes) }
-pub fn Lake.survey(self) -> List<Slab> { stack.survey(@layers, @room()) }
+
+pub fn Lake.survey(self) -> List<Slab> {
+  claim result.size == @layers.size
+  claim every i, slab in result {
+    slab.bottom_mm == (if i == 0 { 0 } else { result[i - 1].top_mm })
+      and 0 <= slab.bottom_mm <= slab.top_mm <= @basin.crest_mm
+  }
+
+  claim if result.last() is some(top) {
+    every height_mm in 0..@basin.crest_mm {
+      (height_mm < top.top_mm) == (volume_below(@basin.contours, height_mm) < @stored())
+    }
+  }
+
+  claim every i, slab in result {
+    every height_mm in 0..@basin.crest_mm {
+      (slab.bottom_mm <= height_mm < slab.top_mm) == @has_layer_at(i, height_mm)
+    }
+  }
+
+  stack.survey(@layers, @room())
+}
 
 pub spec fn Lake.stored(self) -> Int { litres_in(@layers) + litres_in_plumes(@plumes) }
 
@@ -158,10 +179,16 @@ pub spec fn Lake.stacked_below(self, height_mm: Int) -> Int {
   volume_below(@basin.contours, height_mm) * litres_in(@layers) / max(@stored(), 1)
 }
 
+// The layer at this position is the one that's at this height.
+pub spec fn Lake.has_layer_at(self, at: Int, height_mm: Int) -> Bool {
+  0 <= at < @layers.size
+    and litres_in(@layers[..at]) <= @stacked_below(height_mm) < litres_in(@layers[..at + 1])
+}
+
 // Returns the position of the layer that's at a height, or none if that isn't under water.
 pub fn Lake.layer_at(self, height_mm: Size) -> Size? {
   claim (result is not none) == (height_mm < @surface_mm())
-  claim if result is some(at) { at < @layers.size }
+  claim if result is some(at) { @has_layer_at(at, height_mm) }
 
   if height_mm >= @surface_mm() { return none }
   stack.locate(@layers, @room().litres_below(height_mm)).0

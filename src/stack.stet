@@ -72,12 +72,25 @@ pub data Slab {
 
 pub fn Slab.middle_m(self) -> F64 { F64(@bottom_mm + @top_mm) / 2000.0 }
 
+// Each slab stands on the last, and comes up as far as its layer and those beneath it do.
+pub spec fn are_slabs_of(slabs: [Slab], layers: [Parcel], room: Room) -> Bool {
+  slabs.size <= layers.size and every i, slab in slabs {
+    slab.bottom_mm == (if i == 0 { 0 } else { slabs[i - 1].top_mm })
+      and room.comes_up_to(litres_in(layers[..i + 1]), slab.top_mm)
+  }
+}
+
 // Returns a slab for each layer.
 pub fn survey(layers: [Parcel], room: Room) -> List<Slab> {
   claim result.size == layers.size
+  claim if 1 <= room.stacked <= room.stored { are_slabs_of(result, layers, room) }
 
   var slabs = List<Slab>(), litres = 0, bottom_mm = 0
-  for layer in layers {
+  for i, layer in layers {
+    invariant litres == litres_in(layers[..i]) and slabs.size == i
+    invariant bottom_mm == if i == 0 { 0 } else { slabs[i - 1].top_mm }
+    invariant if 1 <= room.stacked <= room.stored { are_slabs_of(slabs, layers, room) }
+
     litres += layer.litres
     top_mm = room.height_of(litres)
     (bottom_m2, top_m2) = (room.area_at(bottom_mm), room.area_at(top_mm))
