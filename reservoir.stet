@@ -4,7 +4,7 @@
 
 import ./src/accepted
 import ./src/account { Account, has_rivers }
-import ./src/advice { Advice, Request, is_clearest, is_honest, usable }
+import ./src/advice { Advice, Request, is_clearest, is_honest, shows_the_blend, usable }
 import ./src/basin { Contour, volume_below }
 import ./src/budget { Budget }
 import ./src/input { Refusal }
@@ -12,7 +12,7 @@ import ./src/lake { Conditions, Lake, Setup, account_of, are_deliveries, opening
 import ./src/outflow { Delivery }
 import ./src/overturn { Layering }
 import ./src/stack { is_stable, litres_add_up }
-import ./src/water { Parcel, Quality, whole }
+import ./src/water { Parcel, Quality, is_concentration, whole }
 
 // A reservoir, and all the water in it.
 pub type Reservoir { lake: Lake }
@@ -164,7 +164,8 @@ export fn Reservoir.profile(self) -> List<Layer> {
   claim every i, layer in result {
     water = @lake.layers[i]
     (layer.litres, layer.silt_mg, layer.density_ug_per_l, layer.quality)
-      == (water.litres, water.silt_mg, water.density(), water.quality())
+        == (water.litres, water.silt_mg, water.density(), water.quality())
+      and is_concentration(layer.quality.silt_ug_per_l, layer.silt_mg, layer.litres)
   }
 
   claim every i, layer in result {
@@ -262,6 +263,7 @@ export fn Reservoir.advise(self, request: Request) -> Advice fails Refusal {
 
   // A blend that misses a limit says so, going by the water that's really at the gates.
   claim if succeeds { is_honest(result, request.demand_l_per_s, request.limits) }
+  claim if succeeds { shows_the_blend(result, request.limits) }
   claim if succeeds {
     every i, gate in request.gates { result.draws[i].quality == @quality_at(gate.height_mm) }
   }

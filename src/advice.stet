@@ -83,9 +83,26 @@ pub spec fn is_honest(advice: Advice, demand: Int, limits: Limits) -> Bool {
         or misses.too_warm)
 }
 
+// The blend's quality is the mean of the draws, to within one unit. It's never rounded to the good
+// side of a limit, or to the bad one, so it tells the same story as the misses.
+pub spec fn shows_the_blend(advice: Advice, limits: Limits) -> Bool {
+  (draws, misses, flow) = (advice.draws, advice.misses, flow_in(advice.draws))
+  shown = advice.quality else return flow == 0
+  flow > 0
+    and 0 <= shown.silt_ug_per_l * flow - silt_in(draws) < flow
+    and 0 <= oxygen_in(draws) - shown.oxygen_ug_per_l * flow < flow
+    and (shown.millidegrees * flow - warmth_in(draws)).abs() < flow
+    and misses.too_muddy == (shown.silt_ug_per_l > limits.max_silt_ug_per_l)
+    and misses.too_little_oxygen == (shown.oxygen_ug_per_l < limits.min_oxygen_ug_per_l)
+    and misses.too_cold == (shown.millidegrees < limits.min_millidegrees)
+    and misses.too_warm == (shown.millidegrees > limits.max_millidegrees)
+}
+
 // `waters` has the water at each gate, or none if it's dry. The request has to have been checked.
 pub fn advise(request: Request, waters: [Quality?]) -> Advice {
   require waters.size == request.gates.size
+  proved require accepted.is_request(request)
+  claim shows_the_blend(result, request.limits)
   claim is_honest(result, request.demand_l_per_s, request.limits)
   claim result.draws.size == waters.size
   claim every i, draw in result.draws {
@@ -146,6 +163,11 @@ fn clearest_source(sources: [Source]) -> Size? {
 
 fn judge(take draws: List<Draw>, request: Request, clearest_gate: Size?) -> Advice {
   claim is_honest(result, request.demand_l_per_s, request.limits)
+  claim if flow_in(old draws) >= 0
+      and request.limits.min_millidegrees <= request.limits.max_millidegrees {
+    shows_the_blend(result, request.limits)
+  }
+
   claim result.draws == old draws and result.clearest_gate == clearest_gate
 
   var flow = 0, silt = 0, oxygen = 0, warmth = 0
@@ -175,9 +197,9 @@ fn judge(take draws: List<Draw>, request: Request, clearest_gate: Size?) -> Advi
     none
   } else {
     Quality {
-      millidegrees: if misses.too_warm { warmth.ceil_div(flow) } else { warmth / flow },
+      millidegrees: if misses.too_warm { warmth.ceil_div(flow) } else { warmth.floor_div(flow) },
       silt_ug_per_l: silt.ceil_div(flow),
-      oxygen_ug_per_l: oxygen / flow,
+      oxygen_ug_per_l: oxygen.floor_div(flow),
     }
   }
 

@@ -2,7 +2,7 @@
 
 import ./input { Input, Refusal }
 import ./stack { litres_add_up, litres_in, silt_in }
-import ./water { Parcel, Quality, merge }
+import ./water { Parcel, Quality, is_concentration, merge }
 
 // The flow that the operator has set for the gate at this height.
 pub data Release { height_mm: Int, flow_l_per_s: Int }
@@ -19,6 +19,9 @@ pub data Delivery { litres: Int, silt_mg: Int, quality: Quality? }
 pub fn delivery_of(drawn: Parcel?) -> Delivery {
   claim result.litres == litres_of(drawn) and result.silt_mg == silt_of(drawn)
   claim (result.quality is none) == (result.litres == 0)
+  claim if result.quality is some(quality) {
+    is_concentration(quality.silt_ug_per_l, result.silt_mg, result.litres)
+  }
 
   parcel = drawn else return Delivery { litres: 0, silt_mg: 0, quality: none }
   Delivery { litres: parcel.litres, silt_mg: parcel.silt_mg, quality: parcel.quality() }

@@ -41,7 +41,16 @@ pub fn Parcel.new(litres: Litres, quality: Quality) -> Parcel {
   }
 }
 
+// It's this much silt in this much water, rounded up to a µg/L.
+pub spec fn is_concentration(ug_per_l: Int, silt_mg: Int, litres: Int) -> Bool {
+  (ug_per_l - 1) * litres < silt_mg * 1000 <= ug_per_l * litres
+}
+
 pub fn Parcel.quality(self) -> Quality {
+  claim is_concentration(result.silt_ug_per_l, @silt_mg, @litres)
+  claim (F64(result.millidegrees) - @celsius * 1000.0).abs() <= 0.501
+  claim (F64(result.oxygen_ug_per_l) - @oxygen * 1000.0).abs() <= 0.501
+
   Quality {
     millidegrees: whole(@celsius * 1000.0),
     silt_ug_per_l: @silt_mg.mul_div(1000, @litres, :ceiling) else panic("more silt than water"),
