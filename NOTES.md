@@ -42,5 +42,7 @@ SPEC.md is a brief, so these were decided here. The owner may want them otherwis
   that's under 0.005. Going from one to the other is an overturn, unless the basin has run dry. The
   lowest twentieth of the water is left out. A new reservoir is layered from 0.005.
 - An overturn warning is lifted when the layers are half again as strong as it takes to raise one.
+- Flows are whole L/s. The search for a blend that only just fits gives up after about 10 ms, and the
+  advice then says what its best blend misses. Blends whose silt is the same in µg/L are as clear.
 - A blend is judged on the qualities that the profile shows, in which silt is rounded up. Of gates
   that are equally clear, the first in the list is named as the clearest.

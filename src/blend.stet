@@ -1,5 +1,6 @@
 // Searches for the clearest blend of gates.
 
+import arrays
 import ./simplex { Constraint }
 import ./water { Quality }
 
@@ -25,7 +26,22 @@ pub spec fn is_allotment(flows: [Int], sources: [Source], total: Int) -> Bool {
 
 // One of the limits, as what each source's water is over it by. A blend meets the limit if these,
 // weighed by its flows, add up to 0 or less.
-type Rule { excesses: List<Int> }
+type Rule {
+  excesses: List<Int>,
+  carried: Int = 0,  // What flows that have already been decided add to that sum.
+}
+
+fn Rule.total(self, flows: [Int]) -> Int {
+  var total = 0
+  for i, flow in flows { total += flow * @excesses[i] }
+  total
+}
+
+fn Rule.total_for(self, wishes: [F64]) -> F64 {
+  var total = 0.0
+  for i, wish in wishes { total += wish * F64(@excesses[i]) }
+  total
+}
 
 // The rules are in order of importance. If they can't all be met, a later one gives way.
 fn rules_for(sources: [Source], limits: Limits) -> [Rule; 4] {
@@ -43,12 +59,7 @@ fn rules_for(sources: [Source], limits: Limits) -> [Rule; 4] {
 type Score = (Int, Int, Int, Int)
 
 fn score(flows: [Int], rules: [Rule; 4]) -> Score {
-  var totals = [0; 4]
-  for r, rule in rules {
-    for i, flow in flows { totals[r] += flow * rule.excesses[i] }
-  }
-
-  [silt, oxygen, cold, warm] = totals
+  [silt, oxygen, cold, warm] = arrays.map(rules, rule => rule.total(flows))
   (max(silt, 0), max(oxygen, 0), max(cold, 0) + max(warm, 0), silt)
 }
 
@@ -73,7 +84,79 @@ pub fn search(sources: [Source], total: Size, limits: Limits) -> List<Int> {
     if score(flows, rules) < score(best, rules) { best = flows }
   }
 
+  branch_and_bound(edit best, sources, total, rules)
   best
+}
+
+// The blends in which each source's flow is within these bounds.
+type Branch { least: List<Int>, most: List<Int> }
+
+// With whole flows this is a knapsack problem, which has no quick answer. So the search gives up
+// after this many branches, divided by the number of sources. That takes a few milliseconds.
+const branching_effort = 5000
+
+// Rounding can overlook a blend that only just fits, above all at a small demand. This looks for
+// one, by splitting the blends at a flow that came out between two whole numbers, and dropping each
+// branch in which even fractions of a L/s would do no better.
+fn branch_and_bound(edit best: List<Int>, sources: [Source], total: Size, rules: [Rule; 4]) {
+  proved require is_allotment(best, sources, total) and total <= total_capacity(sources)
+  claim is_allotment(best, sources, total)
+
+  var open: List<Branch> = [
+    Branch {
+      least: List.filled(sources.size, 0),
+      most: sources.map(source => Int(source.capacity)),
+    },
+  ]
+  for _ in 0..branching_effort / sources.size {
+    branch = open.pop() else return
+    wishes = branch.solve(sources, total, rules) else continue
+    if not could_beat(wishes, best, rules) { continue }
+
+    flows = allot(wishes, sources, total)
+    if score(flows, rules) < score(best, rules) { best = flows }
+    open.append(branch.split(wishes))
+  }
+}
+
+// Finds the branch's best flows that needn't be whole, if it can supply the total.
+fn Branch.solve(self, sources: [Source], total: Int, rules: [Rule; 4]) -> List<F64>? {
+  left = total - @least.sum()
+  if left < 0 or @most.sum() < total { return none }
+  if left == 0 { return @least.map(flow => F64(flow)) }
+
+  spare = List.filled_by(sources.size, i => Source { ..sources[i], capacity: @most[i] - @least[i] })
+  rules_left = arrays.map(rules, rule => Rule { ..rule, carried: rule.total(@least) })
+  extra = solve(spare, left, rules_left, 0.0)
+  List.filled_by(sources.size, i => F64(@least[i]) + extra[i])
+}
+
+// Returns the two halves on either side of the flow that's furthest from whole, the nearer last.
+fn Branch.split(self, wishes: [F64]) -> List<Branch> {
+  at = wishes.find_max_by(wish => (wish - wish.round()).abs()) else return []
+  below = wishes[at].floor().to_int_clamped(-1, @most[at])
+  if (wishes[at] - wishes[at].round()).abs() < 1e-9 or not @least[at] <= below < @most[at] {
+    return []
+  }
+
+  var lower = copy self, upper = copy self
+  lower.most[at] = below
+  upper.least[at] = below + 1
+  if wishes[at] - F64(below) < 0.5 { [upper, lower] } else { [lower, upper] }
+}
+
+// Says whether these flows meet the first limit that the best blend misses, along with those before
+// it. If it misses none, they have to be clearer too, by enough to show in whole µg/L.
+fn could_beat(wishes: [F64], best: [Int], rules: [Rule; 4]) -> Bool {
+  // A rule's total is whole for whole flows, so a half allows for the solver's rounding.
+  [silt, oxygen, cold, warm] = arrays.map(rules, rule => rule.total_for(wishes) - 0.5)
+  meets_all = max(max(silt, oxygen), max(cold, warm)) <= 0.0
+  match score(best, rules) {
+    (0, 0, 0, best_silt) =>
+      meets_all and silt <= F64((best_silt.ceil_div(best.sum()) - 1) * best.sum())
+    (0, 0, _, _) => meets_all
+    else => max(silt, oxygen) <= 0.0
+  }
 }
 
 // Finds the best flows that needn't be whole. The unknowns are each source's share of the total,
@@ -95,13 +178,13 @@ fn solve(sources: [Source], total: Int, rules: [Rule; 4], margin: F64) -> List<F
   }
 
   for r, rule in rules {
-    var weights = rule.weights(sources, margin / F64(total)) + no_misses
+    var weights = rule.weights(sources, total, margin) + no_misses
     weights[sources.size + r] = -1.0
     constraints.push(Constraint { weights, most: 0.0 })
     goals.push(only(sources.size + r, count))
   }
 
-  goals.push(rules[0].weights(sources, 0.0) + no_misses)
+  goals.push(rules[0].weights(sources, total, 0.0) + no_misses)
   simplex.minimize(count, goals, constraints)[..sources.size].map(share => share * F64(total))
 }
 
@@ -110,8 +193,9 @@ fn only(unknown: Int, count: Size) -> List<F64> {
   List.filled_by(count, i => if i == unknown { 1.0 } else { 0.0 })
 }
 
-// Returns the excesses scaled to about 1, and made stricter by a share of their spread.
-fn Rule.weights(self, sources: [Source], tightening: F64) -> List<F64> {
+// Returns the excesses scaled to about 1, and made stricter by what moving `margin` L/s could
+// change. The shares add up to 1, so what's carried can be spread over them.
+fn Rule.weights(self, sources: [Source], total: Int, margin: F64) -> List<F64> {
   var lowest = 0, highest = 0
   for i, excess in @excesses {
     if sources[i].capacity > 0 {
@@ -120,10 +204,10 @@ fn Rule.weights(self, sources: [Source], tightening: F64) -> List<F64> {
   }
 
   // If every source meets the rule, or none does, rounding can't tip a blend over it.
-  margin = if lowest < 0 < highest { tightening } else { 0.0 }
+  tightening = if lowest < 0 < highest { margin / F64(total) } else { 0.0 }
   spread = F64(max(highest - lowest, 1))
   List.filled_by(sources.size, i => if sources[i].capacity > 0 {
-    F64(@excesses[i]) / spread + margin
+    (F64(@excesses[i]) + F64(@carried) / F64(total)) / spread + tightening
   } else {
     0.0
   })

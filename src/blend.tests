@@ -109,3 +109,111 @@ test "a hidden blend of many gates is matched, even within narrow limits" (seed:
 
   expect meets(search(sources, total, limits), sources, limits)
 }
+
+// Counts the limits that a blend meets, in order of importance, as far as the first that it misses.
+fn limits_kept(flows: [Int], sources: [Source], limits: Limits) -> Int {
+  (silt, oxygen, _) = loads(flows, sources)
+  if silt > limits.max_silt_ug_per_l * flows.sum() { return 0 }
+  if oxygen < limits.min_oxygen_ug_per_l * flows.sum() { return 1 }
+  if meets(flows, sources, limits) { 3 } else { 2 }
+}
+
+// What an operator sees of a blend: the limits that it keeps and, if that's all of them, its silt
+// in µg/L. Lower is better.
+fn rank(flows: [Int], sources: [Source], limits: Limits) -> (Int, Int) {
+  kept = limits_kept(flows, sources, limits)
+  (-kept, if kept == 3 { loads(flows, sources).0.ceil_div(flows.sum()) } else { 0 })
+}
+
+// Tries every way for the sources after those in `flows` to supply what's left.
+fn best_rank(edit flows: List<Int>, left: Int, sources: [Source], limits: Limits) -> (Int, Int) {
+  if flows.size == sources.size { return rank(flows, sources, limits) }
+
+  var best = (1, 0)
+  later = sources[flows.size + 1..].sum(each => each.capacity)
+  for flow in max(left - later, 0)..=min(left, sources[flows.size].capacity) {
+    flows.push(flow)
+    best = min(best, best_rank(edit flows, left - flow, sources, limits))
+    _ = flows.pop()
+  }
+
+  best
+}
+
+// Returns limits that a random blend of these sources meets, with at most `room` to spare on each.
+fn limits_near_a_blend(edit rng: random.Rng, sources: [Source], total: Size, room: Int) -> Limits {
+  shares = sources.map(_ => rng.float())
+  hidden = allot(shares.map(share => share / shares.sum() * F64(total)), sources, total)
+  (silt, oxygen, warmth) = loads(hidden, sources)
+  Limits {
+    max_silt_ug_per_l: silt.ceil_div(total) + rng.between(0, room),
+    min_oxygen_ug_per_l: oxygen / total - rng.between(0, room),
+    min_millidegrees: warmth / total - rng.between(0, room),
+    max_millidegrees: warmth.ceil_div(total) + rng.between(0, room),
+  }
+}
+
+// Compares the search with trying every blend, for random sources that can supply this total.
+fn expect_the_best(edit rng: random.Rng, count: Size, total: Size) {
+  var sources = random_sources(edit rng, count, 2 * total)
+  if sources.sum(each => each.capacity) < total { sources[0].capacity = total }
+  if rng.chance(0.2) { sources[0].quality = sources[1].quality }
+  if rng.chance(0.1) { sources[1].quality.silt_ug_per_l = 100_000_000 }
+
+  room = [0, 10, 100, 1000][rng.below(4)]
+  for limits in [drinkable, limits_near_a_blend(edit rng, sources, total, room)] {
+    var flows = List<Int>()
+    expect rank(search(sources, total, limits), sources, limits)
+      == best_rank(edit flows, total, sources, limits)
+  }
+}
+
+test "at a small demand, no blend of up to four gates is better" (seed: u32) {
+  var rng = random.new(seed)
+  for count in 2..=4 { expect_the_best(edit rng, count, rng.between(1, 40)) }
+}
+
+test "at an ordinary demand, no blend of two or three gates is better" (seed: u32) {
+  var rng = random.new(seed)
+  expect_the_best(edit rng, 2, rng.between(41, 10_000))
+  expect_the_best(edit rng, 3, rng.between(41, 200))
+}
+
+// Counts the times in 200 that the search misses limits which some blend meets.
+fn false_misses(count: Size, least: Size, most: Size, room: Int) -> Int {
+  var rng = random.new(1), misses = 0
+  for _ in 0..200 {
+    total = rng.between(least, most)
+    var sources = random_sources(edit rng, count, 2 * total)
+    sources[0].capacity = total
+    limits = limits_near_a_blend(edit rng, sources, total, room)
+    if not meets(search(sources, total, limits), sources, limits) { misses += 1 }
+  }
+
+  misses
+}
+
+test "a blend that only just fits is found among more gates too" {
+  set_time_limit(120s)
+
+  expect false_misses(4, 41, 10_000, room: 0) == 0
+  expect false_misses(8, 41, 10_000, room: 10) == 0
+  expect false_misses(8, 5, 40, room: 100) == 0
+}
+
+test "a narrow range of temperatures doesn't derail the solver" {
+  sources = [(61, 19_517, 3362, 8838), (76, 29_068, 13_969, 8846), (3, 5820, 547_233, 2588)].map(
+    ((capacity, millidegrees, silt_ug_per_l, oxygen_ug_per_l)) => Source {
+      capacity,
+      quality: Quality { millidegrees, silt_ug_per_l, oxygen_ug_per_l },
+    }
+  )
+  limits = Limits {
+    max_silt_ug_per_l: 11_457,
+    min_oxygen_ug_per_l: 8844,
+    min_millidegrees: 26_805,
+    max_millidegrees: 26_806,
+  }
+
+  expect search(sources, 38, limits) == [9, 29, 0]
+}

@@ -82,9 +82,15 @@ fn Tableau.pivot(edit self, row: Size, column: Size) {
   for edit other in @rows {
     factor = other[column]
     if factor == 0.0 { continue }
-    for j, weight in solved { other[j] -= factor * weight }
+    for j, weight in solved { other[j] = difference(other[j], factor * weight) }
   }
 
   @rows[row] = solved
   @basis[row] = column
+}
+
+// When two numbers all but cancel, what's left is only their rounding. It mustn't be taken for a
+// weight, since a pivot on it would ruin the whole tableau.
+fn difference(a: F64, b: F64) -> F64 {
+  if (a - b).abs() < a.abs() * 1e-10 { 0.0 } else { a - b }
 }
