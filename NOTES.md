@@ -12,7 +12,9 @@ SPEC.md is a brief, so these were decided here. The owner may want them otherwis
 - **Should advice avoid mud that's still on its way?** It doesn't. It goes by the water at the gates
   now, and the trainer can show `approaches` beside it.
 - **How early is an overturn warned of?** When two days of a 10 m/s wind, or of the present wind if
-  that's stronger, could mix the lake. In the sample year that's 18 days ahead.
+  that's stronger, could mix the lake, or when its top is less than 0.1 kg/m³ lighter than its deep
+  water. In the sample year that's 18 days ahead. There's no forecast, so a sudden gale gives only
+  hours, and a long step can hold both the warning and the overturn.
 
 ## Rules that must always hold
 1. After each step, no layer lies above a lighter one.

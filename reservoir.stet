@@ -10,7 +10,7 @@ import ./src/budget { Budget }
 import ./src/input { Refusal }
 import ./src/lake { Conditions, Lake, Setup, account_of, are_deliveries, opening, silt_in_bands }
 import ./src/outflow { Delivery }
-import ./src/overturn { Layering }
+import ./src/overturn { Layering, describes }
 import ./src/stack { is_stable, litres_add_up }
 import ./src/water { Parcel, Quality, is_concentration, whole }
 
@@ -18,6 +18,9 @@ import ./src/water { Parcel, Quality, is_concentration, whole }
 pub type Reservoir { lake: Lake }
   // No layer lies above a lighter one.
   claim is_stable(@lake.layers)
+
+  // Layers that have grown faint are always warned of, or have mixed.
+  claim describes(@lake.layering, @lake.layers)
 
 spec fn Reservoir.contours(self) -> [Contour] { @lake.basin.contours }
 spec fn Reservoir.crest_mm(self) -> Int { accepted.crest_of(@contours()) }
@@ -105,6 +108,12 @@ export fn Reservoir.step(edit self, conditions: Conditions) -> Report fails Refu
     }
   }
 
+  // A longer step reports an overturn in any of its hours.
+  claim if succeeds and conditions.seconds <= 3600 {
+    result.overturned
+      == ((old self).layering() is not :mixed and @layering() is :mixed and @lake.layers.size > 0)
+  }
+
   claim @contours() == (old self).contours()
   claim if fails { identical(self, old self) }
 
@@ -119,6 +128,11 @@ export fn Reservoir.step(edit self, conditions: Conditions) -> Report fails Refu
     invariant has_rivers(budget, conditions.inflows, elapsed)
     invariant are_deliveries(drawn, conditions.releases, elapsed, account_of(@lake, budget))
     invariant elapsed == 0 or @lake.stored() <= @lake.basin.capacity
+    invariant if elapsed == 0 { not overturned and @lake.layering == old @lake.layering }
+    invariant if 0 < elapsed <= 3600 {
+      overturned
+        == (old @lake.layering is not :mixed and @lake.layering is :mixed and @lake.layers.size > 0)
+    }
 
     seconds = min(conditions.seconds - elapsed, longest_part_seconds)
     was_layered = @lake.layering is not :mixed

@@ -321,6 +321,14 @@ test "the autumn overturn comes once, with days of warning, and brings oxygen to
   expect reservoir.layering() == :mixed and reservoir.profile()[0].quality.oxygen_ug_per_l > 8000
 }
 
+test "a day's step is its 24 hours, and reports an overturn in any of them" {
+  var daily = filled(tank(), [band(4000, 8.0), band(8000, 12.0)]), hourly = copy daily
+  gale = Weather { ..mild, wind_mm_per_s: 15_000 }
+  overturns = List.filled_by(24, _ => hourly.step(waiting(3600, gale)).overturned)
+  expect overturns.count(is_overturn => is_overturn) == 1 and not overturns[0] and not overturns[23]
+  expect daily.step(waiting(86_400, gale)).overturned and daily.profile() == hourly.profile()
+}
+
 test "draining the basin isn't an overturn" {
   var reservoir = two_waters()
   expect not reservoir.step(releasing(1, [release(0, 100_000_000)])).overturned

@@ -81,6 +81,7 @@ pub fn Lake.new(setup: Setup) -> Lake fails Refusal {
   claim if fails refusal { accepted.is_fault_in_setup(refusal, setup) }
   claim if succeeds {
     is_stable(result.layers)
+      and overturn.describes(result.layering, result.layers)
       and result.basin.contours == setup.contours
       and result.plumes.is_empty()
       and litres_in(result.layers) == volume_below(setup.contours, accepted.top_of(setup.bands))
@@ -238,7 +239,7 @@ pub fn Lake.advance(
   claim budget.river_silt_mg == old budget.river_silt_mg + silt_brought(conditions.inflows, seconds)
   claim budget.follows(old budget) and @stored() <= @basin.capacity
   claim opening(self, budget) == opening(old self, old budget)
-  claim is_stable(@layers)
+  claim is_stable(@layers) and overturn.describes(@layering, @layers)
 
   @evaporate(conditions.weather, F64(seconds), edit budget)
   budget.settled_silt_mg += plume.travel(edit @plumes, seconds, @sediment.fall_m(F64(seconds)))

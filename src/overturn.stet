@@ -2,13 +2,13 @@
 // gate.
 
 import ./mixing
-import ./stack { Slab }
+import ./stack { Slab, litres_add_up, litres_in }
 import ./water { Parcel, seconds_per_day }
 
 pub type Layering =
   | mixed          // The water is much the same at every depth, or the basin is dry.
-  | layered        // The layers would stand up to two days of strong wind.
-  | overturn_near  // They wouldn't, so this is the warning.
+  | layered        // The layers are distinct, and would stand up to two days of strong wind.
+  | overturn_near  // They're faint, or they wouldn't, so this is the warning.
 
 // These are differences in density between the top and the deep water, in µg/L. The gap between
 // them keeps a sunny afternoon in winter from counting as a season of layers.
@@ -22,8 +22,26 @@ const ignored_parts = 20
 const strong_wind_m_per_s = 10.0
 const warning_seconds = 2.0 * seconds_per_day
 
+// The layering is true of these layers, going by how much lighter their top is than the water that
+// has a twentieth of them beneath it. So they can't fade under 0.1 kg/m³ without a warning.
+pub spec fn describes(layering: Layering, layers: [Parcel]) -> Bool {
+  top = layers.last() else return layering is :mixed
+  every i, deep in layers {
+    if litres_in(layers[..i]) <= litres_in(layers) / 20 < litres_in(layers[..i + 1]) {
+      match layering {
+        :mixed => deep.density() - top.density() < 100_000
+        :overturn_near => deep.density() - top.density() >= 5000
+        :layered => deep.density() - top.density() >= 100_000
+      }
+    }
+  }
+}
+
 // Returns how the water is layered now, given how it was.
 pub fn assess(was: Layering, layers: [Parcel], slabs: [Slab], wind_m_per_s: F64) -> Layering {
+  claim describes(result, layers)
+
+  proof litres_add_up(layers)
   top = layers.last() else return :mixed
   deep = deep_layer(layers)
   contrast = layers[deep].density() - top.density()
@@ -35,7 +53,11 @@ pub fn assess(was: Layering, layers: [Parcel], slabs: [Slab], wind_m_per_s: F64)
 
   // A warning is only lifted with some room to spare, so that it doesn't come and go each day.
   margin = if was is :overturn_near { 1.5 } else { 1.0 }
-  if needed < available * margin { :overturn_near } else { :layered }
+  if needed < available * margin { return :overturn_near }
+
+  // In a deep lake, even faint layers are too much for the wind, but a few cool days undo them.
+  firm_contrast = if was is :overturn_near { layered_contrast * 3 / 2 } else { layered_contrast }
+  if contrast < firm_contrast { :overturn_near } else { :layered }
 }
 
 fn deep_layer(layers: [Parcel]) -> Size {

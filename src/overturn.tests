@@ -34,3 +34,15 @@ test "a pool of mud on the floor doesn't hide an overturn" {
   expect assessed(:layered, 9.0, 0.0, floor_silt: 9000) == :overturn_near
   expect assessed(:overturn_near, 8.0, 0.0, floor_silt: 9000) == :mixed
 }
+
+test "faint layers are warned of, even where they're too deep for the wind to mix" {
+  (was, top_celsius, expected) = each(
+    (Layering.layered, 9.0, Layering.overturn_near),
+    (Layering.layered, 9.7, Layering.layered),
+    (Layering.overturn_near, 9.7, Layering.overturn_near),
+    (Layering.overturn_near, 10.1, Layering.layered),
+  )
+  layers = List.filled(200, parcel(1000, 8.0)) + List.filled(200, parcel(1000, top_celsius))
+  slabs = stack.survey(layers, all_of(Basin([contour(0, 1), contour(400_000, 1)])))
+  expect assess(was, layers, slabs, 0.0) == expected
+}
