@@ -12,6 +12,14 @@ test "clear water has the density that the tables give" {
   expect (parcel(1, celsius).density() - mg_per_l * 1000).abs() < 1000
 }
 
+test "density is within 0.006 kg/m³ of Bigg's formula, plus the weight of the silt" {
+  (celsius, silt) = (F64(each(0..=80)) / 2.0, each(0, 1, 500))
+  terms = [999.842594, 6.793952e-2, -9.09529e-3, 1.001685e-4, -1.120083e-6, 6.536332e-9]
+  var kg_per_m3 = F64(silt) / 1000.0 * (1.0 - 1.0 / 2.65)
+  for power, term in terms { kg_per_m3 += term * celsius.pow(F64(power)) }
+  expect (parcel(1000, celsius, silt).kg_per_m3() - kg_per_m3).abs() < 0.006
+}
+
 test "enough silt makes warm water heavier than cold" {
   expect parcel(1, 20.0, silt: 2000).density() < parcel(1, 6.0).density()
   expect parcel(1, 20.0, silt: 3000).density() > parcel(1, 6.0).density()
