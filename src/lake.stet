@@ -319,10 +319,12 @@ fn Lake.receive(edit self, index: Size, inflow: Inflow, seconds: Int, edit budge
 fn Lake.land_plumes(edit self, leaving: Int) {
   claim opening(self, Budget {}) == opening(old self, Budget {})
   claim min(leaving, @stored()) <= litres_in(@layers)
+  claim if (old @plumes).is_empty() { identical(self, old self) }
 
   most_upstream = (@litres() - leaving) / 2
   while @plumes.find_min_by(each => each.seconds_left) is some(at) {
     invariant opening(self, Budget {}) == opening(old self, Budget {})
+    invariant if (old @plumes).is_empty() { identical(self, old self) }
 
     if @plumes[at].seconds_left > 0.0 and plume.total_litres(@plumes) <= most_upstream { return }
     water = @plumes.remove(at).water
@@ -369,6 +371,11 @@ fn Lake.release(edit self, height_mm: Size, litres: Size, edit budget: Budget) -
   claim budget.released_litres == old budget.released_litres + litres_of(result)
   claim budget.released_silt_mg == old budget.released_silt_mg + silt_of(result)
   claim opening(self, budget) == opening(old self, old budget)
+
+  // It leaves the water beneath it where it was. `draw_at` says what river water changes.
+  claim if (old @plumes).is_empty() {
+    keeps_lowest(@layers, old @layers, volume_below(@basin.contours, height_mm))
+  }
 
   if height_mm >= @surface_mm() { return none }
 
