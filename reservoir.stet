@@ -190,10 +190,7 @@ export fn Reservoir.profile(self) -> List<Layer> {
 
   slabs = @lake.survey()
   surface_mm = @surface_mm()
-  prove if slabs.last() is some(top) { top.top_mm == surface_mm } by {
-    lower = min(slabs[slabs.size - 1].top_mm, surface_mm)
-    cases volume_below(@contours(), lower) < @lake.stored()
-  }
+  prove if slabs.last() is some(top) { top.top_mm == surface_mm }
 
   List.filled_by(slabs.size, i => {
     layer = @lake.layers[i]

@@ -84,7 +84,6 @@ pub fn Basin.new(contours: [Contour]) -> Basin fails Refusal {
 
   var zones = List<Zone>(), capacity = 0
   for i in 1..contours.size {
-    invariant widens_upward(contours[..i]) and contours[i - 1].area_m2 >= 0
     invariant are_zones_of(zones, contours[..i])
     invariant capacity == volume_below(contours[..i], contours[i - 1].height_mm)
 

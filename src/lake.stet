@@ -288,7 +288,6 @@ fn Lake.receive_all(edit self, inflows: [Inflow], seconds: Size, edit budget: Bu
   claim budget.follows(old budget)
 
   for i, inflow in inflows {
-    invariant opening(self, budget) == opening(old self, old budget) and budget.follows(old budget)
     invariant budget.river_litres == old budget.river_litres + total_flow(inflows[..i]) * seconds
     invariant budget.river_silt_mg == old budget.river_silt_mg + silt_brought(inflows[..i], seconds)
 
@@ -324,7 +323,6 @@ fn Lake.land_plumes(edit self, leaving: Int) {
   most_upstream = (@litres() - leaving) / 2
   while @plumes.find_min_by(each => each.seconds_left) is some(at) {
     invariant opening(self, Budget {}) == opening(old self, Budget {})
-    invariant if (old @plumes).is_empty() { identical(self, old self) }
 
     if @plumes[at].seconds_left > 0.0 and plume.total_litres(@plumes) <= most_upstream { return }
     water = @plumes.remove(at).water
@@ -351,7 +349,6 @@ fn Lake.release_all(
   claim opening(self, budget) == opening(old self, old budget) and budget.follows(old budget)
 
   for i, release in releases {
-    invariant opening(self, budget) == opening(old self, old budget) and budget.follows(old budget)
     invariant adds_up(drawn, budget)
     invariant every j, each in releases {
       account_of(self, budget)

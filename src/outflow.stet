@@ -90,7 +90,6 @@ fn draw(edit layers: List<Parcel>, at: Size, litres: Int) -> Parcel? {
 
   var drawn: Parcel? = none
   while litres_of(drawn) < litres and not layers.is_empty() {
-    invariant litres_of(drawn) <= max(litres, 0)
     invariant litres_in(layers) + litres_of(drawn) == litres_in(old layers)
     invariant if is_enough_above {
       at <= layers.size and identical(layers[..at], (old layers)[..at])

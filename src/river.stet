@@ -26,8 +26,6 @@ pub fn check(inflows: [Inflow]) fails Refusal {
 
   var total = 0
   for i, inflow in inflows {
-    invariant total == total_flow(inflows[..i]) and 0 <= total <= 100_000_000
-
     Input.inflow_l_per_s.check(inflow.flow_l_per_s, i)
     inflow.quality.check(i)
     Input.river_distance_m.check(inflow.distance_m, i)

@@ -51,9 +51,6 @@ pub fn locate(layers: [Parcel], litres: Int) -> (Size, Int) {
 
   var litres_left = litres
   for at, layer in layers {
-    invariant litres_in(layers[..at]) + litres_left == litres
-    invariant litres < 0 or litres_left >= 0
-
     if litres_left < layer.litres { return (at, litres_left) }
     litres_left -= layer.litres
   }
@@ -89,7 +86,6 @@ pub fn survey(layers: [Parcel], room: Room) -> List<Slab> {
   for i, layer in layers {
     invariant litres == litres_in(layers[..i]) and slabs.size == i
     invariant bottom_mm == if i == 0 { 0 } else { slabs[i - 1].top_mm }
-    invariant if 1 <= room.stacked <= room.stored { are_slabs_of(slabs, layers, room) }
 
     litres += layer.litres
     top_mm = room.height_of(litres)

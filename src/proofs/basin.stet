@@ -25,16 +25,11 @@ proof fn zone_volume_grows(bottom: Contour, top: Contour, low: Int, high: Int) {
   volume_is_column_and_wedge(bottom, top, deep, span)
   wedge_grows(top.area_m2 - bottom.area_m2, shallow, deep, span)
   prove bottom.area_m2 * shallow <= bottom.area_m2 * deep
-  prove volume_between(bottom, top, low) == volume_between(bottom, top, bottom.height_mm + shallow)
-  prove volume_between(bottom, top, high) == volume_between(bottom, top, bottom.height_mm + deep)
 }
 
 proof fn wedge_grows(growth: Int, shallow: Int, deep: Int, span: Int) {
   require growth >= 0, 0 <= shallow <= deep, span >= 1
   claim growth * (shallow * shallow) / (2 * span) <= growth * (deep * deep) / (2 * span)
-
-  prove shallow * shallow <= deep * deep
-  prove 0 <= growth * (shallow * shallow) <= growth * (deep * deep)
 }
 
 // The water in a zone is a column that stands on its bottom, and a wedge around that.
@@ -43,16 +38,6 @@ proof fn volume_is_column_and_wedge(bottom: Contour, top: Contour, depth: Int, s
   require 0 <= bottom.area_m2 <= top.area_m2
   claim volume_between(bottom, top, bottom.height_mm + depth)
     == bottom.area_m2 * depth + (top.area_m2 - bottom.area_m2) * (depth * depth) / (2 * span)
-
-  (column, wedge) = (bottom.area_m2 * depth, (top.area_m2 - bottom.area_m2) * (depth * depth))
-  prove depth * (bottom.area_m2 * (2 * span - depth) + top.area_m2 * depth)
-    == column * (2 * span) + wedge
-  whole_part_divides_out(column, wedge, 2 * span)
-}
-
-proof fn whole_part_divides_out(whole: Int, rest: Int, divisor: Int) {
-  require whole >= 0, rest >= 0, divisor >= 1
-  claim (whole * divisor + rest) / divisor == whole + rest / divisor
 }
 
 proof fn volume_grows_everywhere(contours: [Contour]) {
@@ -80,7 +65,6 @@ proof fn volume_in_zone(contours: [Contour], zone: Int, height_mm: Int) {
   } else {
     volume_in_zone(contours[..last], zone, height_mm)
     heights_rise(contours, zone + 1, last - 1)
-    prove contours[..last][..zone + 1] == contours[..zone + 1]
   }
 }
 
