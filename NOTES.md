@@ -24,6 +24,7 @@ SPEC.md is a brief, so these were decided here. The owner may want them otherwis
 5. A blend that misses a quality limit, or falls short of the demand, says so.
 6. A bad number from the trainer is refused by name, and leaves the reservoir as it was.
 7. A gate delivers no more than was set, and never draws the water beneath it.
+8. Layers that have grown faint are warned of, however deep the reservoir is.
 
 ## Other rules that a user would notice
 - Layers are kept about 0.25 to 1 m thick. A thin one joins the neighbor that's nearest in density.
@@ -43,8 +44,10 @@ SPEC.md is a brief, so these were decided here. The owner may want them otherwis
 - Water counts as layered once its top is 0.1 kg/m³ lighter than its deep water, and as mixed once
   that's under 0.005. Going from one to the other is an overturn, unless the basin has run dry. The
   lowest twentieth of the water is left out. A new reservoir is layered from 0.005.
-- An overturn warning is lifted when the layers are half again as strong as it takes to raise one.
-- Flows are whole L/s. The search for a blend that only just fits gives up after about 10 ms, and the
-  advice then says what its best blend misses. Blends whose silt is the same in µg/L are as clear.
+- An overturn warning is lifted when the layers are half again as strong as it takes to raise one,
+  both against the wind and in density.
+- Flows are whole L/s. The search for a blend that only just fits gives up after a fixed number of
+  tries, which take about 10 ms. The advice then says what its best blend misses. Blends whose silt
+  is the same in whole µg/L count as equally clear.
 - A blend is judged on the qualities that the profile shows, in which silt is rounded up. Of gates
   that are equally clear, the first in the list is named as the clearest.

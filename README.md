@@ -73,27 +73,64 @@ each result that holds a list or text with its `reservoir_drop_…` function.
 
 ## What's proved
 These hold for every call that returns.
+
+**Inputs**
+- `new`, `step` and `advise` accept exactly the inputs that src/accepted.stet describes. A refusal
+  quotes the number that it names, and a range that it's outside. A refused step changes nothing.
+- A new reservoir holds the water and silt of its bands. That each band ends up at its height, with
+  its warmth and oxygen, is only tested.
+
+**Layers**
 - In a new reservoir, after each step and in every profile, no layer lies above a lighter one. The
-  formula for density is only tested, against published values.
+  formula for density is only tested, against published values and a second formula.
 - Splitting and merging layers keep every litre of water and every milligram of silt.
-- In a step, the water and silt in the reservoir change by exactly what its budget says. That the
-  gates' deliveries add up to the budget's releases is only tested.
-- A step that's refused changes nothing. Which numbers are refused is only tested.
+- The surface is at the height that the caller's contours give for the water that's there. The volume
+  between each two contours is rounded down to a litre.
+- The profile's layers reach from the floor to the surface with no gaps, and `quality_at` returns the
+  water of the one that's at that height.
+- Layers whose top is less than 0.1 kg/m³ lighter than the deep water are never called `layered`.
+  They're warned of, or called `mixed`, and under 0.005 they're always `mixed`. A step of up to an
+  hour reports an overturn exactly when they became `mixed` and the basin isn't dry.
+
+**Steps**
+- The water and silt in the reservoir change by exactly what the budget says, and no more water is
+  left than the basin holds.
+- The budget's river water and silt are what the inflows brought, and the deliveries add up to its
+  releases. The amounts of rain, evaporation and settling are only tested.
+- No gate delivers more than was set, or more than was above it or came in. It only delivers less
+  than was set if it's at or above the crest, or the step took out as much as had been above it.
+- Each release leaves the water beneath its gate where it was. The exception is when river water on
+  its way holds up the surface, and the layers above the gate run out (see NOTES.md). That a
+  delivery is the water that was next above the gate is only tested.
+
+**Advice**
 - A gate at or above the surface gets no flow, and isn't named as the clearest. No gate is asked for
-  more than its capacity. The basin's volumes, which give the surface's height, are only tested.
-- Each miss is reported exactly when the suggested flows have it, going by what `quality_at` returns
-  for each gate. That this agrees with the profile is only tested.
+  more than its capacity.
+- Each miss is reported exactly when the suggested flows have it, going by the profile's water at
+  each gate.
+- The blend's `quality` is the mean of that water, to within one unit, and is past a limit exactly
+  when that miss is reported.
 - A blend never exceeds the demand, and falls short only when every gate under water is wide open.
 - The gate that's named as clearest has the least silt of the working gates under water.
 
 ## What's only tested
-- The physics: heat, wind, settling, oxygen, rivers and the overturn warning. It uses textbook
-  formulas, and hasn't been fitted to a real reservoir, so it's for training and not for running one.
-- That the blend is the clearest within the limits. It's compared with a search by brute force. Since
-  flows are whole L/s, it can overlook a blend that only just fits, and it then reports a miss.
-- That no accepted input stops the program. Overflows and indexes are checked at run time, and a
-  failed check would abort the process. Tests draw inputs from the ends of every range.
+- The physics: heat, wind, settling, oxygen, rivers and `approaches`. It uses textbook formulas, and
+  hasn't been fitted to a real reservoir, so it's for training and not for running one.
+- That an overturn is warned of in time. In generated autumns at depths of 5 to 60 m, the warning is
+  up for 12 hours or more in winds of up to 10 m/s, and for 2 hours or more in gales of up to 20 m/s.
+  Two fixed runs cover 150 and 400 m. A flood, a release or a storm that undoes firm layers within
+  one step can't be warned of.
+- That a blend within the limits is found, and is the clearest. The search matches the best of all
+  blends for up to four gates at 1 to 40 L/s, three at up to 200 L/s and two at up to 10,000 L/s.
+  Larger cases are tested against a coarse search and hidden blends. The search is bounded, so it can
+  still overlook a blend, and then reports a miss. That's common only with six or more gates, a small
+  demand and limits that leave no room at all.
 - The C interface, by the programs in hosts/c/.
+
+## What's checked at run time
+Overflows, indexes and the ranges of the model's own numbers are checked as it runs, and a failed
+check would abort the process. That no accepted input fails one is only tested, with inputs from the
+ends of every range.
 
 The model has no ice or salt, so its water is fresh and stays between 0 and 40 °C. A gate draws from
 the one layer at its height, where a real one pulls on a thicker band as its flow grows.
