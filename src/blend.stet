@@ -1,6 +1,5 @@
 // Searches for the clearest blend of gates.
 
-import arrays
 import ./simplex { Constraint }
 import ./water { Quality }
 
@@ -59,7 +58,10 @@ fn rules_for(sources: [Source], limits: Limits) -> [Rule; 4] {
 type Score = (Int, Int, Int, Int)
 
 fn score(flows: [Int], rules: [Rule; 4]) -> Score {
-  [silt, oxygen, cold, warm] = arrays.map(rules, rule => rule.total(flows))
+  var totals = [0; 4]
+  for r, rule in rules { totals[r] = rule.total(flows) }
+
+  [silt, oxygen, cold, warm] = totals
   (max(silt, 0), max(oxygen, 0), max(cold, 0) + max(warm, 0), silt)
 }
 
@@ -126,7 +128,9 @@ fn Branch.solve(self, sources: [Source], total: Int, rules: [Rule; 4]) -> List<F
   if left == 0 { return @least.map(flow => F64(flow)) }
 
   spare = List.filled_by(sources.size, i => Source { ..sources[i], capacity: @most[i] - @least[i] })
-  rules_left = arrays.map(rules, rule => Rule { ..rule, carried: rule.total(@least) })
+  var rules_left = copy rules
+  for edit rule in rules_left { rule.carried = rule.total(@least) }
+
   extra = solve(spare, left, rules_left, 0.0)
   List.filled_by(sources.size, i => F64(@least[i]) + extra[i])
 }
@@ -149,7 +153,10 @@ fn Branch.split(self, wishes: [F64]) -> List<Branch> {
 // it. If it misses none, they have to be clearer too, by enough to show in whole µg/L.
 fn could_beat(wishes: [F64], best: [Int], rules: [Rule; 4]) -> Bool {
   // A rule's total is whole for whole flows, so a half allows for the solver's rounding.
-  [silt, oxygen, cold, warm] = arrays.map(rules, rule => rule.total_for(wishes) - 0.5)
+  var totals = [0.0; 4]
+  for r, rule in rules { totals[r] = rule.total_for(wishes) - 0.5 }
+
+  [silt, oxygen, cold, warm] = totals
   meets_all = max(max(silt, oxygen), max(cold, warm)) <= 0.0
   match score(best, rules) {
     (0, 0, 0, best_silt) =>
