@@ -4,7 +4,7 @@ import ./src/input { Input }
 import ./src/lake { Band, Sediment }
 import ./src/outflow { Release }
 import ./src/river { Inflow }
-import ./src/samples { band, drinkable, inflow, mild, quality, tank, valley }
+import ./src/samples { band, contour, drinkable, inflow, mild, quality, tank, valley }
 import ./src/weather { Weather }
 
 const inert = Sediment { settling_mm_per_day: 0, bed_oxygen_mg_per_m2_day: 0 }
@@ -274,6 +274,24 @@ test "a distant flood raises the surface at once, but its mud takes days to reac
 
   expect first.seconds_to_dam <= seconds < first.seconds_to_dam + 3600
   expect (reservoir.muddiest_layer().bottom_mm - first.height_mm).abs() < 1500
+}
+
+test "a flood takes its time to the dam, even behind half a lake of slower water" {
+  var reservoir = filled([contour(0, 0), contour(20_000, 2_000_000)], [band(19_000, 15.0)])
+  river = inflow(20, 14.8, 0, distance_m: 25_000)
+  for _ in 0..15 { _ = reservoir.step(flooding(86_400, [river])) }
+  expect reservoir.approaches().sum(each => each.litres) > reservoir.litres() * 49 / 100
+
+  _ = reservoir.step(flooding(3600, [inflow(100, 12.0, 700, distance_m: 25_000)]))
+  expect reservoir.muddiest_layer().silt_mg == 0
+
+  mud = reservoir.approaches().first_where(each => each.silt_mg > 0) else panic("no mud is coming")
+  expect 2 * 86_400 < mud.seconds_to_dam < 3 * 86_400
+  for _ in 0..mud.seconds_to_dam / 3600 { _ = reservoir.step(flooding(3600, [river])) }
+  expect reservoir.muddiest_layer().silt_mg == 0
+
+  _ = reservoir.step(flooding(3600, [river]))
+  expect reservoir.muddiest_layer().silt_mg > 0
 }
 
 test "a gate can drain river water that was still on its way" {
