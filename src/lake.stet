@@ -319,6 +319,7 @@ fn Lake.land_plumes(edit self, leaving: Int) {
   claim opening(self, Budget {}) == opening(old self, Budget {})
   claim min(leaving, @stored()) <= litres_in(@layers)
   claim if (old @plumes).is_empty() { identical(self, old self) }
+  claim plume.are_left_to_travel(@plumes, old @plumes, ((old self).stored() - leaving) / 2)
 
   most_upstream = (@litres() - leaving) / 2
   while @plumes.find_min_by(each => each.seconds_left) is some(at) {

@@ -89,3 +89,13 @@ pub fn travel(edit plumes: List<Plume>, seconds: Int, fall_m: F64) -> Int {
 
   dropped
 }
+
+// Nothing that's due is held back. Nothing else is hurried, if there's room upstream for it and for
+// all that set out after it.
+pub spec fn are_left_to_travel(plumes: [Plume], before: [Plume], room_litres: Int) -> Bool {
+  plumes.all(plume => plume.seconds_left > 0.0) and every i, plume in before {
+    if plume.seconds_left > 0.0 and litres_in_plumes(before[i..]) <= room_litres {
+      plumes.any(each => identical(each, plume))
+    }
+  }
+}
