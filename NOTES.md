@@ -25,6 +25,7 @@ SPEC.md is a brief, so these were decided here. The owner may want them otherwis
 6. A bad number from the trainer is refused by name, and leaves the reservoir as it was.
 7. A gate delivers no more than was set, and never draws the water beneath it.
 8. Layers that have grown faint are warned of, however deep the reservoir is.
+9. River water never arrives early while it and all that set out after it fit in half of the lake.
 
 ## Other rules that a user would notice
 - Layers are kept about 0.25 to 1 m thick. A thin one joins the neighbor that's nearest in density.
@@ -38,8 +39,8 @@ SPEC.md is a brief, so these were decided here. The owner may want them otherwis
   run out for that reason, the top of those beneath rises to the gate, and is drawn.
 - A step doesn't know a gate's capacity. It releases what the trainer sets.
 - River water raises the surface at once, and joins the layers when it reaches the dam. It moves at
-  2 cm/s or more, and only loses silt on the way. It arrives early if it would otherwise be more than
-  half of the lake.
+  2 cm/s or more, and only loses silt on the way. If it would be more than half of the lake, the
+  oldest of it arrives early, and so before the time that `approaches` gave.
 - Evaporation leaves its silt behind. Silt that reaches the bed never rises again.
 - Water counts as layered once its top is 0.1 kg/m³ lighter than its deep water, and as mixed once
   that's under 0.005. Going from one to the other is an overturn, unless the basin has run dry. The

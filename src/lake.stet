@@ -314,19 +314,14 @@ fn Lake.receive(edit self, index: Size, inflow: Inflow, seconds: Int, edit budge
 }
 
 // Adds the plumes that have reached the dam to the stack. They can't fill more than half of the
-// lake, so the leading ones arrive early if they would once `leaving` litres have gone.
+// lake, so the oldest ones arrive early if they would once `leaving` litres have gone.
 fn Lake.land_plumes(edit self, leaving: Int) {
   claim opening(self, Budget {}) == opening(old self, Budget {})
   claim min(leaving, @stored()) <= litres_in(@layers)
   claim if (old @plumes).is_empty() { identical(self, old self) }
   claim plume.are_left_to_travel(@plumes, old @plumes, ((old self).stored() - leaving) / 2)
 
-  most_upstream = (@litres() - leaving) / 2
-  while @plumes.find_min_by(each => each.seconds_left) is some(at) {
-    invariant opening(self, Budget {}) == opening(old self, Budget {})
-
-    if @plumes[at].seconds_left > 0.0 and plume.total_litres(@plumes) <= most_upstream { return }
-    water = @plumes.remove(at).water
+  for water in plume.arrive(edit @plumes, room_litres: (@litres() - leaving) / 2) {
     @layers.insert(stack.resting_place(@layers, water), water)
   }
 }

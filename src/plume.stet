@@ -1,6 +1,7 @@
 // River water on its way to the dam. No gate can reach it until it arrives and joins the stack.
 
 import ./river { Inflow }
+import ./stack { litres_in, silt_in }
 import ./water { Parcel, gravity, merge, toward, water_kg_per_m3 }
 
 pub data Plume {
@@ -98,4 +99,43 @@ pub spec fn are_left_to_travel(plumes: [Plume], before: [Plume], room_litres: In
       plumes.any(each => identical(each, plume))
     }
   }
+}
+
+// Removes and returns the water that has reached the dam. If the rest is more than there's room for
+// upstream, the newer water pushes the oldest there early.
+pub fn arrive(edit plumes: List<Plume>, room_litres: Int) -> List<Parcel> {
+  claim litres_in_plumes(plumes) + litres_in(result) == litres_in_plumes(old plumes)
+  claim silt_in_plumes(plumes) + silt_in(result) == silt_in_plumes(old plumes)
+  claim litres_in_plumes(plumes) <= max(room_litres, 0)
+  claim are_left_to_travel(plumes, old plumes, room_litres)
+
+  var arrived = List<Parcel>(), traveling = List<Plume>()
+  var upstream = plumes.sum(plume => plume.litres_upstream())
+  for at, plume in plumes {
+    invariant litres_in_plumes(traveling) + litres_in(arrived) == litres_in_plumes(plumes[..at])
+    invariant silt_in_plumes(traveling) + silt_in(arrived) == silt_in_plumes(plumes[..at])
+    invariant upstream
+      == litres_in_plumes(traveling) + plumes[at..].sum(each => each.litres_upstream())
+    invariant upstream <= litres_in_plumes(traveling) + litres_in_plumes(plumes[at..])
+    invariant traveling.is_empty() or upstream <= room_litres
+    invariant every i in 0..at {
+      if plumes[i].seconds_left > 0.0 and litres_in_plumes(plumes[i..]) <= room_litres {
+        traveling.any(each => identical(each, plumes[i]))
+      }
+    }
+
+    if plume.seconds_left > 0.0 and upstream <= room_litres {
+      traveling.push(plume)
+    } else {
+      arrived.push(plume.water)
+      upstream -= plume.litres_upstream()
+    }
+  }
+
+  plumes = traveling
+  arrived
+}
+
+fn Plume.litres_upstream(self) -> Int {
+  if @seconds_left > 0.0 { @water.litres } else { 0 }
 }

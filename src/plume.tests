@@ -27,3 +27,15 @@ test "a thin plume drops more of its silt on the way than a thick one" {
   _ = travel(edit plumes, 86_400, 0.3)
   expect plumes.map(plume => plume.water.silt_mg_per_l().round()) == [95.0, 63.0]
 }
+
+test "what's due arrives, and then the oldest of the rest until there's room for them" {
+  (room_m3_per_s, staying) = each((6, [0, 2, 3]), (5, [2, 3]), (4, [3]), (2, List<Int>()))
+  var plumes: List<Plume> = [
+    hour_of(0, 1, 1.0),
+    Plume { ..hour_of(1, 50, 1.0), seconds_left: 0.0 },
+    hour_of(2, 2, 1.0),
+    hour_of(3, 3, 1.0),
+  ]
+  _ = arrive(edit plumes, room_m3_per_s * 3_600_000)
+  expect plumes.map(plume => Int(plume.river)) == staying
+}
