@@ -294,6 +294,16 @@ test "a flood takes its time to the dam, even behind half a lake of slower water
   expect reservoir.muddiest_layer().silt_mg > 0
 }
 
+test "a creek that enters beside the dam brings nearly all of its silt" {
+  fine_silt = Sediment { ..inert, settling_mm_per_day: 1000 }
+  contours = [contour(0, 100_000), contour(20_000, 100_000)]
+  var reservoir = filled(contours, [band(10_000, 15.0)], fine_silt)
+  creek = inflow(1, 20.0, 500, distance_m: 1)
+  brought = reservoir.step(flooding(3600, [creek])).budget.river_silt_mg
+  _ = reservoir.step(waiting(3600, mild))
+  expect reservoir.approaches().is_empty() and reservoir.silt_mg() * 100 / brought == 99
+}
+
 test "a gate can drain river water that was still on its way" {
   var reservoir = two_waters()
   _ = reservoir.step(flooding(1000, [inflow(1, 12.0, 300)]))
