@@ -1,3 +1,4 @@
+import random
 import ./samples { inflow, parcel }
 
 // An hour of a river that's 20 km from the dam, in a valley that's 300 m wide.
@@ -38,4 +39,24 @@ test "what's due arrives, and then the oldest of the rest until there's room for
   ]
   _ = arrive(edit plumes, room_m3_per_s * 3_600_000)
   expect plumes.map(plume => Int(plume.river)) == staying
+}
+
+// By Hazen's rule, what settles depends only on the flow and on the area of bed that it crosses.
+test "the silt that reaches the dam is a settling tank's, whatever the steps" (seed: u32) {
+  var rng = random.new(seed)
+  (m3_per_s, distance_m) = (rng.between(1, 300), rng.between(1, 10.pow(rng.between(0, 4))))
+  settling_m_per_s = 10.0 * rng.float() / 86_400.0
+  water = parcel(m3_per_s * 3_600_000, 12.0, 100)
+  river = inflow(m3_per_s, 12.0, 100, distance_m)
+  var plumes: List<Plume> = [Plume(0, river, water, 3600, 5.0 * rng.float())]
+
+  var arrived = List<Parcel>()
+  while arrived.is_empty() {
+    seconds = rng.between(1, 3600)
+    _ = travel(edit plumes, seconds, settling_m_per_s * F64(seconds))
+    arrived = arrive(edit plumes, water.litres)
+  }
+
+  left = (-settling_m_per_s * F64(distance_m * river.width_m) / F64(m3_per_s)).exp()
+  expect (arrived[0].silt_mg_per_l() - 100.0 * left).abs() < 0.001
 }
