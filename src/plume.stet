@@ -76,6 +76,7 @@ pub fn launch(edit plumes: List<Plume>, plume: Plume) {
 }
 
 // Moves the plumes on while their silt falls this far, and returns the milligrams that they drop.
+// One that reaches the dam sooner only drops silt until then.
 pub fn travel(edit plumes: List<Plume>, seconds: Int, fall_m: F64) -> Int {
   claim litres_in_plumes(plumes) == litres_in_plumes(old plumes)
   claim silt_in_plumes(plumes) + result == silt_in_plumes(old plumes)
@@ -83,9 +84,10 @@ pub fn travel(edit plumes: List<Plume>, seconds: Int, fall_m: F64) -> Int {
   var dropped = 0
   for i in 0..plumes.size {
     edit plume = plumes[i]
+    share_on_way = min(plume.seconds_left / F64(seconds), 1.0)
+    dropped += plume.water.drop_silt(fall_m * share_on_way / plume.thickness_m)
     plume.age_seconds += seconds
     plume.seconds_left -= F64(seconds)
-    dropped += plume.water.drop_silt(fall_m / plume.thickness_m)
   }
 
   dropped
