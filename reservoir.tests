@@ -447,3 +447,12 @@ test "short steps give much the same lake as long ones" {
   expect (long.silt_mg() - short.silt_mg()).abs() < long.silt_mg() / 50
   expect (long.muddiest_layer().bottom_mm - short.muddiest_layer().bottom_mm).abs() <= 1000
 }
+
+test "a breeze on water near 4 °C doesn't swap the floor's water for the surface's" {
+  bands = [band(30_000, 4.3, oxygen: 1), band(36_000, 4.6), band(42_000, 3.3, oxygen: 12)]
+  var reservoir = filled(valley(), bands)
+  _ = reservoir.step(waiting(3600, Weather { ..mild, air_millidegrees: 4000, wind_mm_per_s: 4000 }))
+  profile = reservoir.profile()
+  expect reservoir.top().oxygen_ug_per_l >= profile[0].quality.oxygen_ug_per_l
+  expect profile.all(layer => 250 <= layer.top_mm - layer.bottom_mm <= 1000)
+}
