@@ -29,6 +29,10 @@ SPEC.md is a brief, so these were decided here. The owner may want them otherwis
 
 ## Other rules that a user would notice
 - Layers are kept about 0.25 to 1 m thick. A thin one joins the neighbor that's nearest in density.
+  Rounding silt to a milligram can reorder layers whose density is all but the same, and so leave one
+  of a few metres until the next step.
+- Water in the lake that becomes heavier than what's beneath it mixes its way down. Only a river
+  slides under other water.
 - A step that's longer than an hour is taken an hour at a time.
 - What comes or goes is rounded to whole litres and milligrams in each step, so very short steps on a
   small pond can round its rain, evaporation or settling away.

@@ -146,10 +146,12 @@ pub fn restack(edit layers: List<Parcel>, room: Room) {
   claim is_stable(layers)
 
   merge_thin_layers(edit layers, room)
+
+  // A mixture of waters from either side of 4 °C is heavier than both, and mixes its way down.
+  convect(edit layers)
   split_thick_layers(edit layers, room)
 
-  // Even a stable stack can need this. A mixture of waters from either side of 4 °C is heavier than
-  // both, and a split leaves an odd milligram in one part.
+  // A split leaves an odd milligram in one part, which can make it the heavier by a hair.
   sort_by_density(edit layers)
 }
 

@@ -33,10 +33,10 @@ test "a thin layer joins the neighbor that it's most like" {
   expect temperatures(layers) == expected
 }
 
-test "a mixture that's heavier than both its parts sinks" {
+test "a mixture that's heavier than both its parts mixes its way down" {
   var layers: List<Parcel> = [parcel(500_000, 5.0), parcel(300_000, 5.1), parcel(150_000, 2.6)]
   restack(edit layers, all_of(Basin(tank())))
-  expect temperatures(layers) == [4267, 5000]
+  expect temperatures(layers) == [4653]
 }
 
 test "the tip of a needle of a basin is split as far as whole litres allow" {
