@@ -217,3 +217,21 @@ test "a narrow range of temperatures doesn't derail the solver" {
 
   expect search(sources, 38, limits) == [9, 29, 0]
 }
+
+test "gates that share their water don't hide a blend" {
+  waters = [
+    source(26, 8.0, silt: 9, oxygen: 3),
+    source(26, 17.0, silt: 11, oxygen: 4),
+    source(26, 20.0, silt: 24, oxygen: 10),
+  ]
+  sources = waters.flat_map(water => List.filled(3, water))
+  limits = Limits {
+    max_silt_ug_per_l: 12_000,
+    min_oxygen_ug_per_l: 4000,
+    min_millidegrees: 14_000,
+    max_millidegrees: 14_500,
+  }
+
+  expect meets([14, 0, 0, 24, 0, 0, 3, 0, 0], sources, limits)
+  expect meets(search(sources, 41, limits), sources, limits)
+}
