@@ -235,3 +235,33 @@ test "gates that share their water don't hide a blend" {
   expect meets([14, 0, 0, 24, 0, 0, 3, 0, 0], sources, limits)
   expect meets(search(sources, 41, limits), sources, limits)
 }
+
+// Returns the same waters, each behind up to four gates that share its capacity, and some dry
+// gates.
+fn behind_more_gates(edit rng: random.Rng, sources: [Source]) -> List<Source> {
+  var gates = copy sources
+  for _ in 0..3 {
+    for i, source in sources {
+      capacity = rng.below(max(gates[i].capacity, 1))
+      gates[i].capacity -= capacity
+      gates.push(Source { ..source, capacity })
+    }
+
+    gates.push(source(0, 0.0, silt: 0, oxygen: 0))
+  }
+
+  gates
+}
+
+test "the blend depends on the water that can be drawn, and not on how many gates reach it" (
+  seed: u32,
+) {
+  var rng = random.new(seed)
+  total = rng.between(1, 10.pow(rng.between(1, 4)))
+  var sources = random_sources(edit rng, rng.between(2, 5), 2 * total)
+  sources[0].capacity = total
+  limits = limits_near_a_blend(edit rng, sources, total, room: [0, 10, 100, 1000][rng.below(4)])
+  gates = behind_more_gates(edit rng, sources)
+  expect rank(search(gates, total, limits), gates, limits)
+    == rank(search(sources, total, limits), sources, limits)
+}
