@@ -55,4 +55,5 @@ SPEC.md is a brief, so these were decided here. The owner may want them otherwis
   tries, which take about 10 ms. The advice then says what its best blend misses. Blends whose silt
   is the same in whole µg/L count as equally clear.
 - A blend is judged on the qualities that the profile shows, in which silt is rounded up. Of gates
-  that are equally clear, the first in the list is named as the clearest.
+  that are equally clear, the first in the list is named as the clearest. Gates that have the same
+  water are opened in the order that they're listed.

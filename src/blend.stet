@@ -74,6 +74,45 @@ pub fn search(sources: [Source], total: Size, limits: Limits) -> List<Int> {
   proved require total <= total_capacity(sources)
   claim is_allotment(result, sources, total)
 
+  // The search's tries are limited, so none should go on trading flow between gates that have the
+  // same water.
+  pools = pool(sources)
+  allot(share_out(search_pools(pools, total, limits), pools, sources), sources, total)
+}
+
+// Returns one source for each water that can be drawn, with the capacity of all that have it.
+fn pool(sources: [Source]) -> List<Source> {
+  claim total_capacity(result) == total_capacity(sources)
+
+  var pools = List<Source>()
+  for source in sources {
+    if pools.find_where(each => each.quality == source.quality) is some(at) {
+      pools[at].capacity += source.capacity
+    } else if source.capacity > 0 {
+      pools.push(source)
+    }
+  }
+
+  pools
+}
+
+// Gives each pool's flow to the first of its sources, as far as they can pass it.
+fn share_out(take flows: List<Int>, pools: [Source], sources: [Source]) -> List<F64> {
+  var wishes = List.filled(sources.size, 0.0)
+  for i, source in sources {
+    at = pools.find_where(each => each.quality == source.quality) else continue
+    flow = min(source.capacity, flows[at])
+    flows[at] -= flow
+    wishes[i] = F64(flow)
+  }
+
+  wishes
+}
+
+fn search_pools(sources: [Source], total: Size, limits: Limits) -> List<Int> {
+  proved require total <= total_capacity(sources)
+  claim is_allotment(result, sources, total)
+
   rules = rules_for(sources, limits)
   var best = allot(clearest_first(sources, total), sources, total)
 
