@@ -319,6 +319,7 @@ fn Lake.land_plumes(edit self, leaving: Int) {
   claim opening(self, Budget {}) == opening(old self, Budget {})
   claim min(leaving, @stored()) <= litres_in(@layers)
   claim if (old @plumes).is_empty() { identical(self, old self) }
+  claim if @plumes.size == (old @plumes).size { identical(@layers, old @layers) }
   claim plume.are_left_to_travel(@plumes, old @plumes, ((old self).stored() - leaving) / 2)
 
   for water in plume.arrive(edit @plumes, room_litres: (@litres() - leaving) / 2) {
@@ -365,9 +366,15 @@ fn Lake.release(edit self, height_mm: Size, litres: Size, edit budget: Budget) -
   claim budget.released_silt_mg == old budget.released_silt_mg + silt_of(result)
   claim opening(self, budget) == opening(old self, old budget)
 
-  // It leaves the water beneath it where it was. `draw_at` says what river water changes.
+  // It leaves the water beneath it where it was.
   claim if (old @plumes).is_empty() {
     keeps_lowest(@layers, old @layers, volume_below(@basin.contours, height_mm))
+  }
+
+  // With river water on its way, and none arriving, it only draws that once the layers above run
+  // out.
+  claim if @plumes.size == (old @plumes).size {
+    keeps_lowest(@layers, old @layers, min((old self).stacked_below(height_mm), litres_in(@layers)))
   }
 
   if height_mm >= @surface_mm() { return none }

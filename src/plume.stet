@@ -108,6 +108,7 @@ pub spec fn are_left_to_travel(plumes: [Plume], before: [Plume], room_litres: In
 pub fn arrive(edit plumes: List<Plume>, room_litres: Int) -> List<Parcel> {
   claim litres_in_plumes(plumes) + litres_in(result) == litres_in_plumes(old plumes)
   claim silt_in_plumes(plumes) + silt_in(result) == silt_in_plumes(old plumes)
+  claim plumes.size + result.size == (old plumes).size
   claim litres_in_plumes(plumes) <= max(room_litres, 0)
   claim are_left_to_travel(plumes, old plumes, room_litres)
 
@@ -119,6 +120,8 @@ pub fn arrive(edit plumes: List<Plume>, room_litres: Int) -> List<Parcel> {
     invariant upstream
       == litres_in_plumes(traveling) + plumes[at..].sum(each => each.litres_upstream())
     invariant upstream <= litres_in_plumes(traveling) + litres_in_plumes(plumes[at..])
+    invariant traveling.size + arrived.size == at
+    invariant traveling.all(each => each.seconds_left > 0.0)
     invariant traveling.is_empty() or upstream <= room_litres
     invariant every i in 0..at {
       if plumes[i].seconds_left > 0.0 and litres_in_plumes(plumes[i..]) <= room_litres {
