@@ -3,8 +3,16 @@
 ## Open questions
 SPEC.md is a brief, so these were decided here. The owner may want them otherwise.
 
+- **Should river water that's on its way lift the deep layers?** It does: every layer at the dam rises
+  to make room for it, and the deep ones fall back when it arrives. So a day's clear, warm flood of
+  120 m³/s that's still 25 km away takes a gate 1 m above the mud from 2 to 77 mg/L, and it clears
+  three days later. The profile and the advice show this. The alternative is to lift only the layers
+  above the river's own level, which changes how every height is worked out.
 - **Which limit gives way when no blend can meet them all?** The demand is supplied first. Then the
-  blend keeps to the silt limit, then to oxygen, then to temperature. It says what it misses.
+  blend keeps to the silt limit, then to oxygen, then to temperature. It says what it misses. If a
+  limit can't be met, the blend gets as near to it as it can, whatever that costs the later ones. So
+  when all the water is too muddy, it takes water with no oxygen to save 1 µg/L of silt. The
+  alternative is to meet the later limits first in that case.
 - **What are the quality limits?** The most silt, the least oxygen and a range of temperatures. The
   caller gives them with each request.
 - **Is a gate exactly at the surface dry?** Yes, since there's no water above it to draw. One that's
@@ -14,7 +22,18 @@ SPEC.md is a brief, so these were decided here. The owner may want them otherwis
 - **How early is an overturn warned of?** When two days of a 10 m/s wind, or of the present wind if
   that's stronger, could mix the lake, or when its top is less than 0.1 kg/m³ lighter than its deep
   water. In the sample year that's 18 days ahead. There's no forecast, so a sudden gale gives only
-  hours, and a long step can hold both the warning and the overturn.
+  hours, and a long step can hold both the warning and the overturn. With daily steps and winds of
+  up to 20 m/s, about one overturn in four shows no warning. Hourly steps, or a forecast, would help.
+- **Should stale water that rises without a full overturn be warned of?** It isn't. A lake near 4 °C
+  whose layers never reach 0.1 kg/m³ stays `mixed` while its deep oxygen dwindles, and then turns over
+  unreported. One with heavy mud in more than its lowest twentieth stays `layered` while all the water
+  above the mud turns over. The alternative is a second warning that goes by oxygen.
+- **Will the trainer take steps of a second or so on a small pond?** Amounts are rounded in each step,
+  so on one hectare such steps lose all of a drizzle and of ordinary evaporation. The alternative is
+  to carry the fractions of a litre over to the next step.
+- **Is a rare false miss acceptable?** The search for a blend is bounded. With eight different waters,
+  a demand of tens of L/s and limits that leave no room, it misses about one blend in four. With
+  0.1 mg/L and 0.1 °C of room that's very rare. The alternative is a search with no limit on its time.
 
 ## Rules that must always hold
 1. After each step, no layer lies above a lighter one.
@@ -23,7 +42,7 @@ SPEC.md is a brief, so these were decided here. The owner may want them otherwis
 4. A gate above the surface is never suggested, and no gate is asked for more than it can pass.
 5. A blend that misses a quality limit, or falls short of the demand, says so.
 6. A bad number from the trainer is refused by name, and leaves the reservoir as it was.
-7. A gate delivers no more than was set, and never draws the water beneath it.
+7. A gate delivers no more than was set, and never draws water that's still beneath it.
 8. Layers that have grown faint are warned of, however deep the reservoir is.
 9. River water never arrives early while it and all that set out after it fit in half of the lake.
 
@@ -34,8 +53,9 @@ SPEC.md is a brief, so these were decided here. The owner may want them otherwis
 - Water in the lake that becomes heavier than what's beneath it mixes its way down. Only a river
   slides under other water.
 - A step that's longer than an hour is taken an hour at a time.
-- What comes or goes is rounded to whole litres and milligrams in each step, so very short steps on a
-  small pond can round its rain, evaporation or settling away.
+- What comes or goes is rounded to whole litres and milligrams in each step.
+- Water that's as dense as the top layer mixes with it in any step, even with no wind. So bands that
+  differ only in oxygen don't last.
 - Water over the last contour spills at once, from the top.
 - A gate draws the water that's next above it, and then what comes down to it. It stops when the
   surface reaches it. Releases are taken in the order that they're listed.

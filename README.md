@@ -17,9 +17,9 @@ under the warm water, and the advice moves from the 35 m gate to the ones beneat
     Warmth, in steps of 3 C   Silt, .:+*# from clear     Deep  L/s from the gate at  Silt
 Day |floor               crest|floor               crest|   O2   12m  24m  35m  44m  mg/L
     Mud is on its way at 33 m, and will reach the dam in 41 hours.
-191 |111111111122222223345777 |........................ |  6.5     0    0 1040 1960   0.3
+191 |111111111122222223345777 |........................ |  6.5     0    0 1042 1958   0.3
 192 |111111111122222233345777 |................+#*..... |  6.5     0  884    0 2116   0.4
-196 |111111111222222233344677 |.............:+*###*:... |  6.4   798    0    0 2202   0.4
+196 |111111111222222233344677 |.............:+*###*:... |  6.4   797    0    0 2203   0.4
 ```
 
 ## Call it
@@ -89,8 +89,9 @@ These hold for every call that returns.
 - The profile's layers reach from the floor to the surface with no gaps, and `quality_at` returns the
   water of the one that's at that height.
 - Layers whose top is less than 0.1 kg/m³ lighter than the deep water are never called `layered`.
-  They're warned of, or called `mixed`, and under 0.005 they're always `mixed`. A step of up to an
-  hour reports an overturn exactly when they became `mixed` and the basin isn't dry.
+  They're warned of, or called `mixed`, and under 0.005 they're always `mixed`. That fading layers
+  get the warning first is only tested. A step of up to an hour reports an overturn exactly when they
+  became `mixed` and the basin isn't dry.
 
 **Steps**
 - The water and silt in the reservoir change by exactly what the budget says, and no more water is
@@ -99,9 +100,12 @@ These hold for every call that returns.
   releases. The amounts of rain, evaporation and settling are only tested.
 - No gate delivers more than was set, or more than was above it or came in. It only delivers less
   than was set if it's at or above the crest, or the step took out as much as had been above it.
-- Each release leaves the water beneath its gate where it was. The exception is when river water on
-  its way holds up the surface, and the layers above the gate run out (see NOTES.md). That a
-  delivery is the water that was next above the gate is only tested.
+- A release doesn't draw the layers that are beneath its gate as it begins, unless those above run
+  out while river water holds up the surface. This isn't proved of a release so large that it makes
+  river water arrive early. River water on its way can also lift deeper layers up to a gate (see
+  NOTES.md). That a delivery is the water that was next above the gate is only tested.
+- River water only arrives early if it, and all that set out after it, would be more than half of the
+  lake. How long it's due to take, and the count of that time, are only tested.
 
 **Advice**
 - A gate at or above the surface gets no flow, and isn't named as the clearest. No gate is asked for
@@ -123,8 +127,8 @@ These hold for every call that returns.
 - That a blend within the limits is found, and is the clearest. The search matches the best of all
   blends for up to four gates at 1 to 40 L/s, three at up to 200 L/s and two at up to 10,000 L/s.
   Larger cases are tested against a coarse search and hidden blends. The search is bounded, so it can
-  still overlook a blend, and then reports a miss. That's common only with six or more gates, a small
-  demand and limits that leave no room at all.
+  still overlook a blend, and then reports a miss. That's common only with six or more different
+  waters at the gates, a small demand and limits that leave next to no room.
 - The C interface, by the programs in hosts/c/.
 
 ## What's checked at run time

@@ -19,7 +19,7 @@ pub type Reservoir { lake: Lake }
   // No layer lies above a lighter one.
   claim is_stable(@lake.layers)
 
-  // Layers that have grown faint are always warned of, or have mixed.
+  // Faint layers are never called `layered`, and firm ones are never called `mixed`.
   claim describes(@lake.layering, @lake.layers)
 
 spec fn Reservoir.contours(self) -> [Contour] { @lake.basin.contours }
@@ -208,16 +208,16 @@ export fn Reservoir.profile(self) -> List<Layer> {
 
 // River water that's in the reservoir, but hasn't yet reached the dam.
 pub data Approach {
-  river: Int,      // The position of its inflow.
-  height_mm: Int,  // Where it would arrive, as the layers are now.
-  seconds_to_dam: Int,
+  river: Int,           // The position of its inflow.
+  height_mm: Int,       // Where it would arrive, as the layers are now.
+  seconds_to_dam: Int,  // It comes sooner if half of the lake's worth of water sets out behind it.
   litres: Int,
   silt_mg: Int,
   quality: Quality,
 }
 
-// Returns the river water that's on its way, in the order that it set out. The gates and the
-// profile show nothing of it yet.
+// Returns the river water that's on its way, in the order that it set out. No gate can draw it
+// yet, but it takes up room, so the layers at the dam stand higher.
 export fn Reservoir.approaches(self) -> List<Approach> {
   slabs = @lake.survey()
   @lake.plumes.map(plume => Approach {
