@@ -44,7 +44,8 @@ SPEC.md is a brief, so these were decided here. The owner may want them otherwis
 6. A bad number from the trainer is refused by name, and leaves the reservoir as it was.
 7. A gate delivers no more than was set, and never draws water that's still beneath it.
 8. Layers that have grown faint are warned of, however deep the reservoir is.
-9. River water never arrives early while it and all that set out after it fit in half of the lake.
+9. River water never arrives early while it and all that set out after it fit in half of the water
+   that stays in the lake.
 
 ## Other rules that a user would notice
 - Layers are kept about 0.25 to 1 m thick. A thin one joins the neighbor that's nearest in density.

@@ -105,7 +105,7 @@ These hold for every call that returns.
   river water arrive early. River water on its way can also lift deeper layers up to a gate (see
   NOTES.md). That a delivery is the water that was next above the gate is only tested.
 - River water only arrives early if it, and all that set out after it, would be more than half of the
-  lake. How long it's due to take, and the count of that time, are only tested.
+  water that stays in the lake. How long it's due to take, and the count of that time, are only tested.
 
 **Advice**
 - A gate at or above the surface gets no flow, and isn't named as the clearest. No gate is asked for

@@ -210,7 +210,7 @@ export fn Reservoir.profile(self) -> List<Layer> {
 pub data Approach {
   river: Int,           // The position of its inflow.
   height_mm: Int,       // Where it would arrive, as the layers are now.
-  seconds_to_dam: Int,  // It comes sooner if half of the lake's worth of water sets out behind it.
+  seconds_to_dam: Int,  // It can come sooner, if half of the lake comes to be on its way.
   litres: Int,
   silt_mg: Int,
   quality: Quality,
