@@ -125,19 +125,25 @@ fn rank(flows: [Int], sources: [Source], limits: Limits) -> (Int, Int) {
   (-kept, if kept == 3 { loads(flows, sources).0.ceil_div(flows.sum()) } else { 0 })
 }
 
-// Tries every way for the sources after those in `flows` to supply what's left.
-fn best_rank(edit flows: List<Int>, left: Int, sources: [Source], limits: Limits) -> (Int, Int) {
-  if flows.size == sources.size { return rank(flows, sources, limits) }
-
-  var best = (1, 0)
-  later = sources[flows.size + 1..].sum(each => each.capacity)
-  for flow in max(left - later, 0)..=min(left, sources[flows.size].capacity) {
-    flows.push(flow)
-    best = min(best, best_rank(edit flows, left - flow, sources, limits))
-    _ = flows.pop()
+// Returns every way for these sources to supply the total.
+fn every_blend(sources: [Source], total: Int) -> List<List<Int>> {
+  first = sources.first() else return [[]]
+  later = sources[1..].sum(each => each.capacity)
+  var blends = List<List<Int>>()
+  for flow in max(total - later, 0)..=min(total, first.capacity) {
+    for rest in every_blend(sources[1..], total - flow) { blends.push([flow] + rest) }
   }
 
-  best
+  blends
+}
+
+// Returns the limits that a blend is chosen by. If even the clearest of these blends is too muddy,
+// the silt may be a tenth over what that one shows.
+fn with_allowance(limits: Limits, blends: [List<Int>], sources: [Source]) -> Limits {
+  clearest = blends.map(flows => loads(flows, sources).0.ceil_div(flows.sum())).min()
+    else panic("no blend supplies the total")
+  if clearest <= limits.max_silt_ug_per_l { return limits }
+  Limits { ..limits, max_silt_ug_per_l: clearest * 11 / 10 }
 }
 
 // Returns limits that a random blend of these sources meets, with at most `room` to spare on each.
@@ -160,11 +166,13 @@ fn expect_the_best(edit rng: random.Rng, count: Size, total: Size) {
   if rng.chance(0.2) { sources[0].quality = sources[1].quality }
   if rng.chance(0.1) { sources[1].quality.silt_ug_per_l = 100_000_000 }
 
+  blends = every_blend(sources, total)
   room = [0, 10, 100, 1000][rng.below(4)]
-  for limits in [drinkable, limits_near_a_blend(edit rng, sources, total, room)] {
-    var flows = List<Int>()
-    expect rank(search(sources, total, limits), sources, limits)
-      == best_rank(edit flows, total, sources, limits)
+  near = limits_near_a_blend(edit rng, sources, total, room)
+  for limits in [drinkable, near, Limits { ..near, max_silt_ug_per_l: 0 }] {
+    allowed = with_allowance(limits, blends, sources)
+    expect rank(search(sources, total, limits), sources, allowed)
+      == blends.map(flows => rank(flows, sources, allowed)).min()
   }
 }
 
@@ -177,6 +185,61 @@ test "at an ordinary demand, no blend of two or three gates is better" (seed: u3
   var rng = random.new(seed)
   expect_the_best(edit rng, 2, rng.between(41, 10_000))
   expect_the_best(edit rng, 3, rng.between(41, 200))
+}
+
+// Returns sources that can supply the total, and whose silt is within a third of each other's. Most
+// often that's too muddy to drink. Their oxygen and warmth often tie.
+fn after_a_flood(edit rng: random.Rng, count: Size, total: Size) -> List<Source> {
+  least_silt = [8000, 9999, 10_001, 50_000, 75_000_000][rng.below(5)]
+  spread = [1, least_silt / 10, least_silt / 3][rng.below(3)]
+  var sources = random_sources(edit rng, count, 2 * total)
+  sources[0].capacity = total
+  for edit each in sources {
+    each.quality.silt_ug_per_l = least_silt + rng.between(0, spread)
+    if rng.chance(0.3) { each.quality.oxygen_ug_per_l = 0 }
+    if rng.chance(0.3) { each.quality.millidegrees = 24_000 }
+  }
+
+  sources
+}
+
+// How far a blend is from each limit, in order of importance, and then its silt in µg/L.
+fn shortfalls(flows: [Int], sources: [Source], limits: Limits) -> (Int, Int, Int, Int) {
+  (silt, oxygen, warmth) = loads(flows, sources)
+  total = flows.sum()
+  (
+    max(silt - limits.max_silt_ug_per_l * total, 0),
+    max(limits.min_oxygen_ug_per_l * total - oxygen, 0),
+    (warmth - warmth.clamp(limits.min_millidegrees * total, limits.max_millidegrees * total)).abs(),
+    silt.ceil_div(total),
+  )
+}
+
+test "after a flood, no blend of two gates is nearer the limits, or as near and clearer" (
+  seed: u32,
+) {
+  var rng = random.new(seed)
+  total = rng.between(1, 3000)
+  sources = after_a_flood(edit rng, 2, total)
+  blends = every_blend(sources, total)
+  allowed = with_allowance(drinkable, blends, sources)
+  expect shortfalls(search(sources, total, drinkable), sources, allowed)
+    == blends.map(flows => shortfalls(flows, sources, allowed)).min()
+}
+
+test "after a flood, many gates are blended as if the allowance were the limit" (seed: u32) {
+  var rng = random.new(seed)
+  total = rng.between(1, 10.pow(rng.between(1, 8)))
+  sources = after_a_flood(edit rng, rng.between(2, 16), total)
+  only_silt = Limits {
+    ..drinkable,
+    min_oxygen_ug_per_l: 0,
+    min_millidegrees: 0,
+    max_millidegrees: 40_000,
+  }
+
+  allowed = with_allowance(drinkable, [search(sources, total, only_silt)], sources)
+  expect search(sources, total, drinkable) == search(sources, total, allowed)
 }
 
 // Counts the times in 200 that the search misses limits which some blend meets.
