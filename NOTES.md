@@ -8,11 +8,6 @@ SPEC.md is a brief, so these were decided here. The owner may want them otherwis
   120 m³/s that's still 25 km away takes a gate 1 m above the mud from 2 to 77 mg/L, and it clears
   three days later. The profile and the advice show this. The alternative is to lift only the layers
   above the river's own level, which changes how every height is worked out.
-- **Which limit gives way when no blend can meet them all?** The demand is supplied first. Then the
-  blend keeps to the silt limit, then to oxygen, then to temperature. It says what it misses. If a
-  limit can't be met, the blend gets as near to it as it can, whatever that costs the later ones. So
-  when all the water is too muddy, it takes water with no oxygen to save 1 µg/L of silt. The
-  alternative is to meet the later limits first in that case.
 - **What are the quality limits?** The most silt, the least oxygen and a range of temperatures. The
   caller gives them with each request.
 - **Is a gate exactly at the surface dry?** Yes, since there's no water above it to draw. One that's
@@ -72,6 +67,10 @@ SPEC.md is a brief, so these were decided here. The owner may want them otherwis
   lowest twentieth of the water is left out. A new reservoir is layered from 0.005.
 - An overturn warning is lifted when the layers are half again as strong as it takes to raise one,
   both against the wind and in density.
+- When no blend meets every limit, the demand is supplied first. Then the blend keeps to silt (its
+  limit, or README.md's allowance), then to oxygen, then to temperature, or gets as near as it can.
+  Of blends that do equally well, it's the clearest. Oxygen has no allowance, so any amount of it
+  comes before temperature.
 - Flows are whole L/s. The search for a blend that only just fits gives up after a fixed number of
   tries, which take about 10 ms. The advice then says what its best blend misses. Blends whose silt
   is the same in whole µg/L count as equally clear.

@@ -71,6 +71,13 @@ names. One that's out of range comes back as a `Refusal`, which `reservoir_expla
 src/input.stet has the ranges, which allow up to 400 m of depth, 80 km³ of water and 64 gates. Free
 each result that holds a list or text with its `reservoir_drop_…` function.
 
+## When every blend is too muddy
+If the gates can supply the demand, but no blend keeps the silt limit, `advise` works to an
+allowance. That's the clearest blend's silt, in whole µg/L as the advice shows it, plus a tenth of
+that, rounded down. The blend is chosen just as if that were the silt limit, so it takes on silt only
+to keep to oxygen and then to temperature, or to get nearer to them. It's still judged by the
+operator's limits, so it's reported as too muddy and isn't acceptable.
+
 ## What's proved
 These hold for every call that returns.
 

@@ -252,7 +252,8 @@ export fn Reservoir.quality_at(self, height_mm: Int) -> Quality? {
 
 // Suggests the clearest blend of gates that supplies the demand within the limits. If it finds
 // none, it suggests the nearest, and says what that misses. It goes by the water that's at each
-// gate now.
+// gate now. If every blend is too muddy, it takes up to a tenth more silt than the clearest has, to
+// keep to oxygen and then to temperature. That blend is still reported as too muddy.
 export fn Reservoir.advise(self, request: Request) -> Advice fails Refusal {
   claim succeeds == accepted.is_request(request)
   claim if fails refusal { accepted.is_fault_in_request(refusal, request) }

@@ -113,8 +113,9 @@ fn search_pools(sources: [Source], total: Size, limits: Limits) -> List<Int> {
   proved require total <= total_capacity(sources)
   claim is_allotment(result, sources, total)
 
-  rules = rules_for(sources, limits)
   var best = allot(clearest_first(sources, total), sources, total)
+  max_silt_ug_per_l = allowed_silt(silt_of(best, sources), total, limits.max_silt_ug_per_l)
+  rules = rules_for(sources, Limits { ..limits, max_silt_ug_per_l })
 
   // No blend is clearer than that one, so only the other limits can be a reason to look further.
   if score(best, rules) is (_, 0, 0, _) { return best }
@@ -127,6 +128,23 @@ fn search_pools(sources: [Source], total: Size, limits: Limits) -> List<Int> {
 
   branch_and_bound(edit best, sources, total, rules)
   best
+}
+
+// Returns the µg/s of silt that these flows carry.
+fn silt_of(flows: [Int], sources: [Source]) -> Int {
+  var silt = 0
+  for i, source in sources { silt += flows[i] * source.quality.silt_ug_per_l }
+  silt
+}
+
+// Returns the silt limit that a blend is chosen by, given the µg/s that the clearest one carries.
+// If even that's too muddy, a tenth more is allowed, so that oxygen and temperature aren't given up
+// to save a trace.
+fn allowed_silt(least_silt: Int, total: Size, limit_ug_per_l: Int) -> Int {
+  if least_silt <= limit_ug_per_l * total { return limit_ug_per_l }
+
+  clearest_ug_per_l = least_silt.ceil_div(total)
+  clearest_ug_per_l + clearest_ug_per_l / 10
 }
 
 // The blends in which each source's flow is within these bounds.

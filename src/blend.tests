@@ -29,9 +29,9 @@ test "temperature gives way before oxygen does" {
   expect search(sources, 600, drinkable) == [100, 500]
 }
 
-test "when all the water is too muddy, the clearest is used even if it's too warm" {
+test "when all the water is too muddy, a little more silt is taken on to cool it" {
   sources = [source(9000, 8.0, silt: 60), source(9000, 24.0, silt: 50)]
-  expect search(sources, 4000, drinkable) == [0, 4000]
+  expect search(sources, 4000, drinkable) == [1000, 3000]
 }
 
 fn random_sources(edit rng: random.Rng, count: Size, largest: Int) -> List<Source> {
