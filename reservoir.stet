@@ -4,7 +4,9 @@
 
 import ./src/accepted
 import ./src/account { Account, has_rivers }
-import ./src/advice { Advice, Request, is_clearest, is_honest, shows_the_blend, usable }
+import ./src/advice {
+  Advice, Request, holds_back_silt, is_clearest, is_honest, shows_the_blend, usable,
+}
 import ./src/basin { Contour, volume_below }
 import ./src/budget { Budget }
 import ./src/input { Refusal }
@@ -279,6 +281,10 @@ export fn Reservoir.advise(self, request: Request) -> Advice fails Refusal {
   claim if succeeds {
     every i, gate in request.gates { result.draws[i].quality == @quality_at(gate.height_mm) }
   }
+
+  // It keeps the silt limit if any blend of the same flow does, and is otherwise at most a tenth
+  // muddier than the clearest.
+  claim if succeeds { holds_back_silt(result, request) }
 
   // It falls short only with every usable gate wide open, and the gate that it calls clearest is.
   claim if succeeds { result.flow_l_per_s <= request.demand_l_per_s }

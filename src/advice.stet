@@ -2,6 +2,8 @@
 // worked out afresh from the flows, in whole numbers, so it doesn't depend on how good the search
 // was.
 
+part proofs/advice
+
 import ./accepted
 import ./blend { Limits, Source }
 import ./input { Input, Refusal }
@@ -98,6 +100,29 @@ pub spec fn shows_the_blend(advice: Advice, limits: Limits) -> Bool {
     and misses.too_warm == (shown.millidegrees > limits.max_millidegrees)
 }
 
+// `other` is a way to get the same flow as `draws`, from the same water at the same gates.
+pub spec fn is_alternative(other: [Draw], draws: [Draw], gates: [Gate]) -> Bool {
+  other.size == draws.size == gates.size
+    and flow_in(other) == flow_in(draws)
+    and every i, draw in other {
+      draw.quality == draws[i].quality and 0 <= draw.flow_l_per_s <= usable(gates[i], draw.quality)
+    }
+}
+
+// The blend is only too muddy if every other is, and it's then at most a tenth muddier than any.
+pub spec fn holds_back_silt(advice: Advice, request: Request) -> Bool {
+  every other: [Draw] {
+    if is_alternative(other, advice.draws, request.gates) {
+      blend.is_clear_enough(
+        silt_in(advice.draws),
+        silt_in(other),
+        flow_in(other),
+        request.limits.max_silt_ug_per_l,
+      )
+    }
+  }
+}
+
 // `waters` has the water at each gate, or none if it's dry. The request has to have been checked.
 pub fn advise(request: Request, waters: [Quality?]) -> Advice {
   require waters.size == request.gates.size
@@ -116,15 +141,31 @@ pub fn advise(request: Request, waters: [Quality?]) -> Advice {
   }
 
   claim is_clearest(result.clearest_gate, request.gates, waters)
+  claim holds_back_silt(result, request)
 
   sources = List.filled_by(waters.size, i => source_of(request.gates[i], waters[i]))
   flows = if sources.sum(source => source.capacity) < request.demand_l_per_s {
+    proof blend.wide_open_holds_back_silt(sources, request.limits)
     sources.map(source => Int(source.capacity))
   } else {
     blend.search(sources, request.demand_l_per_s, request.limits)
   }
 
   draws = List.filled_by(waters.size, i => Draw { flow_l_per_s: flows[i], quality: waters[i] })
+  prove flows_of(draws) == flows
+  prove every other: [Draw] {
+    if is_alternative(other, draws, request.gates) {
+      blend.is_clear_enough(
+        silt_in(draws),
+        silt_in(other),
+        flow_in(other),
+        request.limits.max_silt_ug_per_l,
+      )
+    }
+  } by {
+    draws_are_clear_enough(draws, other, sources, request.limits)
+  }
+
   judge(draws, request, clearest_source(sources))
 }
 

@@ -1,5 +1,7 @@
 // Searches for the clearest blend of gates.
 
+part proofs/blend
+
 import ./simplex { Constraint }
 import ./water { Quality }
 
@@ -23,6 +25,32 @@ pub spec fn is_allotment(flows: [Int], sources: [Source], total: Int) -> Bool {
     and every i in 0..flows.size { 0 <= flows[i] <= sources[i].capacity }
 }
 
+// The µg/s of silt that these flows carry.
+pub spec fn load(flows: [Int], sources: [Source]) -> Int {
+  range_list(0, min(flows.size, sources.size)).sum(i => flows[i] * sources[i].quality.silt_ug_per_l)
+}
+
+// A blend that carries `silt` is only over the limit if one that carries `other` in the same flow
+// is too. Even then it's at most a tenth muddier, in whole µg/L.
+pub spec fn is_clear_enough(silt: Int, other: Int, flow: Int, limit_ug_per_l: Int) -> Bool {
+  if flow == 0 or silt <= limit_ug_per_l * flow { return true }
+  other > limit_ug_per_l * flow and 10 * silt.ceil_div(flow) <= 11 * other.ceil_div(flow)
+}
+
+// These flows are clear enough beside every other way to supply as much.
+pub spec fn holds_back_silt(flows: [Int], sources: [Source], limits: Limits) -> Bool {
+  every other: [Int] {
+    if is_allotment(other, sources, flows.sum()) {
+      is_clear_enough(
+        load(flows, sources),
+        load(other, sources),
+        flows.sum(),
+        limits.max_silt_ug_per_l,
+      )
+    }
+  }
+}
+
 // One of the limits, as what each source's water is over it by. A blend meets the limit if these,
 // weighed by its flows, add up to 0 or less.
 type Rule {
@@ -31,6 +59,8 @@ type Rule {
 }
 
 fn Rule.total(self, flows: [Int]) -> Int {
+  claim result == @weigh(flows)
+
   var total = 0
   for i, flow in flows { total += flow * @excesses[i] }
   total
@@ -58,6 +88,8 @@ fn rules_for(sources: [Source], limits: Limits) -> [Rule; 4] {
 type Score = (Int, Int, Int, Int)
 
 fn score(flows: [Int], rules: [Rule; 4]) -> Score {
+  claim result.0 == max(rules[0].weigh(flows), 0)
+
   var totals = [0; 4]
   for r, rule in rules { totals[r] = rule.total(flows) }
 
@@ -71,21 +103,29 @@ const margins = [0.0, 0.25, 2.0]
 
 // Returns a flow for each source, which together have about the lowest score that there is.
 pub fn search(sources: [Source], total: Size, limits: Limits) -> List<Int> {
-  proved require total <= total_capacity(sources)
+  proved require total <= total_capacity(sources) and limits.max_silt_ug_per_l >= 0
   claim is_allotment(result, sources, total)
+  claim holds_back_silt(result, sources, limits)
 
   // The search's tries are limited, so none should go on trading flow between gates that have the
   // same water.
   pools = pool(sources)
-  allot(share_out(search_pools(pools, total, limits), pools, sources), sources, total)
+  flows = search_pools(pools, total, limits)
+  spec pooled = flows
+  shares = share_out(flows, pools, sources)
+  proof pooling_hides_no_blend(shares, sources, pooled, pools, limits)
+  shares
 }
 
 // Returns one source for each water that can be drawn, with the capacity of all that have it.
 fn pool(sources: [Source]) -> List<Source> {
   claim total_capacity(result) == total_capacity(sources)
+  claim are_pools(result, sources)
 
   var pools = List<Source>()
-  for source in sources {
+  for i, source in sources {
+    invariant are_pools(pools, sources[..i])
+
     if pools.find_where(each => each.quality == source.quality) is some(at) {
       pools[at].capacity += source.capacity
     } else if source.capacity > 0 {
@@ -97,41 +137,68 @@ fn pool(sources: [Source]) -> List<Source> {
 }
 
 // Gives each pool's flow to the first of its sources, as far as they can pass it.
-fn share_out(take flows: List<Int>, pools: [Source], sources: [Source]) -> List<F64> {
-  var wishes = List.filled(sources.size, 0.0)
+fn share_out(take flows: List<Int>, pools: [Source], sources: [Source]) -> List<Int> {
+  proved require are_pools(pools, sources) and is_allotment(flows, pools, flows.sum())
+  claim is_allotment(result, sources, (old flows).sum())
+  claim load(result, sources) == load(old flows, pools)
+
+  var shares = List.filled(sources.size, 0)
   for i, source in sources {
+    invariant flows.size == pools.size and shares.size == sources.size
+    invariant every p in 0..pools.size {
+      0 <= flows[p] <= capacity_for(pools[p].quality, sources[i..])
+    }
+
+    invariant every j in 0..sources.size {
+      0 <= shares[j] <= if j < i { sources[j].capacity } else { 0 }
+    }
+
+    invariant shares.sum() + flows.sum() == (old flows).sum()
+    invariant load(shares, sources) + load(flows, pools) == load(old flows, pools)
+
     at = pools.find_where(each => each.quality == source.quality) else continue
-    flow = min(source.capacity, flows[at])
-    flows[at] -= flow
-    wishes[i] = F64(flow)
+    share = min(source.capacity, flows[at])
+    proof load_with(shares, sources, i, share)
+    proof load_with(flows, pools, at, flows[at] - share)
+    shares[i] = share
+    flows[at] -= share
   }
 
-  wishes
+  shares
 }
 
 fn search_pools(sources: [Source], total: Size, limits: Limits) -> List<Int> {
-  proved require total <= total_capacity(sources)
+  proved require total <= total_capacity(sources) and limits.max_silt_ug_per_l >= 0
   claim is_allotment(result, sources, total)
+  claim holds_back_silt(result, sources, limits)
 
-  var best = allot(clearest_first(sources, total), sources, total)
+  var best = clearest_first(sources, total)
+  spec clearest = best
   max_silt_ug_per_l = allowed_silt(silt_of(best, sources), total, limits.max_silt_ug_per_l)
   rules = rules_for(sources, Limits { ..limits, max_silt_ug_per_l })
 
   // No blend is clearer than that one, so only the other limits can be a reason to look further.
   if score(best, rules) is (_, 0, 0, _) { return best }
 
+  proof silt_rule_weighs_the_load(rules[0], best, sources, max_silt_ug_per_l)
   for margin in margins {
+    invariant is_allotment(best, sources, total) and rules[0].weigh(best) <= 0
+
     var flows = allot(solve(sources, total, rules, margin), sources, total)
     polish(edit flows, sources, rules)
     if score(flows, rules) < score(best, rules) { best = flows }
   }
 
   branch_and_bound(edit best, sources, total, rules)
+  proof silt_rule_weighs_the_load(rules[0], best, sources, max_silt_ug_per_l)
+  proof allowance_holds_back_silt(best, clearest, sources, limits, max_silt_ug_per_l)
   best
 }
 
 // Returns the µg/s of silt that these flows carry.
 fn silt_of(flows: [Int], sources: [Source]) -> Int {
+  claim if flows.size == sources.size { result == load(flows, sources) }
+
   var silt = 0
   for i, source in sources { silt += flows[i] * source.quality.silt_ug_per_l }
   silt
@@ -141,6 +208,10 @@ fn silt_of(flows: [Int], sources: [Source]) -> Int {
 // If even that's too muddy, a tenth more is allowed, so that oxygen and temperature aren't given up
 // to save a trace.
 fn allowed_silt(least_silt: Int, total: Size, limit_ug_per_l: Int) -> Int {
+  claim if total > 0 and limit_ug_per_l >= 0 {
+    is_allowance(result, least_silt, total, limit_ug_per_l)
+  }
+
   if least_silt <= limit_ug_per_l * total { return limit_ug_per_l }
 
   clearest_ug_per_l = least_silt.ceil_div(total)
@@ -160,6 +231,7 @@ const branching_effort = 5000
 fn branch_and_bound(edit best: List<Int>, sources: [Source], total: Size, rules: [Rule; 4]) {
   proved require is_allotment(best, sources, total) and total <= total_capacity(sources)
   claim is_allotment(best, sources, total)
+  claim if rules[0].weigh(old best) <= 0 { rules[0].weigh(best) <= 0 }
 
   var open: List<Branch> = [
     Branch {
@@ -303,16 +375,27 @@ fn polish(edit flows: List<Int>, sources: [Source], rules: [Rule; 4]) {
   }
 }
 
-fn clearest_first(sources: [Source], total: Int) -> List<F64> {
+// Opens the clearest source, and then the next, until they supply the total.
+fn clearest_first(sources: [Source], total: Size) -> List<Int> {
+  proved require total <= total_capacity(sources)
+  claim is_allotment(result, sources, total)
+  claim has_least_silt(result, sources)
+
   order = List.filled_by(sources.size, i => i).sorted_by(i => sources[i].quality.silt_ug_per_l)
-  var wishes = List.filled(sources.size, 0.0), left = total
-  for i in order {
-    flow = min(sources[i].capacity, left)
-    wishes[i] = F64(flow)
-    left -= flow
+  var flows = List.filled(sources.size, 0), left = Int(total)
+  prove every i in 0..sources.size { order.has(i) }
+  for at, i in order {
+    invariant left >= 0 and is_allotment(flows, sources, total - left)
+    invariant every k in at..order.size { flows[order[k]] == 0 }
+    invariant left == 0 or every k in 0..at { flows[order[k]] == sources[order[k]].capacity }
+    invariant is_clearest_first(flows, sources)
+
+    flows[i] = min(sources[i].capacity, left)
+    left -= flows[i]
   }
 
-  wishes
+  proof clearest_first_has_least_silt(flows, sources)
+  flows
 }
 
 // Turns wished-for flows into whole ones that are possible, whatever was wished. Each rounding
