@@ -159,7 +159,6 @@ fn share_out(take flows: List<Int>, pools: [Source], sources: [Source]) -> List<
     at = pools.find_where(each => each.quality == source.quality) else continue
     share = min(source.capacity, flows[at])
     proof load_with(shares, sources, i, share)
-    proof load_with(flows, pools, at, flows[at] - share)
     shares[i] = share
     flows[at] -= share
   }
@@ -383,7 +382,6 @@ fn clearest_first(sources: [Source], total: Size) -> List<Int> {
 
   order = List.filled_by(sources.size, i => i).sorted_by(i => sources[i].quality.silt_ug_per_l)
   var flows = List.filled(sources.size, 0), left = Int(total)
-  prove every i in 0..sources.size { order.has(i) }
   for at, i in order {
     invariant left >= 0 and is_allotment(flows, sources, total - left)
     invariant every k in at..order.size { flows[order[k]] == 0 }

@@ -59,9 +59,6 @@ proof fn none_is_clearer(flows: [Int], other: [Int], sources: [Source]) {
 
   if muddiest_drawn(flows, sources) is some(at) {
     moves_cost_silt(flows, other, sources, sources[at].quality.silt_ug_per_l)
-  } else {
-    prove flows.sum() == 0
-    prove every i in 0..sources.size { flows[i] == 0 and other[i] == 0 }
   }
 }
 
@@ -96,7 +93,8 @@ proof fn moves_cost_silt(flows: [Int], other: [Int], sources: [Source], mark: In
     last = sources.size - 1
     moves_cost_silt(flows[..last], other[..last], sources[..last], mark)
     load_of_last(flows, sources)
-    load_of_last(other, sources)
+
+    // The change in its flow, and how far its silt is over the mark, never have opposite signs.
     prove (other[last] - flows[last]) * (sources[last].quality.silt_ug_per_l - mark) >= 0
   }
 }
@@ -209,6 +207,4 @@ pub proof fn wide_open_holds_back_silt(sources: [Source], limits: Limits) {
 
   spec flows = sources.map(source => Int(source.capacity))
   claim holds_back_silt(flows, sources, limits)
-
-  clearest_first_has_least_silt(flows, sources)
 }
