@@ -41,6 +41,9 @@ SPEC.md is a brief, so these were decided here. The owner may want them otherwis
 8. Layers that have grown faint are warned of, however deep the reservoir is.
 9. River water never arrives early while it and all that set out after it fit in half of the water
    that stays in the lake.
+10. When some blend supplies the demand within the silt limit, the advice keeps that limit.
+11. Advice that's too muddy says so, and is never more than a tenth muddier than the clearest blend
+    of the same flow, in whole µg/L as the advice shows them.
 
 ## Other rules that a user would notice
 - Layers are kept about 0.25 to 1 m thick. A thin one joins the neighbor that's nearest in density.

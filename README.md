@@ -122,6 +122,8 @@ These hold for every call that returns.
 - The blend's `quality` is the mean of that water, to within one unit, and is past a limit exactly
   when that miss is reported.
 - A blend never exceeds the demand, and falls short only when every gate under water is wide open.
+- If any blend of the same flow keeps the silt limit, the advice keeps it. Otherwise the advice is at
+  most a tenth muddier than the clearest such blend, in whole µg/L.
 - The gate that's named as clearest has the least silt of the working gates under water.
 
 ## What's only tested
@@ -136,6 +138,10 @@ These hold for every call that returns.
   Larger cases are tested against a coarse search and hidden blends. The search is bounded, so it can
   still overlook a blend, and then reports a miss. That's common only with six or more different
   waters at the gates, a small demand and limits that leave next to no room.
+- That the allowance is used for oxygen and then temperature, and no more of it than they need. With
+  two gates, no blend comes nearer to those limits, or as near with less silt. With three or four,
+  the search keeps the same limits as the best blend, at the demands above. Where a limit can't be
+  kept, about one blend in a hundred isn't quite the nearest or the clearest in whole L/s.
 - The C interface, by the programs in hosts/c/.
 
 ## What's checked at run time

@@ -34,6 +34,13 @@ static void advise(const reservoir_Reservoir *reservoir) {
   reservoir_AdviceOrRefusal advice = reservoir_Reservoir_advise(reservoir, &request);
   expect(advice.kind == reservoir_AdviceOrRefusal_ok && advice.ok.is_acceptable, "a blend is found");
   reservoir_drop_Advice(&advice.ok);
+
+  request.limits.max_silt_ug_per_l = 0;
+  advice = reservoir_Reservoir_advise(reservoir, &request);
+  expect(advice.kind == reservoir_AdviceOrRefusal_ok && advice.ok.misses.too_muddy, "every blend is too muddy");
+  reservoir_Misses misses = advice.ok.misses;
+  expect(!misses.too_little_oxygen && !misses.too_cold && !misses.too_warm, "the other limits are still kept");
+  reservoir_drop_Advice(&advice.ok);
 }
 
 static void flood_for_a_day(reservoir_Reservoir *reservoir) {

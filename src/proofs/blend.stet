@@ -1,4 +1,5 @@
-// Why no blend is clearer than the one that the search starts from.
+// Why the search holds back silt. No blend is clearer than the one that it starts from, it never
+// leaves the allowance that this one sets, and pooling the sources loses no blend.
 
 part of blend
 
