@@ -78,6 +78,25 @@ that, rounded down. The blend is chosen just as if that were the silt limit, so 
 to keep to oxygen and then to temperature, or to get nearer to them. It's still judged by the
 operator's limits, so it's reported as too muddy and isn't acceptable.
 
+## Limits that a trainer should allow for
+- **River water on its way lifts the deep layers at the dam.** Every layer rises to make room for it,
+  even those beneath the river's own level, and those fall back when it arrives. If a tenth of the
+  lake is on its way, each layer rises until the basin beneath it holds a ninth more. Between
+  straight sides that's a ninth of its height, and at the most, with half of the lake on its way, its
+  height doubles. In the sample valley, a day's flood of 120 m³/s lifts the water at 12 m by about
+  0.5 m, at 24 m by 0.9 m and at 35 m by 1.3 m. So even a clear flood that's 25 km away can put a gate
+  that was 1 m above the mud into it for about three days. The profile and the advice show this.
+- **A long step can hold both the warning and the overturn, so steps of an hour or less are best.**
+  `layering` only says how the step ended. With daily steps and winds of up to 20 m/s, about one
+  overturn in four shows no warning, though the step still reports that it overturned.
+- **Stale water that rises without a full overturn isn't warned of.** A lake near 4 °C whose layers
+  never differ by 0.1 kg/m³ stays `mixed` while its deep oxygen dwindles, and then turns over
+  unreported. One with heavy mud in more than its lowest twentieth stays `layered` while all the
+  water above the mud turns over. The oxygen in `profile` shows such water.
+- **Very short steps on a small pond round away rain and evaporation.** Each step rounds them to
+  whole litres, and carries no fraction over. On one hectare, steps of a second lose all of a drizzle
+  of 0.1 mm an hour, and all of ordinary evaporation. Steps of a minute are within 5% of both.
+
 ## What's proved
 These hold for every call that returns.
 
@@ -110,7 +129,7 @@ These hold for every call that returns.
 - A release doesn't draw the layers that are beneath its gate as it begins, unless those above run
   out while river water holds up the surface. This isn't proved of a release so large that it makes
   river water arrive early. River water on its way can also lift deeper layers up to a gate (see
-  NOTES.md). That a delivery is the water that was next above the gate is only tested.
+  above). That a delivery is the water that was next above the gate is only tested.
 - River water only arrives early if it, and all that set out after it, would be more than half of the
   water that stays in the lake. How long it's due to take, and the count of that time, are only tested.
 

@@ -276,6 +276,20 @@ test "a distant flood raises the surface at once, but its mud takes days to reac
   expect (reservoir.muddiest_layer().bottom_mm - first.height_mm).abs() < 1500
 }
 
+test "a distant flood lifts the deep water by as much as README.md says, until it arrives" {
+  (mud_mm, lift_dm) = each((12_000, 5), (24_000, 9), (35_000, 13))
+  var reservoir = filled(valley(), [band(mud_mm, 8.0, silt: 80), band(46_000, 18.0, silt: 2)])
+  _ = reservoir.step(flooding(86_400, [inflow(120, 22.0, 0, distance_m: 25_000)]))
+  expect (reservoir.top_of_mud_mm() - mud_mm + 50) / 100 == lift_dm
+
+  for _ in 0..5 { _ = reservoir.step(waiting(86_400, mild)) }
+  expect reservoir.top_of_mud_mm() == mud_mm
+}
+
+fn Reservoir.top_of_mud_mm(self) -> Int {
+  @profile().last_where(layer => layer.quality.silt_ug_per_l > 40_000)?.top_mm else 0
+}
+
 test "a flood takes its time to the dam, even behind half a lake of slower water" {
   var reservoir = filled([contour(0, 0), contour(20_000, 2_000_000)], [band(19_000, 15.0)])
   river = inflow(20, 14.8, 0, distance_m: 25_000)
@@ -446,6 +460,30 @@ test "short steps give much the same lake as long ones" {
   expect (long.top().millidegrees - short.top().millidegrees).abs() < 100
   expect (long.silt_mg() - short.silt_mg()).abs() < long.silt_mg() / 50
   expect (long.muddiest_layer().bottom_mm - short.muddiest_layer().bottom_mm).abs() <= 1000
+}
+
+// Returns the litres of rain and of evaporation in an hour of drizzle on a pond of one hectare.
+fn drizzle_in_steps_of(seconds: Int) -> (Int, Int) {
+  var pond = filled([contour(0, 10_000), contour(5000, 10_000)], [band(3000, 18.0)])
+  drizzle = Weather {
+    ..mild,
+    air_millidegrees: 18_000,
+    humidity_percent: 70,
+    wind_mm_per_s: 3000,
+    rain_um_per_hour: 100,
+  }
+
+  budgets = List.filled_by(3600 / seconds, _ => pond.step(waiting(seconds, drizzle)).budget)
+  (budgets.sum(each => each.rain_litres), budgets.sum(each => each.evaporated_litres))
+}
+
+test "on a pond, steps of a second round away rain and evaporation, and those of a minute don't" {
+  expect drizzle_in_steps_of(1) == (0, 0)
+
+  (rain, vapor) = drizzle_in_steps_of(3600)
+  (short_rain, short_vapor) = drizzle_in_steps_of(60)
+  expect rain == 1000 and (short_rain - rain).abs() < rain / 20
+  expect (short_vapor - vapor).abs() < vapor / 20
 }
 
 test "a breeze on water near 4 °C doesn't swap the floor's water for the surface's" {
