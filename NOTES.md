@@ -1,34 +1,7 @@
 # Notes
 
 ## Open questions
-SPEC.md is a brief, so these were decided here. The owner may want them otherwise.
-
-- **Should river water that's on its way lift the deep layers?** It does: every layer at the dam rises
-  to make room for it, and the deep ones fall back when it arrives. So a day's clear, warm flood of
-  120 m³/s that's still 25 km away takes a gate 1 m above the mud from 2 to 77 mg/L, and it clears
-  three days later. The profile and the advice show this. The alternative is to lift only the layers
-  above the river's own level, which changes how every height is worked out.
-- **What are the quality limits?** The most silt, the least oxygen and a range of temperatures. The
-  caller gives them with each request.
-- **Is a gate exactly at the surface dry?** Yes, since there's no water above it to draw. One that's
-  a millimetre under counts in full. If a gate needs cover, give it a higher height or no capacity.
-- **Should advice avoid mud that's still on its way?** It doesn't. It goes by the water at the gates
-  now, and the trainer can show `approaches` beside it.
-- **How early is an overturn warned of?** When two days of a 10 m/s wind, or of the present wind if
-  that's stronger, could mix the lake, or when its top is less than 0.1 kg/m³ lighter than its deep
-  water. In the sample year that's 18 days ahead. There's no forecast, so a sudden gale gives only
-  hours, and a long step can hold both the warning and the overturn. With daily steps and winds of
-  up to 20 m/s, about one overturn in four shows no warning. Hourly steps, or a forecast, would help.
-- **Should stale water that rises without a full overturn be warned of?** It isn't. A lake near 4 °C
-  whose layers never reach 0.1 kg/m³ stays `mixed` while its deep oxygen dwindles, and then turns over
-  unreported. One with heavy mud in more than its lowest twentieth stays `layered` while all the water
-  above the mud turns over. The alternative is a second warning that goes by oxygen.
-- **Will the trainer take steps of a second or so on a small pond?** Amounts are rounded in each step,
-  so on one hectare such steps lose all of a drizzle and of ordinary evaporation. The alternative is
-  to carry the fractions of a litre over to the next step.
-- **Is a rare false miss acceptable?** The search for a blend is bounded. With eight different waters,
-  a demand of tens of L/s and limits that leave no room, it misses about one blend in four. With
-  0.1 mg/L and 0.1 °C of room that's very rare. The alternative is a search with no limit on its time.
+None.
 
 ## Rules that must always hold
 1. After each step, no layer lies above a lighter one.
@@ -52,7 +25,8 @@ SPEC.md is a brief, so these were decided here. The owner may want them otherwis
 - Water in the lake that becomes heavier than what's beneath it mixes its way down. Only a river
   slides under other water.
 - A step that's longer than an hour is taken an hour at a time.
-- What comes or goes is rounded to whole litres and milligrams in each step.
+- What comes or goes is rounded to whole litres and milligrams in each step, and no fraction is
+  carried over to the next.
 - Water that's as dense as the top layer mixes with it in any step, even with no wind. So bands that
   differ only in oxygen don't last.
 - Water over the last contour spills at once, from the top.
@@ -64,19 +38,33 @@ SPEC.md is a brief, so these were decided here. The owner may want them otherwis
 - River water raises the surface at once, and joins the layers when it reaches the dam. It moves at
   2 cm/s or more, and only loses silt on the way. If it would be more than half of the lake, the
   oldest of it arrives early, and so before the time that `approaches` gave.
+- River water on its way lifts every layer at the dam, and the deep ones fall back when it arrives.
 - Evaporation leaves its silt behind. Silt that reaches the bed never rises again.
 - Water counts as layered once its top is 0.1 kg/m³ lighter than its deep water, and as mixed once
   that's under 0.005. Going from one to the other is an overturn, unless the basin has run dry. The
   lowest twentieth of the water is left out. A new reservoir is layered from 0.005.
+- An overturn is warned of when two days of a 10 m/s wind, or of the present wind if that's stronger,
+  could mix the lake, or when its top is less than 0.1 kg/m³ lighter than its deep water. In the
+  sample year that's 18 days ahead. There's no forecast, so a sudden gale gives only hours, and a
+  long step can hold both the warning and the overturn.
+- Only a full overturn is warned of. No warning goes by oxygen, so stale water can rise without one.
 - An overturn warning is lifted when the layers are half again as strong as it takes to raise one,
   both against the wind and in density.
+- The quality limits are the most silt, the least oxygen and a range of temperatures. The caller
+  gives them with each request.
+- A gate that's exactly at the surface is dry, and one that's a millimetre under counts in full. If a
+  gate needs cover, give it a higher height or no capacity.
+- Advice goes by the water that's at the gates now, and doesn't avoid mud that's still on its way.
+  The trainer can show `approaches` beside it.
 - When no blend meets every limit, the demand is supplied first. Then the blend keeps to silt (its
   limit, or README.md's allowance), then to oxygen, then to temperature, or gets as near as it can.
   Of blends that do equally well, it's the clearest. Oxygen has no allowance, so any amount of it
   comes before temperature.
 - Flows are whole L/s. The search for a blend that only just fits gives up after a fixed number of
-  tries, which take about 10 ms. The advice then says what its best blend misses. Blends whose silt
-  is the same in whole µg/L count as equally clear.
+  tries, which take about 10 ms. The advice then says what its best blend misses. With eight
+  different waters, a demand of tens of L/s and limits that leave no room, it overlooks about one
+  blend in four. With 0.1 mg/L and 0.1 °C of room that's very rare.
+- Blends whose silt is the same in whole µg/L count as equally clear.
 - A blend is judged on the qualities that the profile shows, in which silt is rounded up. Of gates
   that are equally clear, the first in the list is named as the clearest. Gates that have the same
   water are opened in the order that they're listed.
