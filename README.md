@@ -158,9 +158,10 @@ These hold for every call that returns.
   still overlook a blend, and then reports a miss. That's common only with six or more different
   waters at the gates, a small demand and limits that leave next to no room.
 - That the allowance is used for oxygen and then temperature, and no more of it than they need. With
-  two gates, no blend comes nearer to those limits, or as near with less silt. With three or four,
-  the search keeps the same limits as the best blend, at the demands above. Where a limit can't be
-  kept, about one blend in a hundred isn't quite the nearest or the clearest in whole L/s.
+  two gates at up to 3,000 L/s, no blend comes nearer to those limits, or as near with less silt.
+  With three or four, at the demands above, the search keeps each limit that the best blend does, up
+  to the first that none can. From there on, one or two blends in a hundred aren't quite the nearest
+  or the clearest, since the search is bounded. That's so with or without an allowance.
 - The C interface, by the programs in hosts/c/.
 
 ## What's checked at run time
