@@ -37,13 +37,16 @@ pub spec fn is_clear_enough(silt: Int, other: Int, flow: Int, limit_ug_per_l: In
   other > limit_ug_per_l * flow and 10 * silt.ceil_div(flow) <= 11 * other.ceil_div(flow)
 }
 
+// A flow for each source. Unlike a list in code, it has no limits that a proof has to check.
+pub spec data Blend { flows: [Int] }
+
 // These flows are clear enough beside every other way to supply as much.
 pub spec fn holds_back_silt(flows: [Int], sources: [Source], limits: Limits) -> Bool {
-  every other: [Int] {
-    if is_allotment(other, sources, flows.sum()) {
+  every other: Blend {
+    if is_allotment(other.flows, sources, flows.sum()) {
       is_clear_enough(
         load(flows, sources),
-        load(other, sources),
+        load(other.flows, sources),
         flows.sum(),
         limits.max_silt_ug_per_l,
       )

@@ -36,8 +36,10 @@ proof fn load_with(flows: [Int], sources: [Source], at: Int, flow: Int) {
 }
 
 spec fn has_least_silt(flows: [Int], sources: [Source]) -> Bool {
-  every other: [Int] {
-    if is_allotment(other, sources, flows.sum()) { load(flows, sources) <= load(other, sources) }
+  every other: Blend {
+    if is_allotment(other.flows, sources, flows.sum()) {
+      load(flows, sources) <= load(other.flows, sources)
+    }
   }
 }
 
@@ -45,10 +47,12 @@ proof fn clearest_first_has_least_silt(flows: [Int], sources: [Source]) {
   require is_allotment(flows, sources, flows.sum()), is_clearest_first(flows, sources)
   claim has_least_silt(flows, sources)
 
-  prove every other: [Int] {
-    if is_allotment(other, sources, flows.sum()) { load(flows, sources) <= load(other, sources) }
+  prove every other: Blend {
+    if is_allotment(other.flows, sources, flows.sum()) {
+      load(flows, sources) <= load(other.flows, sources)
+    }
   } by {
-    none_is_clearer(flows, other, sources)
+    none_is_clearer(flows, other.flows, sources)
   }
 }
 
@@ -120,13 +124,14 @@ proof fn pooling_hides_no_blend(
   require shares.sum() == flows.sum(), load(shares, sources) == load(flows, pools)
   claim holds_back_silt(shares, sources, limits)
 
-  prove every other: [Int] {
-    if is_allotment(other, sources, flows.sum()) {
-      pooled = gathered(other, sources, pools)
-      is_allotment(pooled, pools, flows.sum()) and load(pooled, pools) == load(other, sources)
+  prove every other: Blend {
+    if is_allotment(other.flows, sources, flows.sum()) {
+      pooled = Blend { flows: gathered(other.flows, sources, pools) }
+      is_allotment(pooled.flows, pools, flows.sum())
+        and load(pooled.flows, pools) == load(other.flows, sources)
     }
   } by {
-    gathering_keeps_the_blend(other, sources, pools)
+    gathering_keeps_the_blend(other.flows, sources, pools)
   }
 }
 
