@@ -389,6 +389,8 @@ fn clearest_first(sources: [Source], total: Size) -> List<Int> {
     invariant left >= 0 and is_allotment(flows, sources, total - left)
     invariant every k in at..order.size { flows[order[k]] == 0 }
     invariant left == 0 or every k in 0..at { flows[order[k]] == sources[order[k]].capacity }
+
+    // A source is only opened once all that are clearer are wide open.
     invariant is_clearest_first(flows, sources)
 
     flows[i] = min(sources[i].capacity, left)
