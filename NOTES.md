@@ -1,7 +1,11 @@
 # Notes
 
 ## Open questions
-None.
+- When the gates would run dry during a shift, should an outlook ration the water? It does: going by
+  the worst hour for the demand, a steady 1,700 L/s beats 3,000 L/s that stops halfway. So a shift
+  can be short in every hour, though its first hours could have been supplied in full.
+- When the worst hour is equally short either way, may an outlook hold water back to make it clearer?
+  It doesn't. If the gates run dry whatever is set, the clearest choice would be to shut them all.
 
 ## Rules that must always hold
 1. After each step, no layer lies above a lighter one.
@@ -17,6 +21,13 @@ None.
 10. When some blend supplies the demand within the silt limit, the advice keeps that limit.
 11. Advice that's too muddy says so, and is never more than a tenth muddier than the clearest blend
     of the same flow, in whole µg/L as the advice shows them.
+12. Looking ahead never changes the reservoir.
+13. Stepping through the same hours with an outlook's flows gives exactly what the outlook said.
+14. A shift is called acceptable exactly when each of its hours delivers the demand within the limits.
+15. A shift's suggested flows never add up to more than its demand, or exceed a gate's capacity. A
+    gate that's dry as the shift begins gets none.
+16. A shift's suggested flows are the ordinary advice if that would be acceptable in every hour. They
+    are acceptable whenever one gate alone would be, of those that are under water as it begins.
 
 ## Other rules that a user would notice
 - Layers are kept about 0.25 to 1 m thick. A thin one joins the neighbor that's nearest in density.
@@ -55,7 +66,7 @@ None.
 - A gate that's exactly at the surface is dry, and one that's a millimetre under counts in full. If a
   gate needs cover, give it a higher height or no capacity.
 - Advice goes by the water that's at the gates now, and doesn't avoid mud that's still on its way.
-  The trainer can show `approaches` beside it.
+  An outlook does.
 - When no blend meets every limit, the demand is supplied first. Then the blend keeps to silt (its
   limit, or README.md's allowance), then to oxygen, then to temperature, or gets as near as it can.
   Of blends that do equally well, it's the clearest. Oxygen has no allowance, so any amount of it
@@ -68,3 +79,10 @@ None.
 - A blend is judged on the qualities that the profile shows, in which silt is rounded up. Of gates
   that are equally clear, the first in the list is named as the clearest. Gates that have the same
   water are opened in the order that they're listed.
+- An outlook takes its shifts in order, with no thought for later ones. Where ordinary advice won't
+  do, it chooses as advice does, but by the shift's worst hour for the demand, for each limit and for
+  clearness, each hour as its blend is shown. The allowance is a tenth over the clearest worst hour
+  that it finds. Too cold in one hour and too warm in another add up.
+- The operator's own flows are used as given, even at a dry gate or beyond the demand.
+- An outlook counts its hours from 1, and now is hour 0. Its refusals give positions in the caller's
+  lists, from 0: the shift, the hour within that shift, and the item within that hour's own list.
