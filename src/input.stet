@@ -8,6 +8,8 @@ pub const max_flow_l_per_s = 100_000_000
 pub const max_millidegrees = 40_000
 pub const max_silt_mg_per_l = 100_000
 pub const max_oxygen_mg_per_l = 30
+const max_gates = 64
+const max_hours = 336
 
 // A number that the caller supplies, with its lowest and highest values.
 pub table Input            | low: Int | high: Int {
@@ -34,13 +36,17 @@ pub table Input            | low: Int | high: Int {
   total_inflow_l_per_s     | 0        | max_flow_l_per_s
   river_distance_m         | 0        | 1_000_000
   river_width_m            | 1        | 100_000
-  gate_count               | 0        | 64
+  gate_count               | 0        | max_gates
   gate_capacity_l_per_s    | 0        | max_flow_l_per_s
   demand_l_per_s           | 0        | max_flow_l_per_s
   max_silt_ug_per_l        | 0        | max_silt_mg_per_l * 1000
   min_oxygen_ug_per_l      | 0        | max_oxygen_mg_per_l * 1000
   min_millidegrees         | 0        | max_millidegrees
   max_millidegrees         | 0        | max_millidegrees
+  shift_hour_count         | 1        | max_hours
+  total_hour_count         | 1        | max_hours
+  own_flow_count           | 0        | max_gates
+  own_flow_l_per_s         | 0        | max_flow_l_per_s
 }
 
 // Says which number was refused, and the range that it had to be in. If it came from a list,

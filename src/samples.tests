@@ -3,6 +3,7 @@
 import ./basin { Basin, Contour }
 import ./blend { Limits }
 import ./lake { Band }
+import ./plan { Hour, Shift }
 import ./river { Inflow }
 import ./room { Room }
 import ./water { Parcel, Quality, whole }
@@ -62,4 +63,12 @@ pub const drinkable = Limits {
   min_oxygen_ug_per_l: 5000,
   min_millidegrees: 4000,
   max_millidegrees: 20_000,
+}
+
+// An hour of mild weather, in which nothing comes or goes but through the gates.
+pub fn quiet_hour() -> Hour { Hour { weather: mild, inflows: [], other_releases: [] } }
+
+// A shift whose demand is 3,000 L/s.
+pub fn shift_of(hours: [Hour], own_flows_l_per_s: [Int]? = none) -> Shift {
+  Shift { demand_l_per_s: 3000, hours, own_flows_l_per_s }
 }
