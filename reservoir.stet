@@ -12,7 +12,9 @@ import ./src/budget { Budget }
 import ./src/input { Refusal }
 import ./src/lake { Conditions, Lake, Setup, account_of, are_deliveries, opening, silt_in_bands }
 import ./src/outflow { Delivery }
+import ./src/outlook { Outlook }
 import ./src/overturn { Layering, describes }
+import ./src/plan { Plan, PlanRefusal }
 import ./src/stack { is_stable, litres_add_up }
 import ./src/water { Parcel, Quality, is_concentration, whole }
 
@@ -300,5 +302,15 @@ export fn Reservoir.advise(self, request: Request) -> Advice fails Refusal {
   advice.advise(request, request.gates.map(gate => @quality_at(gate.height_mm)))
 }
 
+// Runs a plan's hours on a copy of the reservoir, each as one step, and says what would happen.
+// Where the operator gives no flows for a shift, it suggests some to hold throughout it.
+export fn Reservoir.look_ahead(self, plan: Plan) -> Outlook fails PlanRefusal {
+  plan.check()
+  outlook.look_ahead(self, plan)
+}
+
 // Returns a sentence that says what was refused, and why.
 export fn explain(refusal: Refusal) -> Text { "{refusal}" }
+
+// Returns a sentence that says what was refused in a plan, where it is, and why.
+export fn explain_plan(refusal: PlanRefusal) -> Text { "{refusal}" }

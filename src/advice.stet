@@ -166,7 +166,7 @@ pub fn advise(request: Request, waters: [Quality?]) -> Advice {
     draws_are_clear_enough(draws, other, sources, request.limits)
   }
 
-  judge(draws, request, clearest_source(sources))
+  judge(draws, request.demand_l_per_s, request.limits, clearest_source(sources))
 }
 
 pub spec fn usable(gate: Gate, water: Quality?) -> Int {
@@ -202,16 +202,17 @@ fn clearest_source(sources: [Source]) -> Size? {
   if sources[best].capacity > 0 { best } else { none }
 }
 
-fn judge(take draws: List<Draw>, request: Request, clearest_gate: Size?) -> Advice {
-  claim is_honest(result, request.demand_l_per_s, request.limits)
-  claim if flow_in(old draws) >= 0
-      and request.limits.min_millidegrees <= request.limits.max_millidegrees {
-    shows_the_blend(result, request.limits)
+// The flows and the demand may be in any one unit, such as the litres of a whole hour. Those times
+// their silt can be too much for an Int.
+pub fn judge(take draws: List<Draw>, demand: Int, limits: Limits, clearest_gate: Size?) -> Advice {
+  claim is_honest(result, demand, limits)
+  claim if flow_in(old draws) >= 0 and limits.min_millidegrees <= limits.max_millidegrees {
+    shows_the_blend(result, limits)
   }
 
   claim result.draws == old draws and result.clearest_gate == clearest_gate
 
-  var flow = 0, silt = 0, oxygen = 0, warmth = 0
+  var flow = 0, silt = i128(0), oxygen = 0, warmth = 0
   for i, draw in draws {
     // Each total is the sum that `is_honest` speaks of, over the draws so far.
     invariant flow == flow_in(draws[..i]) and silt == silt_in(draws[..i])
@@ -219,15 +220,14 @@ fn judge(take draws: List<Draw>, request: Request, clearest_gate: Size?) -> Advi
 
     flow += draw.flow_l_per_s
     water = draw.quality else continue
-    silt += draw.flow_l_per_s * water.silt_ug_per_l
+    silt += i128(draw.flow_l_per_s) * water.silt_ug_per_l
     oxygen += draw.flow_l_per_s * water.oxygen_ug_per_l
     warmth += draw.flow_l_per_s * water.millidegrees
   }
 
-  limits = request.limits
   misses = Misses {
-    too_little_water: flow < request.demand_l_per_s,
-    too_muddy: silt > limits.max_silt_ug_per_l * flow,
+    too_little_water: flow < demand,
+    too_muddy: silt > i128(limits.max_silt_ug_per_l) * flow,
     too_little_oxygen: oxygen < limits.min_oxygen_ug_per_l * flow,
     too_cold: warmth < limits.min_millidegrees * flow,
     too_warm: warmth > limits.max_millidegrees * flow,
@@ -239,7 +239,7 @@ fn judge(take draws: List<Draw>, request: Request, clearest_gate: Size?) -> Advi
   } else {
     Quality {
       millidegrees: if misses.too_warm { warmth.ceil_div(flow) } else { warmth.floor_div(flow) },
-      silt_ug_per_l: silt.ceil_div(flow),
+      silt_ug_per_l: Int((silt + flow - 1).floor_div(flow)),
       oxygen_ug_per_l: oxygen.floor_div(flow),
     }
   }
@@ -254,7 +254,7 @@ fn judge(take draws: List<Draw>, request: Request, clearest_gate: Size?) -> Advi
   }
 }
 
-const no_misses = Misses {
+pub const no_misses = Misses {
   too_little_water: false,
   too_muddy: false,
   too_little_oxygen: false,

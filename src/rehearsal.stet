@@ -1,0 +1,57 @@
+// Runs one hour with the gates set, and judges what they deliver.
+
+import /reservoir { Reservoir }
+import ./advice { Draw, Gate, Misses, Request }
+import ./outflow { Delivery, Release }
+import ./overturn { Layering }
+import ./plan { Hour, seconds_per_hour }
+import ./water { Quality }
+
+// What would happen in one hour.
+pub data HourOutlook {
+  litres: Int,        // From all the gates together.
+  quality: Quality?,  // Of their blend, if anything flows.
+  misses: Misses,
+  deliveries: List<Delivery>,  // One for each gate.
+  overturned: Bool,
+
+  // These are as the hour ends.
+  surface_mm: Int,
+  layering: Layering,
+  at_gates: List<Quality?>,  // The water at each gate. A dry gate has none.
+}
+
+// Steps the reservoir through an hour that has been checked, with a flow for each gate.
+pub fn run_hour(
+  edit reservoir: Reservoir,
+  request: Request,
+  hour: Hour,
+  flows: [Int],
+) -> HourOutlook {
+  gates = request.gates
+  var releases = List.filled_by(gates.size, i => Release {
+    height_mm: gates[i].height_mm,
+    flow_l_per_s: flows[i],
+  })
+
+  releases.extend(hour.other_releases)
+  report = reservoir.step(hour.conditions(releases)) catch refusal { panic("unchecked: {refusal}") }
+
+  deliveries = copy report.deliveries[..gates.size]
+  draws = deliveries.map(each => Draw { flow_l_per_s: each.litres, quality: each.quality })
+  blend = advice.judge(draws, request.demand_l_per_s * seconds_per_hour, request.limits, none)
+  HourOutlook {
+    litres: blend.flow_l_per_s,
+    quality: blend.quality,
+    misses: blend.misses,
+    deliveries,
+    overturned: report.overturned,
+    surface_mm: reservoir.surface_mm(),
+    layering: reservoir.layering(),
+    at_gates: water_at(gates, reservoir),
+  }
+}
+
+pub fn water_at(gates: [Gate], reservoir: Reservoir) -> List<Quality?> {
+  gates.map(gate => reservoir.quality_at(gate.height_mm))
+}

@@ -1,0 +1,167 @@
+// Looks ahead on a lake with straight sides, 1 km² in area, that has two bands of water.
+
+import /reservoir { Reservoir }
+import /src/advice { Gate, Misses, Request, no_misses }
+import /src/blend { Limits }
+import /src/input { Refusal }
+import /src/lake { Band, Sediment, Setup }
+import /src/outflow { Release }
+import /src/outlook { Outlook }
+import /src/plan { Hour, Plan, PlanRefusal, Shift }
+import /src/rehearsal { HourOutlook }
+import /src/river { Inflow }
+import /src/samples { contour, drinkable, mild, quality, shift_of }
+import /src/water { Quality }
+import /src/weather { Weather }
+
+fn lake(lower: Quality, upper: Quality) -> Reservoir {
+  Reservoir(Setup {
+    contours: [contour(0, 1_000_000), contour(30_000, 1_000_000)],
+    bands: [Band { top_mm: 10_000, quality: lower }, Band { top_mm: 20_000, quality: upper }],
+    sediment: Sediment { settling_mm_per_day: 150, bed_oxygen_mg_per_m2_day: 900 },
+  })
+}
+
+// Silt and oxygen are in mg/L.
+fn water(celsius: Int, silt: Int, oxygen: Int = 9) -> Quality {
+  quality(F64(celsius), silt, oxygen)
+}
+
+const limits = Limits { ..drinkable, min_millidegrees: 2000, max_millidegrees: 18_000 }
+const still = Weather { ..mild, air_millidegrees: 16_000 }
+
+fn gate(height_mm: Int, capacity_l_per_s: Int = 3000) -> Gate {
+  Gate { height_mm, capacity_l_per_s }
+}
+
+fn hours_of(
+  count: Size,
+  weather: Weather = still,
+  inflows: [Inflow] = [],
+  other_releases: [Release] = [],
+) -> List<Hour> {
+  List.filled(count, Hour { weather, inflows, other_releases })
+}
+
+fn ahead(reservoir: Reservoir, gates: [Gate], shifts: [Shift]) -> Outlook {
+  reservoir.look_ahead(Plan { gates, limits, shifts })
+}
+
+// Returns the hours, counted from 1, that pass a test.
+fn hours_where(outlook: Outlook, is_wanted: fn(HourOutlook) -> Bool) -> List<Int> {
+  from_to(1, outlook.hours.size).filter(hour => is_wanted(outlook.hours[hour - 1]))
+}
+
+fn from_to(first: Int, last: Int) -> List<Int> { List.filled_by(last - first + 1, i => first + i) }
+
+const muddy = Misses { ..no_misses, too_muddy: true }
+const short = Misses { ..no_misses, too_little_water: true }
+const warm = Misses { ..no_misses, too_warm: true }
+
+const flood: List<Inflow> = [
+  Inflow { flow_l_per_s: 20_000, quality: quality(6.0, silt: 500), distance_m: 2000, width_m: 100 },
+]
+
+fn clear_below() -> Reservoir { lake(water(8, 1), water(16, 3)) }
+const floor_and_middle: List<Gate> = [gate(1000), gate(15_000)]
+
+test "an outlook shows mud reaching the operator's gate, and leaves the reservoir as it was" {
+  reservoir = clear_below()
+  outlook = ahead(reservoir, floor_and_middle, [shift_of(hours_of(12, inflows: flood), [3000, 0])])
+  expect hours_where(outlook, hour => hour.misses == no_misses) == from_to(1, 7)
+  expect hours_where(outlook, hour => hour.misses == muddy) == from_to(8, 12)
+  expect outlook.hours[7].quality?.silt_ug_per_l == 35_152
+  expect outlook.shifts[0].misses == muddy and not outlook.shifts[0].is_acceptable
+  expect reservoir.surface_mm() == 20_000 and reservoir.approaches().is_empty()
+}
+
+fn clear_above() -> Reservoir { lake(water(8, 3), water(16, 1)) }
+const deep_and_skimming: List<Gate> = [gate(5000), gate(19_950)]
+
+test "an hour is short once the operator's gate runs dry" {
+  outlook = ahead(clear_above(), deep_and_skimming, [shift_of(hours_of(8), [0, 3000])])
+  expect outlook.hours.map(hour => hour.litres) == List.filled(4, 10_800_000) + [6_800_000, 0, 0, 0]
+  expect hours_where(outlook, hour => hour.quality is none) == from_to(6, 8)
+  expect hours_where(outlook, hour => hour.misses == no_misses) == from_to(1, 4)
+  expect hours_where(outlook, hour => hour.misses == short) == from_to(5, 8)
+  expect hours_where(outlook, hour => hour.at_gates[1] is none) == from_to(5, 8)
+}
+
+test "the operator's flows are used as given, at a dry gate or beyond the demand" {
+  gates = [gate(5000), gate(15_000), gate(25_000)]
+  outlook = ahead(clear_above(), gates, [shift_of(hours_of(1), [3000, 1000, 500])])
+  expect outlook.shifts[0].flows_l_per_s == [3000, 1000, 500] and outlook.shifts[0].is_acceptable
+  expect outlook.hours[0].litres == 4000 * 3600
+  expect outlook.hours[0].quality == Quality { ..water(10, 0), silt_ug_per_l: 2500 }
+}
+
+fn warm_above() -> Reservoir { lake(water(8, 6), water(20, 1)) }
+const deep_and_shallow: List<Gate> = [gate(5000), gate(19_000)]
+
+const sunny = Weather {
+  air_millidegrees: 28_000,
+  humidity_percent: 60,
+  cloud_percent: 0,
+  sunlight_w_per_m2: 800,
+  wind_mm_per_s: 3000,
+  rain_um_per_hour: 0,
+}
+
+test "ordinary advice that's held in the sun becomes too warm" {
+  advice = warm_above().advise(Request { gates: deep_and_shallow, demand_l_per_s: 3000, limits })
+  expect advice.draws.map(draw => draw.flow_l_per_s) == [500, 2500]
+
+  outlook = ahead(warm_above(), deep_and_shallow, [shift_of(hours_of(8, sunny), [500, 2500])])
+  expect hours_where(outlook, hour => hour.misses == warm) == from_to(2, 8)
+  expect outlook.hours[0].misses == no_misses
+}
+
+test "an overturn is foreseen, and doesn't happen to the reservoir itself" {
+  reservoir = lake(water(8, 1), water(11, 3))
+  gale = Weather { ..still, air_millidegrees: 2000, humidity_percent: 80, wind_mm_per_s: 15_000 }
+  outlook = ahead(reservoir, floor_and_middle, [shift_of(hours_of(48, gale), [3000, 0])])
+  expect hours_where(outlook, hour => hour.layering is :overturn_near) == from_to(1, 7)
+  expect hours_where(outlook, hour => hour.overturned) == [8]
+  expect reservoir.layering() is not :mixed
+}
+
+test "a bad plan is refused, and a fortnight isn't" {
+  (reservoir, gates) = (clear_below(), floor_and_middle)
+  expect ahead(reservoir, gates, []) fails PlanRefusal { shift: none, hour: none, .. }
+  expect ahead(reservoir, gates, [shift_of([])]) fails PlanRefusal {
+    shift: some(0),
+    hour: none,
+    ..,
+  }
+
+  expect ahead(reservoir, gates, [
+    shift_of(hours_of(336)),
+    shift_of(hours_of(1)),
+  ]) fails PlanRefusal { shift: none, hour: none, .. }
+  expect ahead(reservoir, gates, [shift_of(hours_of(1), [3001, 0])]) fails PlanRefusal { .. }
+  expect ahead(reservoir, gates, [shift_of(hours_of(1), [1000, 1000, 1000])]) fails PlanRefusal {
+    ..,
+  }
+
+  expect ahead(reservoir, gates, [shift_of(hours_of(336))]).hours.size == 336
+
+  soaked = hours_of(3) + hours_of(1, Weather { ..still, humidity_percent: 101 }) + hours_of(2)
+  expect ahead(reservoir, gates, [shift_of(hours_of(6)), shift_of(soaked)]) fails PlanRefusal {
+    refusal: Refusal { input: :humidity_percent, value: 101, .. },
+    shift: some(1),
+    hour: some(3),
+  }
+}
+
+test "an hour of the greatest flow of the thickest mud is judged" {
+  thickest = water(8, 100_000)
+  reservoir = Reservoir(Setup {
+    contours: [contour(0, 1_000_000_000), contour(30_000, 1_000_000_000)],
+    bands: [Band { top_mm: 20_000, quality: thickest }],
+    sediment: Sediment { settling_mm_per_day: 0, bed_oxygen_mg_per_m2_day: 0 },
+  })
+
+  gates = List.filled(2, gate(0, 100_000_000))
+  outlook = ahead(reservoir, gates, [shift_of(hours_of(1), List.filled(2, 100_000_000))])
+  expect outlook.hours[0].quality == thickest and outlook.hours[0].misses == muddy
+}
