@@ -5,6 +5,7 @@ import /reservoir { Reservoir }
 import ./advice { Misses, Request, no_misses }
 import ./plan { Plan }
 import ./rehearsal { HourOutlook, run_hour, water_at }
+import ./water { Quality }
 
 // How one shift would go.
 pub data ShiftOutlook {
@@ -13,10 +14,18 @@ pub data ShiftOutlook {
   is_acceptable: Bool,       // It has none.
 }
 
+// When the mud would reach a gate, and leave it. Now is hour 0, and any other hour goes by the
+// water as it ends. A dry gate is neither muddy nor clear.
+pub data GateOutlook {
+  muddy_hour: Size?,  // The first in which its water is over the silt limit.
+  clear_hour: Size?,  // The first after that in which it's within the limit again.
+}
+
 // What would happen if a plan were followed.
 pub data Outlook {
   hours: List<HourOutlook>,  // Of all the shifts in turn. The first is hour 1.
   shifts: List<ShiftOutlook>,
+  gates: List<GateOutlook>,
 }
 
 // The plan has to have been checked.
@@ -40,7 +49,12 @@ pub fn look_ahead(now: Reservoir, plan: Plan) -> Outlook {
     shifts.push(sum_up(flows, hours[first..]))
   }
 
-  Outlook { hours, shifts }
+  gates = List.filled_by(plan.gates.size, i => {
+    at_first = now.quality_at(plan.gates[i].height_mm)
+    watch([at_first] + hours.map(hour => hour.at_gates[i]), plan.limits.max_silt_ug_per_l)
+  })
+
+  Outlook { hours, shifts, gates }
 }
 
 fn sum_up(take flows_l_per_s: List<Int>, hours: [HourOutlook]) -> ShiftOutlook {
@@ -53,4 +67,18 @@ fn sum_up(take flows_l_per_s: List<Int>, hours: [HourOutlook]) -> ShiftOutlook {
   }
 
   ShiftOutlook { flows_l_per_s, misses, is_acceptable: misses == no_misses }
+}
+
+// `waters` has the water at one gate, from hour 0 on.
+fn watch(waters: [Quality?], max_silt_ug_per_l: Int) -> GateOutlook {
+  var muddy_hour: Size? = none
+  for hour, water in waters {
+    is_muddy = (water else continue).silt_ug_per_l > max_silt_ug_per_l
+    if is_muddy and muddy_hour is none { muddy_hour = hour }
+    if not is_muddy and muddy_hour is not none {
+      return GateOutlook { muddy_hour, clear_hour: hour }
+    }
+  }
+
+  GateOutlook { muddy_hour, clear_hour: none }
 }

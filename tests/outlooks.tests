@@ -6,7 +6,7 @@ import /src/blend { Limits }
 import /src/input { Refusal }
 import /src/lake { Band, Sediment, Setup }
 import /src/outflow { Release }
-import /src/outlook { Outlook }
+import /src/outlook { GateOutlook, Outlook }
 import /src/plan { Hour, Plan, PlanRefusal, Shift }
 import /src/rehearsal { HourOutlook }
 import /src/river { Inflow }
@@ -58,6 +58,10 @@ const muddy = Misses { ..no_misses, too_muddy: true }
 const short = Misses { ..no_misses, too_little_water: true }
 const warm = Misses { ..no_misses, too_warm: true }
 
+fn mud(muddy_hour: Size?, clear_hour: Size? = none) -> GateOutlook {
+  GateOutlook { muddy_hour, clear_hour }
+}
+
 const flood: List<Inflow> = [
   Inflow { flow_l_per_s: 20_000, quality: quality(6.0, silt: 500), distance_m: 2000, width_m: 100 },
 ]
@@ -70,6 +74,7 @@ test "an outlook shows mud reaching the operator's gate, and leaves the reservoi
   outlook = ahead(reservoir, floor_and_middle, [shift_of(hours_of(12, inflows: flood), [3000, 0])])
   expect hours_where(outlook, hour => hour.misses == no_misses) == from_to(1, 7)
   expect hours_where(outlook, hour => hour.misses == muddy) == from_to(8, 12)
+  expect outlook.gates == [mud(7), mud(none)]
   expect outlook.hours[7].quality?.silt_ug_per_l == 35_152
   expect outlook.shifts[0].misses == muddy and not outlook.shifts[0].is_acceptable
   expect reservoir.surface_mm() == 20_000 and reservoir.approaches().is_empty()
@@ -114,6 +119,16 @@ test "ordinary advice that's held in the sun becomes too warm" {
   outlook = ahead(warm_above(), deep_and_shallow, [shift_of(hours_of(8, sunny), [500, 2500])])
   expect hours_where(outlook, hour => hour.misses == warm) == from_to(2, 8)
   expect outlook.hours[0].misses == no_misses
+}
+
+test "a bottom outlet clears a gate, and isn't part of the blend" {
+  reservoir = lake(water(8, 30), water(16, 3))
+  gates = [gate(9500), gate(15_000)]
+  outlet = [Release { height_mm: 0, flow_l_per_s: 50_000 }]
+  outlook = ahead(reservoir, gates, [shift_of(hours_of(12, other_releases: outlet), [0, 3000])])
+  expect outlook.gates[0] == mud(0, clear_hour: 3)
+  expect outlook.hours.all(hour => hour.litres == 10_800_000) and outlook.shifts[0].is_acceptable
+  expect ahead(reservoir, gates, [shift_of(hours_of(12), [0, 3000])]).gates[0] == mud(0)
 }
 
 test "an overturn is foreseen, and doesn't happen to the reservoir itself" {
