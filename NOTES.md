@@ -82,7 +82,7 @@
 - An outlook takes its shifts in order, with no thought for later ones. Where ordinary advice won't
   do, it chooses as advice does, but by the shift's worst hour for the demand, for each limit and for
   clearness, each hour as its blend is shown. The allowance is a tenth over the clearest worst hour
-  that it finds. Too cold in one hour and too warm in another add up.
+  that it finds. The worst hour for temperature is the one that's furthest outside the range.
 - The operator's own flows are used as given, even at a dry gate or beyond the demand.
 - An outlook counts its hours from 1, and now is hour 0. Its refusals give positions in the caller's
   lists, from 0: the shift, the hour within that shift, and the item within that hour's own list.

@@ -209,7 +209,7 @@ fn silt_of(flows: [Int], sources: [Source]) -> Int {
 // Returns the silt limit that a blend is chosen by, given the µg/s that the clearest one carries.
 // If even that's too muddy, a tenth more is allowed, so that oxygen and temperature aren't given up
 // to save a trace.
-fn allowed_silt(least_silt: Int, total: Size, limit_ug_per_l: Int) -> Int {
+pub fn allowed_silt(least_silt: Int, total: Size, limit_ug_per_l: Int) -> Int {
   claim if total > 0 and limit_ug_per_l >= 0 {
     is_allowance(result, least_silt, total, limit_ug_per_l)
   }

@@ -4,7 +4,8 @@
 import /reservoir { Reservoir }
 import ./advice { Misses, Request, no_misses }
 import ./plan { Plan }
-import ./rehearsal { HourOutlook, run_hour, water_at }
+import ./rehearsal { HourOutlook, run_hour }
+import ./trials
 import ./water { Quality }
 
 // How one shift would go.
@@ -41,7 +42,7 @@ pub fn look_ahead(now: Reservoir, plan: Plan) -> Outlook {
     flows = if shift.own_flows_l_per_s is some(own) {
       copy own
     } else {
-      advice.advise(request, water_at(plan.gates, reservoir)).draws.map(draw => draw.flow_l_per_s)
+      trials.suggest(reservoir, request, shift.hours)
     }
 
     first = hours.size

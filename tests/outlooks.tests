@@ -52,6 +52,10 @@ fn hours_where(outlook: Outlook, is_wanted: fn(HourOutlook) -> Bool) -> List<Int
   from_to(1, outlook.hours.size).filter(hour => is_wanted(outlook.hours[hour - 1]))
 }
 
+fn worst_silt(outlook: Outlook) -> Int {
+  outlook.hours.filter_map(hour => hour.quality?.silt_ug_per_l).max() else panic("nothing flowed")
+}
+
 fn from_to(first: Int, last: Int) -> List<Int> { List.filled_by(last - first + 1, i => first + i) }
 
 const muddy = Misses { ..no_misses, too_muddy: true }
@@ -80,6 +84,30 @@ test "an outlook shows mud reaching the operator's gate, and leaves the reservoi
   expect reservoir.surface_mm() == 20_000 and reservoir.approaches().is_empty()
 }
 
+test "a shift moves off a gate before the mud reaches it, where ordinary advice wouldn't" {
+  hours = hours_of(6, inflows: flood)
+  outlook = ahead(clear_below(), floor_and_middle, [shift_of(hours), shift_of(hours)])
+  expect outlook.shifts.map(shift => shift.flows_l_per_s) == [[3000, 0], [0, 3000]]
+  expect outlook.shifts.all(shift => shift.is_acceptable)
+  expect outlook.hours[11].surface_mm == 20_735
+
+  var reservoir = clear_below()
+  releases = [Release { height_mm: 1000, flow_l_per_s: 3000 }]
+  for hour in hours { _ = reservoir.step(hour.conditions(releases)) }
+  advice = reservoir.advise(Request { gates: floor_and_middle, demand_l_per_s: 3000, limits })
+  expect advice.draws.map(draw => draw.flow_l_per_s) == [3000, 0]
+}
+
+test "ordinary advice is kept while it's acceptable, though another gate would stay clearer" {
+  reservoir = lake(water(8, 1), water(16, 2))
+  river = [Inflow { ..flood[0], quality: quality(6.0, silt: 60) }]
+  hours = hours_of(11, inflows: river)
+  suggested = ahead(reservoir, floor_and_middle, [shift_of(hours)])
+  expect suggested.shifts[0].flows_l_per_s == [3000, 0] and suggested.shifts[0].is_acceptable
+  expect worst_silt(ahead(reservoir, floor_and_middle, [shift_of(hours, [0, 3000])]))
+    < worst_silt(suggested)
+}
+
 fn clear_above() -> Reservoir { lake(water(8, 3), water(16, 1)) }
 const deep_and_skimming: List<Gate> = [gate(5000), gate(19_950)]
 
@@ -90,6 +118,19 @@ test "an hour is short once the operator's gate runs dry" {
   expect hours_where(outlook, hour => hour.misses == no_misses) == from_to(1, 4)
   expect hours_where(outlook, hour => hour.misses == short) == from_to(5, 8)
   expect hours_where(outlook, hour => hour.at_gates[1] is none) == from_to(5, 8)
+}
+
+test "a gate that would run dry isn't relied on" {
+  outlook = ahead(clear_above(), deep_and_skimming, [shift_of(hours_of(8))])
+  expect outlook.shifts[0].flows_l_per_s == [3000, 0] and outlook.shifts[0].is_acceptable
+}
+
+test "a gate that's dry as the shift begins gets no flow, though the river would cover it" {
+  hours = hours_of(2, inflows: flood)
+  shifts = List.filled(2, shift_of(hours))
+  outlook = ahead(clear_above(), [gate(20_000)], shifts)
+  expect outlook.shifts.map(shift => shift.flows_l_per_s) == [[0], [3000]]
+  expect outlook.shifts.map(shift => shift.misses) == [short, no_misses]
 }
 
 test "the operator's flows are used as given, at a dry gate or beyond the demand" {

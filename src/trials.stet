@@ -1,0 +1,95 @@
+// Searches for flows to hold throughout a shift. What a gate draws changes the water that comes to
+// it later, so flows are only ever judged by running the shift with them.
+
+import /reservoir { Reservoir }
+import ./advice { Request, source_of }
+import ./blend { Source }
+import ./faults { Faults, worse_of }
+import ./plan { Hour, seconds_per_hour }
+import ./rehearsal { run_hour, water_at }
+
+// Returns a flow for each gate. The request and the hours have to have been checked.
+pub fn suggest(reservoir: Reservoir, request: Request, hours: [Hour]) -> List<Int> {
+  waters = water_at(request.gates, reservoir)
+  ordinary = advice.advise(request, waters).draws.map(draw => draw.flow_l_per_s)
+  sources = List.filled_by(waters.size, i => source_of(request.gates[i], waters[i]))
+  var search = Search { reservoir, request, hours, sources }
+  search.attempt(ordinary)
+  if search.is_acceptable() { return ordinary }
+
+  search.try_each_gate_alone()
+  search.best().flows
+}
+
+// Flows, and the faults of the worst hours that they've been run for.
+type Trial { flows: List<Int>, worst: Faults = Faults {} }
+
+// A lower one is better. Water is only held back if that leaves more for the worst hour, and never
+// for its quality.
+fn Trial.supply_score(self) -> (Int, Int) { (@worst.litres_short, -@flows.sum()) }
+
+fn Trial.score(self, allowed_silt_ug_per_l: Int) -> ((Int, Int), (Int, Int, Int, Int)) {
+  (@supply_score(), @worst.quality_score(allowed_silt_ug_per_l))
+}
+
+type Search {
+  reservoir: read Reservoir,  // As the shift begins.
+  request: Request,
+  hours: [Hour],
+  sources: List<Source>,
+  tried: List<List<Int>> = [],
+  finished: List<Trial> = [],  // Those that were run to the end of the shift.
+}
+
+fn Search.clearest(self) -> read Trial {
+  @finished.min_by(trial => (trial.supply_score(), trial.worst.silt_ug_per_l))
+    else panic("nothing has been tried")
+}
+
+// This is the silt limit, or the allowance until flows are found that keep the limit.
+fn Search.allowed_silt(self) -> Int {
+  blend.allowed_silt(@clearest().worst.silt_ug_per_l, 1, @request.limits.max_silt_ug_per_l)
+}
+
+fn Search.best(self) -> read Trial {
+  allowed = @allowed_silt()
+  @finished.min_by(trial => trial.score(allowed)) else panic("nothing has been tried")
+}
+
+fn Search.is_acceptable(self) -> Bool { @best().worst.is_acceptable(@request.limits) }
+
+// Runs the shift with these flows, for as long as they could still matter.
+fn Search.attempt(edit self, flows: [Int]) {
+  if @tried.any(each => each == flows) { return }
+  @tried.push(flows)
+
+  var reservoir = copy @reservoir, trial = Trial { flows }
+  for hour in @hours {
+    seen = run_hour(edit reservoir, @request, hour, flows)
+    litres_short = @request.demand_l_per_s * seconds_per_hour - seen.litres
+    trial.worst = worse_of(trial.worst, Faults(litres_short, seen.quality, @request.limits))
+    if @is_beaten(trial) { return }
+  }
+
+  @finished.push(trial)
+}
+
+// More hours can only make a trial worse. So it can be dropped once it's behind the best, unless it
+// may yet lower the allowance.
+fn Search.is_beaten(self, trial: Trial) -> Bool {
+  if @finished.is_empty() { return false }
+
+  (allowed, clearest) = (@allowed_silt(), @clearest())
+  may_lower_allowance = allowed > @request.limits.max_silt_ug_per_l
+    and trial.supply_score() == clearest.supply_score()
+    and trial.worst.silt_ug_per_l < clearest.worst.silt_ug_per_l
+  trial.score(allowed) > @best().score(allowed) and not may_lower_allowance
+}
+
+fn Search.try_each_gate_alone(edit self) {
+  (count, demand) = (@sources.size, @request.demand_l_per_s)
+  for gate in 0..count {
+    if @sources[gate].capacity < demand { continue }
+    @attempt(List.filled_by(count, i => if i == gate { demand } else { 0 }))
+  }
+}
