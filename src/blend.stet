@@ -102,7 +102,7 @@ fn score(flows: [Int], rules: [Rule; 4]) -> Score {
 
 // The best blend often sits right on a limit, and rounding it to whole L/s can tip it over. So it's
 // also sought inside the limits, by what moving this many L/s between sources could change.
-const margins = [0.0, 0.25, 2.0]
+pub const margins = [0.0, 0.25, 2.0]
 
 // Returns a flow for each source, which together have about the lowest score that there is.
 pub fn search(sources: [Source], total: Size, limits: Limits) -> List<Int> {
@@ -327,7 +327,7 @@ fn solve(sources: [Source], total: Int, rules: [Rule; 4], margin: F64) -> List<F
 }
 
 // Returns weights that pick out one unknown.
-fn only(unknown: Int, count: Size) -> List<F64> {
+pub fn only(unknown: Int, count: Size) -> List<F64> {
   List.filled_by(count, i => if i == unknown { 1.0 } else { 0.0 })
 }
 
@@ -403,7 +403,7 @@ fn clearest_first(sources: [Source], total: Size) -> List<Int> {
 
 // Turns wished-for flows into whole ones that are possible, whatever was wished. Each rounding
 // error is carried on to the next source, so that they don't add up.
-fn allot(wishes: [F64], sources: [Source], total: Size) -> List<Int> {
+pub fn allot(wishes: [F64], sources: [Source], total: Size) -> List<Int> {
   proved require total <= total_capacity(sources)
   claim is_allotment(result, sources, total)
 

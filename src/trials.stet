@@ -3,21 +3,30 @@
 
 import /reservoir { Reservoir }
 import ./advice { Request, source_of }
-import ./blend { Source }
+import ./blend { Limits, Source }
 import ./faults { Faults, worse_of }
 import ./plan { Hour, seconds_per_hour }
-import ./rehearsal { run_hour, water_at }
+import ./rehearsal { HourOutlook, run_hour, water_at }
+import ./steady { Waters }
 
 // Returns a flow for each gate. The request and the hours have to have been checked.
 pub fn suggest(reservoir: Reservoir, request: Request, hours: [Hour]) -> List<Int> {
   waters = water_at(request.gates, reservoir)
   ordinary = advice.advise(request, waters).draws.map(draw => draw.flow_l_per_s)
   sources = List.filled_by(waters.size, i => source_of(request.gates[i], waters[i]))
-  var search = Search { reservoir, request, hours, sources }
+  var search = Search {
+    reservoir,
+    request,
+    hours,
+    sources,
+    expected: List.filled(hours.size, waters),
+  }
+
   search.attempt(ordinary)
   if search.is_acceptable() { return ordinary }
 
   search.try_each_gate_alone()
+  search.follow_proposals()
   search.best().flows
 }
 
@@ -37,6 +46,7 @@ type Search {
   request: Request,
   hours: [Hour],
   sources: List<Source>,
+  expected: List<Waters>,  // For each hour, as they were last seen.
   tried: List<List<Int>> = [],
   finished: List<Trial> = [],  // Those that were run to the end of the shift.
 }
@@ -60,18 +70,32 @@ fn Search.is_acceptable(self) -> Bool { @best().worst.is_acceptable(@request.lim
 
 // Runs the shift with these flows, for as long as they could still matter.
 fn Search.attempt(edit self, flows: [Int]) {
-  if @tried.any(each => each == flows) { return }
+  if @tried.has(flows) { return }
   @tried.push(flows)
 
   var reservoir = copy @reservoir, trial = Trial { flows }
-  for hour in @hours {
+  var waters = water_at(@request.gates, reservoir)
+  for h, hour in @hours {
     seen = run_hour(edit reservoir, @request, hour, flows)
+    @expected[h] = waters_seen(flows, waters, seen)
+    waters = seen.at_gates
+
     litres_short = @request.demand_l_per_s * seconds_per_hour - seen.litres
     trial.worst = worse_of(trial.worst, Faults(litres_short, seen.quality, @request.limits))
     if @is_beaten(trial) { return }
   }
 
   @finished.push(trial)
+}
+
+// An open gate is known by what it delivered, and a shut one by its water as the hour began.
+fn waters_seen(flows: [Int], at_start: Waters, hour: HourOutlook) -> Waters {
+  Waters.filled_by(flows.size, i => if flows[i] == 0 {
+    if hour.at_gates[i] is none { none } else { at_start[i] }
+  } else {
+    delivery = hour.deliveries[i]
+    if delivery.litres < flows[i] * seconds_per_hour { none } else { delivery.quality }
+  })
 }
 
 // More hours can only make a trial worse. So it can be dropped once it's behind the best, unless it
@@ -92,4 +116,29 @@ fn Search.try_each_gate_alone(edit self) {
     if @sources[gate].capacity < demand { continue }
     @attempt(List.filled_by(count, i => if i == gate { demand } else { 0 }))
   }
+}
+
+const proposals = 5
+
+// Tries the blend that would be best for the water that was last seen. That changes the water a
+// little, so it goes on until the same blend comes up again.
+fn Search.follow_proposals(edit self) {
+  for _ in 0..proposals {
+    flows = @proposal() else return
+    @attempt(flows)
+  }
+}
+
+// The allowance is only known once the clearest blend has been tried, so that comes first.
+fn Search.proposal(self) -> List<Int>? {
+  total = @best().flows.sum()
+  if total == 0 { return none }
+
+  for max_silt_ug_per_l in [@request.limits.max_silt_ug_per_l, @allowed_silt()] {
+    flows =
+      steady.propose(@expected, @sources, total, Limits { ..@request.limits, max_silt_ug_per_l })
+    if not @tried.has(flows) { return flows }
+  }
+
+  none
 }

@@ -162,6 +162,26 @@ test "ordinary advice that's held in the sun becomes too warm" {
   expect outlook.hours[0].misses == no_misses
 }
 
+test "enough cool water is blended in for the shift's warmest hour" {
+  shift = ahead(warm_above(), deep_and_shallow, [shift_of(hours_of(8, sunny))]).shifts[0]
+  expect 912 <= shift.flows_l_per_s[0] <= 950 and shift.flows_l_per_s.sum() == 3000
+  expect shift.is_acceptable
+}
+
+test "when every blend is too muddy, the other limits are kept within the allowance" {
+  reservoir = lake(water(8, 22, oxygen: 6), water(24, 21, oxygen: 8))
+  outlook = ahead(reservoir, [gate(5000), gate(15_000)], [shift_of(hours_of(4))])
+  expect outlook.hours.all(hour => hour.misses == muddy) and worst_silt(outlook) <= 23_100
+  expect not outlook.shifts[0].is_acceptable and outlook.gates == [mud(0), mud(0)]
+}
+
+test "no demand needs no water, and no gates give none" {
+  hours = hours_of(2)
+  idle = Shift { ..shift_of(hours), demand_l_per_s: 0 }
+  expect ahead(clear_below(), floor_and_middle, [idle]).shifts[0].is_acceptable
+  expect ahead(clear_below(), [], [shift_of(hours)]).shifts[0].misses == short
+}
+
 test "a bottom outlet clears a gate, and isn't part of the blend" {
   reservoir = lake(water(8, 30), water(16, 3))
   gates = [gate(9500), gate(15_000)]

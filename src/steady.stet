@@ -1,0 +1,138 @@
+// Finds the steady flows whose worst hours are best, supposing that the water at each gate is known
+// for every hour and doesn't depend on the flows.
+
+import ./advice { Draw }
+import ./blend { Limits, Source, allot, margins, only }
+import ./faults { Faults, worse_of }
+import ./plan { seconds_per_hour }
+import ./simplex { Constraint }
+import ./water { Quality }
+
+// The water at each gate in one hour, or none where it doesn't last the hour.
+pub type Waters = List<Quality?>
+
+// A few of the hours usually decide the flows, so a long shift is solved for those alone. They're
+// found in up to this many rounds, each of which adds the hours in which the last answer did worst.
+const rounds = 8
+
+// Returns a flow for each source, of which only the capacity is used.
+pub fn propose(hours: [Waters], sources: [Source], total: Size, limits: Limits) -> List<Int> {
+  var deciding: List<Waters> = [hours[0]]
+  var flows = solve_whole(deciding, sources, total, limits)
+  for _ in 0..rounds {
+    count = deciding.size
+    faults = hours.map(waters => faults_of(waters, flows, limits))
+    for hour in worst_hours(faults) { deciding.push_unique(hours[hour]) }
+    if deciding.size == count { break }
+
+    flows = solve_whole(deciding, sources, total, limits)
+  }
+
+  flows
+}
+
+fn faults_of(waters: Waters, flows: [Int], limits: Limits) -> Faults {
+  draws = List.filled_by(flows.size, i => Draw {
+    flow_l_per_s: if waters[i] is none { 0 } else { flows[i] },
+    quality: waters[i],
+  })
+
+  blend = advice.judge(draws, flows.sum(), limits, none)
+  Faults((flows.sum() - blend.flow_l_per_s) * seconds_per_hour, blend.quality, limits)
+}
+
+fn worst_hours(faults: [Faults]) -> List<Size> {
+  [
+    faults.find_max_by(each => each.litres_short),
+    faults.find_max_by(each => each.silt_ug_per_l),
+    faults.find_max_by(each => each.oxygen_short_ug_per_l),
+    faults.find_max_by(each => each.millidegrees_out),
+  ].filter_map(hour => hour)
+}
+
+// Rounding can tip a blend over a limit, so it's also sought a little inside them, as advice is.
+fn solve_whole(hours: [Waters], sources: [Source], total: Size, limits: Limits) -> List<Int> {
+  choices =
+    margins.map(margin => allot(solve(hours, sources, total, limits, margin), sources, total))
+  choices.min_by(flows => {
+    var worst = Faults {}
+    for waters in hours { worst = worse_of(worst, faults_of(waters, flows, limits)) }
+    (worst.litres_short, worst.quality_score(limits.max_silt_ug_per_l))
+  }) else never
+}
+
+// What's made as small as it can be in its worst hour, in order of importance.
+type Goal = shortfall | excess_silt | oxygen | temperature | silt
+
+// One hour makes a goal at least the blend's mean of these amounts, of which each gate has one.
+type Bound { goal: Goal, amounts: List<Int> }
+
+// A gate with no water adds nothing to the blend.
+fn Bound.new(goal: Goal, waters: Waters, amount: fn(Quality) -> Int) -> Bound {
+  Bound { goal, amounts: waters.map(water => water.map(amount) else 0) }
+}
+
+fn bounds_for(waters: Waters, limits: Limits) -> List<Bound> {
+  [
+    Bound { goal: :shortfall, amounts: waters.map(water => if water is none { 1 } else { 0 }) },
+    Bound(:excess_silt, waters, water => water.silt_ug_per_l - limits.max_silt_ug_per_l),
+    Bound(:oxygen, waters, water => limits.min_oxygen_ug_per_l - water.oxygen_ug_per_l),
+    Bound(:temperature, waters, water => limits.min_millidegrees - water.millidegrees),
+    Bound(:temperature, waters, water => water.millidegrees - limits.max_millidegrees),
+    Bound(:silt, waters, water => water.silt_ug_per_l),
+  ]
+}
+
+// Finds the best flows that needn't be whole. The unknowns are each source's share of the total,
+// and then the goals.
+fn solve(hours: [Waters], sources: [Source], total: Int, limits: Limits, margin: F64) -> List<F64> {
+  count = sources.size + Goal.all.size
+  no_goals = List.filled(Goal.all.size, 0.0)
+
+  // The shares add up to 1 at most, and the first goal is to get them there.
+  var constraints: List<Constraint> = [
+    Constraint { weights: List.filled(sources.size, 1.0) + no_goals, most: 1.0 },
+  ]
+  var goals: List<List<F64>> = [List.filled(sources.size, -1.0) + no_goals]
+  for i, source in sources {
+    constraints.push(Constraint {
+      weights: only(i, count),
+      most: F64(source.capacity) / F64(total),
+    })
+  }
+
+  bounds = hours.flat_map(waters => bounds_for(waters, limits))
+  for goal in Goal.all {
+    unknown = sources.size + Int(goal)
+    goals.push(only(unknown, count))
+
+    // A goal's hours are compared with each other, so they all need the same scale.
+    own = bounds.filter(bound => bound.goal == goal)
+    largest = own.flat_map(bound => bound.amounts.map(amount => amount.abs())).max() else 0
+    for bound in own {
+      // One that no gate is over can't hold the blend back.
+      if bound.amounts.all(amount => amount <= 0) { continue }
+
+      tightening = margin * F64(bound.swing(sources)) / F64(total)
+      var weights =
+        bound.amounts.map(amount => (F64(amount) + tightening) / F64(largest)) + no_goals
+      weights[unknown] = -1.0
+      constraints.push(Constraint { weights, most: 0.0 })
+    }
+  }
+
+  simplex.minimize(count, goals, constraints)[..sources.size].map(share => share * F64(total))
+}
+
+// Returns the most that moving 1 L/s between sources could change, or 0 if they're all on the same
+// side of the limit.
+fn Bound.swing(self, sources: [Source]) -> Int {
+  var lowest = 0, highest = 0
+  for i, amount in @amounts {
+    if sources[i].capacity > 0 {
+      (lowest, highest) = (min(lowest, amount), max(highest, amount))
+    }
+  }
+
+  if lowest < 0 < highest { highest - lowest } else { 0 }
+}
