@@ -25,6 +25,7 @@ pub fn suggest(reservoir: Reservoir, request: Request, hours: [Hour]) -> List<In
   search.attempt(ordinary)
   if search.is_acceptable() { return ordinary }
 
+  search.secure_supply(ordinary.sum())
   search.try_each_gate_alone()
   search.follow_proposals()
   search.best().flows
@@ -108,6 +109,35 @@ fn Search.is_beaten(self, trial: Trial) -> Bool {
     and trial.supply_score() == clearest.supply_score()
     and trial.worst.silt_ug_per_l < clearest.worst.silt_ug_per_l
   trial.score(allowed) > @best().score(allowed) and not may_lower_allowance
+}
+
+// Returns the L/s that the best flows deliver in their worst hour, rounded down.
+fn Search.supply(self) -> Int {
+  @request.demand_l_per_s - @best().worst.litres_short.ceil_div(seconds_per_hour)
+}
+
+// If a gate runs dry, this looks for the largest total that lasts the shift, up to `most`.
+fn Search.secure_supply(edit self, most: Int) {
+  if @supply() < most { @attempt(@lowest_first(most)) }
+
+  // Drawing less is often no help, and the first try shows that.
+  var too_much = most, total = @supply() + 1
+  while @supply() < total < too_much {
+    @attempt(@lowest_first(total))
+    if @supply() < total { too_much = total }
+    total = (@supply() + too_much) / 2
+  }
+}
+
+// The lowest gates are the last to run dry.
+fn Search.lowest_first(self, total: Int) -> List<Int> {
+  var flows = List.filled(@sources.size, 0), left = total
+  for i in List.filled_by(flows.size, i => i).sorted_by(i => @request.gates[i].height_mm) {
+    flows[i] = min(@sources[i].capacity, left)
+    left -= flows[i]
+  }
+
+  flows
 }
 
 fn Search.try_each_gate_alone(edit self) {

@@ -125,6 +125,25 @@ test "a gate that would run dry isn't relied on" {
   expect outlook.shifts[0].flows_l_per_s == [3000, 0] and outlook.shifts[0].is_acceptable
 }
 
+test "water that can't last at the demand is rationed, for the sake of the worst hour" {
+  // There are 50 million litres above the gate, which is 1,736 L/s for 8 hours.
+  outlook = ahead(clear_above(), [gate(19_950)], [shift_of(hours_of(8))])
+  expect outlook.shifts[0].flows_l_per_s == [1736]
+  expect outlook.hours.all(hour => hour.litres == 1736 * 3600 and hour.misses == short)
+}
+
+test "a gate that will run dry anyway makes up the demand while it can" {
+  outlook = ahead(clear_below(), [gate(5000, 2000), gate(19_950)], [shift_of(hours_of(12))])
+  expect outlook.shifts[0].flows_l_per_s == [2000, 1000]
+  expect hours_where(outlook, hour => hour.misses == short) == from_to(5, 12)
+}
+
+test "the gates aren't shut for clearness when an outlet will drain them all" {
+  outlet = [Release { height_mm: 0, flow_l_per_s: 50_000 }]
+  outlook = ahead(clear_above(), [gate(19_500)], [shift_of(hours_of(8, other_releases: outlet))])
+  expect outlook.shifts[0].flows_l_per_s == [3000] and outlook.hours[0].misses == no_misses
+}
+
 test "a gate that's dry as the shift begins gets no flow, though the river would cover it" {
   hours = hours_of(2, inflows: flood)
   shifts = List.filled(2, shift_of(hours))
