@@ -9,37 +9,48 @@ import ./plan { Hour, seconds_per_hour }
 import ./rehearsal { HourOutlook, run_hour, water_at }
 import ./steady { Waters }
 
+// Nearly all of an outlook's time goes on trials. So refining stops once it has run the shift this
+// many times over, and it then gets a little more if there's an allowance to use.
+const refining_runs = 6
+const allowance_runs = 2
+
 // Returns a flow for each gate. The request and the hours have to have been checked.
 pub fn suggest(reservoir: Reservoir, request: Request, hours: [Hour]) -> List<Int> {
   waters = water_at(request.gates, reservoir)
   ordinary = advice.advise(request, waters).draws.map(draw => draw.flow_l_per_s)
-  sources = List.filled_by(waters.size, i => source_of(request.gates[i], waters[i]))
   var search = Search {
     reservoir,
     request,
     hours,
-    sources,
-    expected: List.filled(hours.size, waters),
+    sources: List.filled_by(waters.size, i => source_of(request.gates[i], waters[i])),
+    limits: request.limits,
+    last_seen: List.filled(hours.size, waters),
   }
 
-  search.attempt(ordinary)
-  if search.is_acceptable() { return ordinary }
+  _ = search.attempt(ordinary)
+  if search.best().worst.is_acceptable(request.limits) { return ordinary }
 
   search.secure_supply(ordinary.sum())
   search.try_each_gate_alone()
-  search.follow_proposals()
+  search.refine(refining_runs)
+  if search.best().worst.silt_ug_per_l > request.limits.max_silt_ug_per_l {
+    search.set_allowance()
+    search.refine(allowance_runs)
+
+    // That may have turned up clearer flows, which lower the allowance.
+    search.set_allowance()
+  }
+
   search.best().flows
 }
 
-// Flows, and the faults of the worst hours that they've been run for.
-type Trial { flows: List<Int>, worst: Faults = Faults {} }
+// Flows, with the faults of the worst hours that they've been run for, and the water in each hour.
+type Trial { flows: List<Int>, worst: Faults = Faults {}, waters: List<Waters> = [] }
 
-// A lower one is better. Water is only held back if that leaves more for the worst hour, and never
-// for its quality.
-fn Trial.supply_score(self) -> (Int, Int) { (@worst.litres_short, -@flows.sum()) }
-
-fn Trial.score(self, allowed_silt_ug_per_l: Int) -> ((Int, Int), (Int, Int, Int, Int)) {
-  (@supply_score(), @worst.quality_score(allowed_silt_ug_per_l))
+// A lower score is better. Water is only held back if that leaves more for the worst hour, and
+// never for its quality.
+fn Trial.score(self, allowed_silt_ug_per_l: Int) -> (Int, Int, (Int, Int, Int, Int)) {
+  (@worst.litres_short, -@flows.sum(), @worst.quality_score(allowed_silt_ug_per_l))
 }
 
 type Search {
@@ -47,46 +58,40 @@ type Search {
   request: Request,
   hours: [Hour],
   sources: List<Source>,
-  expected: List<Waters>,  // For each hour, as they were last seen.
-  tried: List<List<Int>> = [],
-  finished: List<Trial> = [],  // Those that were run to the end of the shift.
+  limits: Limits,  // What flows are chosen by, which may include the allowance.
+  last_seen: List<Waters>,  // For each hour.
+  finished: List<Trial> = [],  // Those that were run to the end of the shift, from the best down.
+  dropped: List<List<Int>> = [],  // The flows of the others.
+  hours_left: Int = 0,  // For refining.
 }
 
-fn Search.clearest(self) -> read Trial {
-  @finished.min_by(trial => (trial.supply_score(), trial.worst.silt_ug_per_l))
-    else panic("nothing has been tried")
-}
+fn Search.best(self) -> read Trial { @finished[0] }
 
-// This is the silt limit, or the allowance until flows are found that keep the limit.
-fn Search.allowed_silt(self) -> Int {
-  blend.allowed_silt(@clearest().worst.silt_ug_per_l, 1, @request.limits.max_silt_ug_per_l)
-}
+// Runs the shift with these flows, and says whether they're the new best. More hours can only make
+// them worse, so they're dropped as soon as they're no better.
+fn Search.attempt(edit self, flows: [Int]) -> Bool {
+  if @dropped.has(flows) or @finished.any(trial => trial.flows == flows) { return false }
 
-fn Search.best(self) -> read Trial {
-  allowed = @allowed_silt()
-  @finished.min_by(trial => trial.score(allowed)) else panic("nothing has been tried")
-}
-
-fn Search.is_acceptable(self) -> Bool { @best().worst.is_acceptable(@request.limits) }
-
-// Runs the shift with these flows, for as long as they could still matter.
-fn Search.attempt(edit self, flows: [Int]) {
-  if @tried.has(flows) { return }
-  @tried.push(flows)
-
+  allowed = @limits.max_silt_ug_per_l
   var reservoir = copy @reservoir, trial = Trial { flows }
   var waters = water_at(@request.gates, reservoir)
   for h, hour in @hours {
     seen = run_hour(edit reservoir, @request, hour, flows)
-    @expected[h] = waters_seen(flows, waters, seen)
+    @hours_left -= 1
+    @last_seen[h] = waters_seen(flows, waters, seen)
     waters = seen.at_gates
 
     litres_short = @request.demand_l_per_s * seconds_per_hour - seen.litres
-    trial.worst = worse_of(trial.worst, Faults(litres_short, seen.quality, @request.limits))
-    if @is_beaten(trial) { return }
+    trial.worst = worse_of(trial.worst, Faults(litres_short, seen.quality, @limits))
+    if @finished.first() is some(best) and trial.score(allowed) >= best.score(allowed) {
+      @dropped.push(flows)
+      return false
+    }
   }
 
-  @finished.push(trial)
+  trial.waters = @last_seen
+  @finished.insert(0, trial)
+  true
 }
 
 // An open gate is known by what it delivered, and a shut one by its water as the hour began.
@@ -99,18 +104,6 @@ fn waters_seen(flows: [Int], at_start: Waters, hour: HourOutlook) -> Waters {
   })
 }
 
-// More hours can only make a trial worse. So it can be dropped once it's behind the best, unless it
-// may yet lower the allowance.
-fn Search.is_beaten(self, trial: Trial) -> Bool {
-  if @finished.is_empty() { return false }
-
-  (allowed, clearest) = (@allowed_silt(), @clearest())
-  may_lower_allowance = allowed > @request.limits.max_silt_ug_per_l
-    and trial.supply_score() == clearest.supply_score()
-    and trial.worst.silt_ug_per_l < clearest.worst.silt_ug_per_l
-  trial.score(allowed) > @best().score(allowed) and not may_lower_allowance
-}
-
 // Returns the L/s that the best flows deliver in their worst hour, rounded down.
 fn Search.supply(self) -> Int {
   @request.demand_l_per_s - @best().worst.litres_short.ceil_div(seconds_per_hour)
@@ -118,12 +111,12 @@ fn Search.supply(self) -> Int {
 
 // If a gate runs dry, this looks for the largest total that lasts the shift, up to `most`.
 fn Search.secure_supply(edit self, most: Int) {
-  if @supply() < most { @attempt(@lowest_first(most)) }
+  if @supply() < most { _ = @attempt(@lowest_first(most)) }
 
   // Drawing less is often no help, and the first try shows that.
   var too_much = most, total = @supply() + 1
   while @supply() < total < too_much {
-    @attempt(@lowest_first(total))
+    _ = @attempt(@lowest_first(total))
     if @supply() < total { too_much = total }
     total = (@supply() + too_much) / 2
   }
@@ -144,31 +137,66 @@ fn Search.try_each_gate_alone(edit self) {
   (count, demand) = (@sources.size, @request.demand_l_per_s)
   for gate in 0..count {
     if @sources[gate].capacity < demand { continue }
-    @attempt(List.filled_by(count, i => if i == gate { demand } else { 0 }))
+    _ = @attempt(List.filled_by(count, i => if i == gate { demand } else { 0 }))
   }
 }
 
-const proposals = 5
+// Raises the silt limit to a tenth over the clearest flows so far, if even those are too muddy.
+fn Search.set_allowance(edit self) {
+  clearest = @finished.min_by(trial => trial.score(0)) else panic("nothing has been tried")
+  allowed = blend.allowed_silt(clearest.worst.silt_ug_per_l, 1, @request.limits.max_silt_ug_per_l)
+  @limits.max_silt_ug_per_l = allowed
+  @finished.sort_by(trial => trial.score(allowed))
+  @dropped.clear()
+}
 
-// Tries the blend that would be best for the water that was last seen. That changes the water a
-// little, so it goes on until the same blend comes up again.
-fn Search.follow_proposals(edit self) {
-  for _ in 0..proposals {
-    flows = @proposal() else return
-    @attempt(flows)
+// Shares the best flows' total among the gates in better ways. Proposals can't foresee that other
+// flows would bring other water, so while a limit is missed it also tries moving flow blindly.
+fn Search.refine(edit self, runs: Int) {
+  (count, total) = (@sources.size, @best().flows.sum())
+  if total == 0 { return }
+
+  @hours_left = runs * @hours.size
+  @follow_proposals(total)
+  for step in [total / 2, total / 4, total / 8, 1, total / 16, total / 64] {
+    for pair in 0..count * count {
+      if @hours_left <= 0 or @best().worst.is_acceptable(@limits) { return }
+
+      (from, to, best) = (pair / count, pair % count, @best().flows)
+      moved = min(min(step, best[from]), @sources[to].capacity - best[to])
+      if from == to or moved == 0 { continue }
+
+      var flows = copy best
+      flows[from] -= moved
+      flows[to] += moved
+      if @attempt(flows) { @follow_proposals(total) }
+    }
   }
 }
 
-// The allowance is only known once the clearest blend has been tried, so that comes first.
-fn Search.proposal(self) -> List<Int>? {
-  total = @best().flows.sum()
-  if total == 0 { return none }
+// A proposal that has been tried before costs no hours, so there's a limit on rounds as well.
+const proposing_rounds = 12
 
-  for max_silt_ug_per_l in [@request.limits.max_silt_ug_per_l, @allowed_silt()] {
-    flows =
-      steady.propose(@expected, @sources, total, Limits { ..@request.limits, max_silt_ug_per_l })
-    if not @tried.has(flows) { return flows }
+// Tries the blend that would be best for the water that the best flows met, and if that fails, for
+// the water that it met itself. If both fail, it was too bold, as when a gate draws down the mud
+// above it. The gates that it opened further may then only go half as far.
+fn Search.follow_proposals(edit self, total: Size) {
+  var too_much = List<Int?>.filled(@sources.size, none)
+  for _ in 0..proposing_rounds {
+    if @hours_left <= 0 { return }
+
+    best = copy @best().flows
+    var sources = copy @sources
+    for i, limit in too_much {
+      if limit is some(flow) { sources[i].capacity = max((best[i] + flow) / 2, best[i]) }
+    }
+
+    flows = steady.propose(@best().waters, sources, total, @limits)
+    if flows == best { return }
+    if @attempt(flows) or @attempt(steady.propose(@last_seen, sources, total, @limits)) { continue }
+
+    for i, flow in flows {
+      if flow > best[i] { too_much[i] = flow }
+    }
   }
-
-  none
 }

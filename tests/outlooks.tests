@@ -187,6 +187,18 @@ test "enough cool water is blended in for the shift's warmest hour" {
   expect shift.is_acceptable
 }
 
+test "a gate isn't opened so far that it draws down the mud above it" {
+  (reservoir, gates) = (lake(water(8, 1), water(16, 14)), [gate(9950), gate(15_000)])
+  for alone in [[3000, 0], [0, 3000]] {
+    expect ahead(reservoir, gates, [shift_of(hours_of(8), alone)]).shifts[0].misses == muddy
+  }
+
+  // There's enough clear water above the lower gate for 1,736 L/s, and a little more can be
+  // diluted.
+  shift = ahead(reservoir, gates, [shift_of(hours_of(8))]).shifts[0]
+  expect shift.is_acceptable and 1650 <= shift.flows_l_per_s[0] <= 1800
+}
+
 test "when every blend is too muddy, the other limits are kept within the allowance" {
   reservoir = lake(water(8, 22, oxygen: 6), water(24, 21, oxygen: 8))
   outlook = ahead(reservoir, [gate(5000), gate(15_000)], [shift_of(hours_of(4))])

@@ -83,6 +83,11 @@ fn Scene.outlook(self, limits: Limits, own_flows_l_per_s: [Int]? = none) -> Outl
   @reservoir.look_ahead(Plan { gates: @gates, limits, shifts })
 }
 
+fn Scene.ordinary_flows(self, limits: Limits) -> List<Int> {
+  request = Request { gates: @gates, demand_l_per_s: @demand_l_per_s, limits }
+  @reservoir.advise(request).draws.map(draw => draw.flow_l_per_s)
+}
+
 fn usable(gate: Gate, reservoir: Reservoir) -> Int {
   if gate.height_mm < reservoir.surface_mm() { gate.capacity_l_per_s } else { 0 }
 }
@@ -204,8 +209,117 @@ test "ordinary advice is suggested whenever it would be acceptable" (seed: u64) 
   var rng = random.new(seed)
   scene = Scene(edit rng, rng.between(1, 4))
   limits = any_limits(edit rng)
-  request = Request { gates: scene.gates, demand_l_per_s: scene.demand_l_per_s, limits }
-  ordinary = scene.reservoir.advise(request).draws.map(draw => draw.flow_l_per_s)
-  held = scene.outlook(limits, ordinary)
+  held = scene.outlook(limits, scene.ordinary_flows(limits))
   if held.shifts[0].is_acceptable { expect scene.outlook(limits) == held }
+}
+
+// Shares the demand at random among the gates, if they can pass it.
+fn Scene.any_flows(self, edit rng: Rng) -> List<Int>? {
+  var flows = List.filled(@gates.size, 0), left = @demand_l_per_s
+  for _ in 0..50 {
+    i = rng.below(flows.size)
+    more = min(min(rng.between(1, @demand_l_per_s), left), usable(@gates[i], @reservoir) - flows[i])
+    flows[i] += more
+    left -= more
+  }
+
+  if left == 0 { flows } else { none }
+}
+
+// Sets the limits around hidden flows in this many lakes where ordinary advice won't do, and counts
+// those in which no acceptable flows are found.
+fn count_overlooked(lakes: Int, gate_count: Size, room: Int) -> Int {
+  var rng = random.new(1), tried = 0, overlooked = 0
+  while tried < lakes {
+    scene = Scene(edit rng, gate_count)
+    limits = scene.limits_kept_by(scene.any_flows(edit rng) else continue, room) else continue
+    if scene.outlook(limits, scene.ordinary_flows(limits)).shifts[0].is_acceptable { continue }
+
+    tried += 1
+    if not scene.outlook(limits).shifts[0].is_acceptable { overlooked += 1 }
+  }
+
+  overlooked
+}
+
+// README.md quotes these figures. A room of 100 is 0.1 mg/L and 0.1 °C.
+test "acceptable blends are seldom overlooked" {
+  set_time_limit(120s)
+
+  (gate_count, room, most) =
+    each((2, 100, 0), (4, 100, 5), (8, 100, 4), (2, 0, 11), (4, 0, 52), (8, 0, 60))
+  expect count_overlooked(500, gate_count, room) <= most
+}
+
+// The worst hour for each, in L/s, µg/L and millidegrees.
+data Worst { short: Int = 0, silt: Int = 0, stale: Int = 0, out_of_range: Int = 0 }
+
+fn Scene.worst_hours(self, limits: Limits, flows: [Int]?) -> Worst {
+  var worst = Worst {}
+  for hour in @outlook(limits, flows).hours {
+    worst.short = max(worst.short, @demand_l_per_s - hour.litres / 3600)
+    blend = hour.quality else continue
+    worst.silt = max(worst.silt, blend.silt_ug_per_l)
+    worst.stale = max(worst.stale, limits.min_oxygen_ug_per_l - blend.oxygen_ug_per_l)
+    worst.out_of_range = max(worst.out_of_range, limits.min_millidegrees - blend.millidegrees)
+    worst.out_of_range = max(worst.out_of_range, blend.millidegrees - limits.max_millidegrees)
+  }
+
+  worst
+}
+
+// Returns the ways to share a total among the gates in multiples of a step, or wide open.
+fn grid(capacities: [Int], total: Int, step: Int) -> List<List<Int>> {
+  if capacities.size == 1 {
+    return if total <= capacities[0] { [[total]] } else { [] }
+  }
+
+  most = min(capacities[0], total)
+  List
+    .filled_by(most.ceil_div(step) + 1, i => min(i * step, most))
+    .flat_map(flow => grid(capacities[1..], total - flow, step).map(rest => [flow] + rest))
+}
+
+// Says whether another choice is clearly better in the ticket's order: by a fiftieth of the silt,
+// or by 0.05 mg/L of oxygen or 0.05 °C.
+fn is_beaten(found: Worst, others: [Worst], limit_ug_per_l: Int) -> Bool {
+  expect others.all(other => other.short >= found.short)
+
+  rivals = others.filter(other => other.short == found.short) + [found]
+  clearest = rivals.map(each => each.silt).min() else never
+  allowed = if clearest <= limit_ug_per_l { limit_ug_per_l } else { clearest + clearest / 10 }
+  if found.silt > allowed {
+    return clearest <= limit_ug_per_l or found.silt > allowed * 51 / 50
+  }
+
+  rivals.any(
+    other => other.silt <= allowed
+      and (other.stale + 50 < found.stale
+        or (other.stale <= found.stale and other.out_of_range + 50 < found.out_of_range)
+        or (other.stale <= found.stale
+          and other.out_of_range <= found.out_of_range
+          and other.silt * 51 / 50 < found.silt))
+  )
+}
+
+// README.md quotes these figures too.
+test "where ordinary advice won't do, a grid of flows seldom has a clearly better choice" {
+  set_time_limit(120s)
+
+  (gate_count, steps, most) = each((2, 50, 1), (4, 6, 4))
+  var rng = random.new(2), tried = 0, beaten = 0
+  while tried < 200 {
+    (scene, limits) = (Scene(edit rng, gate_count), any_limits(edit rng))
+    if scene.outlook(limits, scene.ordinary_flows(limits)).shifts[0].is_acceptable { continue }
+
+    capacities = scene.gates.map(gate => usable(gate, scene.reservoir))
+    others = grid(capacities, scene.demand_l_per_s, scene.demand_l_per_s / steps)
+      .map(flows => scene.worst_hours(limits, flows))
+    if others.is_empty() { continue }
+
+    tried += 1
+    if is_beaten(scene.worst_hours(limits, none), others, limits.max_silt_ug_per_l) { beaten += 1 }
+  }
+
+  expect beaten <= most
 }
