@@ -49,9 +49,9 @@ fn Zone.litres_below(self, height_mm: Int) -> Int {
 
   rise = height_mm - @bottom.height_mm
   span = @top.height_mm - @bottom.height_mm
-  widening = (@top.area_m2 - @bottom.area_m2).mul_div(rise * rise, 2 * span, :floor)
+  widening = Int(i128(@top.area_m2 - @bottom.area_m2) * (rise * rise) / (2 * span))
   proof volume_is_column_and_wedge(@bottom, @top, rise, span)
-  @litres_beneath + @bottom.area_m2 * rise + (widening else panic("a zone has no height"))
+  @litres_beneath + @bottom.area_m2 * rise + widening
 }
 
 pub type Basin {
