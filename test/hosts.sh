@@ -20,3 +20,7 @@ dist/trainer > dist/year.txt
 grep -q 'Mud is on its way' dist/year.txt
 test "$(grep -c 'has overturned' dist/year.txt)" = 1
 sed -n '/Mud is on its way/,/has overturned/p' dist/year.txt | grep -q 'could overturn'
+
+# Its outlook has a line for each shift of the week, and says when the mud will reach a gate.
+test "$(grep -c '^    > .* to .* acceptable$' dist/year.txt)" = 14
+grep -q '> The 35 m gate is muddy from hour' dist/year.txt

@@ -115,11 +115,54 @@ static void test_advice(void) {
   reservoir_drop_Reservoir(&tank);
 }
 
+static void test_outlook(void) {
+  reservoir_Reservoir tank = new_tank();
+  const reservoir_Gate gates[] = {{3900, 50}, {6000, 50}, {9000, 50}};
+  reservoir_Hour hours[] = {{.weather = overcast}, {.weather = overcast}};
+  const int64_t own[] = {20, 0, 5};
+  const reservoir_Shift shifts[] = {
+    {.demand_l_per_s = 20, .hours = {hours, 1}},
+    {.demand_l_per_s = 20, .hours = {hours, 2}, .own_flows_l_per_s = {true, {own, COUNT(own)}}},
+  };
+  reservoir_Plan plan = {
+    .gates = {gates, COUNT(gates)},
+    .limits = {.max_silt_ug_per_l = 10000, .max_millidegrees = 25000},
+    .shifts = {shifts, COUNT(shifts)},
+  };
+  reservoir_OutlookOrPlanRefusal ahead = reservoir_Reservoir_look_ahead(&tank, &plan);
+  EXPECT(ahead.kind == reservoir_OutlookOrPlanRefusal_ok);
+
+  // The first shift is given the clear water. In the second, the operator draws off the mud.
+  reservoir_Outlook outlook = ahead.ok;
+  EXPECT(outlook.shifts.data[0].is_acceptable && outlook.shifts.data[0].flows_l_per_s.data[1] == 20);
+  EXPECT(!outlook.shifts.data[1].is_acceptable && outlook.shifts.data[1].misses.too_muddy);
+  EXPECT(outlook.hours.size == 3 && outlook.hours.data[2].litres == 20 * 3600);
+  EXPECT(!outlook.hours.data[2].at_gates.data[2].is_some);
+  reservoir_GateOutlook lowest = outlook.gates.data[0];
+  EXPECT(lowest.muddy_hour.is_some && lowest.muddy_hour.value == 0);
+  EXPECT(lowest.clear_hour.is_some && lowest.clear_hour.value == 3);
+  EXPECT(!outlook.gates.data[1].muddy_hour.is_some);
+  EXPECT(reservoir_Reservoir_litres(&tank) == 8000000);
+  reservoir_drop_Outlook(&outlook);
+
+  hours[1].weather.humidity_percent = 101;
+  ahead = reservoir_Reservoir_look_ahead(&tank, &plan);
+  EXPECT(ahead.kind == reservoir_OutlookOrPlanRefusal_failed);
+  EXPECT(ahead.failed.shift.value == 1 && ahead.failed.hour.value == 1);
+
+  const char *expected = "In shifts[1].hours[1], humidity_percent (item 0) is 101, but has to be from 0 to 100";
+  reservoir_Text text = reservoir_explain_plan(&ahead.failed);
+  EXPECT(text.size == strlen(expected) && memcmp(text.data, expected, text.size) == 0);
+  reservoir_drop_Text(&text);
+  reservoir_drop_Reservoir(&tank);
+}
+
 int main(void) {
   test_new_reservoir();
   test_bad_setup_is_explained();
   test_step_balances();
   test_bad_step_is_survived();
   test_advice();
+  test_outlook();
   puts("The C tests passed.");
 }

@@ -1,5 +1,5 @@
 // A small stand-in for the control room's trainer. It runs one year, with a muddy flood in July, and
-// sets the gates every hour as the library suggests.
+// sets the gates every hour as the library suggests. As the flood begins, it looks a week ahead.
 #include <math.h>
 #include <stdio.h>
 #include <stdlib.h>
@@ -8,6 +8,7 @@
 #define COUNT(array) (sizeof(array) / sizeof *(array))
 
 enum { CREST_MM = 50000, DEMAND_L_PER_S = 3000, FLOOD_DAY = 190, CHART_WIDTH = 25 };
+enum { SHIFT_HOURS = 12, OUTLOOK_SHIFTS = 14, OUTLOOK_HOURS = OUTLOOK_SHIFTS * SHIFT_HOURS };
 
 static const reservoir_Contour contours[] = {
   {.height_mm = 0, .area_m2 = 0},
@@ -30,8 +31,7 @@ static const reservoir_Limits limits = {
   .max_millidegrees = 18000,
 };
 
-static void stop(const reservoir_Refusal *refusal) {
-  reservoir_Text text = reservoir_explain(refusal);
+static void stop(reservoir_Text text) {
   fprintf(stderr, "Refused: %.*s\n", (int)text.size, text.data);
   exit(1);
 }
@@ -80,6 +80,14 @@ static void print_charts(const reservoir_Reservoir *reservoir) {
   printf("|%s|%s|", warmth, silt);
 }
 
+static void print_misses(reservoir_Misses misses) {
+  if (misses.too_little_water) printf(" SHORT");
+  if (misses.too_muddy) printf(" MUDDY");
+  if (misses.too_little_oxygen) printf(" LOW OXYGEN");
+  if (misses.too_cold) printf(" COLD");
+  if (misses.too_warm) printf(" WARM");
+}
+
 static void print_day(int day, const reservoir_Reservoir *reservoir, const reservoir_Advice *advice) {
   printf("%3d ", day);
   print_charts(reservoir);
@@ -91,11 +99,7 @@ static void print_day(int day, const reservoir_Reservoir *reservoir, const reser
     else printf("  dry");
   }
   printf(" %5.1f", advice->quality.is_some ? advice->quality.value.silt_ug_per_l / 1000.0 : NAN);
-  if (advice->misses.too_little_water) printf(" SHORT");
-  if (advice->misses.too_muddy) printf(" MUDDY");
-  if (advice->misses.too_little_oxygen) printf(" LOW OXYGEN");
-  if (advice->misses.too_cold) printf(" COLD");
-  if (advice->misses.too_warm) printf(" WARM");
+  print_misses(advice->misses);
   printf("\n");
 }
 
@@ -112,11 +116,63 @@ static void print_approaching_mud(const reservoir_Reservoir *reservoir) {
   reservoir_drop_ApproachList(&approaches);
 }
 
+// Prints a shift's flows, and the muddiest and warmest that its blend gets.
+static void print_shift(const reservoir_Outlook *outlook, int at) {
+  const reservoir_ShiftOutlook *shift = &outlook->shifts.data[at];
+  int first = at * SHIFT_HOURS;
+  double silt = NAN, celsius = NAN;
+  for (int i = first; i < first + SHIFT_HOURS; i++) {
+    reservoir_QualityOrNone blend = outlook->hours.data[i].quality;
+    if (!blend.is_some) continue;
+    silt = fmax(silt, blend.value.silt_ug_per_l / 1000.0);
+    celsius = fmax(celsius, blend.value.millidegrees / 1000.0);
+  }
+  printf("    > %3d to %3d ", first + 1, first + SHIFT_HOURS);
+  for (size_t i = 0; i < COUNT(gates); i++) printf(" %4d", (int)shift->flows_l_per_s.data[i]);
+  printf(" %6.1f %5.1f ", silt, celsius);
+  if (shift->is_acceptable) printf(" acceptable");
+  print_misses(shift->misses);
+  printf("\n");
+}
+
+static void print_mud_at_gate(reservoir_Gate gate, reservoir_GateOutlook mud) {
+  printf("    > The %.0f m gate ", gate.height_mm / 1000.0);
+  if (!mud.muddy_hour.is_some) printf("doesn't get muddy.\n");
+  else if (!mud.clear_hour.is_some) printf("is muddy from hour %d, and doesn't clear.\n", (int)mud.muddy_hour.value);
+  else printf("is muddy from hour %d, and clear again at hour %d.\n", (int)mud.muddy_hour.value, (int)mud.clear_hour.value);
+}
+
+// Looks ahead from the start of this hour, with a perfect forecast.
+static void print_outlook(const reservoir_Reservoir *reservoir, int now) {
+  reservoir_Inflow rivers[OUTLOOK_HOURS];
+  reservoir_Hour hours[OUTLOOK_HOURS];
+  reservoir_Shift shifts[OUTLOOK_SHIFTS];
+  for (int i = 0; i < OUTLOOK_HOURS; i++) {
+    rivers[i] = river_at(now + i);
+    hours[i] = (reservoir_Hour){.weather = weather_at(now + i), .inflows = {&rivers[i], 1}};
+  }
+  for (int i = 0; i < OUTLOOK_SHIFTS; i++) {
+    shifts[i] = (reservoir_Shift){.demand_l_per_s = DEMAND_L_PER_S, .hours = {&hours[i * SHIFT_HOURS], SHIFT_HOURS}};
+  }
+  reservoir_Plan plan = {.gates = {gates, COUNT(gates)}, .limits = limits, .shifts = {shifts, COUNT(shifts)}};
+  reservoir_OutlookOrPlanRefusal outlook = reservoir_Reservoir_look_ahead(reservoir, &plan);
+  if (outlook.kind == reservoir_OutlookOrPlanRefusal_failed) stop(reservoir_explain_plan(&outlook.failed));
+
+  printf("    > Day %d: the outlook for a week, with the gates set every %d hours.\n", now / 24, SHIFT_HOURS);
+  puts("    >             L/s from the gate at    At worst");
+  puts("    >      Hours   12m  24m  35m  44m   mg/L     C");
+  for (int i = 0; i < OUTLOOK_SHIFTS; i++) print_shift(&outlook.ok, i);
+  for (size_t i = 0; i < COUNT(gates); i++) print_mud_at_gate(gates[i], outlook.ok.gates.data[i]);
+  reservoir_drop_Outlook(&outlook.ok);
+}
+
 static void run_hour(reservoir_Reservoir *reservoir, int hour) {
+  if (is_flood(hour) && !is_flood(hour - 1)) print_outlook(reservoir, hour);
+
   int day = hour / 24;
   reservoir_Request request = {.gates = {gates, COUNT(gates)}, .demand_l_per_s = DEMAND_L_PER_S, .limits = limits};
   reservoir_AdviceOrRefusal advice = reservoir_Reservoir_advise(reservoir, &request);
-  if (advice.kind == reservoir_AdviceOrRefusal_failed) stop(&advice.failed);
+  if (advice.kind == reservoir_AdviceOrRefusal_failed) stop(reservoir_explain(&advice.failed));
 
   bool is_eventful = FLOOD_DAY <= day && day < FLOOD_DAY + 7;
   if (hour % 24 == 6 && (day % 14 == 0 || is_eventful)) print_day(day, reservoir, &advice.ok);
@@ -136,7 +192,7 @@ static void run_hour(reservoir_Reservoir *reservoir, int hour) {
   };
   reservoir_Layering was = reservoir_Reservoir_layering(reservoir);
   reservoir_ReportOrRefusal report = reservoir_Reservoir_step(reservoir, &conditions);
-  if (report.kind == reservoir_ReportOrRefusal_failed) stop(&report.failed);
+  if (report.kind == reservoir_ReportOrRefusal_failed) stop(reservoir_explain(&report.failed));
 
   reservoir_Layering now = reservoir_Reservoir_layering(reservoir);
   if (now != was && now == reservoir_Layering_layered) printf("    Day %d: the layers are firm.\n", day);
@@ -154,7 +210,7 @@ int main(void) {
     .sediment = {.settling_mm_per_day = 150, .bed_oxygen_mg_per_m2_day = 900},
   };
   reservoir_ReservoirOrRefusal made = reservoir_Reservoir_new(&setup);
-  if (made.kind == reservoir_ReservoirOrRefusal_failed) stop(&made.failed);
+  if (made.kind == reservoir_ReservoirOrRefusal_failed) stop(reservoir_explain(&made.failed));
 
   puts("    Warmth, in steps of 3 C   Silt, .:+*# from clear     Deep  L/s from the gate at  Silt");
   puts("Day |floor               crest|floor               crest|   O2   12m  24m  35m  44m  mg/L");
