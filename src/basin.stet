@@ -127,15 +127,27 @@ pub fn Basin.height_of(self, litres: Int) -> Size {
   }
 
   proof volume_grows_everywhere(@contours)
-  if litres == 0 { return 0 }
+  if litres <= 0 { return 0 }
 
-  var low = 0, high = @crest_mm
+  // An outlook spends most of its time here, so the zone is only looked up once.
+  at = @zones.partition_point(zone => zone.litres_beneath < litres) - 1
+  zone = @zones[at]
+  var low = zone.bottom.height_mm, high = zone.top.height_mm
+  proof volume_in_zone(@contours, at, low)
+  proof heights_rise(@contours, 0, at)
+  proof heights_rise(@contours, at + 1, @contours.size - 1)
+  prove high == @crest_mm or volume_below(@contours, high) >= litres by {
+    if at + 1 < @zones.size { volume_in_zone(@contours, at + 1, high) }
+  }
+
   while low < high {
+    invariant zone.bottom.height_mm <= low <= high <= zone.top.height_mm
     invariant low == 0 or volume_below(@contours, low - 1) < litres
     invariant high == @crest_mm or volume_below(@contours, high) >= litres
 
     middle = (low + high) / 2
-    if @litres_below(middle) < litres { low = middle + 1 } else { high = middle }
+    proof volume_in_zone(@contours, at, middle)
+    if zone.litres_below(middle) < litres { low = middle + 1 } else { high = middle }
   }
 
   low
