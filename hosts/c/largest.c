@@ -1,10 +1,12 @@
 // Runs the largest inputs that the library accepts: the deepest and fullest basin with a contour and
-// a band for every millimetre, the greatest and muddiest flood, and the most gates.
+// a band for every millimetre, the greatest and muddiest flood, and the most gates. Given a
+// shift's length in hours, it also times a fortnight's outlook whose limits can't be kept.
 #include <stdio.h>
 #include <stdlib.h>
+#include <time.h>
 #include "reservoir.h"
 
-enum { DEPTH_MM = 400000, GATES = 64, RIVERS = 20, MOST_L_PER_S = 100000000, MOST_SILT = 100000000 };
+enum { DEPTH_MM = 400000, GATES = 64, RIVERS = 20, HOURS = 336, MOST_L_PER_S = 100000000, MOST_SILT = 100000000 };
 
 static void expect(bool is_true, const char *what) {
   if (is_true) return;
@@ -43,10 +45,10 @@ static void advise(const reservoir_Reservoir *reservoir) {
   reservoir_drop_Advice(&advice.ok);
 }
 
+static reservoir_Inflow rivers[RIVERS];
+
 static void flood_for_a_day(reservoir_Reservoir *reservoir) {
-  reservoir_Inflow rivers[RIVERS];
   reservoir_Release releases[GATES];
-  for (int i = 0; i < RIVERS; i++) rivers[i] = (reservoir_Inflow){MOST_L_PER_S / RIVERS, {i * 2000, MOST_SILT, 9000}, 1000000, 1000};
   for (int i = 0; i < GATES; i++) releases[i] = (reservoir_Release){i * (DEPTH_MM / GATES), MOST_L_PER_S / 100};
   reservoir_Conditions day = {86400, {20000, 50, 50, 2000, 100000, 300000}, {rivers, RIVERS}, {releases, GATES}};
   reservoir_ReportOrRefusal report = reservoir_Reservoir_step(reservoir, &day);
@@ -55,9 +57,32 @@ static void flood_for_a_day(reservoir_Reservoir *reservoir) {
   reservoir_drop_Report(&report.ok);
 }
 
-int main(void) {
+// Any gate could supply the demand alone, so a search has to try each.
+static void look_ahead(const reservoir_Reservoir *reservoir, int shift_hours, reservoir_Limits limits, bool can_be_kept) {
+  reservoir_Gate gates[GATES];
+  reservoir_Hour hours[HOURS];
+  reservoir_Shift shifts[HOURS];
+  for (int i = 0; i < GATES; i++) gates[i] = (reservoir_Gate){i * (DEPTH_MM / GATES), MOST_L_PER_S};
+  for (int i = 0; i < HOURS; i++) {
+    hours[i] = (reservoir_Hour){.weather = {20000, 50, 50, 500, 3000, 0}, .inflows = {rivers, RIVERS}};
+    shifts[i] = (reservoir_Shift){.demand_l_per_s = MOST_L_PER_S, .hours = {hours, shift_hours}};
+  }
+  reservoir_Plan plan = {{gates, GATES}, limits, {shifts, HOURS / shift_hours}};
+  clock_t start = clock();
+  reservoir_OutlookOrPlanRefusal outlook = reservoir_Reservoir_look_ahead(reservoir, &plan);
+  printf("An outlook in shifts of %d hours took %.0f s.\n", shift_hours, (double)(clock() - start) / CLOCKS_PER_SEC);
+  expect(outlook.kind == reservoir_OutlookOrPlanRefusal_ok && outlook.ok.hours.size == HOURS, "a fortnight is run");
+  expect(outlook.ok.shifts.data[0].is_acceptable == can_be_kept, "the first shift is judged");
+  expect(outlook.ok.hours.data[HOURS - 1].litres == 3600LL * MOST_L_PER_S, "the demand is supplied");
+  reservoir_drop_Outlook(&outlook.ok);
+}
+
+int main(int argc, char **argv) {
+  for (int i = 0; i < RIVERS; i++) rivers[i] = (reservoir_Inflow){MOST_L_PER_S / RIVERS, {i * 2000, MOST_SILT, 9000}, 1000000, 1000};
   reservoir_Reservoir reservoir = fill();
   advise(&reservoir);
+  if (argc > 1) look_ahead(&reservoir, atoi(argv[1]), (reservoir_Limits){0, 5000, 9000, 9100}, false);
+  else look_ahead(&reservoir, 12, (reservoir_Limits){MOST_SILT, 0, 0, 40000}, true);
   for (int day = 0; day < 3; day++) flood_for_a_day(&reservoir);
   reservoir_drop_Reservoir(&reservoir);
   puts("The largest inputs passed.");
