@@ -305,6 +305,9 @@ export fn Reservoir.advise(self, request: Request) -> Advice fails Refusal {
 // Runs a plan's hours on a copy of the reservoir, each as one step, and says what would happen.
 // Where the operator gives no flows for a shift, it suggests some to hold throughout it.
 export fn Reservoir.look_ahead(self, plan: Plan) -> Outlook fails PlanRefusal {
+  claim succeeds == accepted.is_plan(plan)
+  claim if fails refusal { accepted.is_fault_in_plan(refusal, plan) }
+
   plan.check()
   outlook.look_ahead(self, plan)
 }

@@ -1,10 +1,11 @@
 // Exactly which inputs the library accepts, for the claims to go by. The limits are written out,
 // and aren't taken from input.stet, so that a slip in either one fails a proof.
 
-import ./advice { Request }
+import ./advice { Gate, Request }
 import ./basin { Contour, volume_below, widens_upward }
 import ./input { Refusal }
 import ./lake { Band, Conditions, Setup }
+import ./plan { Hour, Plan, PlanRefusal, Shift }
 import ./river { Inflow, total_flow }
 import ./water { Quality }
 import ./weather { Weather }
@@ -77,6 +78,34 @@ pub spec fn is_request(request: Request) -> Bool {
     and every gate in request.gates {
       0 <= gate.height_mm <= 400_000 and 0 <= gate.capacity_l_per_s <= 100_000_000
     }
+}
+
+pub spec fn is_plan(plan: Plan) -> Bool {
+  is_request(Request { gates: plan.gates, demand_l_per_s: 0, limits: plan.limits })
+    and 1 <= hours_in(plan.shifts) <= 336
+    and every shift in plan.shifts {
+      is_shift(shift, plan.gates) and every hour in shift.hours { are_conditions(step_of(hour)) }
+    }
+}
+
+pub spec fn hours_in(shifts: [Shift]) -> Int { shifts.sum(shift => shift.hours.size) }
+
+// This leaves out what's in its hours.
+pub spec fn is_shift(shift: Shift, gates: [Gate]) -> Bool {
+  0 <= shift.demand_l_per_s <= 100_000_000
+    and 1 <= shift.hours.size <= 336
+    and if shift.own_flows_l_per_s is some(flows) {
+      flows.size == gates.size and every i, flow in flows { 0 <= flow <= gates[i].capacity_l_per_s }
+    }
+}
+
+pub spec fn step_of(hour: Hour) -> Conditions {
+  Conditions {
+    seconds: 3600,
+    weather: hour.weather,
+    inflows: hour.inflows,
+    releases: hour.other_releases,
+  }
 }
 
 // Each of these says that a refusal quotes the number that it names, and that this is outside the
@@ -155,6 +184,38 @@ pub spec fn is_fault_in_request(refusal: Refusal, request: Request) -> Bool {
     (:min_oxygen_ug_per_l, _) => quotes(refusal, limits.min_oxygen_ug_per_l)
     (:min_millidegrees, _) => quotes(refusal, limits.min_millidegrees)
     (:max_millidegrees, _) => quotes(refusal, limits.max_millidegrees)
+    else => false
+  }
+}
+
+// The number is also in the shift and the hour that the refusal gives.
+pub spec fn is_fault_in_plan(fault: PlanRefusal, plan: Plan) -> Bool {
+  refusal = fault.refusal
+  if fault.shift is some(s) {
+    shift = plan.shifts.get(s) else return false
+    h = fault.hour else return is_fault_in_shift(refusal, shift)
+    return shift.hours.get(h) is some(hour) and is_fault_in_conditions(refusal, step_of(hour))
+  }
+
+  fault.hour is none
+    and if refusal.input is :total_hour_count {
+      quotes(refusal, hours_in(plan.shifts))
+    } else {
+      is_fault_in_request(refusal, Request {
+        gates: plan.gates,
+        demand_l_per_s: 0,
+        limits: plan.limits,
+      })
+    }
+}
+
+pub spec fn is_fault_in_shift(refusal: Refusal, shift: Shift) -> Bool {
+  match (refusal.input, shift.own_flows_l_per_s) {
+    (:demand_l_per_s, _) => quotes(refusal, shift.demand_l_per_s)
+    (:shift_hour_count, _) => quotes(refusal, shift.hours.size)
+    (:own_flow_count, some(flows)) => quotes(refusal, flows.size)
+    (:own_flow_l_per_s, some(flows)) =>
+      flows.get(refusal.index) is some(flow) and quotes(refusal, flow)
     else => false
   }
 }

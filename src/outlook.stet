@@ -2,6 +2,7 @@
 // afresh, so what's reported doesn't depend on how they were found.
 
 import /reservoir { Reservoir }
+import ./accepted
 import ./advice { Misses, Request, no_misses }
 import ./plan { Plan }
 import ./rehearsal { HourOutlook, run_hour }
@@ -31,6 +32,8 @@ pub data Outlook {
 
 // The plan has to have been checked.
 pub fn look_ahead(now: Reservoir, plan: Plan) -> Outlook {
+  proved require accepted.is_plan(plan)
+
   var reservoir = copy now, hours = List<HourOutlook>(), shifts = List<ShiftOutlook>()
   for shift in plan.shifts {
     request = Request {

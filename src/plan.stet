@@ -1,5 +1,6 @@
 // The shifts that an operator wants to look ahead through.
 
+import ./accepted
 import ./advice { Gate, Request }
 import ./blend { Limits }
 import ./input { Input, Refusal }
@@ -44,6 +45,9 @@ PlanRefusal is Shown {
 }
 
 pub fn Plan.check(self) fails PlanRefusal {
+  claim succeeds == accepted.is_plan(self)
+  claim if fails refusal { accepted.is_fault_in_plan(refusal, self) }
+
   {
     Request { gates: @gates, demand_l_per_s: 0, limits: @limits }.check()
   } catch refusal {
@@ -63,6 +67,9 @@ pub fn Plan.check(self) fails PlanRefusal {
 }
 
 fn Shift.check(self, gates: [Gate]) fails Refusal {
+  claim succeeds == accepted.is_shift(self, gates)
+  claim if fails refusal { accepted.is_fault_in_shift(refusal, self) }
+
   Input.demand_l_per_s.check(@demand_l_per_s)
   Input.shift_hour_count.check(@hours.size)
 

@@ -2,7 +2,7 @@
 // for every hour and doesn't depend on the flows.
 
 import ./advice { Draw }
-import ./blend { Limits, Source, allot, margins, only }
+import ./blend { Limits, Source, allot, is_allotment, margins, only, total_capacity }
 import ./faults { Faults, worse_of }
 import ./plan { seconds_per_hour }
 import ./simplex { Constraint }
@@ -17,6 +17,9 @@ const rounds = 8
 
 // Returns a flow for each source, of which only the capacity is used.
 pub fn propose(hours: [Waters], sources: [Source], total: Size, limits: Limits) -> List<Int> {
+  proved require total <= total_capacity(sources)
+  claim is_allotment(result, sources, total)
+
   var deciding: List<Waters> = [hours[0]]
   var flows = solve_whole(deciding, sources, total, limits)
   for _ in 0..rounds {
@@ -52,6 +55,9 @@ fn worst_hours(faults: [Faults]) -> List<Size> {
 
 // Rounding can tip a blend over a limit, so it's also sought a little inside them, as advice is.
 fn solve_whole(hours: [Waters], sources: [Source], total: Size, limits: Limits) -> List<Int> {
+  proved require total <= total_capacity(sources)
+  claim is_allotment(result, sources, total)
+
   choices =
     margins.map(margin => allot(solve(hours, sources, total, limits, margin), sources, total))
   choices.min_by(flows => {

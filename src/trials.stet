@@ -2,8 +2,9 @@
 // it later, so flows are only ever judged by running the shift with them.
 
 import /reservoir { Reservoir }
+import ./accepted
 import ./advice { Request, source_of }
-import ./blend { Limits, Source }
+import ./blend { Limits, Source, is_allotment }
 import ./faults { Faults, worse_of }
 import ./plan { Hour, seconds_per_hour }
 import ./rehearsal { HourOutlook, run_hour, water_at }
@@ -14,8 +15,21 @@ import ./steady { Waters }
 const refining_runs = 6
 const allowance_runs = 2
 
+// The flows add up to no more than the demand, and each is within its gate's capacity. A gate at or
+// above the surface gets none.
+pub spec fn can_be_suggested(flows: [Int], request: Request, surface_mm: Int) -> Bool {
+  flows.size == request.gates.size
+    and flows.sum() <= request.demand_l_per_s
+    and every i, gate in request.gates {
+      0 <= flows[i] <= if gate.height_mm < surface_mm { gate.capacity_l_per_s } else { 0 }
+    }
+}
+
 // Returns a flow for each gate. The request and the hours have to have been checked.
 pub fn suggest(reservoir: Reservoir, request: Request, hours: [Hour]) -> List<Int> {
+  proved require accepted.is_request(request)
+  claim can_be_suggested(result, request, reservoir.surface_mm())
+
   waters = water_at(request.gates, reservoir)
   ordinary = advice.advise(request, waters).draws.map(draw => draw.flow_l_per_s)
   var search = Search {
@@ -64,12 +78,19 @@ type Search {
   dropped: List<List<Int>> = [],  // The flows of the others.
   hours_left: Int = 0,  // For refining.
 }
+  claim every trial in @finished { fits(trial.flows, @sources, @request.demand_l_per_s) }
+
+spec fn fits(flows: [Int], sources: [Source], demand: Int) -> Bool {
+  is_allotment(flows, sources, flows.sum()) and flows.sum() <= demand
+}
 
 fn Search.best(self) -> read Trial { @finished[0] }
 
 // Runs the shift with these flows, and says whether they're the new best. More hours can only make
 // them worse, so they're dropped as soon as they're no better.
 fn Search.attempt(edit self, flows: [Int]) -> Bool {
+  proved require fits(flows, @sources, @request.demand_l_per_s)
+
   if @dropped.has(flows) or @finished.any(trial => trial.flows == flows) { return false }
 
   allowed = @limits.max_silt_ug_per_l
@@ -111,6 +132,8 @@ fn Search.supply(self) -> Int {
 
 // If a gate runs dry, this looks for the largest total that lasts the shift, up to `most`.
 fn Search.secure_supply(edit self, most: Int) {
+  proved require 0 <= most <= @request.demand_l_per_s
+
   if @supply() < most { _ = @attempt(@lowest_first(most)) }
 
   // Drawing less is often no help, and the first try shows that.
@@ -123,8 +146,10 @@ fn Search.secure_supply(edit self, most: Int) {
 }
 
 // The lowest gates are the last to run dry.
-fn Search.lowest_first(self, total: Int) -> List<Int> {
-  var flows = List.filled(@sources.size, 0), left = total
+fn Search.lowest_first(self, total: Size) -> List<Int> {
+  claim fits(result, @sources, total)
+
+  var flows = List.filled(@sources.size, 0), left = Int(total)
   for i in List.filled_by(flows.size, i => i).sorted_by(i => @request.gates[i].height_mm) {
     flows[i] = min(@sources[i].capacity, left)
     left -= flows[i]
@@ -134,6 +159,8 @@ fn Search.lowest_first(self, total: Int) -> List<Int> {
 }
 
 fn Search.try_each_gate_alone(edit self) {
+  proved require @request.demand_l_per_s >= 0
+
   (count, demand) = (@sources.size, @request.demand_l_per_s)
   for gate in 0..count {
     if @sources[gate].capacity < demand { continue }
@@ -157,7 +184,7 @@ fn Search.refine(edit self, runs: Int) {
   if total == 0 { return }
 
   @hours_left = runs * @hours.size
-  @follow_proposals(total)
+  @follow_proposals()
   for step in [total / 2, total / 4, total / 8, 1, total / 16, total / 64] {
     for pair in 0..count * count {
       if @hours_left <= 0 or @best().worst.is_acceptable(@limits) { return }
@@ -169,7 +196,7 @@ fn Search.refine(edit self, runs: Int) {
       var flows = copy best
       flows[from] -= moved
       flows[to] += moved
-      if @attempt(flows) { @follow_proposals(total) }
+      if @attempt(flows) { @follow_proposals() }
     }
   }
 }
@@ -180,16 +207,20 @@ const proposing_rounds = 12
 // Tries the blend that would be best for the water that the best flows met, and if that fails, for
 // the water that it met itself. If both fail, it was too bold, as when a gate draws down the mud
 // above it. The gates that it opened further may then only go half as far.
-fn Search.follow_proposals(edit self, total: Size) {
+fn Search.follow_proposals(edit self) {
   var too_much = List<Int?>.filled(@sources.size, none)
   for _ in 0..proposing_rounds {
+    invariant too_much.size == @sources.size
+    invariant every i, flow in too_much { (flow else 0) <= @sources[i].capacity }
+
     if @hours_left <= 0 { return }
 
     best = copy @best().flows
-    var sources = copy @sources
-    for i, limit in too_much {
-      if limit is some(flow) { sources[i].capacity = max((best[i] + flow) / 2, best[i]) }
-    }
+    total = best.sum()
+    sources = List.filled_by(best.size, i => match too_much[i] {
+      some(flow) => Source { ..@sources[i], capacity: max((best[i] + flow) / 2, best[i]) }
+      none => @sources[i]
+    })
 
     flows = steady.propose(@best().waters, sources, total, @limits)
     if flows == best { return }
