@@ -308,6 +308,18 @@ export fn Reservoir.look_ahead(self, plan: Plan) -> Outlook fails PlanRefusal {
   claim succeeds == accepted.is_plan(plan)
   claim if fails refusal { accepted.is_fault_in_plan(refusal, plan) }
 
+  claim if succeeds {
+    result.hours.size == accepted.hours_in(plan.shifts) and result.shifts.size == plan.shifts.size
+  }
+
+  // A shift is acceptable exactly when each of its hours delivers the demand within the limits. Its
+  // flows are the operator's, or else within the demand and the capacity of the gates under water.
+  claim if succeeds {
+    every s, shift in result.shifts {
+      outlook.is_right_for(shift, result.hours, plan, s, @surface_mm())
+    }
+  }
+
   plan.check()
   outlook.look_ahead(self, plan)
 }

@@ -2,9 +2,9 @@
 // afresh, so what's reported doesn't depend on how they were found.
 
 import /reservoir { Reservoir }
-import ./accepted
+import ./accepted { hours_in }
 import ./advice { Misses, Request, no_misses }
-import ./plan { Plan }
+import ./plan { Hour, Plan }
 import ./rehearsal { HourOutlook, run_hour }
 import ./trials
 import ./water { Quality }
@@ -30,12 +30,62 @@ pub data Outlook {
   gates: List<GateOutlook>,
 }
 
+// A shift has the misses of its hours, and is acceptable exactly when none of them has any.
+spec fn sums_up(shift: ShiftOutlook, hours: [HourOutlook]) -> Bool {
+  shift.is_acceptable == hours.all(hour => hour.misses == no_misses)
+    and shift.misses.too_little_water == hours.any(hour => hour.misses.too_little_water)
+    and shift.misses.too_muddy == hours.any(hour => hour.misses.too_muddy)
+    and shift.misses.too_little_oxygen == hours.any(hour => hour.misses.too_little_oxygen)
+    and shift.misses.too_cold == hours.any(hour => hour.misses.too_cold)
+    and shift.misses.too_warm == hours.any(hour => hour.misses.too_warm)
+}
+
+// The shift at this position is truly judged, and has the operator's flows or ones that can be
+// suggested. `surface_mm` is where the surface is now.
+pub spec fn is_right_for(
+  shift: ShiftOutlook,
+  hours: [HourOutlook],
+  plan: Plan,
+  at: Int,
+  surface_mm: Int,
+) -> Bool {
+  (first, planned) = (hours_in(plan.shifts[..at]), plan.shifts[at])
+  last = first + planned.hours.size
+  request = Request {
+    gates: plan.gates,
+    demand_l_per_s: planned.demand_l_per_s,
+    limits: plan.limits,
+  }
+
+  last <= hours.size
+    and sums_up(shift, hours[first..last])
+    and hours[first..last].all(
+      hour => rehearsal.is_honest(hour, planned.demand_l_per_s, plan.limits)
+    )
+    and match planned.own_flows_l_per_s {
+      some(own) => shift.flows_l_per_s == own
+      none => trials.can_be_suggested(
+        shift.flows_l_per_s,
+        request,
+        if first == 0 { surface_mm } else { hours[first - 1].surface_mm },
+      )
+    }
+}
+
 // The plan has to have been checked.
 pub fn look_ahead(now: Reservoir, plan: Plan) -> Outlook {
   proved require accepted.is_plan(plan)
+  claim result.hours.size == hours_in(plan.shifts) and result.shifts.size == plan.shifts.size
+  claim every s, shift in result.shifts {
+    is_right_for(shift, result.hours, plan, s, now.surface_mm())
+  }
 
   var reservoir = copy now, hours = List<HourOutlook>(), shifts = List<ShiftOutlook>()
-  for shift in plan.shifts {
+  for s, shift in plan.shifts {
+    invariant hours.size == hours_in(plan.shifts[..s]) and shifts.size == s
+    invariant reservoir.surface_mm() == (hours.last()?.surface_mm else now.surface_mm())
+    invariant every at, each in shifts { is_right_for(each, hours, plan, at, now.surface_mm()) }
+
     request = Request {
       gates: plan.gates,
       demand_l_per_s: shift.demand_l_per_s,
@@ -48,9 +98,9 @@ pub fn look_ahead(now: Reservoir, plan: Plan) -> Outlook {
       trials.suggest(reservoir, request, shift.hours)
     }
 
-    first = hours.size
-    for hour in shift.hours { hours.push(run_hour(edit reservoir, request, hour, flows)) }
-    shifts.push(sum_up(flows, hours[first..]))
+    its_hours = run_shift(edit reservoir, request, shift.hours, flows)
+    shifts.push(sum_up(flows, its_hours))
+    hours.append(its_hours)
   }
 
   gates = List.filled_by(plan.gates.size, i => {
@@ -61,7 +111,27 @@ pub fn look_ahead(now: Reservoir, plan: Plan) -> Outlook {
   Outlook { hours, shifts, gates }
 }
 
+fn run_shift(
+  edit reservoir: Reservoir,
+  request: Request,
+  hours: [Hour],
+  flows: [Int],
+) -> List<HourOutlook> {
+  claim result.size == hours.size
+  claim result.all(hour => rehearsal.is_honest(hour, request.demand_l_per_s, request.limits))
+  claim if result.last() is some(last) { last.surface_mm == reservoir.surface_mm() }
+
+  var outlooks = List<HourOutlook>()
+  for hour in hours {
+    outlooks.push(run_hour(edit reservoir, request, hour, flows))
+  }
+
+  outlooks
+}
+
 fn sum_up(take flows_l_per_s: List<Int>, hours: [HourOutlook]) -> ShiftOutlook {
+  claim sums_up(result, hours) and result.flows_l_per_s == old flows_l_per_s
+
   misses = Misses {
     too_little_water: hours.any(hour => hour.misses.too_little_water),
     too_muddy: hours.any(hour => hour.misses.too_muddy),

@@ -1,7 +1,8 @@
 // Runs one hour with the gates set, and judges what they deliver.
 
 import /reservoir { Reservoir }
-import ./advice { Draw, Gate, Misses, Request }
+import ./advice { Draw, Gate, Misses, Request, flow_in, oxygen_in, silt_in, warmth_in }
+import ./blend { Limits }
 import ./outflow { Delivery, Release }
 import ./overturn { Layering }
 import ./plan { Hour, seconds_per_hour }
@@ -21,6 +22,18 @@ pub data HourOutlook {
   at_gates: List<Quality?>,  // The water at each gate. A dry gate has none.
 }
 
+// Each miss is reported exactly when the hour's deliveries, mixed together, have it.
+pub spec fn is_honest(hour: HourOutlook, demand_l_per_s: Int, limits: Limits) -> Bool {
+  draws = hour.deliveries.map(each => Draw { flow_l_per_s: each.litres, quality: each.quality })
+  (misses, litres) = (hour.misses, flow_in(draws))
+  hour.litres == litres
+    and misses.too_little_water == (litres < demand_l_per_s * 3600)
+    and misses.too_muddy == (silt_in(draws) > limits.max_silt_ug_per_l * litres)
+    and misses.too_little_oxygen == (oxygen_in(draws) < limits.min_oxygen_ug_per_l * litres)
+    and misses.too_cold == (warmth_in(draws) < limits.min_millidegrees * litres)
+    and misses.too_warm == (warmth_in(draws) > limits.max_millidegrees * litres)
+}
+
 // Steps the reservoir through an hour that has been checked, with a flow for each gate.
 pub fn run_hour(
   edit reservoir: Reservoir,
@@ -28,6 +41,9 @@ pub fn run_hour(
   hour: Hour,
   flows: [Int],
 ) -> HourOutlook {
+  claim is_honest(result, request.demand_l_per_s, request.limits)
+  claim result.surface_mm == reservoir.surface_mm()
+
   gates = request.gates
   var releases = List.filled_by(gates.size, i => Release {
     height_mm: gates[i].height_mm,
