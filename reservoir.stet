@@ -15,6 +15,7 @@ import ./src/outflow { Delivery }
 import ./src/outlook { Outlook }
 import ./src/overturn { Layering, describes }
 import ./src/plan { Plan, PlanRefusal }
+import ./src/replay { foretells_shift }
 import ./src/stack { is_stable, litres_add_up }
 import ./src/water { Parcel, Quality, is_concentration, whole }
 
@@ -318,6 +319,11 @@ export fn Reservoir.look_ahead(self, plan: Plan) -> Outlook fails PlanRefusal {
     every s, shift in result.shifts {
       outlook.is_right_for(shift, result.hours, plan, s, @surface_mm())
     }
+  }
+
+  // Stepping through the same hours with its flows gives exactly what it says.
+  claim if succeeds {
+    every s in 0..plan.shifts.size { foretells_shift(result.hours, result.shifts, self, plan, s) }
   }
 
   plan.check()

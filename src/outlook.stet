@@ -6,6 +6,7 @@ import ./accepted { hours_in }
 import ./advice { Misses, Request, no_misses }
 import ./plan { Hour, Plan }
 import ./rehearsal { HourOutlook, run_hour }
+import ./replay { after_hours, after_shifts, foretells_all, foretells_shift, is_still }
 import ./trials
 import ./water { Quality }
 
@@ -80,11 +81,17 @@ pub fn look_ahead(now: Reservoir, plan: Plan) -> Outlook {
     is_right_for(shift, result.hours, plan, s, now.surface_mm())
   }
 
+  claim every s in 0..plan.shifts.size {
+    foretells_shift(result.hours, result.shifts, now, plan, s)
+  }
+
   var reservoir = copy now, hours = List<HourOutlook>(), shifts = List<ShiftOutlook>()
   for s, shift in plan.shifts {
     invariant hours.size == hours_in(plan.shifts[..s]) and shifts.size == s
     invariant reservoir.surface_mm() == (hours.last()?.surface_mm else now.surface_mm())
     invariant every at, each in shifts { is_right_for(each, hours, plan, at, now.surface_mm()) }
+    invariant is_still(after_shifts(now, plan, shifts), reservoir)
+    invariant every at in 0..s { foretells_shift(hours, shifts, now, plan, at) }
 
     request = Request {
       gates: plan.gates,
@@ -98,9 +105,31 @@ pub fn look_ahead(now: Reservoir, plan: Plan) -> Outlook {
       trials.suggest(reservoir, request, shift.hours)
     }
 
+    spec start = after_shifts(now, plan, shifts)
+    spec earlier = shifts
+    spec earlier_hours = hours
+    spec before = reservoir
+    prove start is none or identical(start, some(before))
     its_hours = run_shift(edit reservoir, request, shift.hours, flows)
+    spec held = flows
+    spec said = its_hours
     shifts.push(sum_up(flows, its_hours))
+    prove is_still(after_hours(start, plan.gates, held, shift.hours), reservoir) by {
+      cases start is none
+    }
+
+    prove foretells_all(its_hours, start, plan.gates, held, shift.hours) by { cases start is none }
     hours.append(its_hours)
+    prove shifts[..s] == earlier
+    prove identical(
+      after_shifts(now, plan, shifts),
+      after_hours(start, plan.gates, held, shift.hours),
+    )
+    prove hours[earlier_hours.size..] == said
+    prove foretells_shift(hours, shifts, now, plan, s)
+    prove every at in 0..s { foretells_shift(hours, shifts, now, plan, at) } by {
+      prove shifts[..at] == earlier[..at] and foretells_shift(earlier_hours, earlier, now, plan, at)
+    }
   }
 
   gates = List.filled_by(plan.gates.size, i => {
@@ -120,9 +149,14 @@ fn run_shift(
   claim result.size == hours.size
   claim result.all(hour => rehearsal.is_honest(hour, request.demand_l_per_s, request.limits))
   claim if result.last() is some(last) { last.surface_mm == reservoir.surface_mm() }
+  claim foretells_all(result, old reservoir, request.gates, flows, hours)
+  claim is_still(after_hours(old reservoir, request.gates, flows, hours), reservoir)
 
   var outlooks = List<HourOutlook>()
-  for hour in hours {
+  for h, hour in hours {
+    invariant foretells_all(outlooks, old reservoir, request.gates, flows, hours[..h])
+    invariant is_still(after_hours(old reservoir, request.gates, flows, hours[..h]), reservoir)
+
     outlooks.push(run_hour(edit reservoir, request, hour, flows))
   }
 

@@ -86,3 +86,19 @@ fn Hour.check(self) fails Refusal { @conditions(@other_releases).check() }
 pub fn Hour.conditions(self, releases: [Release]) -> Conditions {
   Conditions { seconds: seconds_per_hour, weather: @weather, inflows: @inflows, releases }
 }
+
+// Returns each gate's release, in the order listed, and then the hour's others.
+pub fn Hour.releases(self, gates: [Gate], flows: [Int]) -> List<Release> {
+  claim result.size == gates.size + @other_releases.size and result[gates.size..] == @other_releases
+  claim every i, gate in gates {
+    result[i].height_mm == gate.height_mm and flows.get(i) == result[i].flow_l_per_s
+  }
+
+  var releases = List.filled_by(gates.size, i => Release {
+    height_mm: gates[i].height_mm,
+    flow_l_per_s: flows[i],
+  })
+
+  releases.extend(@other_releases)
+  releases
+}

@@ -3,9 +3,10 @@
 import /reservoir { Reservoir }
 import ./advice { Draw, Gate, Misses, Request, flow_in, oxygen_in, silt_in, warmth_in }
 import ./blend { Limits }
-import ./outflow { Delivery, Release }
+import ./outflow { Delivery }
 import ./overturn { Layering }
 import ./plan { Hour, seconds_per_hour }
+import ./replay
 import ./water { Quality }
 
 // What would happen in one hour.
@@ -43,14 +44,11 @@ pub fn run_hour(
 ) -> HourOutlook {
   claim is_honest(result, request.demand_l_per_s, request.limits)
   claim result.surface_mm == reservoir.surface_mm()
+  claim replay.foretells(result, old reservoir, request.gates, flows, hour)
+  claim replay.is_still(replay.after_hour(old reservoir, request.gates, flows, hour), reservoir)
 
   gates = request.gates
-  var releases = List.filled_by(gates.size, i => Release {
-    height_mm: gates[i].height_mm,
-    flow_l_per_s: flows[i],
-  })
-
-  releases.extend(hour.other_releases)
+  releases = hour.releases(gates, flows)
   report = reservoir.step(hour.conditions(releases)) catch refusal { panic("unchecked: {refusal}") }
 
   deliveries = copy report.deliveries[..gates.size]
