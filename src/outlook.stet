@@ -90,6 +90,8 @@ pub fn look_ahead(now: Reservoir, plan: Plan) -> Outlook {
     invariant hours.size == hours_in(plan.shifts[..s]) and shifts.size == s
     invariant reservoir.surface_mm() == (hours.last()?.surface_mm else now.surface_mm())
     invariant every at, each in shifts { is_right_for(each, hours, plan, at, now.surface_mm()) }
+
+    // The copy is just where a trainer's own steps would have brought the reservoir.
     invariant is_still(after_shifts(now, plan, shifts), reservoir)
     invariant every at in 0..s { foretells_shift(hours, shifts, now, plan, at) }
 
@@ -106,30 +108,13 @@ pub fn look_ahead(now: Reservoir, plan: Plan) -> Outlook {
     }
 
     spec start = after_shifts(now, plan, shifts)
-    spec earlier = shifts
-    spec earlier_hours = hours
     spec before = reservoir
     prove start is none or identical(start, some(before))
     its_hours = run_shift(edit reservoir, request, shift.hours, flows)
-    spec held = flows
-    spec said = its_hours
+    prove foretells_all(its_hours, start, plan.gates, flows, shift.hours)
     shifts.push(sum_up(flows, its_hours))
-    prove is_still(after_hours(start, plan.gates, held, shift.hours), reservoir) by {
-      cases start is none
-    }
-
-    prove foretells_all(its_hours, start, plan.gates, held, shift.hours) by { cases start is none }
     hours.append(its_hours)
-    prove shifts[..s] == earlier
-    prove identical(
-      after_shifts(now, plan, shifts),
-      after_hours(start, plan.gates, held, shift.hours),
-    )
-    prove hours[earlier_hours.size..] == said
-    prove foretells_shift(hours, shifts, now, plan, s)
-    prove every at in 0..s { foretells_shift(hours, shifts, now, plan, at) } by {
-      prove shifts[..at] == earlier[..at] and foretells_shift(earlier_hours, earlier, now, plan, at)
-    }
+    prove every at in 0..s { foretells_shift(hours, shifts, now, plan, at) }
   }
 
   gates = List.filled_by(plan.gates.size, i => {

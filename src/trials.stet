@@ -210,7 +210,6 @@ const proposing_rounds = 12
 fn Search.follow_proposals(edit self) {
   var too_much = List<Int?>.filled(@sources.size, none)
   for _ in 0..proposing_rounds {
-    invariant too_much.size == @sources.size
     invariant every i, flow in too_much { (flow else 0) <= @sources[i].capacity }
 
     if @hours_left <= 0 { return }
