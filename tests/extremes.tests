@@ -9,6 +9,7 @@ import /src/blend { Limits }
 import /src/input { Input }
 import /src/lake { Band, Conditions, Sediment, Setup }
 import /src/outflow { Release }
+import /src/plan { Hour, Plan, Shift }
 import /src/river { Inflow }
 import /src/water { Quality }
 import /src/weather { Weather }
@@ -58,8 +59,8 @@ fn wild_reservoir(edit rng: Rng) -> (Reservoir, Int) {
   (Reservoir(Setup { contours, bands, sediment }), crest_mm)
 }
 
-fn wild_step(edit rng: Rng, edit reservoir: Reservoir, crest_mm: Int) -> Report {
-  weather = Weather {
+fn wild_weather(edit rng: Rng) -> Weather {
+  Weather {
     air_millidegrees: wild(edit rng, :air_millidegrees),
     humidity_percent: wild(edit rng, :humidity_percent),
     cloud_percent: wild(edit rng, :cloud_percent),
@@ -67,37 +68,52 @@ fn wild_step(edit rng: Rng, edit reservoir: Reservoir, crest_mm: Int) -> Report 
     wind_mm_per_s: wild(edit rng, :wind_mm_per_s),
     rain_um_per_hour: wild(edit rng, :rain_um_per_hour),
   }
+}
 
+fn wild_inflows(edit rng: Rng) -> List<Inflow> {
   rivers = rng.below(3)
-  inflows = List.filled_by(rivers, _ => Inflow {
+  List.filled_by(rivers, _ => Inflow {
     flow_l_per_s: wild_between(edit rng, 0, Input.total_inflow_l_per_s.high / rivers),
     quality: wild_quality(edit rng),
     distance_m: wild(edit rng, :river_distance_m),
     width_m: wild(edit rng, :river_width_m),
   })
+}
 
-  releases = List.filled_by(rng.below(3), _ => Release {
+fn wild_releases(edit rng: Rng, crest_mm: Int) -> List<Release> {
+  List.filled_by(rng.below(3), _ => Release {
     height_mm: wild_between(edit rng, 0, crest_mm),
     flow_l_per_s: wild(edit rng, :release_flow_l_per_s),
   })
+}
 
+fn wild_step(edit rng: Rng, edit reservoir: Reservoir, crest_mm: Int) -> Report {
+  weather = wild_weather(edit rng)
+  inflows = wild_inflows(edit rng)
+  releases = wild_releases(edit rng, crest_mm)
   reservoir.step(Conditions { seconds: wild(edit rng, :seconds), weather, inflows, releases })
 }
 
-fn ask_wildly(edit rng: Rng, reservoir: Reservoir) {
-  gates = List.filled_by(rng.below(7), _ => Gate {
+fn wild_gates(edit rng: Rng, reservoir: Reservoir) -> List<Gate> {
+  List.filled_by(rng.below(7), _ => Gate {
     height_mm: wild_between(edit rng, 0, reservoir.surface_mm()),
     capacity_l_per_s: wild(edit rng, :gate_capacity_l_per_s),
   })
+}
 
+fn wild_limits(edit rng: Rng) -> Limits {
   coldest = wild(edit rng, :min_millidegrees)
-  limits = Limits {
+  Limits {
     max_silt_ug_per_l: wild(edit rng, :max_silt_ug_per_l),
     min_oxygen_ug_per_l: wild(edit rng, :min_oxygen_ug_per_l),
     min_millidegrees: coldest,
     max_millidegrees: wild_between(edit rng, coldest, Input.max_millidegrees.high),
   }
+}
 
+fn ask_wildly(edit rng: Rng, reservoir: Reservoir) {
+  gates = wild_gates(edit rng, reservoir)
+  limits = wild_limits(edit rng)
   advice =
     reservoir.advise(Request { gates, demand_l_per_s: wild(edit rng, :demand_l_per_s), limits })
   quality = advice.quality else return
@@ -136,5 +152,37 @@ test "any numbers that are accepted give a sound reservoir" (seed: u64) {
     expect report.deliveries.sum(delivery => delivery.silt_mg) == report.budget.released_silt_mg
     expect_sound(reservoir)
     ask_wildly(edit rng, reservoir)
+  }
+}
+
+test "any plan that's accepted gives an outlook, whose blends agree with their misses" (seed: u64) {
+  set_time_limit(120s)
+
+  var rng = random.new(seed)
+  (reservoir, crest_mm) = wild_reservoir(edit rng)
+  gates = wild_gates(edit rng, reservoir)
+  limits = wild_limits(edit rng)
+  inflows = wild_inflows(edit rng)
+  other_releases = wild_releases(edit rng, crest_mm)
+  hours = List.filled_by(rng.between(1, 3), _ => Hour {
+    weather: wild_weather(edit rng),
+    inflows,
+    other_releases,
+  })
+
+  wide_open = gates.map(gate => gate.capacity_l_per_s)
+  shifts = List.filled_by(2, _ => Shift {
+    demand_l_per_s: wild(edit rng, :demand_l_per_s),
+    hours,
+    own_flows_l_per_s: if rng.chance(0.2) { wide_open[..] } else { none },
+  })
+
+  for hour in reservoir.look_ahead(Plan { gates, limits, shifts }).hours {
+    expect (hour.quality is none) == (hour.litres == 0)
+    blend = hour.quality else continue
+    expect hour.misses.too_muddy == (blend.silt_ug_per_l > limits.max_silt_ug_per_l)
+    expect hour.misses.too_little_oxygen == (blend.oxygen_ug_per_l < limits.min_oxygen_ug_per_l)
+    expect hour.misses.too_cold == (blend.millidegrees < limits.min_millidegrees)
+    expect hour.misses.too_warm == (blend.millidegrees > limits.max_millidegrees)
   }
 }
