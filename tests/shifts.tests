@@ -226,12 +226,23 @@ fn Scene.any_flows(self, edit rng: Rng) -> List<Int>? {
   if left == 0 { flows } else { none }
 }
 
+// Moves most gates to just beneath a band's top, so that they could draw it down within the shift.
+fn Scene.crowd_the_boundaries(edit self, edit rng: Rng) {
+  drawn_mm = @demand_l_per_s * @weathers.size * 3600 / 200_000
+  for edit gate in @gates {
+    if rng.chance(0.6) {
+      gate.height_mm = 2000 * rng.between(1, 3) - rng.below(drawn_mm)
+    }
+  }
+}
+
 // Sets the limits around hidden flows in this many lakes where ordinary advice won't do, and counts
 // those in which no acceptable flows are found.
-fn count_overlooked(lakes: Int, gate_count: Size, room: Int) -> Int {
+fn count_overlooked(lakes: Int, gate_count: Size, room: Int, is_crowded: Bool = false) -> Int {
   var rng = random.new(1), tried = 0, overlooked = 0
   while tried < lakes {
-    scene = Scene(edit rng, gate_count)
+    var scene = Scene(edit rng, gate_count)
+    if is_crowded { scene.crowd_the_boundaries(edit rng) }
     limits = scene.limits_kept_by(scene.any_flows(edit rng) else continue, room) else continue
     if scene.outlook(limits, scene.ordinary_flows(limits)).shifts[0].is_acceptable { continue }
 
@@ -249,6 +260,13 @@ test "acceptable blends are seldom overlooked" {
   (gate_count, room, most) =
     each((2, 100, 0), (4, 100, 5), (8, 100, 4), (2, 0, 11), (4, 0, 52), (8, 0, 60))
   expect count_overlooked(500, gate_count, room) <= most
+}
+
+test "acceptable blends are seldom overlooked when the gates draw other water down" {
+  set_time_limit(120s)
+
+  (gate_count, most) = each((2, 13), (4, 20), (8, 10))
+  expect count_overlooked(500, gate_count, room: 500, is_crowded: true) <= most
 }
 
 // The worst hour for each, in L/s, µg/L and millidegrees.
