@@ -6,6 +6,7 @@
   can be short in every hour, though its first hours could have been supplied in full.
 - When the worst hour is equally short either way, may an outlook hold water back to make it clearer?
   It doesn't. If the gates run dry whatever is set, the clearest choice would be to shut them all.
+  But between gates that all run dry, it goes by the water's quality and not by which lasts longer.
 
 ## Rules that must always hold
 1. After each step, no layer lies above a lighter one.

@@ -3,7 +3,7 @@ A library for a control room's trainer, written in Stet and called from C. It ke
 stack of horizontal layers, ordered by density. The weather warms, cools and stirs them, silt
 settles, and the deep oxygen dwindles. A muddy river sinks to the depth that matches its density, and
 reaches the dam days later. The library returns depth profiles, warns of a full overturn, and
-suggests the clearest blend of gates.
+suggests the clearest blend of gates. It can also look ahead, and set the gates for whole shifts.
 
 ## Try it
     stet release reservoir.stet --lib c -o dist/c
@@ -20,6 +20,16 @@ Day |floor               crest|floor               crest|   O2   12m  24m  35m  
 191 |111111111122222223345777 |........................ |  6.5     0    0 1042 1958   0.3
 192 |111111111122222233345777 |................+#*..... |  6.5     0  884    0 2116   0.4
 196 |111111111222222233344677 |.............:+*###*:... |  6.4   797    0    0 2203   0.4
+```
+
+As the flood begins, it also prints a week's outlook, which leaves that gate before the mud arrives:
+
+```
+    >             L/s from the gate at    At worst
+    >      Hours   12m  24m  35m  44m   mg/L     C
+    >  25 to  36     0    1 1059 1940    0.3  18.0  acceptable
+    >  37 to  48     0  880    0 2120    0.4  18.0  acceptable
+    > The 35 m gate is muddy from hour 42, and doesn't clear.
 ```
 
 ## Call it
@@ -64,6 +74,7 @@ int main(void) {
 | `approaches` | Returns the river water that's on its way, with its height and when it will arrive |
 | `layering` | Says whether the lake is mixed, layered or near an overturn |
 | `advise` | Suggests a flow for each gate, names the clearest one, and says which limits are missed |
+| `look_ahead` | Says what the coming shifts would deliver, and suggests flows to hold through each |
 | `litres`, `silt_mg`, `surface_mm` | Return the totals and the water's level |
 
 The generated reservoir.h describes every field. All numbers are integers, with their units in their
@@ -77,6 +88,63 @@ allowance. That's the clearest blend's silt, in whole µg/L as the advice shows 
 that, rounded down. The blend is chosen just as if that were the silt limit, so it takes on silt only
 to keep to oxygen and then to temperature, or to get nearer to them. It's still judged by the
 operator's limits, so it's reported as too muddy and isn't acceptable.
+
+## Look ahead
+`look_ahead` runs 1 to 336 hours on a copy of the reservoir. Put this before the drops in the example
+above, to have flows suggested for one shift, and to try the operator's own in the next.
+
+```c
+  reservoir_Hour hours[8];  // Each can also have `inflows`, and `other_releases` such as an outlet.
+  for (int i = 0; i < 8; i++) hours[i] = (reservoir_Hour){.weather = hour.weather};
+  int64_t own[] = {1300, 0, 0};
+  reservoir_Shift shifts[] = {
+    {.demand_l_per_s = 1300, .hours = {hours, 8}},
+    {.demand_l_per_s = 1300, .hours = {hours, 8}, .own_flows_l_per_s = {true, {own, 3}}},
+  };
+  reservoir_Plan plan = {.gates = {gates, 3}, .limits = request.limits, .shifts = {shifts, 2}};
+  reservoir_OutlookOrPlanRefusal outlook = reservoir_Reservoir_look_ahead(&lake.ok, &plan);
+  if (outlook.kind != reservoir_OutlookOrPlanRefusal_ok) return 1;
+
+  for (size_t i = 0; i < 2; i++) {
+    const reservoir_ShiftOutlook *shift = &outlook.ok.shifts.data[i];
+    printf("%d L/s from gate 0: %s\n", (int)shift->flows_l_per_s.data[0], shift->is_acceptable ? "fine" : "misses");
+  }
+  reservoir_IntOrNone muddy = outlook.ok.gates.data[0].muddy_hour;
+  if (muddy.is_some) printf("Gate 0 is muddy from hour %d\n", (int)muddy.value);
+  reservoir_drop_Outlook(&outlook.ok);
+```
+
+The outlook's `hours` has what the gates deliver in each hour, its blend and misses, and the lake as
+it ends. Now is hour 0, so `hours.data[0]` is hour 1. A `PlanRefusal` has the `Refusal`, with the
+positions of its `shift` and of the `hour` within that shift, from 0. `reservoir_explain_plan` puts it
+into words. To step through an outlook, release every gate in order, even those with no flow, and
+then the other releases.
+
+A shift gets the ordinary advice if that's acceptable in every hour. Otherwise its flows are chosen as
+advice is, but by its worst hour for the demand, for each limit and for clearness. So water that can't
+last the shift at the demand is rationed.
+
+**The search is bounded.** It tries every gate alone, but can overlook a blend. These counts are for
+generated lakes in which ordinary advice won't last, and whose limits were set around a hidden blend:
+
+| Overlooked, of 500 | 2 gates | 4 gates | 8 gates |
+|-|-:|-:|-:|
+| With 0.1 mg/L and 0.1 °C of room | 0 | 5 | 4 |
+| With next to no room | 11 | 52 | 60 |
+| With 0.5 of each, but most gates just beneath other water that they could draw down | 13 | 20 | 10 |
+
+With ordinary limits, a grid of flows had a clearly nearer or clearer choice in 1 of 200 shifts with
+two gates, and 4 of 200 with four.
+
+**An outlook's time goes on steps.** A shift is run twice if ordinary advice will do, and otherwise up
+to about 15 times, plus once for each gate that could supply it alone. Rationing adds up to 30.
+
+| Outlook | Time on one core |
+|-|-|
+| A week in the sample valley | Typically 0.1 s, and up to 0.4 s |
+| The same, with limits that can't be kept | Up to 0.6 s |
+| The largest: 336 hours, 64 gates, 20 rivers, and 400 m with a contour every millimetre | 16 s |
+| The same, with limits that can't be kept | 4 minutes in shifts of 12 hours, and 8 in shifts of one |
 
 ## Limits that a trainer should allow for
 - **River water on its way lifts the deep layers at the dam.** Every layer rises to make room for it,
@@ -101,8 +169,9 @@ operator's limits, so it's reported as too muddy and isn't acceptable.
 These hold for every call that returns.
 
 **Inputs**
-- `new`, `step` and `advise` accept exactly the inputs that src/accepted.stet describes. A refusal
-  quotes the number that it names, and a range that it's outside. A refused step changes nothing.
+- `new`, `step`, `advise` and `look_ahead` accept exactly the inputs that src/accepted.stet describes.
+  A refusal quotes the number that it names, and a range that it's outside. A plan's refusal gives
+  the shift and the hour that the number is in. A refused step changes nothing.
 - A new reservoir holds the water and silt of its bands. That each band ends up at its height, with
   its warmth and oxygen, is only tested.
 
@@ -145,6 +214,16 @@ These hold for every call that returns.
   most a tenth muddier than the clearest such blend, in whole µg/L.
 - The gate that's named as clearest has the least silt of the working gates under water.
 
+**Outlooks**
+- Looking ahead can't change the reservoir, since the compiler only lets it read that.
+- Stepping through the same hours with an outlook's flows gives the deliveries, overturns, surface,
+  layering and water at each gate that it said.
+- An hour's litres are the sum of its gates' deliveries, and each miss is reported exactly when those
+  have it. A shift has the misses of its hours, and is acceptable exactly when they have none.
+- The operator's own flows are used as given. Suggested flows never add up to more than the demand or
+  exceed a gate's capacity, and a gate that's dry as the shift begins gets none. That they're any
+  good is only tested.
+
 ## What's only tested
 - The physics: heat, wind, settling, oxygen, rivers and `approaches`. It uses textbook formulas, and
   hasn't been fitted to a real reservoir, so it's for training and not for running one.
@@ -162,6 +241,9 @@ These hold for every call that returns.
   With three or four, at the demands above, the search keeps each limit that the best blend does, up
   to the first that none can. From there on, one or two blends in a hundred aren't quite the nearest
   or the clearest, since the search is bounded. That's so with or without an allowance.
+- That an outlook keeps ordinary advice that would last, finds acceptable flows whenever one gate
+  alone would do, and otherwise chooses as well as is said above. Also the `quality` that it shows for
+  an hour's blend, and the hours at which a gate gets muddy and clears.
 - The C interface, by the programs in hosts/c/.
 
 ## What's checked at run time
