@@ -1,12 +1,11 @@
 # Notes
 
 ## Open questions
-- When the gates would run dry during a shift, should an outlook ration the water? It does: going by
-  the worst hour for the demand, a steady 1,700 L/s beats 3,000 L/s that stops halfway. So a shift
-  can be short in every hour, though its first hours could have been supplied in full.
-- When the worst hour is equally short either way, may an outlook hold water back to make it clearer?
-  It doesn't. If the gates run dry whatever is set, the clearest choice would be to shut them all.
-  But between gates that all run dry, it goes by the water's quality and not by which lasts longer.
+- Should present flows be kept where that would break rule 4, 10 or 11? The ticket's three conditions
+  allow it, but it doesn't name those rules, so they win and the advice is what it would be without
+  present flows. However wide the margin, flows aren't kept if they use a dry gate or exceed a
+  capacity, if they're over a silt limit that some blend keeps, or if they're over it and more than a
+  tenth muddier than the clearest blend. So 10,001 µg/L is given up for 9,999 under a limit of 10,000.
 
 ## Rules that must always hold
 1. After each step, no layer lies above a lighter one.
@@ -29,6 +28,8 @@
     gate that's dry as the shift begins gets none.
 16. A shift's suggested flows are the ordinary advice if that would be acceptable in every hour. They
     are acceptable whenever one gate alone would be, of those that are under water as it begins.
+17. Advice suggests either exactly the present flows, or exactly what it would without them.
+18. Advice says "no change" exactly when its flows are the present ones, and never if none were given.
 
 ## Other rules that a user would notice
 - Layers are kept about 0.25 to 1 m thick. A thin one joins the neighbor that's nearest in density.
@@ -80,10 +81,18 @@
 - A blend is judged on the qualities that the profile shows, in which silt is rounded up. Of gates
   that are equally clear, the first in the list is named as the clearest. Gates that have the same
   water are opened in the order that they're listed.
+- Present flows are kept when they add up to exactly the demand, keep the oxygen and temperature
+  limits, and show at most the margin more silt than the advice would without them, unless that would
+  break rule 4, 10 or 11. The margin is from 0 to 100,000,000 µg/L.
+- There has to be a present flow for each gate, in the range that a step accepts. One at a dry gate or
+  beyond a gate's capacity isn't refused, since a step would take it.
 - An outlook takes its shifts in order, with no thought for later ones. Where ordinary advice won't
   do, it chooses as advice does, but by the shift's worst hour for the demand, for each limit and for
   clearness, each hour as its blend is shown. The allowance is a tenth over the clearest worst hour
   that it finds. The worst hour for temperature is the one that's furthest outside the range.
+- An outlook rations water that can't last a shift, so a shift can be short in every hour though its
+  first hours could have been supplied in full. It never holds water back for clearness. Between gates
+  that all run dry, it goes by the water's quality and not by which lasts longer.
 - The operator's own flows are used as given, even at a dry gate or beyond the demand.
 - An outlook counts its hours from 1, and now is hour 0. Its refusals give positions in the caller's
   lists, from 0: the shift, the hour within that shift, and the item within that hour's own list.
