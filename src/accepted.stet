@@ -1,7 +1,7 @@
 // Exactly which inputs the library accepts, for the claims to go by. The limits are written out,
 // and aren't taken from input.stet, so that a slip in either one fails a proof.
 
-import ./advice { Gate, Request }
+import ./advice { Gate, Present, Request }
 import ./basin { Contour, volume_below, widens_upward }
 import ./input { Refusal }
 import ./lake { Band, Conditions, Setup }
@@ -75,9 +75,16 @@ pub spec fn is_request(request: Request) -> Bool {
     and 0 <= limits.max_silt_ug_per_l <= 100_000_000
     and 0 <= limits.min_oxygen_ug_per_l <= 30_000
     and 0 <= limits.min_millidegrees <= limits.max_millidegrees <= 40_000
+    and (if request.present is some(present) { is_present(present, request.gates) })
     and every gate in request.gates {
       0 <= gate.height_mm <= 400_000 and 0 <= gate.capacity_l_per_s <= 100_000_000
     }
+}
+
+spec fn is_present(present: Present, gates: [Gate]) -> Bool {
+  present.flows_l_per_s.size == gates.size
+    and 0 <= present.margin_ug_per_l <= 100_000_000
+    and every flow in present.flows_l_per_s { 0 <= flow <= 100_000_000 }
 }
 
 pub spec fn is_plan(plan: Plan) -> Bool {
@@ -184,6 +191,15 @@ pub spec fn is_fault_in_request(refusal: Refusal, request: Request) -> Bool {
     (:min_oxygen_ug_per_l, _) => quotes(refusal, limits.min_oxygen_ug_per_l)
     (:min_millidegrees, _) => quotes(refusal, limits.min_millidegrees)
     (:max_millidegrees, _) => quotes(refusal, limits.max_millidegrees)
+    else => request.present is some(present) and is_fault_in_present(refusal, present)
+  }
+}
+
+spec fn is_fault_in_present(refusal: Refusal, present: Present) -> Bool {
+  match (refusal.input, present.flows_l_per_s.get(refusal.index)) {
+    (:present_flow_count, _) => quotes(refusal, present.flows_l_per_s.size)
+    (:present_flow_l_per_s, some(flow)) => quotes(refusal, flow)
+    (:margin_ug_per_l, _) => quotes(refusal, present.margin_ug_per_l)
     else => false
   }
 }

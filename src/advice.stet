@@ -12,8 +12,15 @@ import ./water { Quality }
 // An intake in the dam. Give one that's out of service no capacity.
 pub data Gate { height_mm: Int, capacity_l_per_s: Int }
 
+// How the gates are set now, and how much more silt the operator would put up with to leave them
+// so.
+pub data Present {
+  flows_l_per_s: [Int],  // One for each gate.
+  margin_ug_per_l: Int,
+}
+
 // What the operator wants to deliver, and the gates to choose from.
-pub data Request { gates: [Gate], demand_l_per_s: Int, limits: Limits }
+pub data Request { gates: [Gate], demand_l_per_s: Int, limits: Limits, present: Present? = none }
 
 pub fn Request.check(self) fails Refusal {
   claim succeeds == accepted.is_request(self)
@@ -30,6 +37,11 @@ pub fn Request.check(self) fails Refusal {
   Input.min_oxygen_ug_per_l.check(@limits.min_oxygen_ug_per_l)
   Input.min_millidegrees.check(@limits.min_millidegrees)
   Input.max_millidegrees.check_from(@limits.max_millidegrees, @limits.min_millidegrees, 0)
+
+  present = @present else return
+  Input.present_flow_count.check_between(present.flows_l_per_s.size, @gates.size, @gates.size, 0)
+  for i, flow in present.flows_l_per_s { Input.present_flow_l_per_s.check(flow, i) }
+  Input.margin_ug_per_l.check(present.margin_ug_per_l)
 }
 
 // The flow that's suggested for one gate, and the water that's at it. A dry gate has none.
@@ -50,8 +62,9 @@ pub data Advice {
   misses: Misses,
   draws: List<Draw>,  // One for each gate.
   flow_l_per_s: Int,
-  quality: Quality?,     // Of the blend, if anything flows.
+  quality: Quality?,  // Of the blend, if anything flows.
   clearest_gate: Size?,  // The working gate under water that has the least silt, if there is one.
+  is_unchanged: Bool = false,  // The request gave present flows, and the draws are exactly those.
 }
 
 pub spec fn flow_in(draws: [Draw]) -> Int { draws.sum(draw => draw.flow_l_per_s) }
@@ -127,6 +140,20 @@ pub spec fn holds_back_silt(advice: Advice, request: Request) -> Bool {
 pub fn advise(request: Request, waters: [Quality?]) -> Advice {
   require waters.size == request.gates.size
   proved require accepted.is_request(request)
+
+  fresh = advise_afresh(Request { ..request, present: none }, waters)
+  flows = (request.present else return fresh).flows_l_per_s
+  Advice { ..fresh, is_unchanged: fresh.draws == draws_of(flows, waters) }
+}
+
+fn draws_of(flows: [Int], waters: [Quality?]) -> List<Draw> {
+  List.filled_by(waters.size, i => Draw { flow_l_per_s: flows[i], quality: waters[i] })
+}
+
+// Returns the best blend that it finds, however the gates are set now.
+fn advise_afresh(request: Request, waters: [Quality?]) -> Advice {
+  require waters.size == request.gates.size
+  proved require accepted.is_request(request)
   claim shows_the_blend(result, request.limits)
   claim is_honest(result, request.demand_l_per_s, request.limits)
   claim result.draws.size == waters.size
@@ -151,7 +178,7 @@ pub fn advise(request: Request, waters: [Quality?]) -> Advice {
     blend.search(sources, request.demand_l_per_s, request.limits)
   }
 
-  draws = List.filled_by(waters.size, i => Draw { flow_l_per_s: flows[i], quality: waters[i] })
+  draws = draws_of(flows, waters)
   prove flows_of(draws) == flows
   prove every other: [Draw] {
     if is_alternative(other, draws, request.gates) {

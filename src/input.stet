@@ -47,6 +47,9 @@ pub table Input            | low: Int | high: Int {
   total_hour_count         | 1        | max_hours
   own_flow_count           | 0        | max_gates
   own_flow_l_per_s         | 0        | max_flow_l_per_s
+  present_flow_count       | 0        | max_gates
+  present_flow_l_per_s     | 0        | max_flow_l_per_s
+  margin_ug_per_l          | 0        | max_silt_mg_per_l * 1000
 }
 
 // Says which number was refused, and the range that it had to be in. If it came from a list,

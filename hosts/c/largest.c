@@ -32,7 +32,7 @@ static reservoir_Reservoir fill(void) {
 static void advise(const reservoir_Reservoir *reservoir) {
   reservoir_Gate gates[GATES];
   for (int i = 0; i < GATES; i++) gates[i] = (reservoir_Gate){i * (DEPTH_MM / GATES), MOST_L_PER_S / 20};
-  reservoir_Request request = {{gates, GATES}, MOST_L_PER_S, {MOST_SILT, 5000, 9000, 9100}};
+  reservoir_Request request = {.gates = {gates, GATES}, .demand_l_per_s = MOST_L_PER_S, .limits = {MOST_SILT, 5000, 9000, 9100}};
   reservoir_AdviceOrRefusal advice = reservoir_Reservoir_advise(reservoir, &request);
   expect(advice.kind == reservoir_AdviceOrRefusal_ok && advice.ok.is_acceptable, "a blend is found");
   reservoir_drop_Advice(&advice.ok);

@@ -1,0 +1,99 @@
+// Asks for advice with the gates already set, on a lake with a gate in each of two waters.
+
+import /reservoir { Reservoir }
+import /src/advice { Advice, Gate, Misses, Present, Request, no_misses }
+import /src/blend { Limits }
+import /src/input { Refusal }
+import /src/lake { Band, Sediment, Setup }
+import /src/samples { contour, drinkable }
+import /src/water { Quality }
+
+fn water(celsius: Int, silt_ug_per_l: Int, oxygen_ug_per_l: Int = 9000) -> Quality {
+  Quality { millidegrees: celsius * 1000, silt_ug_per_l, oxygen_ug_per_l }
+}
+
+fn lake(lower: Quality, upper: Quality) -> Reservoir {
+  Reservoir(Setup {
+    contours: [contour(0, 1_000_000), contour(30_000, 1_000_000)],
+    bands: [Band { top_mm: 10_000, quality: lower }, Band { top_mm: 20_000, quality: upper }],
+    sediment: Sediment { settling_mm_per_day: 0, bed_oxygen_mg_per_m2_day: 0 },
+  })
+}
+
+fn clearer_above() -> Reservoir { lake(water(8, 3000), water(16, 2600)) }
+
+fn gate(height_mm: Int, capacity_l_per_s: Int = 3000) -> Gate {
+  Gate { height_mm, capacity_l_per_s }
+}
+
+const low_and_high: List<Gate> = [gate(5000), gate(15_000)]
+const limits = Limits { ..drinkable, min_millidegrees: 2000, max_millidegrees: 18_000 }
+
+// Asks for 3,000 L/s, from gates that are set to these flows.
+fn Reservoir.ask(self, flows: [Int], margin: Int, gates: [Gate] = low_and_high) -> Advice {
+  present = Present { flows_l_per_s: flows, margin_ug_per_l: margin }
+  @advise(Request { gates, demand_l_per_s: 3000, limits, present })
+}
+
+fn Advice.flows(self) -> List<Int> { @draws.map(draw => draw.flow_l_per_s) }
+fn Advice.keeps(self, flows: [Int]) -> Bool { @flows() == flows and @is_unchanged }
+fn Advice.changes_to(self, flows: [Int]) -> Bool { @flows() == flows and not @is_unchanged }
+
+test "without present flows, advice never says that there's no change" {
+  request = Request { gates: low_and_high, demand_l_per_s: 3000, limits }
+  expect clearer_above().advise(request).changes_to([0, 3000])
+  expect clearer_above().advise(Request { ..request, demand_l_per_s: 0 }).changes_to([0, 0])
+}
+
+test "flows that are already the best are no change, with any margin" {
+  expect clearer_above().ask([0, 3000], margin: each(0, 5000, 100_000_000)).keeps([0, 3000])
+}
+
+test "flows that don't add up to exactly the demand are changed" {
+  flows = each([2999, 0], [3000, 1], [100_000_000, 100_000_000])
+  expect clearer_above().ask(flows, margin: 5000).changes_to([0, 3000])
+}
+
+test "flows that miss a limit are no change if they'd be suggested anyway" {
+  warm = lake(water(22, 3000), water(24, 2600))
+  changed = warm.ask([0, 3000], margin: 1000)
+  expect changed.changes_to([3000, 0]) and changed.misses == Misses { ..no_misses, too_warm: true }
+  expect warm.ask([3000, 0], margin: 1000) == Advice { ..changed, is_unchanged: true }
+}
+
+test "wide open gates that fall short are no change, and so are no gates at all" {
+  advice = clearer_above().ask([1000, 0], margin: 0, gates: [gate(5000, 1000), gate(25_000)])
+  expect advice.keeps([1000, 0]) and advice.misses.too_little_water
+  expect clearer_above().ask([], margin: 0, gates: []).keeps([])
+}
+
+test "present flows that aren't one for each gate are refused" {
+  expect clearer_above().ask(List.filled(each(0, 1, 3), 1000), margin: 0) fails Refusal {
+    input: :present_flow_count,
+    low: 2,
+    high: 2,
+    ..,
+  }
+}
+
+test "a present flow that a step would refuse is refused, with its gate" {
+  flow = each(-1, 100_000_001)
+  expect clearer_above().ask([flow, 0], margin: 0) fails Refusal {
+    input: :present_flow_l_per_s,
+    index: 0,
+    ..,
+  }
+
+  expect clearer_above().ask([0, flow], margin: 0) fails Refusal {
+    input: :present_flow_l_per_s,
+    index: 1,
+    ..,
+  }
+}
+
+test "a margin that's out of range is refused" {
+  expect clearer_above().ask([0, 3000], margin: each(-1, 100_000_001)) fails Refusal {
+    input: :margin_ug_per_l,
+    ..,
+  }
+}
