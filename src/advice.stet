@@ -142,8 +142,27 @@ pub fn advise(request: Request, waters: [Quality?]) -> Advice {
   proved require accepted.is_request(request)
 
   fresh = advise_afresh(Request { ..request, present: none }, waters)
-  flows = (request.present else return fresh).flows_l_per_s
-  Advice { ..fresh, is_unchanged: fresh.draws == draws_of(flows, waters) }
+  present = request.present else return fresh
+  flows = present.flows_l_per_s
+  held = judge(draws_of(flows, waters), request.demand_l_per_s, request.limits, fresh.clearest_gate)
+  is_unchanged = held.draws == fresh.draws
+    or (is_near_enough(held, fresh, request.demand_l_per_s, present.margin_ug_per_l)
+      and blend.may_suggest(flows, sources_of(request.gates, waters), request.limits))
+
+  if is_unchanged { Advice { ..held, is_unchanged } } else { fresh }
+}
+
+// Says whether the present blend is just the demand, keeps to oxygen and temperature, and shows at
+// most the margin more silt than the fresh one.
+fn is_near_enough(held: Advice, fresh: Advice, demand: Int, margin_ug_per_l: Int) -> Bool {
+  (some(held_water), some(fresh_water)) = (held.quality, fresh.quality) else return false
+  held.flow_l_per_s == demand
+    and not (held.misses.too_little_oxygen or held.misses.too_cold or held.misses.too_warm)
+    and held_water.silt_ug_per_l <= fresh_water.silt_ug_per_l + margin_ug_per_l
+}
+
+fn sources_of(gates: [Gate], waters: [Quality?]) -> List<Source> {
+  List.filled_by(waters.size, i => source_of(gates[i], waters[i]))
 }
 
 fn draws_of(flows: [Int], waters: [Quality?]) -> List<Draw> {
@@ -170,7 +189,7 @@ fn advise_afresh(request: Request, waters: [Quality?]) -> Advice {
   claim is_clearest(result.clearest_gate, request.gates, waters)
   claim holds_back_silt(result, request)
 
-  sources = List.filled_by(waters.size, i => source_of(request.gates[i], waters[i]))
+  sources = sources_of(request.gates, waters)
   flows = if sources.sum(source => source.capacity) < request.demand_l_per_s {
     proof blend.wide_open_holds_back_silt(sources, request.limits)
     sources.map(source => Int(source.capacity))

@@ -220,6 +220,18 @@ pub fn allowed_silt(least_silt: Int, total: Size, limit_ug_per_l: Int) -> Int {
   clearest_ug_per_l + clearest_ug_per_l / 10
 }
 
+// Says whether flows that didn't come from the search keep the rules that its own always do. Each
+// source can pass its flow, and the silt is within the limit, or else the allowance.
+pub fn may_suggest(flows: [Int], sources: [Source], limits: Limits) -> Bool {
+  for i, source in sources {
+    if not 0 <= flows[i] <= source.capacity { return false }
+  }
+
+  total = flows.sum()
+  least_silt = silt_of(clearest_first(sources, total), sources)
+  silt_of(flows, sources) <= allowed_silt(least_silt, total, limits.max_silt_ug_per_l) * total
+}
+
 // The blends in which each source's flow is within these bounds.
 type Branch { least: List<Int>, most: List<Int> }
 

@@ -28,6 +28,7 @@ fn gate(height_mm: Int, capacity_l_per_s: Int = 3000) -> Gate {
 
 const low_and_high: List<Gate> = [gate(5000), gate(15_000)]
 const limits = Limits { ..drinkable, min_millidegrees: 2000, max_millidegrees: 18_000 }
+const widest_margin = 100_000_000
 
 // Asks for 3,000 L/s, from gates that are set to these flows.
 fn Reservoir.ask(self, flows: [Int], margin: Int, gates: [Gate] = low_and_high) -> Advice {
@@ -46,12 +47,91 @@ test "without present flows, advice never says that there's no change" {
 }
 
 test "flows that are already the best are no change, with any margin" {
-  expect clearer_above().ask([0, 3000], margin: each(0, 5000, 100_000_000)).keeps([0, 3000])
+  expect clearer_above().ask([0, 3000], margin: each(0, 5000, widest_margin)).keeps([0, 3000])
 }
 
 test "flows that don't add up to exactly the demand are changed" {
   flows = each([2999, 0], [3000, 1], [100_000_000, 100_000_000])
   expect clearer_above().ask(flows, margin: 5000).changes_to([0, 3000])
+}
+
+test "flows with at most the margin more silt are kept, and judged like any advice" {
+  advice = clearer_above().ask([3000, 0], margin: 400)
+  expect advice.keeps([3000, 0]) and advice.is_acceptable and advice.flow_l_per_s == 3000
+  expect advice.quality == water(8, 3000) and advice.clearest_gate == 1
+  expect clearer_above().ask([3000, 0], margin: 399).changes_to([0, 3000])
+}
+
+test "the margin goes by the silt that's shown" {
+  advice = clearer_above().ask([1000, 2000], margin: 134)
+  expect advice.keeps([1000, 2000]) and advice.quality?.silt_ug_per_l == 2734
+  expect clearer_above().ask([1000, 2000], margin: 133).changes_to([0, 3000])
+
+  // The best blend has 2,666.7 µg/L and this one 2,666.9, so both show 2,667.
+  expect lake(water(8, 3000), water(20, 2600)).ask([502, 2498], margin: 0).keeps([502, 2498])
+}
+
+test "flows that are too warm are changed" {
+  warm_above = lake(water(8, 3000), water(20, 2600))
+  advice = warm_above.ask([600, 2400], margin: 100)
+  expect advice.keeps([600, 2400])
+  expect advice.quality?.millidegrees == 17_600 and advice.quality?.silt_ug_per_l == 2680
+  expect warm_above.ask([499, 2501], margin: 100).changes_to([500, 2500])
+}
+
+test "flows that are too cold are changed" {
+  cold_above = lake(water(4, 2600), water(1, 3000))
+  expect cold_above.ask([1000, 2000], margin: 1000).keeps([1000, 2000])
+  expect cold_above.ask([999, 2001], margin: 1000).changes_to([3000, 0])
+}
+
+test "flows with too little oxygen are changed" {
+  stale_below = lake(water(8, 3000, 4000), water(16, 2600))
+  advice = stale_below.ask([2400, 600], margin: 1000)
+  expect advice.keeps([2400, 600]) and advice.quality?.oxygen_ug_per_l == 5000
+  expect stale_below.ask([3000, 0], margin: 1000).changes_to([0, 3000])
+}
+
+test "when every blend is too muddy, flows can still be kept, and are said to be too muddy" {
+  advice = lake(water(8, 21_000), water(16, 20_500)).ask([3000, 0], margin: 500)
+  expect advice.keeps([3000, 0]) and not advice.is_acceptable
+  expect advice.misses == Misses { ..no_misses, too_muddy: true }
+}
+
+test "no margin keeps a flow at a dry gate" {
+  gates = [gate(5000), gate(15_000), gate(each(20_000, 25_000))]
+  expect clearer_above().ask([2999, 0, 1], widest_margin, gates).changes_to([0, 3000, 0])
+  expect clearer_above().ask([3000, 0, 0], widest_margin, gates).keeps([3000, 0, 0])
+}
+
+test "no margin keeps a flow that's beyond its gate's capacity" {
+  capacity = each(0, 2000)
+  gates = [gate(5000, capacity), gate(15_000)]
+  expect clearer_above()
+    .ask([capacity + 1, 2999 - capacity], widest_margin, gates)
+    .changes_to([0, 3000])
+  expect clearer_above().ask([capacity, 3000 - capacity], widest_margin, gates).is_unchanged
+}
+
+test "no margin keeps flows over a silt limit that some blend keeps" {
+  near_the_limit = lake(water(8, 10_001), water(16, 9999))
+  expect near_the_limit.ask([1500, 1500], widest_margin).keeps([1500, 1500])
+  expect near_the_limit.ask([1501, 1499], widest_margin).changes_to([0, 3000])
+}
+
+test "no margin keeps muddy flows that are over a tenth muddier than the clearest blend" {
+  expect lake(water(8, 22_000), water(16, 20_000)).ask([3000, 0], widest_margin).keeps([3000, 0])
+  expect lake(water(8, 22_001), water(16, 20_000))
+    .ask([3000, 0], widest_margin)
+    .changes_to([0, 3000])
+}
+
+test "the margin isn't added to an allowance that the advice has already used" {
+  // The advice takes 21,500 µg/L to keep cool, but the tenth is still over 20,000.
+  warm_above = lake(water(8, 24_000), water(24, 20_000))
+  expect warm_above.ask([1500, 1500], margin: 500).keeps([1500, 1500])
+  expect warm_above.ask([1500, 1500], margin: 499).changes_to([1125, 1875])
+  expect warm_above.ask([1501, 1499], widest_margin).changes_to([1125, 1875])
 }
 
 test "flows that miss a limit are no change if they'd be suggested anyway" {
