@@ -3,7 +3,7 @@
 
 import random { Rng }
 import /reservoir { Report, Reservoir }
-import /src/advice { Gate, Request }
+import /src/advice { Gate, Present, Request }
 import /src/basin { Contour }
 import /src/blend { Limits }
 import /src/input { Input }
@@ -153,6 +153,27 @@ test "any numbers that are accepted give a sound reservoir" (seed: u64) {
     expect_sound(reservoir)
     ask_wildly(edit rng, reservoir)
   }
+}
+
+test "any present flows that are accepted are kept, or make no difference" (seed: u64) {
+  set_time_limit(120s)
+
+  var rng = random.new(seed)
+  (reservoir, _) = wild_reservoir(edit rng)
+  gates = wild_gates(edit rng, reservoir)
+  flows = gates.map(gate => if rng.chance(0.9) {
+    wild_between(edit rng, 0, gate.capacity_l_per_s)
+  } else {
+    wild(edit rng, :present_flow_l_per_s)
+  })
+
+  // Flows are only ever kept for a demand that they add up to.
+  demand_l_per_s = min(flows.sum(), Input.demand_l_per_s.high)
+  request = Request { gates, demand_l_per_s, limits: wild_limits(edit rng) }
+  present = Present { flows_l_per_s: flows, margin_ug_per_l: wild(edit rng, :margin_ug_per_l) }
+  advice = reservoir.advise(Request { ..request, present })
+  expect advice.is_unchanged == (advice.draws.map(draw => draw.flow_l_per_s) == flows)
+  expect advice.is_unchanged or advice == reservoir.advise(request)
 }
 
 test "any plan that's accepted gives an outlook, whose blends agree with their misses" (seed: u64) {
