@@ -45,6 +45,19 @@ static void advise(const reservoir_Reservoir *reservoir) {
   reservoir_drop_Advice(&advice.ok);
 }
 
+static void advise_with_present_flows(const reservoir_Reservoir *reservoir, int64_t flow_l_per_s, bool is_kept) {
+  reservoir_Gate gates[GATES];
+  int64_t flows[GATES];
+  for (int i = 0; i < GATES; i++) {
+    gates[i] = (reservoir_Gate){i * (DEPTH_MM / GATES), MOST_L_PER_S};
+    flows[i] = flow_l_per_s;
+  }
+  reservoir_Request request = {{gates, GATES}, MOST_L_PER_S, {0, 0, 0, 40000}, {true, {{flows, GATES}, MOST_SILT}}};
+  reservoir_AdviceOrRefusal advice = reservoir_Reservoir_advise(reservoir, &request);
+  expect(advice.kind == reservoir_AdviceOrRefusal_ok && advice.ok.is_unchanged == is_kept, "the present flows are judged");
+  reservoir_drop_Advice(&advice.ok);
+}
+
 static reservoir_Inflow rivers[RIVERS];
 
 static void flood_for_a_day(reservoir_Reservoir *reservoir) {
@@ -81,6 +94,8 @@ int main(int argc, char **argv) {
   for (int i = 0; i < RIVERS; i++) rivers[i] = (reservoir_Inflow){MOST_L_PER_S / RIVERS, {i * 2000, MOST_SILT, 9000}, 1000000, 1000};
   reservoir_Reservoir reservoir = fill();
   advise(&reservoir);
+  advise_with_present_flows(&reservoir, MOST_L_PER_S / GATES, true);
+  advise_with_present_flows(&reservoir, MOST_L_PER_S, false);
   if (argc > 1) look_ahead(&reservoir, atoi(argv[1]), (reservoir_Limits){0, 5000, 9000, 9100}, false);
   else look_ahead(&reservoir, 12, (reservoir_Limits){MOST_SILT, 0, 0, 40000}, true);
   for (int day = 0; day < 3; day++) flood_for_a_day(&reservoir);

@@ -111,7 +111,42 @@ static void test_advice(void) {
   EXPECT(draws[2].flow_l_per_s == 0 && !draws[2].quality.is_some);
   EXPECT(!advice.ok.is_acceptable && advice.ok.misses.too_warm && !advice.ok.misses.too_muddy);
   EXPECT(advice.ok.clearest_gate.is_some && advice.ok.clearest_gate.value == 1);
+  EXPECT(!advice.ok.is_unchanged);
   reservoir_drop_Advice(&advice.ok);
+  reservoir_drop_Reservoir(&tank);
+}
+
+static void test_present_flows(void) {
+  reservoir_Reservoir tank = new_tank();
+  const reservoir_Gate gates[] = {{1000, 500}, {6000, 500}};
+  int64_t flows[] = {1, 439};
+  reservoir_Request request = {
+    .gates = {gates, COUNT(gates)},
+    .demand_l_per_s = 440,
+    .limits = {.max_silt_ug_per_l = 10000, .max_millidegrees = 25000},
+    .present = {true, {.flows_l_per_s = {flows, COUNT(flows)}, .margin_ug_per_l = 200}},
+  };
+
+  // That one L/s of mud adds 200 µg/L.
+  reservoir_AdviceOrRefusal advice = reservoir_Reservoir_advise(&tank, &request);
+  EXPECT(advice.kind == reservoir_AdviceOrRefusal_ok);
+  EXPECT(advice.ok.is_unchanged && advice.ok.draws.data[0].flow_l_per_s == 1);
+  reservoir_drop_Advice(&advice.ok);
+
+  request.present.value.margin_ug_per_l = 199;
+  advice = reservoir_Reservoir_advise(&tank, &request);
+  EXPECT(advice.kind == reservoir_AdviceOrRefusal_ok);
+  EXPECT(!advice.ok.is_unchanged && advice.ok.draws.data[0].flow_l_per_s == 0);
+  reservoir_drop_Advice(&advice.ok);
+
+  flows[1] = -1;
+  advice = reservoir_Reservoir_advise(&tank, &request);
+  EXPECT(advice.kind == reservoir_AdviceOrRefusal_failed);
+
+  const char *expected = "present_flow_l_per_s (item 1) is -1, but has to be from 0 to 100000000";
+  reservoir_Text text = reservoir_explain(&advice.failed);
+  EXPECT(text.size == strlen(expected) && memcmp(text.data, expected, text.size) == 0);
+  reservoir_drop_Text(&text);
   reservoir_drop_Reservoir(&tank);
 }
 
@@ -163,6 +198,7 @@ int main(void) {
   test_step_balances();
   test_bad_step_is_survived();
   test_advice();
+  test_present_flows();
   test_outlook();
   puts("The C tests passed.");
 }
