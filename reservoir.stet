@@ -291,7 +291,7 @@ export fn Reservoir.advise(self, request: Request) -> Advice fails Refusal {
 
   // It keeps the silt limit if any blend of the same flow does, and is otherwise at most a tenth
   // muddier than the clearest.
-  claim if succeeds { holds_back_silt(result, request) }
+  claim if succeeds { holds_back_silt(result.draws, request) }
 
   // It falls short only with every usable gate wide open, and the gate that it calls clearest is.
   claim if succeeds { result.flow_l_per_s <= request.demand_l_per_s }
@@ -301,6 +301,11 @@ export fn Reservoir.advise(self, request: Request) -> Advice fails Refusal {
 
   claim if succeeds {
     is_clearest(result.clearest_gate, request.gates, result.draws.map(draw => draw.quality))
+  }
+
+  // It says that there's no change exactly when its flows are the present ones.
+  claim if succeeds {
+    result.is_unchanged == advice.has_present_flows(result, request)
   }
 
   request.check()

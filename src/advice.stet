@@ -123,11 +123,11 @@ pub spec fn is_alternative(other: [Draw], draws: [Draw], gates: [Gate]) -> Bool 
 }
 
 // The blend is only too muddy if every other is, and it's then at most a tenth muddier than any.
-pub spec fn holds_back_silt(advice: Advice, request: Request) -> Bool {
+pub spec fn holds_back_silt(draws: [Draw], request: Request) -> Bool {
   every other: [Draw] {
-    if is_alternative(other, advice.draws, request.gates) {
+    if is_alternative(other, draws, request.gates) {
       blend.is_clear_enough(
-        silt_in(advice.draws),
+        silt_in(draws),
         silt_in(other),
         flow_in(other),
         request.limits.max_silt_ug_per_l,
@@ -136,18 +136,45 @@ pub spec fn holds_back_silt(advice: Advice, request: Request) -> Bool {
   }
 }
 
+// What holds of all advice, whether its flows were found or kept.
+spec fn is_sound(advice: Advice, request: Request, waters: [Quality?]) -> Bool {
+  shows_the_blend(advice, request.limits)
+    and is_honest(advice, request.demand_l_per_s, request.limits)
+    and advice.draws.size == waters.size == request.gates.size
+    and (every i, draw in advice.draws {
+      draw.quality == waters[i] and 0 <= draw.flow_l_per_s <= usable(request.gates[i], waters[i])
+    })
+    // It's short of the demand only if every usable gate is wide open.
+    and advice.flow_l_per_s <= request.demand_l_per_s
+    and (if advice.misses.too_little_water {
+      every i, draw in advice.draws { draw.flow_l_per_s == usable(request.gates[i], waters[i]) }
+    })
+    and is_clearest(advice.clearest_gate, request.gates, waters)
+    and holds_back_silt(advice.draws, request)
+}
+
+pub spec fn has_present_flows(advice: Advice, request: Request) -> Bool {
+  request.present is some(present) and flows_of(advice.draws) == present.flows_l_per_s
+}
+
 // `waters` has the water at each gate, or none if it's dry. The request has to have been checked.
 pub fn advise(request: Request, waters: [Quality?]) -> Advice {
   require waters.size == request.gates.size
   proved require accepted.is_request(request)
+  claim is_sound(result, request, waters)
+  claim result.is_unchanged == has_present_flows(result, request)
 
   fresh = advise_afresh(Request { ..request, present: none }, waters)
   present = request.present else return fresh
   flows = present.flows_l_per_s
   held = judge(draws_of(flows, waters), request.demand_l_per_s, request.limits, fresh.clearest_gate)
+  sources = sources_of(request.gates, waters)
+  prove flows_of(held.draws) == flows
+  proof draws_hold_back_silt(held.draws, request, sources)
+
   is_unchanged = held.draws == fresh.draws
     or (is_near_enough(held, fresh, request.demand_l_per_s, present.margin_ug_per_l)
-      and blend.may_suggest(flows, sources_of(request.gates, waters), request.limits))
+      and blend.may_suggest(flows, sources, request.limits))
 
   if is_unchanged { Advice { ..held, is_unchanged } } else { fresh }
 }
@@ -173,21 +200,7 @@ fn draws_of(flows: [Int], waters: [Quality?]) -> List<Draw> {
 fn advise_afresh(request: Request, waters: [Quality?]) -> Advice {
   require waters.size == request.gates.size
   proved require accepted.is_request(request)
-  claim shows_the_blend(result, request.limits)
-  claim is_honest(result, request.demand_l_per_s, request.limits)
-  claim result.draws.size == waters.size
-  claim every i, draw in result.draws {
-    draw.quality == waters[i] and 0 <= draw.flow_l_per_s <= usable(request.gates[i], waters[i])
-  }
-
-  // It's short of the demand only if every usable gate is wide open.
-  claim result.flow_l_per_s <= request.demand_l_per_s
-  claim if result.misses.too_little_water {
-    every i, draw in result.draws { draw.flow_l_per_s == usable(request.gates[i], waters[i]) }
-  }
-
-  claim is_clearest(result.clearest_gate, request.gates, waters)
-  claim holds_back_silt(result, request)
+  claim is_sound(result, request, waters) and not result.is_unchanged
 
   sources = sources_of(request.gates, waters)
   flows = if sources.sum(source => source.capacity) < request.demand_l_per_s {
@@ -199,19 +212,7 @@ fn advise_afresh(request: Request, waters: [Quality?]) -> Advice {
 
   draws = draws_of(flows, waters)
   prove flows_of(draws) == flows
-  prove every other: [Draw] {
-    if is_alternative(other, draws, request.gates) {
-      blend.is_clear_enough(
-        silt_in(draws),
-        silt_in(other),
-        flow_in(other),
-        request.limits.max_silt_ug_per_l,
-      )
-    }
-  } by {
-    draws_are_clear_enough(draws, other, sources, request.limits)
-  }
-
+  proof draws_hold_back_silt(draws, request, sources)
   judge(draws, request.demand_l_per_s, request.limits, clearest_source(sources))
 }
 
@@ -257,6 +258,7 @@ pub fn judge(take draws: List<Draw>, demand: Int, limits: Limits, clearest_gate:
   }
 
   claim result.draws == old draws and result.clearest_gate == clearest_gate
+  claim not result.is_unchanged
 
   var flow = 0, silt = i128(0), oxygen = 0, warmth = 0
   for i, draw in draws {

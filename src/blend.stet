@@ -214,6 +214,10 @@ pub fn allowed_silt(least_silt: Int, total: Size, limit_ug_per_l: Int) -> Int {
     is_allowance(result, least_silt, total, limit_ug_per_l)
   }
 
+  claim if total > 0 and limit_ug_per_l >= 0 {
+    is_whole_allowance(result, least_silt, total, limit_ug_per_l)
+  }
+
   if least_silt <= limit_ug_per_l * total { return limit_ug_per_l }
 
   clearest_ug_per_l = least_silt.ceil_div(total)
@@ -223,13 +227,22 @@ pub fn allowed_silt(least_silt: Int, total: Size, limit_ug_per_l: Int) -> Int {
 // Says whether flows that didn't come from the search keep the rules that its own always do. Each
 // source can pass its flow, and the silt is within the limit, or else the allowance.
 pub fn may_suggest(flows: [Int], sources: [Source], limits: Limits) -> Bool {
+  proved require flows.size == sources.size and limits.max_silt_ug_per_l >= 0
+  claim result
+    == (is_allotment(flows, sources, flows.sum()) and holds_back_silt(flows, sources, limits))
+
   for i, source in sources {
+    invariant is_allotment(flows[..i], sources[..i], flows[..i].sum())
+
     if not 0 <= flows[i] <= source.capacity { return false }
   }
 
+  prove is_allotment(flows, sources, flows.sum())
   total = flows.sum()
-  least_silt = silt_of(clearest_first(sources, total), sources)
-  silt_of(flows, sources) <= allowed_silt(least_silt, total, limits.max_silt_ug_per_l) * total
+  clearest = clearest_first(sources, total)
+  allowed = allowed_silt(silt_of(clearest, sources), total, limits.max_silt_ug_per_l)
+  proof allowance_is_exact(flows, clearest, sources, limits, allowed)
+  silt_of(flows, sources) <= allowed * total
 }
 
 // The blends in which each source's flow is within these bounds.

@@ -207,6 +207,40 @@ proof fn allowance_holds_back_silt(
   claim holds_back_silt(flows, sources, limits)
 }
 
+// If the clearest blend is over the limit, a µg/L more would be over a tenth more than it shows.
+spec fn is_whole_allowance(allowed: Int, least: Int, flow: Int, limit: Int) -> Bool {
+  flow > 0
+    and allowed >= limit
+    and (least <= limit * flow or 10 * (allowed + 1) > 11 * least.ceil_div(flow))
+}
+
+// Flows that are over the allowance aren't clear enough beside the clearest blend.
+proof fn allowance_is_exact(
+  flows: [Int],
+  clearest: [Int],
+  sources: [Source],
+  limits: Limits,
+  allowed: Int,
+) {
+  spec (total, limit, least) = (flows.sum(), limits.max_silt_ug_per_l, load(clearest, sources))
+
+  require is_allotment(flows, sources, total), is_allotment(clearest, sources, total)
+  require has_least_silt(clearest, sources)
+  require total == 0
+    or (is_allowance(allowed, least, total, limit)
+      and is_whole_allowance(allowed, least, total, limit))
+
+  claim holds_back_silt(flows, sources, limits) == (load(flows, sources) <= allowed * total)
+
+  if load(flows, sources) <= allowed * total {
+    allowance_holds_back_silt(flows, clearest, sources, limits, allowed)
+  } else {
+    other = Blend { flows: clearest }
+    prove total > 0
+    prove not is_clear_enough(load(flows, sources), load(other.flows, sources), total, limit)
+  }
+}
+
 // With every source wide open, there's no other way to supply as much.
 pub proof fn wide_open_holds_back_silt(sources: [Source], limits: Limits) {
   require limits.max_silt_ug_per_l >= 0
