@@ -157,12 +157,50 @@ pub spec fn has_present_flows(advice: Advice, request: Request) -> Bool {
   request.present is some(present) and flows_of(advice.draws) == present.flows_l_per_s
 }
 
+// The present flows are kept exactly when they should be, and otherwise make no difference.
+// `otherwise` is the advice without them.
+pub spec fn heeds_present(advice: Advice, otherwise: Advice, request: Request) -> Bool {
+  if request.present is some(present) and should_keep(present, otherwise, request) {
+    has_present_flows(advice, request) and advice.clearest_gate == otherwise.clearest_gate
+  } else {
+    advice == otherwise
+  }
+}
+
+// No margin outweighs the gates' capacities, or the rules on silt that hold of all advice.
+spec fn should_keep(present: Present, otherwise: Advice, request: Request) -> Bool {
+  draws = with_flows(otherwise.draws, present.flows_l_per_s)
+  present.flows_l_per_s == flows_of(otherwise.draws)
+    or (would_do(draws, otherwise, request, present.margin_ug_per_l)
+      and is_alternative(draws, otherwise.draws, request.gates)
+      and holds_back_silt(draws, request))
+}
+
+// The draws are just the demand, within the limits on oxygen and temperature, and have at most the
+// margin more silt than the other advice shows.
+spec fn would_do(draws: [Draw], otherwise: Advice, request: Request, margin_ug_per_l: Int) -> Bool {
+  (demand, limits) = (request.demand_l_per_s, request.limits)
+  best = otherwise.quality else return false
+  flow_in(draws) == demand > 0
+    and oxygen_in(draws) >= limits.min_oxygen_ug_per_l * demand
+    and limits.min_millidegrees * demand <= warmth_in(draws) <= limits.max_millidegrees * demand
+    and silt_in(draws) <= (best.silt_ug_per_l + margin_ug_per_l) * demand
+}
+
+// The same water, drawn at other flows.
+spec fn with_flows(draws: [Draw], flows: [Int]) -> [Draw] {
+  range_list(0, min(draws.size, flows.size)).map(i => Draw { ..draws[i], flow_l_per_s: flows[i] })
+}
+
 // `waters` has the water at each gate, or none if it's dry. The request has to have been checked.
 pub fn advise(request: Request, waters: [Quality?]) -> Advice {
   require waters.size == request.gates.size
   proved require accepted.is_request(request)
   claim is_sound(result, request, waters)
   claim result.is_unchanged == has_present_flows(result, request)
+  claim if advise_afresh(Request { ..request, present: none }, waters) returns otherwise {
+    heeds_present(result, otherwise, request)
+  }
 
   fresh = advise_afresh(Request { ..request, present: none }, waters)
   present = request.present else return fresh
@@ -170,10 +208,19 @@ pub fn advise(request: Request, waters: [Quality?]) -> Advice {
   held = judge(draws_of(flows, waters), request.demand_l_per_s, request.limits, fresh.clearest_gate)
   sources = sources_of(request.gates, waters)
   prove flows_of(held.draws) == flows
-  proof draws_hold_back_silt(held.draws, request, sources)
+  prove with_flows(fresh.draws, flows) == held.draws
+  prove if are_from(held.draws, sources) {
+    holds_back_silt(held.draws, request) == blend.holds_back_silt(flows, sources, request.limits)
+  } by {
+    draws_hold_back_silt(held.draws, request, sources)
+  }
+
+  prove if are_from(held.draws, sources) and held.flow_l_per_s == request.demand_l_per_s {
+    is_alternative(held.draws, fresh.draws, request.gates)
+  }
 
   is_unchanged = held.draws == fresh.draws
-    or (is_near_enough(held, fresh, request.demand_l_per_s, present.margin_ug_per_l)
+    or (is_near_enough(held, fresh, request, present.margin_ug_per_l)
       and blend.may_suggest(flows, sources, request.limits))
 
   if is_unchanged { Advice { ..held, is_unchanged } } else { fresh }
@@ -181,9 +228,13 @@ pub fn advise(request: Request, waters: [Quality?]) -> Advice {
 
 // Says whether the present blend is just the demand, keeps to oxygen and temperature, and shows at
 // most the margin more silt than the fresh one.
-fn is_near_enough(held: Advice, fresh: Advice, demand: Int, margin_ug_per_l: Int) -> Bool {
+fn is_near_enough(held: Advice, fresh: Advice, request: Request, margin_ug_per_l: Int) -> Bool {
+  proved require is_honest(held, request.demand_l_per_s, request.limits)
+  proved require shows_the_blend(held, request.limits)
+  claim result == would_do(held.draws, fresh, request, margin_ug_per_l)
+
   (some(held_water), some(fresh_water)) = (held.quality, fresh.quality) else return false
-  held.flow_l_per_s == demand
+  held.flow_l_per_s == request.demand_l_per_s
     and not (held.misses.too_little_oxygen or held.misses.too_cold or held.misses.too_warm)
     and held_water.silt_ug_per_l <= fresh_water.silt_ug_per_l + margin_ug_per_l
 }

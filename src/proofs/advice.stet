@@ -20,12 +20,11 @@ spec fn are_at_gates(sources: [Source], draws: [Draw], gates: [Gate]) -> Bool {
 
 proof fn draws_hold_back_silt(draws: [Draw], request: Request, sources: [Source]) {
   require are_at_gates(sources, draws, request.gates)
-  claim if are_from(draws, sources)
-      and blend.holds_back_silt(flows_of(draws), sources, request.limits) {
-    holds_back_silt(draws, request)
-  }
+  require are_from(draws, sources)
+  claim holds_back_silt(draws, request)
+    == blend.holds_back_silt(flows_of(draws), sources, request.limits)
 
-  if are_from(draws, sources) and blend.holds_back_silt(flows_of(draws), sources, request.limits) {
+  if blend.holds_back_silt(flows_of(draws), sources, request.limits) {
     prove every other: [Draw] {
       if is_alternative(other, draws, request.gates) {
         blend.is_clear_enough(
@@ -39,6 +38,38 @@ proof fn draws_hold_back_silt(draws: [Draw], request: Request, sources: [Source]
       draws_are_clear_enough(draws, other, sources, request.limits)
     }
   }
+
+  if holds_back_silt(draws, request) {
+    prove every other: blend.Blend {
+      if blend.is_allotment(other.flows, sources, flows_of(draws).sum()) {
+        blend.is_clear_enough(
+          blend.load(flows_of(draws), sources),
+          blend.load(other.flows, sources),
+          flows_of(draws).sum(),
+          request.limits.max_silt_ug_per_l,
+        )
+      }
+    } by {
+      flows_are_clear_enough(draws, other.flows, request, sources)
+    }
+  }
+}
+
+proof fn flows_are_clear_enough(draws: [Draw], other: [Int], request: Request, sources: [Source]) {
+  require are_at_gates(sources, draws, request.gates), are_from(draws, sources)
+  require holds_back_silt(draws, request), blend.is_allotment(other, sources, flows_of(draws).sum())
+  claim blend.is_clear_enough(
+    blend.load(flows_of(draws), sources),
+    blend.load(other, sources),
+    flows_of(draws).sum(),
+    request.limits.max_silt_ug_per_l,
+  )
+
+  redrawn = with_flows(draws, other)
+  prove flows_of(redrawn) == other
+  draws_are_an_allotment(draws, sources)
+  draws_are_an_allotment(redrawn, sources)
+  prove is_alternative(redrawn, draws, request.gates)
 }
 
 proof fn draws_are_clear_enough(draws: [Draw], other: [Draw], sources: [Source], limits: Limits) {

@@ -1,0 +1,13 @@
+// Rules that compare two calls of the library.
+
+import ./reservoir { Reservoir }
+import ./src/advice { Request, heeds_present }
+
+// Advice is either exactly the present flows, when those should be kept, or exactly what it would
+// be without them.
+pub proof fn present_flows_are_kept_or_ignored(reservoir: Reservoir, request: Request) {
+  claim if reservoir.advise(request) returns given
+      and reservoir.advise(Request { ..request, present: none }) returns otherwise {
+    heeds_present(given, otherwise, request)
+  }
+}
