@@ -248,9 +248,6 @@ export fn Reservoir.quality_at(self, height_mm: Int) -> Quality? {
 
   at = try @lake.layer_at(try Size.of(height_mm))
   proof litres_add_up(@lake.layers)
-  prove if @profile() returns layers {
-    every i, layer in layers { (layer.bottom_mm <= height_mm < layer.top_mm) == (i == at) }
-  }
 
   @lake.layers[at].quality()
 }

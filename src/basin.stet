@@ -84,6 +84,7 @@ pub fn Basin.new(contours: [Contour]) -> Basin fails Refusal {
 
   var zones = List<Zone>(), capacity = 0
   for i in 1..contours.size {
+    // The zones and the capacity are those of the contours so far.
     invariant are_zones_of(zones, contours[..i])
     invariant capacity == volume_below(contours[..i], contours[i - 1].height_mm)
 

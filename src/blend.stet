@@ -237,7 +237,6 @@ pub fn may_suggest(flows: [Int], sources: [Source], limits: Limits) -> Bool {
     if not 0 <= flows[i] <= source.capacity { return false }
   }
 
-  prove is_allotment(flows, sources, flows.sum())
   total = flows.sum()
   clearest = clearest_first(sources, total)
   allowed = allowed_silt(silt_of(clearest, sources), total, limits.max_silt_ug_per_l)

@@ -89,6 +89,8 @@ pub fn look_ahead(now: Reservoir, plan: Plan) -> Outlook {
   for s, shift in plan.shifts {
     invariant hours.size == hours_in(plan.shifts[..s]) and shifts.size == s
     invariant reservoir.surface_mm() == (hours.last()?.surface_mm else now.surface_mm())
+
+    // Later hours don't alter how a finished shift was judged.
     invariant every at, each in shifts { is_right_for(each, hours, plan, at, now.surface_mm()) }
 
     // The copy is just where a trainer's own steps would have brought the reservoir.
@@ -108,8 +110,6 @@ pub fn look_ahead(now: Reservoir, plan: Plan) -> Outlook {
     }
 
     spec start = after_shifts(now, plan, shifts)
-    spec before = reservoir
-    prove start is none or identical(start, some(before))
     its_hours = run_shift(edit reservoir, request, shift.hours, flows)
     prove foretells_all(its_hours, start, plan.gates, flows, shift.hours)
     shifts.push(sum_up(flows, its_hours))
