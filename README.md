@@ -124,6 +124,11 @@ A shift gets the ordinary advice if that's acceptable in every hour. Otherwise i
 advice is, but by its worst hour for the demand, for each limit and for clearness. So water that can't
 last the shift at the demand is rationed.
 
+**Rationing can deliver far less in all while another release drains the lake,** since that release
+takes the water that's held back. Say that a gate has 500 million litres above it, and an outlet takes
+19,500 L/s. An 8-hour shift is then rationed to 298 L/s, or under 9 million litres, where 3,000 L/s
+would have lasted 7 hours and delivered over 75 million. To compare, try your own flows for the shift.
+
 **The search is bounded.** It tries every gate alone, but can overlook a blend. These counts are for
 generated lakes in which ordinary advice won't last, and whose limits were set around a hidden blend:
 

@@ -132,6 +132,17 @@ test "water that can't last at the demand is rationed, for the sake of the worst
   expect outlook.hours.all(hour => hour.litres == 1736 * 3600 and hour.misses == short)
 }
 
+test "rationing delivers far less in all while an outlet drains the lake, as README.md warns" {
+  // Seven hours of the outlet take 491.4 of the 500 million litres that are above the gate.
+  hours = hours_of(8, other_releases: [Release { height_mm: 0, flow_l_per_s: 19_500 }])
+  rationed = ahead(clear_above(), [gate(19_500)], [shift_of(hours)])
+  expect rationed.shifts[0].flows_l_per_s == [298]
+  expect rationed.hours.all(hour => hour.litres == 298 * 3600)
+
+  wide_open = ahead(clear_above(), [gate(19_500)], [shift_of(hours, [3000])])
+  expect wide_open.hours.map(hour => hour.litres) == List.filled(7, 3000 * 3600) + [0]
+}
+
 test "a gate that will run dry anyway makes up the demand while it can" {
   outlook = ahead(clear_below(), [gate(5000, 2000), gate(19_950)], [shift_of(hours_of(12))])
   expect outlook.shifts[0].flows_l_per_s == [2000, 1000]
