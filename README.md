@@ -73,7 +73,7 @@ int main(void) {
 | `profile`, `quality_at` | Return every layer at the dam, or the water at one height |
 | `approaches` | Returns the river water that's on its way, with its height and when it will arrive |
 | `layering` | Says whether the lake is mixed, layered or near an overturn |
-| `advise` | Suggests a flow for each gate, names the clearest one, and says which limits are missed |
+| `advise` | Suggests a flow for each gate, names the clearest one, and says which limits are missed. It can keep the present flows |
 | `look_ahead` | Says what the coming shifts would deliver, and suggests flows to hold through each |
 | `litres`, `silt_mg`, `surface_mm` | Return the totals and the water's level |
 
@@ -88,6 +88,28 @@ allowance. That's the clearest blend's silt, in whole µg/L as the advice shows 
 that, rounded down. The blend is chosen just as if that were the silt limit, so it takes on silt only
 to keep to oxygen and then to temperature, or to get nearer to them. It's still judged by the
 operator's limits, so it's reported as too muddy and isn't acceptable.
+
+## Leave the gates alone for a trace of silt
+A request can give the present flows, one for each gate, with a margin of 0 to 100,000,000 µg/L of
+silt. Put this before the drops in the example above:
+
+```c
+  int64_t flows[] = {330, 970, 0};
+  request.present.is_some = true;
+  request.present.value = (reservoir_Present){.flows_l_per_s = {flows, 3}, .margin_ug_per_l = 500};
+  reservoir_AdviceOrRefusal again = reservoir_Reservoir_advise(&lake.ok, &request);
+  if (again.kind != reservoir_AdviceOrRefusal_ok) return 1;
+  puts(again.ok.is_unchanged ? "No change" : "Move the gates");
+  reservoir_drop_Advice(&again.ok);
+```
+
+They're kept if they add up to exactly the demand, meet the oxygen and temperature limits, and show at
+most the margin more silt than the advice would without them. Otherwise you get that advice. Either
+way, `is_unchanged` says whether the suggested flows are the present ones. In the sample year, a margin
+of 100 µg/L cuts the changes of flow from 3,042 to 1,028.
+
+**No margin overrides the other rules.** Flows aren't kept at a dry gate or beyond a gate's capacity.
+Nor are they kept over the silt limit, unless every blend is too muddy and they're within the allowance.
 
 ## Look ahead
 `look_ahead` runs 1 to 336 hours on a copy of the reservoir. Put this before the drops in the example
@@ -218,6 +240,10 @@ These hold for every call that returns.
 - If any blend of the same flow keeps the silt limit, the advice keeps it. Otherwise the advice is at
   most a tenth muddier than the clearest such blend, in whole µg/L.
 - The gate that's named as clearest has the least silt of the working gates under water.
+- All of that holds of kept flows too. Present flows are kept exactly as is said above, and otherwise
+  the advice is exactly what it would be without them. They never lower the flow, or make acceptable
+  advice unacceptable.
+- `is_unchanged` is true exactly when present flows were given and the advice has those flows.
 
 **Outlooks**
 - Looking ahead can't change the reservoir, since the compiler only lets it read that.
@@ -236,11 +262,12 @@ These hold for every call that returns.
   up for 12 hours or more in winds of up to 10 m/s, and for 2 hours or more in gales of up to 20 m/s.
   Two fixed runs cover 150 and 400 m. A flood, a release or a storm that undoes firm layers within
   one step can't be warned of.
-- That a blend within the limits is found, and is the clearest. The search matches the best of all
-  blends for up to four gates at 1 to 40 L/s, three at up to 200 L/s and two at up to 10,000 L/s.
-  Larger cases are tested against a coarse search and hidden blends. The search is bounded, so it can
-  still overlook a blend, and then reports a miss. That's common only with six or more different
-  waters at the gates, a small demand and limits that leave next to no room.
+- That a blend within the limits is found, and is the clearest, unless present flows are kept. The
+  search matches the best of all blends for up to four gates at 1 to 40 L/s, three at up to 200 L/s
+  and two at up to 10,000 L/s. Larger cases are tested against a coarse search and hidden blends. The
+  search is bounded, so it can still overlook a blend, and then reports a miss. That's common only
+  with six or more different waters at the gates, a small demand and limits that leave next to no
+  room.
 - That the allowance is used for oxygen and then temperature, and no more of it than they need. With
   two gates at up to 3,000 L/s, no blend comes nearer to those limits, or as near with less silt.
   With three or four, at the demands above, the search keeps each limit that the best blend does, up
