@@ -210,10 +210,10 @@ These hold for every call that returns.
   between each two contours is rounded down to a litre.
 - The profile's layers reach from the floor to the surface with no gaps, and `quality_at` returns the
   water of the one that's at that height.
-- Layers whose top is less than 0.1 kg/m³ lighter than the deep water are never called `layered`.
-  They're warned of, or called `mixed`, and under 0.005 they're always `mixed`. That fading layers
-  get the warning first is only tested. A step of up to an hour reports an overturn exactly when they
-  became `mixed` and the basin isn't dry.
+- A lake is only called `layered` while its top is at least 0.1 kg/m³ lighter than its deep water,
+  leaving out the lowest twentieth. It's always `mixed` when the difference is under 0.005. That fading
+  layers get the warning first is only tested.
+- A step of up to an hour reports an overturn exactly when the lake became `mixed` and isn't dry.
 
 **Steps**
 - The water and silt in the reservoir change by exactly what the budget says, and no more water is
@@ -227,7 +227,11 @@ These hold for every call that returns.
   river water arrive early. River water on its way can also lift deeper layers up to a gate (see
   above). That a delivery is the water that was next above the gate is only tested.
 - River water only arrives early if it, and all that set out after it, would be more than half of the
-  water that stays in the lake. How long it's due to take, and the count of that time, are only tested.
+  water that stays in the lake. **That's only proved with the lake water that a sinking river drags
+  along counted in,** as it is in `approaches`. In a deep lake that can be over a hundred times the
+  river's own water, so even a small flood can arrive days early.
+- When river water is due isn't proved, and nor is the countdown. With steps of under an hour, a river's
+  later water joins what it brought earlier in that hour, which can bring the time forward.
 
 **Advice**
 - A gate at or above the surface gets no flow, and isn't named as the clearest. No gate is asked for
@@ -240,9 +244,10 @@ These hold for every call that returns.
 - If any blend of the same flow keeps the silt limit, the advice keeps it. Otherwise the advice is at
   most a tenth muddier than the clearest such blend, in whole µg/L.
 - The gate that's named as clearest has the least silt of the working gates under water.
-- All of that holds of kept flows too. Present flows are kept exactly as is said above, and otherwise
-  the advice is exactly what it would be without them. They never lower the flow, or make acceptable
-  advice unacceptable.
+- All of these rules also hold when present flows are kept.
+- Present flows are kept exactly when "Leave the gates alone for a trace of silt" says that they are.
+  Otherwise the advice is exactly what it would be without them.
+- Giving present flows never lowers the total flow, or makes acceptable advice unacceptable.
 - `is_unchanged` is true exactly when present flows were given and the advice has those flows.
 
 **Outlooks**
@@ -252,8 +257,10 @@ These hold for every call that returns.
 - An hour's litres are the sum of its gates' deliveries, and each miss is reported exactly when those
   have it. A shift has the misses of its hours, and is acceptable exactly when they have none.
 - The operator's own flows are used as given. Suggested flows never add up to more than the demand or
-  exceed a gate's capacity, and a gate that's dry as the shift begins gets none. That they're any
-  good is only tested.
+  exceed a gate's capacity, and a gate that's dry as the shift begins gets none.
+- Nothing else is proved of how they're chosen, not even advice's rules on supplying the demand and
+  keeping the silt limit. When gates run dry, they can deliver far less than ordinary advice would, just
+  to be a little clearer (see REVIEWS.md).
 
 ## What's only tested
 - The physics: heat, wind, settling, oxygen, rivers and `approaches`. It uses textbook formulas, and
@@ -265,9 +272,9 @@ These hold for every call that returns.
 - That a blend within the limits is found, and is the clearest, unless present flows are kept. The
   search matches the best of all blends for up to four gates at 1 to 40 L/s, three at up to 200 L/s
   and two at up to 10,000 L/s. Larger cases are tested against a coarse search and hidden blends. The
-  search is bounded, so it can still overlook a blend, and then reports a miss. That's common only
-  with six or more different waters at the gates, a small demand and limits that leave next to no
-  room.
+  search is bounded, so it can still overlook a blend, even the present one, and then reports a miss.
+  That's common only with six or more different waters at the gates, a small demand and limits that
+  leave next to no room.
 - That the allowance is used for oxygen and then temperature, and no more of it than they need. With
   two gates at up to 3,000 L/s, no blend comes nearer to those limits, or as near with less silt.
   With three or four, at the demands above, the search keeps each limit that the best blend does, up
