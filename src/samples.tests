@@ -1,8 +1,9 @@
 // Water and basins for the tests, in everyday units.
 
+import /reservoir { Reservoir }
 import ./basin { Basin, Contour }
 import ./blend { Limits }
-import ./lake { Band }
+import ./lake { Band, Sediment, Setup }
 import ./plan { Hour, Shift }
 import ./river { Inflow }
 import ./room { Room }
@@ -36,6 +37,14 @@ pub fn band(top_mm: Int, celsius: F64, silt: Int = 0, oxygen: Int = 10) -> Band 
   Band { top_mm, quality: quality(celsius, silt, oxygen) }
 }
 
+pub const fine_clay = Sediment { settling_mm_per_day: 150, bed_oxygen_mg_per_m2_day: 900 }
+
+// A lake of 1 km² with straight sides, whose crest is at 30 m.
+pub fn square_lake(bands: [Band]) -> Reservoir {
+  contours = [contour(0, 1_000_000), contour(30_000, 1_000_000)]
+  Reservoir(Setup { contours, bands, sediment: fine_clay })
+}
+
 // A calm, damp and overcast night at 15 °C.
 pub const mild = Weather {
   air_millidegrees: 15_000,
@@ -45,6 +54,9 @@ pub const mild = Weather {
   wind_mm_per_s: 0,
   rain_um_per_hour: 0,
 }
+
+// The same night at 16 °C.
+pub const still = Weather { ..mild, air_millidegrees: 16_000 }
 
 // The whole of a basin, as when no river water is on its way.
 pub fn all_of(basin: Basin) -> Room { Room { basin, stacked: 1, stored: 1 } }

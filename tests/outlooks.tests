@@ -10,16 +10,12 @@ import /src/outlook { GateOutlook, Outlook }
 import /src/plan { Hour, Plan, PlanRefusal, Shift }
 import /src/rehearsal { HourOutlook }
 import /src/river { Inflow }
-import /src/samples { contour, drinkable, mild, quality, shift_of }
+import /src/samples { contour, drinkable, quality, shift_of, square_lake, still }
 import /src/water { Quality }
 import /src/weather { Weather }
 
 fn lake(lower: Quality, upper: Quality) -> Reservoir {
-  Reservoir(Setup {
-    contours: [contour(0, 1_000_000), contour(30_000, 1_000_000)],
-    bands: [Band { top_mm: 10_000, quality: lower }, Band { top_mm: 20_000, quality: upper }],
-    sediment: Sediment { settling_mm_per_day: 150, bed_oxygen_mg_per_m2_day: 900 },
-  })
+  square_lake([Band { top_mm: 10_000, quality: lower }, Band { top_mm: 20_000, quality: upper }])
 }
 
 // Silt and oxygen are in mg/L.
@@ -28,7 +24,6 @@ fn water(celsius: Int, silt: Int, oxygen: Int = 9) -> Quality {
 }
 
 const limits = Limits { ..drinkable, min_millidegrees: 2000, max_millidegrees: 18_000 }
-const still = Weather { ..mild, air_millidegrees: 16_000 }
 
 fn gate(height_mm: Int, capacity_l_per_s: Int = 3000) -> Gate {
   Gate { height_mm, capacity_l_per_s }
@@ -82,6 +77,15 @@ test "an outlook shows mud reaching the operator's gate, and leaves the reservoi
   expect outlook.hours[7].quality?.silt_ug_per_l == 35_152
   expect outlook.shifts[0].misses == muddy and not outlook.shifts[0].is_acceptable
   expect reservoir.surface_mm() == 20_000 and reservoir.approaches().is_empty()
+}
+
+test "a gate that draws a river's mud as fast as it arrives is said to get muddy" {
+  river = [Inflow { ..flood[0], flow_l_per_s: 2500, quality: water(13, 200) }]
+  shifts = [shift_of(hours_of(96, inflows: river), [3000, 0])]
+  outlook = ahead(lake(water(8, 3), water(16, 5)), [gate(10_000), gate(18_000)], shifts)
+  first_muddy = hours_where(outlook, hour => hour.misses.too_muddy)[0]
+  expect outlook.gates[0].muddy_hour is some(hour) and (hour - first_muddy).abs() <= 1
+  expect outlook.gates[1] == mud(none)
 }
 
 test "a shift moves off a gate before the mud reaches it, where ordinary advice wouldn't" {
