@@ -30,6 +30,7 @@
     are acceptable whenever one gate alone would be, of those that are under water as it begins.
 17. Advice suggests either exactly the present flows, or exactly what it would without them.
 18. Advice says "no change" exactly when its flows are the present ones, and never if none were given.
+19. Mud that a gate keeps drawing shows at that gate.
 
 ## Other rules that a user would notice
 - Layers are kept about 0.25 to 1 m thick. A thin one joins the neighbor that's nearest in density.
@@ -47,6 +48,9 @@
   surface reaches it. Releases are taken in the order that they're listed.
 - River water on its way holds up the surface, but no gate can reach it. If the layers above a gate
   run out for that reason, the top of those beneath rises to the gate, and is drawn.
+- While river water is on its way or arriving, mud that a gate would draw unseen mixes with the layer
+  at that gate, and the gate delivers the mixture. A film of clearer water that would hide the mud
+  above it joins that mud. A thousandth more silt doesn't count.
 - A step doesn't know a gate's capacity. It releases what the trainer sets.
 - River water raises the surface at once, and joins the layers when it reaches the dam. It moves at
   2 cm/s or more, and only loses silt on the way. If it would be more than half of the lake, the
@@ -93,6 +97,7 @@
 - An outlook rations water that can't last a shift, so a shift can be short in every hour though its
   first hours could have been supplied in full. It never holds water back for clearness. Between gates
   that all run dry, it goes by the water's quality and not by which lasts longer.
+- An outlook calls a gate muddy in an hour that leaves it dry, if it delivered mud in that hour.
 - The operator's own flows are used as given, even at a dry gate or beyond the demand.
 - An outlook counts its hours from 1, and now is hour 0. Its refusals give positions in the caller's
   lists, from 0: the shift, the hour within that shift, and the item within that hour's own list.

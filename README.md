@@ -157,10 +157,10 @@ generated lakes in which ordinary advice won't last, and whose limits were set a
 | Overlooked, of 500 | 2 gates | 4 gates | 8 gates |
 |-|-:|-:|-:|
 | With 0.1 mg/L and 0.1 °C of room | 0 | 5 | 4 |
-| With next to no room | 11 | 52 | 60 |
-| With 0.5 of each, but most gates just beneath other water that they could draw down | 13 | 20 | 10 |
+| With next to no room | 11 | 56 | 62 |
+| With 0.5 of each, but most gates just beneath other water that they could draw down | 13 | 19 | 10 |
 
-With ordinary limits, a grid of flows had a clearly nearer or clearer choice in 1 of 200 shifts with
+With ordinary limits, a grid of flows had a clearly nearer or clearer choice in 2 of 200 shifts with
 two gates, and 4 of 200 with four.
 
 **An outlook's time goes on steps.** A shift is run twice if ordinary advice will do, and otherwise up
@@ -181,6 +181,15 @@ to about 15 times, plus once for each gate that could supply it alone. Rationing
   height doubles. In the sample valley, a day's flood of 120 m³/s lifts the water at 12 m by about
   0.5 m, at 24 m by 0.9 m and at 35 m by 1.3 m. So even a clear flood that's 25 km away can put a gate
   that was 1 m above the mud into it for about three days. The profile and the advice show this.
+- **Mud can reach a gate one step before it shows there.** With a river flowing in, a step of up to an
+  hour delivers at most a thousandth more silt than its gate shows before it or after it. So advice
+  can be surprised for an hour, and the gate then shows what it delivered. These limits remain:
+  - In steps of under an hour, a river's water still arrives an hour's worth at a time. At a gate where
+    two waters meet, mud can then come and go within every hour. Each step's profile shows it, but a
+    look once an hour can miss it for days, so ask for advice after every step.
+  - A blend that's right at the silt limit can be a little over it for hours, while its gates get muddier.
+  - A gate that ends a step dry shows no water, though an outlook counts the mud that it delivered.
+  - With no river, a gate can draw the whole of a thin band of mud within one step.
 - **A long step can hold both the warning and the overturn, so steps of an hour or less are best.**
   `layering` only says how the step ended. With daily steps and winds of up to 20 m/s, about one
   overturn in four shows no warning, though the step still reports that it overturned.
@@ -225,7 +234,8 @@ These hold for every call that returns.
 - A release doesn't draw the layers that are beneath its gate as it begins, unless those above run
   out while river water holds up the surface. This isn't proved of a release so large that it makes
   river water arrive early. River water on its way can also lift deeper layers up to a gate (see
-  above). That a delivery is the water that was next above the gate is only tested.
+  above). That a delivery is the water that was next above the gate is only tested, and mud that
+  would go unseen is first mixed with the whole of the layer at the gate.
 - River water only arrives early if it, and all that set out after it, would be more than half of the
   water that stays in the lake. **That's only proved with the lake water that a sinking river drags
   along counted in,** as it is in `approaches`. In a deep lake that can be over a hundred times the
@@ -269,6 +279,7 @@ These hold for every call that returns.
   up for 12 hours or more in winds of up to 10 m/s, and for 2 hours or more in gales of up to 20 m/s.
   Two fixed runs cover 150 and 400 m. A flood, a release or a storm that undoes firm layers within
   one step can't be warned of.
+- That the mud which a gate draws shows at that gate, in generated lakes with one or two rivers.
 - That a blend within the limits is found, and is the clearest, unless present flows are kept. The
   search matches the best of all blends for up to four gates at 1 to 40 L/s, three at up to 200 L/s
   and two at up to 10,000 L/s. Larger cases are tested against a coarse search and hidden blends. The

@@ -6,8 +6,9 @@ import ./basin { Basin, Contour, volume_below, volume_grows }
 import ./budget { Budget }
 import ./heat
 import ./input { Input, Refusal }
+import ./intake
 import ./mixing
-import ./outflow { Release, keeps_lowest, litres_of, silt_of }
+import ./outflow { Release, keeps_lowest, litres_drawn, litres_of, silt_drawn, silt_of }
 import ./overturn { Layering }
 import ./oxygen
 import ./plume { Plume, litres_in_plumes, silt_in_plumes }
@@ -214,13 +215,16 @@ pub spec fn are_deliveries(
   account: Account,
 ) -> Bool {
   drawn.size == releases.size
-    and adds_up(drawn, account.budget)
+    and litres_drawn(drawn) == account.budget.released_litres
+    and silt_drawn(drawn) == account.budget.released_silt_mg
     and every i, release in releases { account.allows(release, seconds, litres_of(drawn[i])) }
 }
 
-spec fn adds_up(drawn: [Parcel?], budget: Budget) -> Bool {
-  drawn.sum(each => litres_of(each)) == budget.released_litres
-    and drawn.sum(each => silt_of(each)) == budget.released_silt_mg
+// What the gates had drawn, and what's now leaving them, add up to the budget's releases.
+spec fn add_up(drawn: [Parcel?], leaving: [Parcel?], budget: Budget) -> Bool {
+  drawn.size == leaving.size
+    and litres_drawn(drawn) + litres_drawn(leaving) == budget.released_litres
+    and silt_drawn(drawn) + silt_drawn(leaving) == budget.released_silt_mg
 }
 
 // Runs the model for a short time. `drawn` has what each release has delivered so far.
@@ -241,19 +245,41 @@ pub fn Lake.advance(
   claim opening(self, budget) == opening(old self, old budget)
   claim is_stable(@layers) and overturn.describes(@layering, @layers)
 
+  releases = conditions.releases
+  shown = intake.silt_at_gates(@layers, @room(), releases)
   @evaporate(conditions.weather, F64(seconds), edit budget)
   budget.settled_silt_mg += plume.travel(edit @plumes, seconds, @sediment.fall_m(F64(seconds)))
   @receive_all(conditions.inflows, seconds, edit budget)
+  has_river_water = not @plumes.is_empty()
   @land_plumes(leaving: 0)
   @rain(conditions.weather, F64(seconds), edit budget)
-  @release_all(conditions.releases, elapsed, seconds, edit budget, edit drawn)
+  var leaving = @release_all(releases, elapsed, seconds, edit budget, proof_only(drawn))
   @spill(edit budget)
+
+  // Only river water brings mud to a gate faster than the gate draws it down.
+  if has_river_water {
+    intake.sweep_films(edit @layers, room_for(@basin, @layers, @plumes), releases, leaving)
+  }
 
   // A film of rain or river water that was left on top would shield the lake from the weather.
   stack.merge_thin_layers(edit @layers, room_for(@basin, @layers, @plumes))
   @settle(F64(seconds), edit budget)
   @warm_and_mix(conditions.weather, F64(seconds))
-  stack.restack(edit @layers, room_for(@basin, @layers, @plumes))
+
+  room = room_for(@basin, @layers, @plumes)
+  stack.merge_thin_layers(edit @layers, room)
+  if has_river_water {
+    budget.released_silt_mg -= intake.mix_unseen_mud(
+      edit @layers,
+      room,
+      releases,
+      shown,
+      edit leaving,
+    )
+  }
+
+  outflow.collect_each(edit drawn, leaving)
+  stack.split_and_sort(edit @layers, room)
   @layering = overturn.assess(@layering, @layers, @survey(), conditions.weather.wind_m_per_s())
 }
 
@@ -332,29 +358,41 @@ fn Lake.draw_from_top(edit self, litres: Int) -> Parcel? {
   outflow.draw_from_top(edit @layers, litres)
 }
 
+// Returns what each gate lets out in these seconds.
 fn Lake.release_all(
   edit self,
   releases: [Release],
   elapsed: ProofOnly<Int>,
   seconds: Size,
   edit budget: Budget,
-  edit drawn: [Parcel?],
-) {
+  drawn: ProofOnly<[Parcel?]>,
+) -> List<Parcel?> {
   proved require are_deliveries(drawn, releases, elapsed, account_of(self, budget))
   proved require budget.follows(Budget {})
-  claim are_deliveries(drawn, releases, elapsed + seconds, account_of(self, budget))
+  claim add_up(drawn, result, budget)
+  claim every i, each in releases {
+    account_of(self, budget)
+      .allows(each, elapsed + seconds, litres_of(drawn[i]) + litres_of(result[i]))
+  }
+
   claim opening(self, budget) == opening(old self, old budget) and budget.follows(old budget)
 
+  var leaving = List<Parcel?>.filled(releases.size, none)
   for i, release in releases {
-    invariant adds_up(drawn, budget)
+    invariant add_up(drawn, leaving, budget)
+    invariant every j in i..releases.size { leaving[j] is none }
     invariant every j, each in releases {
-      account_of(self, budget)
-        .allows(each, elapsed + if j < i { seconds } else { 0 }, litres_of(drawn[j]))
+      account_of(self, budget).allows(
+        each,
+        elapsed + if j < i { seconds } else { 0 },
+        litres_of(drawn[j]) + litres_of(leaving[j]),
+      )
     }
 
-    parcel = @release(release.height_mm, release.flow_l_per_s * seconds, edit budget) else continue
-    outflow.collect(edit drawn[i], parcel)
+    leaving[i] = @release(release.height_mm, release.flow_l_per_s * seconds, edit budget)
   }
+
+  leaving
 }
 
 // A gate lets out what was set, or else all the water that's above it.

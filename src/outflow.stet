@@ -30,12 +30,33 @@ pub fn delivery_of(drawn: Parcel?) -> Delivery {
 pub fn litres_of(drawn: Parcel?) -> Int { drawn?.litres else 0 }
 pub fn silt_of(drawn: Parcel?) -> Int { drawn?.silt_mg else 0 }
 
+pub spec fn litres_drawn(drawn: [Parcel?]) -> Int { drawn.sum(each => litres_of(each)) }
+pub spec fn silt_drawn(drawn: [Parcel?]) -> Int { drawn.sum(each => silt_of(each)) }
+
 // Pours a parcel into what has been drawn so far.
 pub fn collect(edit drawn: Parcel?, parcel: Parcel) {
   claim litres_of(drawn) == litres_of(old drawn) + parcel.litres
   claim silt_of(drawn) == silt_of(old drawn) + parcel.silt_mg
 
   drawn = if drawn is some(earlier) { merge(earlier, parcel) } else { parcel }
+}
+
+// Pours what each gate has just drawn into what it had drawn before.
+pub fn collect_each(edit drawn: [Parcel?], latest: [Parcel?]) {
+  proved require drawn.size == latest.size
+  claim drawn.size == latest.size
+  claim litres_drawn(drawn) == litres_drawn(old drawn) + litres_drawn(latest)
+  claim silt_drawn(drawn) == silt_drawn(old drawn) + silt_drawn(latest)
+  claim every i in 0..drawn.size {
+    litres_of(drawn[i]) == litres_of((old drawn)[i]) + litres_of(latest[i])
+  }
+
+  for i, water in latest {
+    invariant litres_drawn(drawn) == litres_drawn(old drawn) + litres_drawn(latest[..i])
+    invariant silt_drawn(drawn) == silt_drawn(old drawn) + silt_drawn(latest[..i])
+
+    collect(edit drawn[i], water else continue)
+  }
 }
 
 // The lowest `kept` litres are where they were. The layers that lie wholly within them are

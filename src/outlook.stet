@@ -18,7 +18,7 @@ pub data ShiftOutlook {
 }
 
 // When the mud would reach a gate, and leave it. Now is hour 0, and any other hour goes by the
-// water as it ends. A dry gate is neither muddy nor clear.
+// water as it ends. A dry gate is neither muddy nor clear, unless it delivered mud in that hour.
 pub data GateOutlook {
   muddy_hour: Size?,  // The first in which its water is over the silt limit.
   clear_hour: Size?,  // The first after that in which it's within the limit again.
@@ -119,7 +119,8 @@ pub fn look_ahead(now: Reservoir, plan: Plan) -> Outlook {
 
   gates = List.filled_by(plan.gates.size, i => {
     at_first = now.quality_at(plan.gates[i].height_mm)
-    watch([at_first] + hours.map(hour => hour.at_gates[i]), plan.limits.max_silt_ug_per_l)
+    limit = plan.limits.max_silt_ug_per_l
+    watch([at_first] + hours.map(hour => water_to_watch(hour, i, limit)), limit)
   })
 
   Outlook { hours, shifts, gates }
@@ -160,6 +161,14 @@ fn sum_up(take flows_l_per_s: List<Int>, hours: [HourOutlook]) -> ShiftOutlook {
   }
 
   ShiftOutlook { flows_l_per_s, misses, is_acceptable: misses == no_misses }
+}
+
+// A gate that skims a muddy river off the surface ends every hour dry.
+fn water_to_watch(hour: HourOutlook, gate: Size, max_silt_ug_per_l: Int) -> Quality? {
+  if hour.at_gates[gate] is some(water) { return water }
+
+  delivered = try hour.deliveries[gate].quality
+  if delivered.silt_ug_per_l > max_silt_ug_per_l { delivered } else { none }
 }
 
 // `waters` has the water at one gate, from hour 0 on.

@@ -116,7 +116,7 @@ pub fn merge_with_next(edit layers: List<Parcel>, at: Int) {
 }
 
 // Divides a layer in two, of which the lower has this many litres.
-fn split_layer(edit layers: List<Parcel>, at: Int, litres: Int) {
+pub fn split_layer(edit layers: List<Parcel>, at: Int, litres: Int) {
   require 0 <= at < layers.size, 1 <= litres < layers[at].litres
   claim hold_the_same(layers, old layers) and layers.size == old layers.size + 1
 
@@ -146,6 +146,13 @@ pub fn restack(edit layers: List<Parcel>, room: Room) {
   claim is_stable(layers)
 
   merge_thin_layers(edit layers, room)
+  split_and_sort(edit layers, room)
+}
+
+// The rest of `restack`, for layers of which none is thin.
+pub fn split_and_sort(edit layers: List<Parcel>, room: Room) {
+  claim hold_the_same(layers, old layers)
+  claim is_stable(layers)
 
   // A mixture of waters from either side of 4 °C is heavier than both, and mixes its way down.
   convect(edit layers)

@@ -98,8 +98,9 @@ test "no step delivers muddier water than its gate shows before or after it" (se
       after = reservoir.quality_at(release.height_mm) else continue
       delivered = report.deliveries[i].quality else continue
 
-      // Splitting a layer can round its silt down.
-      expect delivered.silt_ug_per_l <= max(before[i], after.silt_ug_per_l) + 1
+      // README.md allows a thousandth, and splitting a layer can round its silt down.
+      shown = max(before[i], after.silt_ug_per_l + 1)
+      expect delivered.silt_ug_per_l <= shown + shown / 1000
     }
   }
 }
@@ -113,8 +114,8 @@ test "a gate shows the mud that it has drawn down, though a distant river lifts 
       reservoir.step(Conditions { seconds: 3600, weather: still, inflows: [river], releases })
     if hour < 3 { continue }
 
-    expect (report.deliveries[0].quality?.silt_ug_per_l else 0) > 50_000
-    expect (reservoir.quality_at(9990)?.silt_ug_per_l else 0) > 90_000
+    delivered = report.deliveries[0].quality?.silt_ug_per_l else 0
+    expect 50_000 < delivered <= (reservoir.quality_at(9990)?.silt_ug_per_l else 0)
   }
 }
 

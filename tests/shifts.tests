@@ -258,14 +258,14 @@ test "acceptable blends are seldom overlooked" {
   set_time_limit(120s)
 
   (gate_count, room, most) =
-    each((2, 100, 0), (4, 100, 5), (8, 100, 4), (2, 0, 11), (4, 0, 52), (8, 0, 60))
+    each((2, 100, 0), (4, 100, 5), (8, 100, 4), (2, 0, 11), (4, 0, 56), (8, 0, 62))
   expect count_overlooked(500, gate_count, room) <= most
 }
 
 test "acceptable blends are seldom overlooked when the gates draw other water down" {
   set_time_limit(120s)
 
-  (gate_count, most) = each((2, 13), (4, 20), (8, 10))
+  (gate_count, most) = each((2, 13), (4, 19), (8, 10))
   expect count_overlooked(500, gate_count, room: 500, is_crowded: true) <= most
 }
 
@@ -324,7 +324,7 @@ fn is_beaten(found: Worst, others: [Worst], limit_ug_per_l: Int) -> Bool {
 test "where ordinary advice won't do, a grid of flows seldom has a clearly better choice" {
   set_time_limit(120s)
 
-  (gate_count, steps, most) = each((2, 50, 1), (4, 6, 4))
+  (gate_count, steps, most) = each((2, 50, 2), (4, 6, 4))
   var rng = random.new(2), tried = 0, beaten = 0
   while tried < 200 {
     (scene, limits) = (Scene(edit rng, gate_count), any_limits(edit rng))
