@@ -153,6 +153,42 @@ test "a gate that will run dry anyway makes up the demand while it can" {
   expect hours_where(outlook, hour => hour.misses == short) == from_to(5, 12)
 }
 
+// Both bands have 9 mg/L of oxygen, and the lower has 3 of silt.
+fn thinly_covered(boundary_mm: Int, upper_silt_ug_per_l: Int) -> Reservoir {
+  square_lake([
+    Band { top_mm: boundary_mm, quality: water(8, 3) },
+    Band {
+      top_mm: 20_000,
+      quality: Quality { ..water(16, 0), silt_ug_per_l: upper_silt_ug_per_l },
+    },
+  ])
+}
+
+fn litres_in_all(outlook: Outlook) -> Int { outlook.hours.sum(hour => hour.litres) }
+
+test "flow isn't given to a gate that delivers nothing, to keep the blend clear" {
+  gates = [gate(5000, 2000), gate(19_930), gate(19_999)]
+  outlook = ahead(thinly_covered(19_000, 5000), gates, [shift_of(hours_of(12))])
+  expect outlook.shifts[0].flows_l_per_s == [2000, 1000, 0]
+  expect litres_in_all(outlook) == 108_000_000
+}
+
+test "water isn't given up for a trace of silt while an outlet drains the lake" {
+  hours = hours_of(8, other_releases: [Release { height_mm: 1000, flow_l_per_s: 20_000 }])
+  reservoir = thinly_covered(19_700, each(4000, 2990))
+  outlook = ahead(reservoir, [gate(19_500), gate(19_990)], [shift_of(hours)])
+  expect litres_in_all(outlook) == 68_000_000
+}
+
+test "of two gates that both run dry, the one that lasts is chosen over the clearer" {
+  hours = hours_of(12, other_releases: [Release { height_mm: 0, flow_l_per_s: 60_000 }])
+  outlook = ahead(thinly_covered(19_000, 1000), [gate(18_000), gate(19_900)], [shift_of(hours)])
+  expect outlook.shifts[0].flows_l_per_s == [3000, 0] and litres_in_all(outlook) == 97_200_000
+
+  rationed = ahead(thinly_covered(19_000, 1000), [gate(19_950)], [shift_of(hours_of(8))])
+  expect rationed.shifts[0].flows_l_per_s == [1736]
+}
+
 test "the gates aren't shut for clearness when an outlet will drain them all" {
   outlet = [Release { height_mm: 0, flow_l_per_s: 50_000 }]
   outlook = ahead(clear_above(), [gate(19_500)], [shift_of(hours_of(8, other_releases: outlet))])
