@@ -213,6 +213,39 @@ test "ordinary advice is suggested whenever it would be acceptable" (seed: u64) 
   if held.shifts[0].is_acceptable { expect scene.outlook(limits) == held }
 }
 
+// Returns the litres that the gates deliver in their worst hour, and over the whole shift.
+fn Scene.water_from(self, limits: Limits, flows: [Int]?) -> (Int, Int) {
+  litres = @outlook(limits, flows).hours.map(hour => hour.litres)
+  (litres.min() else panic("the shift has no hours"), litres.sum())
+}
+
+// Moves the gates up to where most will run dry, and often opens an outlet to hurry that.
+fn Scene.raise_the_gates(edit self, edit rng: Rng) {
+  for edit gate in @gates { gate.height_mm = 7999 - rng.below(10.pow(rng.between(1, 3))) }
+  if rng.chance(0.6) {
+    @outlets = [Release { height_mm: 0, flow_l_per_s: rng.below(20_000) }]
+  }
+}
+
+test "neither ordinary advice nor one gate alone gives more water than is suggested" (seed: u64) {
+  set_time_limit(120s)
+
+  var rng = random.new(seed)
+  var scene = Scene(edit rng, rng.between(1, 5))
+  if rng.chance(0.8) { scene.raise_the_gates(edit rng) }
+  (limits, demand) = (any_limits(edit rng), scene.demand_l_per_s)
+
+  // Tuples are compared in order, so only a better worst hour can make up for less in all.
+  suggested = scene.water_from(limits, none)
+  expect suggested >= scene.water_from(limits, scene.ordinary_flows(limits))
+  for at, gate in scene.gates {
+    if usable(gate, scene.reservoir) < demand { continue }
+
+    alone = List.filled_by(scene.gates.size, i => if i == at { demand } else { 0 })
+    expect suggested >= scene.water_from(limits, alone)
+  }
+}
+
 // Shares the demand at random among the gates, if they can pass it.
 fn Scene.any_flows(self, edit rng: Rng) -> List<Int>? {
   var flows = List.filled(@gates.size, 0), left = @demand_l_per_s
