@@ -31,6 +31,8 @@
 17. Advice suggests either exactly the present flows, or exactly what it would without them.
 18. Advice says "no change" exactly when its flows are the present ones, and never if none were given.
 19. Mud that a gate keeps drawing shows at that gate.
+20. A shift's suggested flows never deliver less in all than ordinary advice would, or any one gate
+    that can pass the demand as the shift begins, unless their worst hour gets more water.
 
 ## Other rules that a user would notice
 - Layers are kept about 0.25 to 1 m thick. A thin one joins the neighbor that's nearest in density.
@@ -91,12 +93,13 @@
 - There has to be a present flow for each gate, in the range that a step accepts. One at a dry gate or
   beyond a gate's capacity isn't refused, since a step would take it.
 - An outlook takes its shifts in order, with no thought for later ones. Where ordinary advice won't
-  do, it chooses as advice does, but by the shift's worst hour for the demand, for each limit and for
-  clearness, each hour as its blend is shown. The allowance is a tenth over the clearest worst hour
-  that it finds. The worst hour for temperature is the one that's furthest outside the range.
+  do, it goes by the water in the shift's worst hour, and then by the litres over the whole shift. Only
+  then does it choose as advice does, by the worst hour for each limit and for clearness, each hour as
+  its blend is shown. The allowance is a tenth over the clearest worst hour that it finds. The worst
+  hour for temperature is the one that's furthest outside the range.
 - An outlook rations water that can't last a shift, so a shift can be short in every hour though its
-  first hours could have been supplied in full. It never holds water back for clearness. Between gates
-  that all run dry, it goes by the water's quality and not by which lasts longer.
+  first hours could have been supplied in full. It never gives up a litre for quality, so between
+  gates that all run dry it takes the one that lasts, however muddy that is.
 - An outlook calls a gate muddy in an hour that leaves it dry, if it delivered mud in that hour.
 - The operator's own flows are used as given, even at a dry gate or beyond the demand.
 - An outlook counts its hours from 1, and now is hour 0. Its refusals give positions in the caller's

@@ -142,9 +142,10 @@ positions of its `shift` and of the `hour` within that shift, from 0. `reservoir
 into words. To step through an outlook, release every gate in order, even those with no flow, and
 then the other releases.
 
-A shift gets the ordinary advice if that's acceptable in every hour. Otherwise its flows are chosen as
-advice is, but by its worst hour for the demand, for each limit and for clearness. So water that can't
-last the shift at the demand is rationed.
+A shift gets the ordinary advice if that's acceptable in every hour. Otherwise the water in its worst
+hour comes first, so water that can't last the shift at the demand is rationed. Next come the litres
+over the whole shift. Only then are its flows chosen as advice is, by the worst hour for each limit and
+for clearness.
 
 **Rationing can deliver far less in all while another release drains the lake,** since that release
 takes the water that's held back. Say that a gate has 500 million litres above it, and an outlet takes
@@ -269,8 +270,7 @@ These hold for every call that returns.
 - The operator's own flows are used as given. Suggested flows never add up to more than the demand or
   exceed a gate's capacity, and a gate that's dry as the shift begins gets none.
 - Nothing else is proved of how they're chosen, not even advice's rules on supplying the demand and
-  keeping the silt limit. When gates run dry, they can deliver far less than ordinary advice would, just
-  to be a little clearer (see REVIEWS.md).
+  keeping the silt limit.
 
 ## What's only tested
 - The physics: heat, wind, settling, oxygen, rivers and `approaches`. It uses textbook formulas, and
@@ -292,8 +292,9 @@ These hold for every call that returns.
   to the first that none can. From there on, one or two blends in a hundred aren't quite the nearest
   or the clearest, since the search is bounded. That's so with or without an allowance.
 - That an outlook keeps ordinary advice that would last, finds acceptable flows whenever one gate
-  alone would do, and otherwise chooses as well as is said above. Also the `quality` that it shows for
-  an hour's blend, and the hours at which a gate gets muddy and clears.
+  alone would do, and otherwise chooses as well as is said above. That it never delivers less in all
+  than ordinary advice or one gate alone would, unless its worst hour gets more. Also the `quality`
+  that it shows for an hour's blend, and the hours at which a gate gets muddy and clears.
 - The C interface, by the programs in hosts/c/.
 
 ## What's checked at run time

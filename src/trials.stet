@@ -58,13 +58,18 @@ pub fn suggest(reservoir: Reservoir, request: Request, hours: [Hour]) -> List<In
   search.best().flows
 }
 
-// Flows, with the faults of the worst hours that they've been run for, and the water in each hour.
-type Trial { flows: List<Int>, worst: Faults = Faults {}, waters: List<Waters> = [] }
+// Flows, and how they did in the hours that they've been run for.
+type Trial {
+  flows: List<Int>,
+  worst: Faults = Faults {},
+  litres_short: Int = 0,      // In all of those hours together.
+  waters: List<Waters> = [],  // For each hour.
+}
 
 // A lower score is better. Water is only held back if that leaves more for the worst hour, and
 // never for its quality.
 fn Trial.score(self, allowed_silt_ug_per_l: Int) -> (Int, Int, (Int, Int, Int, Int)) {
-  (@worst.litres_short, -@flows.sum(), @worst.quality_score(allowed_silt_ug_per_l))
+  (@worst.litres_short, @litres_short, @worst.quality_score(allowed_silt_ug_per_l))
 }
 
 type Search {
@@ -103,6 +108,7 @@ fn Search.attempt(edit self, flows: [Int]) -> Bool {
     waters = seen.at_gates
 
     litres_short = @request.demand_l_per_s * seconds_per_hour - seen.litres
+    trial.litres_short += litres_short
     trial.worst = worse_of(trial.worst, Faults(litres_short, seen.quality, @limits))
     if @finished.first() is some(best) and trial.score(allowed) >= best.score(allowed) {
       @dropped.push(flows)
