@@ -2,10 +2,10 @@
 
 import random { Rng }
 import /reservoir { Reservoir }
-import /src/lake { Conditions, Sediment, Setup }
+import /src/lake { Conditions, Setup }
 import /src/outflow { Release }
 import /src/river { Inflow }
-import /src/samples { band, contour, mild, quality }
+import /src/samples { band, contour, fine_clay, mild, quality }
 import /src/water { whole }
 import /src/weather { Weather }
 
@@ -22,8 +22,7 @@ fn Autumn.fill(self, edit rng: Rng) -> Reservoir {
   contours = [contour(0, if rng.chance(0.3) { @area_m2 } else { 0 }), contour(crest_mm, @area_m2)]
   warm_mm = min(crest_mm / 2, rng.between(5000, 20_000))
   bands = [band(crest_mm - warm_mm, @deep_celsius, silt: 2), band(crest_mm, @top_celsius, silt: 2)]
-  sediment = Sediment { settling_mm_per_day: 150, bed_oxygen_mg_per_m2_day: 900 }
-  Reservoir(Setup { contours, bands, sediment })
+  Reservoir(Setup { contours, bands, sediment: fine_clay })
 }
 
 // Returns the hours for which the overturn was warned of, or none if that was from the start.
@@ -101,4 +100,35 @@ test "a deep reservoir that's overturned by cooling has a day of warning" {
   }
 
   expect autumn.hours_of_warning(edit rng) is some(hours) and hours >= 24
+}
+
+const cold_and_calm = Weather {
+  air_millidegrees: 0,
+  humidity_percent: 80,
+  cloud_percent: 60,
+  sunlight_w_per_m2: 50,
+  wind_mm_per_s: 2000,
+  rain_um_per_hour: 0,
+}
+
+test "a deep lake is under warning until its stale water has risen, and overturns only then" {
+  set_time_limit(120s)
+
+  (crest_mm, overturn_hour) = each((150_000, 1161), (100_000, 1101), (300_000, 1210))
+  var reservoir = Reservoir(Setup {
+    contours: [contour(0, 0), contour(crest_mm, 15_000_000)],
+    bands: [band(crest_mm - 25_000, 5.0, 3, oxygen: 1), band(crest_mm - 5000, 11.0, 2, oxygen: 9)],
+    sediment: fine_clay,
+  })
+
+  var warned = List<Int>(), overturns = List<Int>()
+  conditions = Conditions { seconds: 3600, weather: cold_and_calm, inflows: [], releases: [] }
+  for hour in 1..=1300 {
+    if reservoir.step(conditions).overturned { overturns.push(hour) }
+    if reservoir.layering() is :overturn_near { warned.push(hour) }
+  }
+
+  expect overturns.size == 1 and (overturns[0] - overturn_hour).abs() <= 2
+  expect warned == List.filled_by(overturns[0] - warned[0], i => warned[0] + i)
+  if crest_mm == 150_000 { expect (warned[0] - 424).abs() <= 2 }
 }
