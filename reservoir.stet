@@ -13,7 +13,7 @@ import ./src/input { Refusal }
 import ./src/lake { Conditions, Lake, Setup, account_of, are_deliveries, opening, silt_in_bands }
 import ./src/outflow { Delivery }
 import ./src/outlook { Outlook }
-import ./src/overturn { Layering, describes }
+import ./src/overturn { Layering, describes, have_mixed }
 import ./src/plan { Plan, PlanRefusal }
 import ./src/replay { foretells_shift }
 import ./src/stack { is_stable, litres_add_up }
@@ -119,6 +119,11 @@ export fn Reservoir.step(edit self, conditions: Conditions) -> Report fails Refu
       == ((old self).layering() is not :mixed and @layering() is :mixed and @lake.layers.size > 0)
   }
 
+  // Layers or a warning only end, with an overturn, once the stale water has risen.
+  claim if succeeds and conditions.seconds <= 3600 and (old self).layering() is not :mixed {
+    (@layering() is :mixed) == have_mixed(@lake.layers)
+  }
+
   claim @contours() == (old self).contours()
   claim if fails { identical(self, old self) }
 
@@ -137,6 +142,10 @@ export fn Reservoir.step(edit self, conditions: Conditions) -> Report fails Refu
     invariant if 0 < elapsed <= 3600 {
       overturned
         == (old @lake.layering is not :mixed and @lake.layering is :mixed and @lake.layers.size > 0)
+    }
+
+    invariant if 0 < elapsed <= 3600 and old @lake.layering is not :mixed {
+      (@lake.layering is :mixed) == have_mixed(@lake.layers)
     }
 
     seconds = min(conditions.seconds - elapsed, longest_part_seconds)

@@ -244,6 +244,7 @@ pub fn Lake.advance(
   claim budget.follows(old budget) and @stored() <= @basin.capacity
   claim opening(self, budget) == opening(old self, old budget)
   claim is_stable(@layers) and overturn.describes(@layering, @layers)
+  claim if old @layering is not :mixed { (@layering is :mixed) == overturn.have_mixed(@layers) }
 
   releases = conditions.releases
   shown = intake.silt_at_gates(@layers, @room(), releases)

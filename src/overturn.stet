@@ -22,12 +22,28 @@ const ignored_parts = 20
 const strong_wind_m_per_s = 10.0
 const warning_seconds = 2.0 * seconds_per_day
 
-// The layering is true of these layers, going by how much lighter their top is than the water that
-// has a twentieth of them beneath it. So they can't fade under 0.1 kg/m³ without a warning.
+// The deep water is in the layer that has a twentieth of all the water beneath it.
+spec fn is_deep(layers: [Parcel], at: Int) -> Bool {
+  litres_in(layers[..at]) <= litres_in(layers) / 20 < litres_in(layers[..at + 1])
+}
+
+// The top and the deep water have become one, in density and in the oxygen that a profile shows.
+pub spec fn have_mixed(layers: [Parcel]) -> Bool {
+  top = layers.last() else return true
+  every i, deep in layers {
+    if is_deep(layers, i) {
+      deep.density() - top.density() < 5000
+        and (deep.quality().oxygen_ug_per_l - top.quality().oxygen_ug_per_l).abs() < 500
+    }
+  }
+}
+
+// The layering is true of these layers, going by how much lighter their top is than their deep
+// water. So they can't fade under 0.1 kg/m³ without a warning.
 pub spec fn describes(layering: Layering, layers: [Parcel]) -> Bool {
   top = layers.last() else return layering is :mixed
   every i, deep in layers {
-    if litres_in(layers[..i]) <= litres_in(layers) / 20 < litres_in(layers[..i + 1]) {
+    if is_deep(layers, i) {
       match layering {
         :mixed => deep.density() - top.density() < 100_000
         :overturn_near => deep.density() - top.density() >= 5000
@@ -40,6 +56,7 @@ pub spec fn describes(layering: Layering, layers: [Parcel]) -> Bool {
 // Returns how the water is layered now, given how it was.
 pub fn assess(was: Layering, layers: [Parcel], slabs: [Slab], wind_m_per_s: F64) -> Layering {
   claim describes(result, layers)
+  claim if was is not :mixed { (result is :mixed) == have_mixed(layers) }
 
   proof litres_add_up(layers)
   top = layers.last() else return :mixed
