@@ -33,6 +33,7 @@
 19. Mud that a gate keeps drawing shows at that gate.
 20. A shift's suggested flows never deliver less in all than ordinary advice would, or any one gate
     that can pass the demand as the shift begins, unless their worst hour gets more water.
+21. An overturn is never reported while the top and the deep water are 500 µg/L of oxygen or more apart.
 
 ## Other rules that a user would notice
 - Layers are kept about 0.25 to 1 m thick. A thin one joins the neighbor that's nearest in density.
@@ -60,15 +61,16 @@
 - River water on its way lifts every layer at the dam, and the deep ones fall back when it arrives.
 - Evaporation leaves its silt behind. Silt that reaches the bed never rises again.
 - Water counts as layered once its top is 0.1 kg/m³ lighter than its deep water, and as mixed once
-  that's under 0.005. Going from one to the other is an overturn, unless the basin has run dry. The
-  lowest twentieth of the water is left out. A new reservoir is layered from 0.005.
+  that's under 0.005 and they're also less than 500 µg/L of oxygen apart, as the profile shows it. Going
+  from one to the other is an overturn, unless the basin has run dry. The lowest twentieth of the water
+  is left out. A new reservoir is layered from 0.005, and otherwise mixed whatever its oxygen.
 - An overturn is warned of when two days of a 10 m/s wind, or of the present wind if that's stronger,
   could mix the lake, or when its top is less than 0.1 kg/m³ lighter than its deep water. In the
   sample year that's 18 days ahead. There's no forecast, so a sudden gale gives only hours, and a
   long step can hold both the warning and the overturn.
-- Only a full overturn is warned of. No warning goes by oxygen, so stale water can rise without one.
-- An overturn warning is lifted when the layers are half again as strong as it takes to raise one,
-  both against the wind and in density.
+- Only a full overturn is warned of. No warning is raised by oxygen, so stale water can rise without one.
+- An overturn warning stays up until the overturn, or until the layers are half again as strong as it
+  takes to raise one, both against the wind and in density.
 - The quality limits are the most silt, the least oxygen and a range of temperatures. The caller
   gives them with each request.
 - A gate that's exactly at the surface is dry, and one that's a millimetre under counts in full. If a

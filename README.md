@@ -193,7 +193,8 @@ to about 15 times, plus once for each gate that could supply it alone. Rationing
   - With no river, a gate can draw the whole of a thin band of mud within one step.
 - **A long step can hold both the warning and the overturn, so steps of an hour or less are best.**
   `layering` only says how the step ended. With daily steps and winds of up to 20 m/s, about one
-  overturn in four shows no warning, though the step still reports that it overturned.
+  overturn in four shows no warning, though the step still reports that it overturned. By the end of
+  that step, new layers may have formed, and their oxygen may differ again.
 - **Stale water that rises without a full overturn isn't warned of.** A lake near 4 °C whose layers
   never differ by 0.1 kg/m³ stays `mixed` while its deep oxygen dwindles, and then turns over
   unreported. One with heavy mud in more than its lowest twentieth stays `layered` while all the
@@ -221,8 +222,9 @@ These hold for every call that returns.
 - The profile's layers reach from the floor to the surface with no gaps, and `quality_at` returns the
   water of the one that's at that height.
 - A lake is only called `layered` while its top is at least 0.1 kg/m³ lighter than its deep water,
-  leaving out the lowest twentieth. It's always `mixed` when the difference is under 0.005. That fading
-  layers get the warning first is only tested.
+  leaving out the lowest twentieth. That fading layers get the warning first is only tested.
+- In a step of up to an hour, a lake that's layered or under warning becomes `mixed` exactly when it's
+  dry, or its top and its deep water are under 0.005 kg/m³ and under 500 µg/L of oxygen apart.
 - A step of up to an hour reports an overturn exactly when the lake became `mixed` and isn't dry.
 
 **Steps**

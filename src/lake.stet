@@ -96,9 +96,7 @@ pub fn Lake.new(setup: Setup) -> Lake fails Refusal {
   var lake = Lake { basin, sediment: setup.sediment, layers }
   stack.convect(edit lake.layers)
   stack.restack(edit lake.layers, room_for(lake.basin, lake.layers, []))
-
-  // There's no history, so any layers at all count, however weak they are.
-  lake.layering = overturn.assess(:layered, lake.layers, lake.survey(), 0.0)
+  lake.layering = overturn.assess_new(lake.layers, lake.survey())
   lake
 }
 

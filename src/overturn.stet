@@ -8,12 +8,16 @@ import ./water { Parcel, seconds_per_day }
 pub type Layering =
   | mixed          // The water is much the same at every depth, or the basin is dry.
   | layered        // The layers are distinct, and would stand up to two days of strong wind.
-  | overturn_near  // They're faint, or they wouldn't, so this is the warning.
+  | overturn_near  // They're faint or wouldn't, but haven't mixed. This is the warning.
 
 // These are differences in density between the top and the deep water, in µg/L. The gap between
 // them keeps a sunny afternoon in winter from counting as a season of layers.
 const layered_contrast = 100_000
 const mixed_contrast = 5000
+
+// Near 4 °C, waters that are still apart can have the same density, but not the same µg/L of
+// oxygen.
+const mixed_oxygen_gap = 500
 
 // The lowest twentieth of the water doesn't count, since a pool of mud can lie there all winter.
 const ignored_parts = 20
@@ -46,23 +50,36 @@ pub spec fn describes(layering: Layering, layers: [Parcel]) -> Bool {
     if is_deep(layers, i) {
       match layering {
         :mixed => deep.density() - top.density() < 100_000
-        :overturn_near => deep.density() - top.density() >= 5000
+        :overturn_near => not have_mixed(layers)
         :layered => deep.density() - top.density() >= 100_000
       }
     }
   }
 }
 
+// There's no history yet, so any layers at all count, however weak, and oxygen alone doesn't.
+pub fn assess_new(layers: [Parcel], slabs: [Slab]) -> Layering {
+  claim describes(result, layers)
+
+  proof litres_add_up(layers)
+  top = layers.last() else return :mixed
+  if layers[deep_layer(layers)].density() - top.density() < mixed_contrast { return :mixed }
+  assess(:layered, layers, slabs, 0.0)
+}
+
 // Returns how the water is layered now, given how it was.
 pub fn assess(was: Layering, layers: [Parcel], slabs: [Slab], wind_m_per_s: F64) -> Layering {
   claim describes(result, layers)
-  claim if was is not :mixed { (result is :mixed) == have_mixed(layers) }
+  claim (result is :mixed)
+    == if was is :mixed { describes(:mixed, layers) } else { have_mixed(layers) }
 
   proof litres_add_up(layers)
   top = layers.last() else return :mixed
   deep = deep_layer(layers)
   contrast = layers[deep].density() - top.density()
-  if contrast < if was is :mixed { layered_contrast } else { mixed_contrast } { return :mixed }
+  oxygen_gap = (layers[deep].quality().oxygen_ug_per_l - top.quality().oxygen_ug_per_l).abs()
+  if was is :mixed and contrast < layered_contrast { return :mixed }
+  if contrast < mixed_contrast and oxygen_gap < mixed_oxygen_gap { return :mixed }
 
   needed = mixing.lifting_costs(layers, slabs)[deep..].sum()
   wind = max(wind_m_per_s, strong_wind_m_per_s)

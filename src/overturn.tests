@@ -46,3 +46,19 @@ test "faint layers are warned of, even where they're too deep for the wind to mi
   slabs = stack.survey(layers, all_of(Basin([contour(0, 1), contour(400_000, 1)])))
   expect assess(was, layers, slabs, 0.0) == expected
 }
+
+test "water of one density is only mixed within 500 µg/L of oxygen, unless it already was" {
+  (deep_oxygen, expected) = each(
+    (9.501, Layering.mixed),
+    (9.5, Layering.overturn_near),
+    (10.499, Layering.mixed),
+    (10.5, Layering.overturn_near),
+  )
+  deep = Parcel { ..parcel(1000, 4.0), oxygen: deep_oxygen }
+  layers = List<Parcel>.filled(1, parcel(1000, 4.0, oxygen: 0))
+    + List.filled(30, deep)
+    + List.filled(9, parcel(1000, 4.0, oxygen: 10))
+  slabs = stack.survey(layers, all_of(Basin([contour(0, 1), contour(40_000, 1)])))
+  expect assess(each(Layering.layered, Layering.overturn_near), layers, slabs, 0.0) == expected
+  expect assess(:mixed, layers, slabs, 0.0) == :mixed and assess_new(layers, slabs) == :mixed
+}
