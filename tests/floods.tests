@@ -1,7 +1,9 @@
 // Follows floods across deep lakes, where they drag along far more water than they bring.
 
+import random
 import /reservoir { Reservoir }
 import /src/lake { Conditions, Setup }
+import /src/outflow { Release }
 import /src/samples { band, contour, fine_clay, inflow, still }
 import /src/weather { Weather }
 
@@ -33,4 +35,36 @@ test "a small flood reaches the dam of a deep lake when it's due" {
   }
 
   expect steps == arrival_step
+}
+
+// One hour of a river's own water, and the seconds that it has left to go.
+data Countdown { litres: Int, seconds: Int }
+
+// The outlet can all but empty the lake, and the river can bring more than it holds.
+test "river water keeps to its countdown while its own litres fit in half of the lake" (seed: u64) {
+  set_time_limit(120s)
+
+  var rng = random.new(seed)
+  var reservoir = deep_lake(rng.between(20_000, 400_000), rng.between(100_000, 3_000_000), silt: 2)
+  lake_per_hour = reservoir.litres() / 3600
+  most_m3_per_s = lake_per_hour / 1000 / [10, 100, 1000][rng.below(3)]
+  releases = [Release { height_mm: 0, flow_l_per_s: rng.below(2) * rng.below(lake_per_hour / 20) }]
+
+  var expected = List<Countdown>()
+  for _ in 0..24 {
+    river = inflow(1 + rng.below(most_m3_per_s + 1), 6.0, rng.below(2000), distance_m: 25_000)
+    _ = reservoir.step(Conditions { seconds: 3600, weather: cool, inflows: [river], releases })
+
+    approaches = reservoir.approaches()
+    for edit each in expected { each.seconds -= 3600 }
+    expected.retain(each => each.seconds > 0)
+    expected.push(Countdown {
+      litres: river.flow_l_per_s * 3600,
+      seconds: approaches.last()?.seconds_to_dam else 0,
+    })
+
+    while expected.sum(each => each.litres) > reservoir.litres() / 2 { expected.remove(0) }
+    expect approaches.map(each => each.seconds_to_dam) == expected.map(each => each.seconds)
+    expect approaches.sum(each => each.litres) <= reservoir.litres() / 2
+  }
 }
