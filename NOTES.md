@@ -17,7 +17,8 @@
 7. A gate delivers no more than was set, and never draws water that's still beneath it.
 8. Layers that have grown faint are warned of, however deep the reservoir is.
 9. River water never arrives early while it and all that set out after it fit in half of the water
-   that stays in the lake.
+   that stays in the lake. Only the rivers' own water counts, and never the lake water that they drag
+   along. What a river brings within one hour travels as one, so short steps can bring its time forward.
 10. When some blend supplies the demand within the silt limit, the advice keeps that limit.
 11. Advice that's too muddy says so, and is never more than a tenth muddier than the clearest blend
     of the same flow, in whole µg/L as the advice shows them.
@@ -56,8 +57,10 @@
   above it joins that mud. A thousandth more silt doesn't count.
 - A step doesn't know a gate's capacity. It releases what the trainer sets.
 - River water raises the surface at once, and joins the layers when it reaches the dam. It moves at
-  2 cm/s or more, and only loses silt on the way. If it would be more than half of the lake, the
-  oldest of it arrives early, and so before the time that `approaches` gave.
+  2 cm/s or more, and only loses silt on the way. If the rivers' own water would be more than half of
+  the lake, the oldest of it arrives early, and so before the time that `approaches` gave.
+- No more than half of the lake is ever on its way. Beyond that, the newest river water gives the lake
+  water that it dragged along back to the layers, and goes on less diluted.
 - River water on its way lifts every layer at the dam, and the deep ones fall back when it arrives.
 - Evaporation leaves its silt behind. Silt that reaches the bed never rises again.
 - Water counts as layered once its top is 0.1 kg/m³ lighter than its deep water, and as mixed once

@@ -235,16 +235,15 @@ These hold for every call that returns.
 - No gate delivers more than was set, or more than was above it or came in. It only delivers less
   than was set if it's at or above the crest, or the step took out as much as had been above it.
 - A release doesn't draw the layers that are beneath its gate as it begins, unless those above run
-  out while river water holds up the surface. This isn't proved of a release so large that it makes
-  river water arrive early. River water on its way can also lift deeper layers up to a gate (see
+  out while river water holds up the surface. This isn't proved of a release that leaves too little
+  room for what's on its way, so that some of that joins the layers. River water on its way can also lift deeper layers up to a gate (see
   above). That a delivery is the water that was next above the gate is only tested, and mud that
   would go unseen is first mixed with the whole of the layer at the gate.
 - River water only arrives early if it, and all that set out after it, would be more than half of the
-  water that stays in the lake. **That's only proved with the lake water that a sinking river drags
-  along counted in,** as it is in `approaches`. In a deep lake that can be over a hundred times the
-  river's own water, so even a small flood can arrive days early.
-- When river water is due isn't proved, and nor is the countdown. With steps of under an hour, a river's
-  later water joins what it brought earlier in that hour, which can bring the time forward.
+  water that stays in the lake. Only the rivers' own water counts, and not the lake water that a sinking
+  river drags along, which `approaches` includes in its litres.
+- When river water is due isn't proved, and the countdown is only tested. What a river brings within one
+  hour travels as one, so shorter steps can bring its time forward.
 
 **Advice**
 - A gate at or above the surface gets no flow, and isn't named as the clearest. No gate is asked for

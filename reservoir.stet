@@ -222,10 +222,11 @@ export fn Reservoir.profile(self) -> List<Layer> {
 
 // River water that's in the reservoir, but hasn't yet reached the dam.
 pub data Approach {
-  river: Int,           // The position of its inflow.
-  height_mm: Int,       // Where it would arrive, as the layers are now.
-  seconds_to_dam: Int,  // It can come sooner, if half of the lake comes to be on its way.
-  litres: Int,
+  river: Int,      // The position of its inflow.
+  height_mm: Int,  // Where it would arrive, as the layers are now.
+  // It can come sooner, if the rivers' own water on its way fills half of the lake.
+  seconds_to_dam: Int,
+  litres: Int,  // With the lake water that it drags along.
   silt_mg: Int,
   quality: Quality,
 }
@@ -234,14 +235,16 @@ pub data Approach {
 // yet, but it takes up room, so the layers at the dam stand higher.
 export fn Reservoir.approaches(self) -> List<Approach> {
   slabs = @lake.survey()
-  @lake.plumes.map(plume => Approach {
-    river: plume.river,
-    height_mm: slabs.get(stack.resting_place(@lake.layers, plume.water))?.bottom_mm
-      else @surface_mm(),
-    seconds_to_dam: whole(plume.seconds_left.ceil()),
-    litres: plume.water.litres,
-    silt_mg: plume.water.silt_mg,
-    quality: plume.water.quality(),
+  @lake.plumes.map(plume => {
+    water = plume.water()
+    Approach {
+      river: plume.river,
+      height_mm: slabs.get(stack.resting_place(@lake.layers, water))?.bottom_mm else @surface_mm(),
+      seconds_to_dam: whole(plume.seconds_left.ceil()),
+      litres: water.litres,
+      silt_mg: water.silt_mg,
+      quality: water.quality(),
+    }
   })
 }
 

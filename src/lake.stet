@@ -334,17 +334,21 @@ fn Lake.receive(edit self, index: Size, inflow: Inflow, seconds: Int, edit budge
   budget.river_litres += water.litres
   budget.river_silt_mg += water.silt_mg
   contrast = if @layers.last() is some(top) { water.kg_per_m3() - top.kg_per_m3() } else { 0.0 }
-  current = river.plunge(edit @layers, @survey(), water)
-  plume.launch(edit @plumes, Plume(index, inflow, current, seconds, contrast))
+  dragged = river.plunge(edit @layers, @survey(), water)
+  plume.launch(edit @plumes, Plume(index, inflow, water, seconds, contrast, dragged))
 }
 
 // Adds the plumes that have reached the dam to the stack. They can't fill more than half of the
-// lake, so the oldest ones arrive early if they would once `leaving` litres have gone.
+// lake once `leaving` litres have gone, so they give back lake water, and then the oldest arrive
+// early.
 fn Lake.land_plumes(edit self, leaving: Int) {
   claim opening(self, Budget {}) == opening(old self, Budget {})
   claim min(leaving, @stored()) <= litres_in(@layers)
   claim if (old @plumes).is_empty() { identical(self, old self) }
-  claim if @plumes.size == (old @plumes).size { identical(@layers, old @layers) }
+  claim if litres_in_plumes(@plumes) == litres_in_plumes(old @plumes) {
+    identical(@layers, old @layers)
+  }
+
   claim plume.are_left_to_travel(@plumes, old @plumes, ((old self).stored() - leaving) / 2)
 
   for water in plume.arrive(edit @plumes, room_litres: (@litres() - leaving) / 2) {
@@ -410,7 +414,7 @@ fn Lake.release(edit self, height_mm: Size, litres: Size, edit budget: Budget) -
 
   // With river water on its way, and none arriving, it only draws that once the layers above run
   // out.
-  claim if @plumes.size == (old @plumes).size {
+  claim if litres_in_plumes(@plumes) == litres_in_plumes(old @plumes) {
     keeps_lowest(@layers, old @layers, min((old self).stacked_below(height_mm), litres_in(@layers)))
   }
 

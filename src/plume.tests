@@ -1,5 +1,5 @@
 import random
-import ./samples { inflow, parcel }
+import ./samples { inflow, parcel, quality }
 
 // An hour of a river that's 20 km from the dam, in a valley that's 300 m wide.
 fn hour_of(index: Size, m3_per_s: Int, contrast: F64) -> Plume {
@@ -19,14 +19,14 @@ test "each river gathers its own plume, for an hour" {
     for index in 0..2 { launch(edit plumes, hour_of(index, 1, 1.0)) }
   }
 
-  expect plumes.map(plume => (plume.river, plume.water.litres / 3_600_000))
+  expect plumes.map(plume => (plume.river, plume.litres() / 3_600_000))
     == [(0, 3), (1, 3), (0, 1), (1, 1)]
 }
 
 test "a thin plume drops more of its silt on the way than a thick one" {
   var plumes: List<Plume> = [hour_of(0, 300, 1.0), hour_of(1, 10, 1.0)]
   _ = travel(edit plumes, 86_400, 0.3)
-  expect plumes.map(plume => plume.water.silt_mg_per_l().round()) == [95.0, 63.0]
+  expect plumes.map(plume => plume.water().silt_mg_per_l().round()) == [95.0, 63.0]
 }
 
 test "what's due arrives, and then the oldest of the rest until there's room for them" {
@@ -39,6 +39,17 @@ test "what's due arrives, and then the oldest of the rest until there's room for
   ]
   _ = arrive(edit plumes, room_m3_per_s * 3_600_000)
   expect plumes.map(plume => Int(plume.river)) == staying
+}
+
+test "lake water gets only the room that the rivers' own leaves, and the oldest plume's comes first" {
+  (room_m3_per_s, litres, given_back) =
+    each((22, [11, 11], 0), (15, [11, 4], 7), (12, [11, 1], 10), (5, [4, 1], 17), (2, [1, 1], 20))
+  plume = Plume { ..hour_of(0, 1, 1.0), dragged: parcel(36_000_000, 8.0) }
+  var plumes = List.filled(2, plume)
+  arrived = arrive(edit plumes, room_m3_per_s * 3_600_000)
+  expect plumes.map(each => each.litres() / 3_600_000) == litres
+  expect arrived.sum(water => water.litres) == given_back * 3_600_000
+  expect arrived.all(water => water.quality() == quality(8.0))
 }
 
 // By Hazen's rule, what settles depends only on the flow and on the area of bed that it crosses.

@@ -3,6 +3,7 @@
 
 import ./accepted
 import ./input { Input, Refusal }
+import ./outflow { collect, litres_of, silt_of }
 import ./stack { Slab, litres_in, silt_in }
 import ./water { Parcel, Quality, merge, whole }
 
@@ -38,12 +39,12 @@ pub fn check(inflows: [Inflow]) fails Refusal {
 // A sinking current grows by this share for each metre that it descends.
 const entrainment_per_m = 0.02
 
-// Sinks river water through the layers, and returns it along with what it dragged in from them.
-pub fn plunge(edit layers: List<Parcel>, slabs: [Slab], river_water: Parcel) -> Parcel {
-  claim litres_in(layers) + result.litres == litres_in(old layers) + river_water.litres
-  claim silt_in(layers) + result.silt_mg == silt_in(old layers) + river_water.silt_mg
+// Sinks river water through the layers, and returns what it drags along from them.
+pub fn plunge(edit layers: List<Parcel>, slabs: [Slab], river_water: Parcel) -> Parcel? {
+  claim litres_in(layers) + litres_of(result) == litres_in(old layers)
+  claim silt_in(layers) + silt_of(result) == silt_in(old layers)
 
-  var current = river_water
+  var current = river_water, dragged: Parcel? = none
   for i in reverse 0..layers.size {
     if current.density() <= layers[i].density() { break }
 
@@ -52,10 +53,11 @@ pub fn plunge(edit layers: List<Parcel>, slabs: [Slab], river_water: Parcel) -> 
     litres = min(whole(wanted), layers[i].litres / 2)
     if litres == 0 { continue }
 
-    (dragged, rest) = layers[i].split(litres)
+    (part, rest) = layers[i].split(litres)
     layers[i] = rest
-    current = merge(current, dragged)
+    current = merge(current, part)
+    collect(edit dragged, part)
   }
 
-  current
+  dragged
 }
