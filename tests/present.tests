@@ -5,7 +5,7 @@ import /src/advice { Advice, Gate, Misses, Present, Request, no_misses }
 import /src/blend { Limits }
 import /src/input { Refusal }
 import /src/lake { Band, Sediment, Setup }
-import /src/samples { contour, drinkable }
+import /src/samples { band, contour, drinkable, square_lake }
 import /src/water { Quality }
 
 fn water(celsius: Int, silt_ug_per_l: Int, oxygen_ug_per_l: Int = 9000) -> Quality {
@@ -132,6 +132,30 @@ test "the margin isn't added to an allowance that the advice has already used" {
   expect warm_above.ask([1500, 1500], margin: 500).keeps([1500, 1500])
   expect warm_above.ask([1500, 1500], margin: 499).changes_to([1125, 1875])
   expect warm_above.ask([1501, 1499], widest_margin).changes_to([1125, 1875])
+}
+
+test "acceptable flows are kept, whatever the margin, where the advice would miss a limit" {
+  reservoir = square_lake([
+    band(5000, 15.0, 3, oxygen: 11),
+    band(10_000, 19.0, 11, oxygen: 6),
+    band(15_000, 23.0, 6, oxygen: 9),
+    band(20_000, 26.0, 9, oxygen: 9),
+  ])
+
+  gates = [gate(2500), gate(7500), gate(12_500), gate(17_500)]
+  exact = Limits { ..limits, min_millidegrees: 19_055, max_millidegrees: 19_055 }
+  tight = Limits { ..exact, max_silt_ug_per_l: 9219, min_oxygen_ug_per_l: 7302 }
+  request = Request { gates, demand_l_per_s: 3000, limits: tight }
+  otherwise = reservoir.advise(request)
+  expect otherwise.changes_to([1479, 1, 1520, 0]) and otherwise.misses.too_cold
+
+  flows = [565, 2074, 34, 327]
+  present = Present { flows_l_per_s: flows, margin_ug_per_l: each(0, 100) }
+  kept = reservoir.advise(Request { ..request, present })
+  expect kept.keeps(flows) and kept.is_acceptable
+
+  changed = reservoir.advise(Request { ..request, limits: exact, present })
+  expect changed.changes_to([1480, 1, 1516, 3]) and changed.is_acceptable
 }
 
 test "flows that miss a limit are no change if they'd be suggested anyway" {
