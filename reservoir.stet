@@ -317,6 +317,9 @@ export fn Reservoir.advise(self, request: Request) -> Advice fails Refusal {
     result.is_unchanged == advice.has_present_flows(result, request)
   }
 
+  // If the gates can pass the present flows, and those are acceptable, then so is the advice.
+  claim if succeeds { advice.is_no_worse_than_present(result, request) }
+
   request.check()
   advice.advise(request, request.gates.map(gate => @quality_at(gate.height_mm)))
 }

@@ -157,6 +157,24 @@ pub spec fn has_present_flows(advice: Advice, request: Request) -> Bool {
   request.present is some(present) and flows_of(advice.draws) == present.flows_l_per_s
 }
 
+// The operator is never told to leave acceptable flows for some that aren't.
+pub spec fn is_no_worse_than_present(advice: Advice, request: Request) -> Bool {
+  present = request.present else return true
+  draws = with_flows(advice.draws, present.flows_l_per_s)
+  can_pass = draws.size == request.gates.size
+    and every i, draw in draws { draw.flow_l_per_s <= usable(request.gates[i], draw.quality) }
+
+  if can_pass and meet_every_limit(draws, request) { advice.is_acceptable }
+}
+
+spec fn meet_every_limit(draws: [Draw], request: Request) -> Bool {
+  (demand, limits) = (request.demand_l_per_s, request.limits)
+  flow_in(draws) == demand
+    and silt_in(draws) <= limits.max_silt_ug_per_l * demand
+    and oxygen_in(draws) >= limits.min_oxygen_ug_per_l * demand
+    and limits.min_millidegrees * demand <= warmth_in(draws) <= limits.max_millidegrees * demand
+}
+
 // The present flows are kept exactly when they should be, and otherwise make no difference.
 // `otherwise` is the advice without them.
 pub spec fn heeds_present(advice: Advice, otherwise: Advice, request: Request) -> Bool {
@@ -198,6 +216,7 @@ pub fn advise(request: Request, waters: [Quality?]) -> Advice {
   proved require accepted.is_request(request)
   claim is_sound(result, request, waters)
   claim result.is_unchanged == has_present_flows(result, request)
+  claim is_no_worse_than_present(result, request)
   claim if advise_afresh(Request { ..request, present: none }, waters) returns otherwise {
     heeds_present(result, otherwise, request)
   }
