@@ -1,11 +1,7 @@
 # Notes
 
 ## Open questions
-- Should present flows be kept where that would break rule 4, 10 or 11? The ticket's three conditions
-  allow it, but it doesn't name those rules, so they win and the advice is what it would be without
-  present flows. However wide the margin, flows aren't kept if they use a dry gate or exceed a
-  capacity, if they're over a silt limit that some blend keeps, or if they're over it and more than a
-  tenth muddier than the clearest blend. So 10,001 µg/L is given up for 9,999 under a limit of 10,000.
+None.
 
 ## Rules that must always hold
 1. After each step, no layer lies above a lighter one.
@@ -35,6 +31,7 @@
 20. A shift's suggested flows never deliver less in all than ordinary advice would, or any one gate
     that can pass the demand as the shift begins, unless their worst hour gets more water.
 21. An overturn is never reported while the top and the deep water are 500 µg/L of oxygen or more apart.
+22. Advice is acceptable whenever the present flows are, add up to the demand and can be passed.
 
 ## Other rules that a user would notice
 - Layers are kept about 0.25 to 1 m thick. A thin one joins the neighbor that's nearest in density.
@@ -93,8 +90,10 @@
   that are equally clear, the first in the list is named as the clearest. Gates that have the same
   water are opened in the order that they're listed.
 - Present flows are kept when they add up to exactly the demand, keep the oxygen and temperature
-  limits, and show at most the margin more silt than the advice would without them, unless that would
-  break rule 4, 10 or 11. The margin is from 0 to 100,000,000 µg/L.
+  limits, and show at most the margin more silt than the advice would without them. If they meet
+  every limit and that advice doesn't, they're kept whatever the margin, which is from 0 to
+  100,000,000 µg/L. No margin keeps flows that break rule 4, 10 or 11, so 10,001 µg/L is given up for
+  9,999 under a limit of 10,000.
 - There has to be a present flow for each gate, in the range that a step accepts. One at a dry gate or
   beyond a gate's capacity isn't refused, since a step would take it.
 - An outlook takes its shifts in order, with no thought for later ones. Where ordinary advice won't

@@ -104,7 +104,8 @@ silt. Put this before the drops in the example above:
 ```
 
 They're kept if they add up to exactly the demand, meet the oxygen and temperature limits, and show at
-most the margin more silt than the advice would without them. Otherwise you get that advice. Either
+most the margin more silt than the advice would without them. If that advice would miss a limit, flows
+that meet every limit are kept whatever the margin. Otherwise you get that advice. Either
 way, `is_unchanged` says whether the suggested flows are the present ones. In the sample year, a margin
 of 100 µg/L cuts the changes of flow from 3,042 to 1,028.
 
@@ -260,6 +261,8 @@ These hold for every call that returns.
 - Present flows are kept exactly when "Leave the gates alone for a trace of silt" says that they are.
   Otherwise the advice is exactly what it would be without them.
 - Giving present flows never lowers the total flow, or makes acceptable advice unacceptable.
+- If the gates can pass the present flows, and those add up to the demand and meet every limit, the
+  advice is acceptable.
 - `is_unchanged` is true exactly when present flows were given and the advice has those flows.
 
 **Outlooks**
@@ -284,7 +287,7 @@ These hold for every call that returns.
 - That a blend within the limits is found, and is the clearest, unless present flows are kept. The
   search matches the best of all blends for up to four gates at 1 to 40 L/s, three at up to 200 L/s
   and two at up to 10,000 L/s. Larger cases are tested against a coarse search and hidden blends. The
-  search is bounded, so it can still overlook a blend, even the present one, and then reports a miss.
+  search is bounded, so it can still overlook a blend, and then reports a miss.
   That's common only with six or more different waters at the gates, a small demand and limits that
   leave next to no room.
 - That the allowance is used for oxygen and then temperature, and no more of it than they need. With

@@ -270,8 +270,9 @@ export fn Reservoir.quality_at(self, height_mm: Int) -> Quality? {
 // keep to oxygen and then to temperature. That blend is still reported as too muddy.
 //
 // Given the present flows, it keeps them if they add up to the demand, meet the oxygen and
-// temperature limits, and have at most the margin more silt than that blend. But no margin keeps a
-// flow that a gate can't pass, or more silt than both the limit and that tenth allow.
+// temperature limits, and have at most the margin more silt than that blend. If they meet every
+// limit and that blend doesn't, the margin doesn't matter. But no margin keeps a flow that a gate
+// can't pass, or more silt than both the limit and that tenth allow.
 export fn Reservoir.advise(self, request: Request) -> Advice fails Refusal {
   claim succeeds == accepted.is_request(request)
   claim if fails refusal { accepted.is_fault_in_request(refusal, request) }

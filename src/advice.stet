@@ -194,15 +194,16 @@ spec fn should_keep(present: Present, otherwise: Advice, request: Request) -> Bo
       and holds_back_silt(draws, request))
 }
 
-// The draws are just the demand, within the limits on oxygen and temperature, and have at most the
-// margin more silt than the other advice shows.
+// The draws are just the demand, within the limits on oxygen and temperature. They have at most the
+// margin more silt than the other advice shows, or else meet every limit where that misses one.
 spec fn would_do(draws: [Draw], otherwise: Advice, request: Request, margin_ug_per_l: Int) -> Bool {
   (demand, limits) = (request.demand_l_per_s, request.limits)
   best = otherwise.quality else return false
   flow_in(draws) == demand > 0
     and oxygen_in(draws) >= limits.min_oxygen_ug_per_l * demand
     and limits.min_millidegrees * demand <= warmth_in(draws) <= limits.max_millidegrees * demand
-    and silt_in(draws) <= (best.silt_ug_per_l + margin_ug_per_l) * demand
+    and (silt_in(draws) <= (best.silt_ug_per_l + margin_ug_per_l) * demand
+      or (meet_every_limit(draws, request) and not otherwise.is_acceptable))
 }
 
 // The same water, drawn at other flows.
@@ -238,6 +239,8 @@ pub fn advise(request: Request, waters: [Quality?]) -> Advice {
     is_alternative(held.draws, fresh.draws, request.gates)
   }
 
+  prove if not held.misses.too_muddy { holds_back_silt(held.draws, request) }
+
   is_unchanged = held.draws == fresh.draws
     or (is_near_enough(held, fresh, request, present.margin_ug_per_l)
       and blend.may_suggest(flows, sources, request.limits))
@@ -246,7 +249,8 @@ pub fn advise(request: Request, waters: [Quality?]) -> Advice {
 }
 
 // Says whether the present blend is just the demand, keeps to oxygen and temperature, and shows at
-// most the margin more silt than the fresh one.
+// most the margin more silt than the fresh one. The search can overlook every acceptable blend, and
+// the margin then doesn't apply to one that the operator has found.
 fn is_near_enough(held: Advice, fresh: Advice, request: Request, margin_ug_per_l: Int) -> Bool {
   proved require is_honest(held, request.demand_l_per_s, request.limits)
   proved require shows_the_blend(held, request.limits)
@@ -255,7 +259,8 @@ fn is_near_enough(held: Advice, fresh: Advice, request: Request, margin_ug_per_l
   (some(held_water), some(fresh_water)) = (held.quality, fresh.quality) else return false
   held.flow_l_per_s == request.demand_l_per_s
     and not (held.misses.too_little_oxygen or held.misses.too_cold or held.misses.too_warm)
-    and held_water.silt_ug_per_l <= fresh_water.silt_ug_per_l + margin_ug_per_l
+    and (held_water.silt_ug_per_l <= fresh_water.silt_ug_per_l + margin_ug_per_l
+      or (held.is_acceptable and not fresh.is_acceptable))
 }
 
 fn sources_of(gates: [Gate], waters: [Quality?]) -> List<Source> {

@@ -79,9 +79,9 @@ fn shown_silt(flows: [Int], waters: [Quality?]) -> Int {
 }
 
 // The rule for present flows, worked out plainly, with every blend tried to find the clearest.
-fn should_keep(present: Present, otherwise: [Int], request: Request, waters: [Quality?]) -> Bool {
+fn should_keep(present: Present, otherwise: Advice, request: Request, waters: [Quality?]) -> Bool {
   (flows, demand, limits) = (present.flows_l_per_s, request.demand_l_per_s, request.limits)
-  if flows == otherwise { return true }
+  if flows == otherwise.flows() { return true }
   if flows.sum() != demand or not can_pass(flows, request.gates, waters) { return false }
 
   blends = splits_of(demand).filter(split => can_pass(split, request.gates, waters))
@@ -90,7 +90,8 @@ fn should_keep(present: Present, otherwise: [Int], request: Request, waters: [Qu
   warmth = carried(flows, waters, water => water.millidegrees)
   carried(flows, waters, water => water.oxygen_ug_per_l) >= limits.min_oxygen_ug_per_l * demand
     and limits.min_millidegrees * demand <= warmth <= limits.max_millidegrees * demand
-    and silt <= shown_silt(otherwise, waters) + present.margin_ug_per_l
+    and (silt <= shown_silt(otherwise.flows(), waters) + present.margin_ug_per_l
+      or (silt <= limits.max_silt_ug_per_l and not otherwise.is_acceptable))
     and (silt <= limits.max_silt_ug_per_l
       or (least > limits.max_silt_ug_per_l and 10 * silt <= 11 * least))
 }
@@ -125,7 +126,7 @@ test "present flows are kept just when a plain version of the rule says so" (see
   for flows in totals.flat_map(splits_of) {
     present = Present { flows_l_per_s: flows, margin_ug_per_l }
     advice = advise(Request { ..request, present }, waters)
-    if should_keep(present, otherwise.flows(), request, waters) {
+    if should_keep(present, otherwise, request, waters) {
       expect advice.flows() == flows and advice.is_unchanged
       expect advice.clearest_gate == otherwise.clearest_gate
     } else {
