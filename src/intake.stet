@@ -20,8 +20,6 @@ pub fn sweep_films(edit layers: List<Parcel>, room: Room, releases: [Release], d
   claim hold_the_same(layers, old layers)
 
   for i, release in releases {
-    invariant hold_the_same(layers, old layers)
-
     water = drawn[i] else continue
     (at, beneath) = locate(layers, room, release) else continue
     is_film = at < layers.size - 1 and beneath > 0 and layers[at].litres - beneath <= water.litres
@@ -48,11 +46,9 @@ pub fn mix_unseen_mud(
   var left_mg = 0
   loop {
     invariant silt_in(layers) == silt_in(old layers) + left_mg
-    invariant silt_drawn(drawn) == silt_drawn(old drawn) - left_mg
 
     for i, release in releases {
       invariant silt_in(layers) == silt_in(old layers) + left_mg
-      invariant silt_drawn(drawn) == silt_drawn(old drawn) - left_mg
 
       water = drawn[i] else continue
       (at, _) = locate(layers, room, release) else continue

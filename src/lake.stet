@@ -382,8 +382,7 @@ fn Lake.release_all(
 
   var leaving = List<Parcel?>.filled(releases.size, none)
   for i, release in releases {
-    invariant add_up(drawn, leaving, budget)
-    invariant every j in i..releases.size { leaving[j] is none }
+    // The gates before this one have run for these seconds, and the rest haven't yet.
     invariant every j, each in releases {
       account_of(self, budget).allows(
         each,

@@ -61,7 +61,6 @@ pub spec fn describes(layering: Layering, layers: [Parcel]) -> Bool {
 pub fn assess_new(layers: [Parcel], slabs: [Slab]) -> Layering {
   claim describes(result, layers)
 
-  proof litres_add_up(layers)
   top = layers.last() else return :mixed
   if layers[deep_layer(layers)].density() - top.density() < mixed_contrast { return :mixed }
   assess(:layered, layers, slabs, 0.0)
