@@ -142,6 +142,11 @@ pub fn arrive(edit plumes: List<Plume>, room_litres: Int) -> List<Parcel> {
   claim litres_in_plumes(plumes) <= max(room_litres, 0)
   claim are_left_to_travel(plumes, old plumes, room_litres)
 
+  // Each release asks, and there's usually nothing to do.
+  if plumes.all(plume => plume.seconds_left > 0.0) and total_litres(plumes) <= room_litres {
+    return []
+  }
+
   var arrived = List<Parcel>(), traveling = List<Plume>()
 
   // This has the rivers' own water, and the lake water of the plumes that are going on.
