@@ -11,7 +11,7 @@ import ./mixing
 import ./outflow { Release, keeps_lowest, litres_drawn, litres_of, silt_drawn, silt_of }
 import ./overturn { Layering }
 import ./oxygen
-import ./plume { Plume, litres_in_plumes, silt_in_plumes }
+import ./plume { Plume, litres_in_plumes, own_litres_in, silt_in_plumes }
 import ./river { Inflow, silt_brought, total_flow }
 import ./room { Room }
 import ./silt
@@ -327,6 +327,9 @@ fn Lake.receive(edit self, index: Size, inflow: Inflow, seconds: Int, edit budge
   claim budget.river_litres == old budget.river_litres + litres and litres >= 0
   claim budget.river_silt_mg
     == old budget.river_silt_mg + litres * inflow.quality.silt_ug_per_l / 1000
+
+  // No lake water is counted as the river's own.
+  claim own_litres_in(@plumes) == own_litres_in(old @plumes) + litres
 
   if inflow.flow_l_per_s == 0 { return }
 

@@ -26,7 +26,7 @@ fn blend(own: Parcel, dragged: Parcel?) -> Parcel {
 
 pub spec fn litres_in_plumes(plumes: [Plume]) -> Int { plumes.sum(plume => plume.litres()) }
 pub spec fn silt_in_plumes(plumes: [Plume]) -> Int { plumes.sum(plume => plume.silt_mg()) }
-spec fn own_litres_in(plumes: [Plume]) -> Int { plumes.sum(plume => plume.own.litres) }
+pub spec fn own_litres_in(plumes: [Plume]) -> Int { plumes.sum(plume => plume.own.litres) }
 
 pub fn total_litres(plumes: [Plume]) -> Int {
   claim result == litres_in_plumes(plumes)
@@ -77,6 +77,7 @@ const gathering_seconds = 3600
 pub fn launch(edit plumes: List<Plume>, plume: Plume) {
   claim litres_in_plumes(plumes) == litres_in_plumes(old plumes) + plume.litres()
   claim silt_in_plumes(plumes) == silt_in_plumes(old plumes) + plume.silt_mg()
+  claim own_litres_in(plumes) == own_litres_in(old plumes) + plume.own.litres
 
   at = plumes.find_last_where(
     other => other.river == plume.river and other.age_seconds < gathering_seconds
@@ -102,6 +103,7 @@ pub fn launch(edit plumes: List<Plume>, plume: Plume) {
 // One that reaches the dam sooner only drops silt until then.
 pub fn travel(edit plumes: List<Plume>, seconds: Int, fall_m: F64) -> Int {
   claim litres_in_plumes(plumes) == litres_in_plumes(old plumes)
+  claim own_litres_in(plumes) == own_litres_in(old plumes)
   claim silt_in_plumes(plumes) + result == silt_in_plumes(old plumes)
 
   var dropped = 0
