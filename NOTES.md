@@ -1,7 +1,11 @@
 # Notes
 
 ## Open questions
-None.
+- Should a river's hour of water arrive gradually in shorter steps? It travels as one, so at a gate
+  where two waters meet, mud can come and go within each hour. Every step shows what it draws, but
+  advice that's asked for only once an hour can keep missing it. README.md says to ask after each step.
+- Should a step of over an hour report an overturn if the oxygen has drawn apart again by its end? It
+  does, since the overturn would otherwise go unreported. Rule 21 goes by the hour in which it happened.
 
 ## Rules that must always hold
 1. After each step, no layer lies above a lighter one.
@@ -27,7 +31,7 @@ None.
     are acceptable whenever one gate alone would be, of those that are under water as it begins.
 17. Advice suggests either exactly the present flows, or exactly what it would without them.
 18. Advice says "no change" exactly when its flows are the present ones, and never if none were given.
-19. Mud that a gate keeps drawing shows at that gate.
+19. Mud that a gate keeps drawing shows at that gate, in the profile, the advice and an outlook.
 20. A shift's suggested flows never deliver less in all than ordinary advice would, or any one gate
     that can pass the demand as the shift begins, unless their worst hour gets more water.
 21. An overturn is never reported while the top and the deep water are 500 µg/L of oxygen or more apart.

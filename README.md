@@ -105,9 +105,9 @@ silt. Put this before the drops in the example above:
 
 They're kept if they add up to exactly the demand, meet the oxygen and temperature limits, and show at
 most the margin more silt than the advice would without them. If that advice would miss a limit, flows
-that meet every limit are kept whatever the margin. Otherwise you get that advice. Either
-way, `is_unchanged` says whether the suggested flows are the present ones. In the sample year, a margin
-of 100 µg/L cuts the changes of flow from 3,042 to 1,028.
+that add up to the demand and meet every limit are kept whatever the margin. Otherwise you get that
+advice. Either way, `is_unchanged` says whether the suggested flows are the present ones. In the sample
+year, a margin of 100 µg/L cuts the changes of flow from 3,038 to 1,038.
 
 **No margin overrides the other rules.** Flows aren't kept at a dry gate or beyond a gate's capacity.
 Nor are they kept over the silt limit, unless every blend is too muddy and they're within the allowance.
@@ -173,7 +173,7 @@ to about 15 times, plus once for each gate that could supply it alone. Rationing
 | A week in the sample valley | Typically 0.1 s, and up to 0.4 s |
 | The same, with limits that can't be kept | Up to 0.6 s |
 | The largest: 336 hours, 64 gates, 20 rivers, and 400 m with a contour every millimetre | 16 s |
-| The same, with limits that can't be kept | 4 minutes in shifts of 12 hours, and 8 in shifts of one |
+| The same, with limits that can't be kept | 5 minutes in shifts of 12 hours, and 7 in shifts of one |
 
 ## Limits that a trainer should allow for
 - **River water on its way lifts the deep layers at the dam.** Every layer rises to make room for it,
@@ -184,8 +184,8 @@ to about 15 times, plus once for each gate that could supply it alone. Rationing
   0.5 m, at 24 m by 0.9 m and at 35 m by 1.3 m. So even a clear flood that's 25 km away can put a gate
   that was 1 m above the mud into it for about three days. The profile and the advice show this.
 - **Mud can reach a gate one step before it shows there.** With a river flowing in, a step of up to an
-  hour delivers at most a thousandth more silt than its gate shows before it or after it. So advice
-  can be surprised for an hour, and the gate then shows what it delivered. These limits remain:
+  hour delivers at most a thousandth more silt, and 1 µg/L, than its gate shows before it or after it.
+  So advice can be surprised for an hour, and the gate then shows what it delivered. These limits remain:
   - In steps of under an hour, a river's water still arrives an hour's worth at a time. At a gate where
     two waters meet, mud can then come and go within every hour. Each step's profile shows it, but a
     look once an hour can miss it for days, so ask for advice after every step.
@@ -237,9 +237,9 @@ These hold for every call that returns.
   than was set if it's at or above the crest, or the step took out as much as had been above it.
 - A release doesn't draw the layers that are beneath its gate as it begins, unless those above run
   out while river water holds up the surface. This isn't proved of a release that leaves too little
-  room for what's on its way, so that some of that joins the layers. River water on its way can also lift deeper layers up to a gate (see
-  above). That a delivery is the water that was next above the gate is only tested, and mud that
-  would go unseen is first mixed with the whole of the layer at the gate.
+  room for what's on its way, so that some of that joins the layers. River water on its way can also
+  lift deeper layers up to a gate (see above). That a delivery is the water that was next above the
+  gate is only tested. Mud that would go unseen is then mixed with the whole of the layer at the gate.
 - River water only arrives early if it, and all that set out after it, would be more than half of the
   water that stays in the lake. Only the rivers' own water counts, and not the lake water that a sinking
   river drags along, which `approaches` includes in its litres.
