@@ -220,6 +220,7 @@ pub fn advise(request: Request, waters: [Quality?]) -> Advice {
   claim is_no_worse_than_present(result, request)
   claim if advise_afresh(Request { ..request, present: none }, waters) returns otherwise {
     heeds_present(result, otherwise, request)
+      and (result.is_acceptable or not otherwise.is_acceptable)
   }
 
   fresh = advise_afresh(Request { ..request, present: none }, waters)
