@@ -4,10 +4,9 @@ import ./src/input { Input }
 import ./src/lake { Band, Sediment }
 import ./src/outflow { Release }
 import ./src/river { Inflow }
-import ./src/samples { band, contour, drinkable, inflow, mild, quality, tank, valley }
+import ./src/samples { band, contour, drinkable, gate, inert, inflow, mild, quality, tank, valley }
 import ./src/weather { Weather }
 
-const inert = Sediment { settling_mm_per_day: 0, bed_oxygen_mg_per_m2_day: 0 }
 const clay = Sediment { settling_mm_per_day: 300, bed_oxygen_mg_per_m2_day: 1000 }
 
 fn filled(contours: [Contour], bands: [Band], sediment: Sediment = inert) -> Reservoir {
@@ -376,10 +375,6 @@ test "draining the basin isn't an overturn" {
   expect not reservoir.step(releasing(1, [release(0, 100_000_000)])).overturned
 }
 
-fn gate(height_mm: Int, capacity_l_per_s: Int = 100) -> Gate {
-  Gate { height_mm, capacity_l_per_s }
-}
-
 fn asking(demand_l_per_s: Int, gates: [Gate]) -> Request {
   Request { gates, demand_l_per_s, limits: drinkable }
 }
@@ -395,9 +390,9 @@ test "the water at each height is that of the profile's layer there" {
 }
 
 test "only a working gate under the surface is suggested" {
-  gates = [gate(400_000), gate(8000), gate(1000), gate(6000, capacity_l_per_s: 0), gate(7999)]
+  gates = [gate(400_000, 100), gate(8000, 100), gate(1000, 100), gate(6000, 0), gate(7999, 100)]
   advice = two_waters().advise(asking(105, gates))
-  expect advice.draws.map(draw => draw.flow_l_per_s) == [0, 0, 5, 0, 100]
+  expect advice.flows() == [0, 0, 5, 0, 100]
   expect advice.clearest_gate == 4 and advice.is_acceptable
 }
 

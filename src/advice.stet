@@ -67,6 +67,8 @@ pub data Advice {
   is_unchanged: Bool = false,  // The request gave present flows, and the draws are exactly those.
 }
 
+pub fn Advice.flows(self) -> List<Int> { @draws.map(draw => draw.flow_l_per_s) }
+
 pub spec fn flow_in(draws: [Draw]) -> Int { draws.sum(draw => draw.flow_l_per_s) }
 
 pub spec fn silt_in(draws: [Draw]) -> Int {

@@ -1,13 +1,11 @@
 import random
-import ./samples { drinkable, quality }
+import ./samples { drinkable, gate, quality }
 
 // Each gate can pass 100 L/s.
 fn advice_for(demand_l_per_s: Int, waters: [Quality?], limits: Limits = drinkable) -> Advice {
-  gates = List.filled(waters.size, Gate { height_mm: 0, capacity_l_per_s: 100 })
+  gates = List.filled(waters.size, gate(0, 100))
   advise(Request { gates, demand_l_per_s, limits }, waters)
 }
-
-fn Advice.flows(self) -> List<Int> { @draws.map(draw => draw.flow_l_per_s) }
 
 test "the clearest gate is used first, and the next makes up the rest" {
   advice =
@@ -99,7 +97,7 @@ fn should_keep(present: Present, otherwise: Advice, request: Request, waters: [Q
 // The numbers are small, so that blends are often exactly at a limit or the margin.
 test "present flows are kept just when a plain version of the rule says so" (seed: u64) {
   var rng = random.new(seed)
-  gates = List.filled_by(3, _ => Gate { height_mm: 0, capacity_l_per_s: rng.below(9) })
+  gates = List.filled_by(3, _ => gate(0, rng.below(9)))
   waters = List<Quality?>.filled_by(3, _ => if rng.chance(0.1) {
     none
   } else {

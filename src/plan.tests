@@ -1,9 +1,6 @@
-import ./samples { drinkable, inflow, mild, quiet_hour, shift_of }
+import ./samples { drinkable, gate, inflow, mild, quiet_hour, shift_of }
 
-const two_gates: List<Gate> = [
-  Gate { height_mm: 1000, capacity_l_per_s: 3000 },
-  Gate { height_mm: 15_000, capacity_l_per_s: 3000 },
-]
+const two_gates: List<Gate> = [gate(1000), gate(15_000)]
 
 // Returns what a plan's refusal says, or "accepted".
 fn verdict(shifts: [Shift], gates: [Gate] = two_gates, limits: Limits = drinkable) -> Text {
@@ -65,8 +62,7 @@ test "what advice would refuse is refused, even with the operator's own flows" {
   shift = shift_of(hours, flows)
   expect verdict([shift, Shift { ..shift, demand_l_per_s: -1 }])
     .starts_with("In shifts[1], demand_l_per_s")
-  expect verdict([shift], [two_gates[0], Gate { height_mm: -1, capacity_l_per_s: 0 }])
-    .starts_with("gate_height_mm (item 1)")
+  expect verdict([shift], [two_gates[0], gate(-1, 0)]).starts_with("gate_height_mm (item 1)")
   expect verdict([shift], limits: Limits { ..drinkable, max_millidegrees: 3999 })
     .starts_with("max_millidegrees")
 }

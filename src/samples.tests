@@ -1,6 +1,7 @@
-// Water and basins for the tests, in everyday units.
+// Water, lakes, gates and limits that the tests share.
 
 import /reservoir { Reservoir }
+import ./advice { Gate }
 import ./basin { Basin, Contour }
 import ./blend { Limits }
 import ./lake { Band, Sediment, Setup }
@@ -10,7 +11,12 @@ import ./room { Room }
 import ./water { Parcel, Quality, whole }
 import ./weather { Weather }
 
-// Silt and oxygen are in mg/L.
+// Water to the µg/L, as the library gives it.
+pub fn water_of(celsius: Int, silt_ug_per_l: Int, oxygen_ug_per_l: Int = 9000) -> Quality {
+  Quality { millidegrees: celsius * 1000, silt_ug_per_l, oxygen_ug_per_l }
+}
+
+// Here, and in `parcel`, `band` and `inflow`, silt and oxygen are in whole mg/L.
 pub fn quality(celsius: F64, silt: Int = 0, oxygen: Int = 10) -> Quality {
   Quality {
     millidegrees: whole(celsius * 1000.0),
@@ -38,11 +44,17 @@ pub fn band(top_mm: Int, celsius: F64, silt: Int = 0, oxygen: Int = 10) -> Band 
 }
 
 pub const fine_clay = Sediment { settling_mm_per_day: 150, bed_oxygen_mg_per_m2_day: 900 }
+pub const inert = Sediment { settling_mm_per_day: 0, bed_oxygen_mg_per_m2_day: 0 }
 
-// A lake of 1 km² with straight sides, whose crest is at 30 m.
+// A lake of 1 km² with straight sides, whose crest is at 30 m. Its sediment is fine clay.
 pub fn square_lake(bands: [Band]) -> Reservoir {
   contours = [contour(0, 1_000_000), contour(30_000, 1_000_000)]
   Reservoir(Setup { contours, bands, sediment: fine_clay })
+}
+
+// That lake, with one water up to 10 m and another up to 20 m.
+pub fn two_band_lake(lower: Quality, upper: Quality) -> Reservoir {
+  square_lake([Band { top_mm: 10_000, quality: lower }, Band { top_mm: 20_000, quality: upper }])
 }
 
 // A calm, damp and overcast night at 15 °C.
@@ -75,6 +87,13 @@ pub const drinkable = Limits {
   min_oxygen_ug_per_l: 5000,
   min_millidegrees: 4000,
   max_millidegrees: 20_000,
+}
+
+// The same, but from 2 to 18 °C.
+pub const cool_limits = Limits { ..drinkable, min_millidegrees: 2000, max_millidegrees: 18_000 }
+
+pub fn gate(height_mm: Int, capacity_l_per_s: Int = 3000) -> Gate {
+  Gate { height_mm, capacity_l_per_s }
 }
 
 // An hour of mild weather, in which nothing comes or goes but through the gates.

@@ -172,7 +172,7 @@ test "any present flows that are accepted are kept, or make no difference" (seed
   request = Request { gates, demand_l_per_s, limits: wild_limits(edit rng) }
   present = Present { flows_l_per_s: flows, margin_ug_per_l: wild(edit rng, :margin_ug_per_l) }
   advice = reservoir.advise(Request { ..request, present })
-  expect advice.is_unchanged == (advice.draws.map(draw => draw.flow_l_per_s) == flows)
+  expect advice.is_unchanged == (advice.flows() == flows)
   expect advice.is_unchanged or advice == reservoir.advise(request)
 }
 

@@ -3,19 +3,18 @@
 import random { Rng }
 import /reservoir { Reservoir }
 import /src/advice { Gate, Request }
-import /src/blend { Limits }
 import /src/lake { Conditions, Setup }
 import /src/outflow { Release }
 import /src/plan { Hour, Plan }
 import /src/river { Inflow }
-import /src/samples { band, contour, drinkable, fine_clay, quality, shift_of, square_lake, still }
+import /src/samples {
+  band, contour, cool_limits, fine_clay, gate, quality, shift_of, square_lake, still,
+}
 import /src/weather { Weather }
-
-const limits = Limits { ..drinkable, min_millidegrees: 2000, max_millidegrees: 18_000 }
 
 // Follows the advice for an hour. Says whether it was acceptable, and yet delivered too much silt.
 fn is_misled(edit reservoir: Reservoir, gates: [Gate], inflows: [Inflow], seconds: Int) -> Bool {
-  advice = reservoir.advise(Request { gates, demand_l_per_s: 3000, limits })
+  advice = reservoir.advise(Request { gates, demand_l_per_s: 3000, limits: cool_limits })
   releases = List.filled_by(gates.size, i => Release {
     height_mm: gates[i].height_mm,
     flow_l_per_s: advice.draws[i].flow_l_per_s,
@@ -25,14 +24,14 @@ fn is_misled(edit reservoir: Reservoir, gates: [Gate], inflows: [Inflow], second
   budgets = List.filled_by(3600 / seconds, _ => reservoir.step(conditions).budget)
   advice.is_acceptable
     and budgets.sum(each => each.released_silt_mg) * 1000
-      > budgets.sum(each => each.released_litres) * limits.max_silt_ug_per_l
+      > budgets.sum(each => each.released_litres) * cool_limits.max_silt_ug_per_l
 }
 
 test "acceptable advice isn't too muddy two hours running, when a river slides in at a gate" {
   set_time_limit(120s)
 
   (height_mm, seconds) = (each(10_000, 9900, 9000), each(3600, 1800, 600, 60))
-  gates = [height_mm, 18_000].map(at => Gate { height_mm: at, capacity_l_per_s: 3000 })
+  gates = [gate(height_mm), gate(18_000)]
   river = Inflow {
     flow_l_per_s: 2500,
     quality: quality(13.0, 200, 9),
@@ -127,8 +126,8 @@ test "a gate that skims mud off the surface is said to get muddy, though each ho
   })
 
   outlook = square_lake([band(20_000, 16.0, 3)]).look_ahead(Plan {
-    gates: [Gate { height_mm: 20_000, capacity_l_per_s: 3000 }],
-    limits,
+    gates: [gate(20_000)],
+    limits: cool_limits,
     shifts: [shift_of(hours, [3000])],
   })
 

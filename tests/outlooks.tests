@@ -2,32 +2,17 @@
 
 import /reservoir { Reservoir }
 import /src/advice { Gate, Misses, Request, no_misses }
-import /src/blend { Limits }
 import /src/input { Refusal }
-import /src/lake { Band, Sediment, Setup }
+import /src/lake { Band, Setup }
 import /src/outflow { Release }
 import /src/outlook { GateOutlook, Outlook }
 import /src/plan { Hour, Plan, PlanRefusal, Shift }
 import /src/rehearsal { HourOutlook }
 import /src/river { Inflow }
-import /src/samples { contour, drinkable, quality, shift_of, square_lake, still }
-import /src/water { Quality }
+import /src/samples {
+  contour, cool_limits, gate, inert, quality, shift_of, square_lake, still, two_band_lake, water_of,
+}
 import /src/weather { Weather }
-
-fn lake(lower: Quality, upper: Quality) -> Reservoir {
-  square_lake([Band { top_mm: 10_000, quality: lower }, Band { top_mm: 20_000, quality: upper }])
-}
-
-// Silt and oxygen are in mg/L.
-fn water(celsius: Int, silt: Int, oxygen: Int = 9) -> Quality {
-  quality(F64(celsius), silt, oxygen)
-}
-
-const limits = Limits { ..drinkable, min_millidegrees: 2000, max_millidegrees: 18_000 }
-
-fn gate(height_mm: Int, capacity_l_per_s: Int = 3000) -> Gate {
-  Gate { height_mm, capacity_l_per_s }
-}
 
 fn hours_of(
   count: Size,
@@ -39,7 +24,7 @@ fn hours_of(
 }
 
 fn ahead(reservoir: Reservoir, gates: [Gate], shifts: [Shift]) -> Outlook {
-  reservoir.look_ahead(Plan { gates, limits, shifts })
+  reservoir.look_ahead(Plan { gates, limits: cool_limits, shifts })
 }
 
 // Returns the hours, counted from 1, that pass a test.
@@ -65,7 +50,7 @@ const flood: List<Inflow> = [
   Inflow { flow_l_per_s: 20_000, quality: quality(6.0, silt: 500), distance_m: 2000, width_m: 100 },
 ]
 
-fn clear_below() -> Reservoir { lake(water(8, 1), water(16, 3)) }
+fn clear_below() -> Reservoir { two_band_lake(water_of(8, 1000), water_of(16, 3000)) }
 const floor_and_middle: List<Gate> = [gate(1000), gate(15_000)]
 
 test "an outlook shows mud reaching the operator's gate, and leaves the reservoir as it was" {
@@ -80,9 +65,13 @@ test "an outlook shows mud reaching the operator's gate, and leaves the reservoi
 }
 
 test "a gate that draws a river's mud as fast as it arrives is said to get muddy" {
-  river = [Inflow { ..flood[0], flow_l_per_s: 2500, quality: water(13, 200) }]
+  river = [Inflow { ..flood[0], flow_l_per_s: 2500, quality: water_of(13, 200_000) }]
   shifts = [shift_of(hours_of(96, inflows: river), [3000, 0])]
-  outlook = ahead(lake(water(8, 3), water(16, 5)), [gate(10_000), gate(18_000)], shifts)
+  outlook = ahead(
+    two_band_lake(water_of(8, 3000), water_of(16, 5000)),
+    [gate(10_000), gate(18_000)],
+    shifts,
+  )
   first_muddy = hours_where(outlook, hour => hour.misses.too_muddy)[0]
   expect outlook.gates[0].muddy_hour is some(hour) and (hour - first_muddy).abs() <= 1
   expect outlook.gates[1] == mud(none)
@@ -98,12 +87,13 @@ test "a shift moves off a gate before the mud reaches it, where ordinary advice 
   var reservoir = clear_below()
   releases = [Release { height_mm: 1000, flow_l_per_s: 3000 }]
   for hour in hours { _ = reservoir.step(hour.conditions(releases)) }
-  advice = reservoir.advise(Request { gates: floor_and_middle, demand_l_per_s: 3000, limits })
-  expect advice.draws.map(draw => draw.flow_l_per_s) == [3000, 0]
+  advice =
+    reservoir.advise(Request { gates: floor_and_middle, demand_l_per_s: 3000, limits: cool_limits })
+  expect advice.flows() == [3000, 0]
 }
 
 test "ordinary advice is kept while it's acceptable, though another gate would stay clearer" {
-  reservoir = lake(water(8, 1), water(16, 2))
+  reservoir = two_band_lake(water_of(8, 1000), water_of(16, 2000))
   river = [Inflow { ..flood[0], quality: quality(6.0, silt: 60) }]
   hours = hours_of(11, inflows: river)
   suggested = ahead(reservoir, floor_and_middle, [shift_of(hours)])
@@ -112,7 +102,7 @@ test "ordinary advice is kept while it's acceptable, though another gate would s
     < worst_silt(suggested)
 }
 
-fn clear_above() -> Reservoir { lake(water(8, 3), water(16, 1)) }
+fn clear_above() -> Reservoir { two_band_lake(water_of(8, 3000), water_of(16, 1000)) }
 const deep_and_skimming: List<Gate> = [gate(5000), gate(19_950)]
 
 test "an hour is short once the operator's gate runs dry" {
@@ -153,14 +143,10 @@ test "a gate that will run dry anyway makes up the demand while it can" {
   expect hours_where(outlook, hour => hour.misses == short) == from_to(5, 12)
 }
 
-// Both bands have 9 mg/L of oxygen, and the lower has 3 of silt.
 fn thinly_covered(boundary_mm: Int, upper_silt_ug_per_l: Int) -> Reservoir {
   square_lake([
-    Band { top_mm: boundary_mm, quality: water(8, 3) },
-    Band {
-      top_mm: 20_000,
-      quality: Quality { ..water(16, 0), silt_ug_per_l: upper_silt_ug_per_l },
-    },
+    Band { top_mm: boundary_mm, quality: water_of(8, 3000) },
+    Band { top_mm: 20_000, quality: water_of(16, upper_silt_ug_per_l) },
   ])
 }
 
@@ -208,10 +194,10 @@ test "the operator's flows are used as given, at a dry gate or beyond the demand
   outlook = ahead(clear_above(), gates, [shift_of(hours_of(1), [3000, 1000, 500])])
   expect outlook.shifts[0].flows_l_per_s == [3000, 1000, 500] and outlook.shifts[0].is_acceptable
   expect outlook.hours[0].litres == 4000 * 3600
-  expect outlook.hours[0].quality == Quality { ..water(10, 0), silt_ug_per_l: 2500 }
+  expect outlook.hours[0].quality == water_of(10, 2500)
 }
 
-fn warm_above() -> Reservoir { lake(water(8, 6), water(20, 1)) }
+fn warm_above() -> Reservoir { two_band_lake(water_of(8, 6000), water_of(20, 1000)) }
 const deep_and_shallow: List<Gate> = [gate(5000), gate(19_000)]
 
 const sunny = Weather {
@@ -224,8 +210,9 @@ const sunny = Weather {
 }
 
 test "ordinary advice that's held in the sun becomes too warm" {
-  advice = warm_above().advise(Request { gates: deep_and_shallow, demand_l_per_s: 3000, limits })
-  expect advice.draws.map(draw => draw.flow_l_per_s) == [500, 2500]
+  advice = warm_above()
+    .advise(Request { gates: deep_and_shallow, demand_l_per_s: 3000, limits: cool_limits })
+  expect advice.flows() == [500, 2500]
 
   outlook = ahead(warm_above(), deep_and_shallow, [shift_of(hours_of(8, sunny), [500, 2500])])
   expect hours_where(outlook, hour => hour.misses == warm) == from_to(2, 8)
@@ -239,7 +226,8 @@ test "enough cool water is blended in for the shift's warmest hour" {
 }
 
 test "a gate isn't opened so far that it draws down the mud above it" {
-  (reservoir, gates) = (lake(water(8, 1), water(16, 14)), [gate(9950), gate(15_000)])
+  (reservoir, gates) =
+    (two_band_lake(water_of(8, 1000), water_of(16, 14_000)), [gate(9950), gate(15_000)])
   for alone in [[3000, 0], [0, 3000]] {
     expect ahead(reservoir, gates, [shift_of(hours_of(8), alone)]).shifts[0].misses == muddy
   }
@@ -251,7 +239,7 @@ test "a gate isn't opened so far that it draws down the mud above it" {
 }
 
 test "when every blend is too muddy, the other limits are kept within the allowance" {
-  reservoir = lake(water(8, 22, oxygen: 6), water(24, 21, oxygen: 8))
+  reservoir = two_band_lake(water_of(8, 22_000, 6000), water_of(24, 21_000, 8000))
   outlook = ahead(reservoir, [gate(5000), gate(15_000)], [shift_of(hours_of(4))])
   expect outlook.hours.all(hour => hour.misses == muddy) and worst_silt(outlook) <= 23_100
   expect not outlook.shifts[0].is_acceptable and outlook.gates == [mud(0), mud(0)]
@@ -265,7 +253,7 @@ test "no demand needs no water, and no gates give none" {
 }
 
 test "a bottom outlet clears a gate, and isn't part of the blend" {
-  reservoir = lake(water(8, 30), water(16, 3))
+  reservoir = two_band_lake(water_of(8, 30_000), water_of(16, 3000))
   gates = [gate(9500), gate(15_000)]
   outlet = [Release { height_mm: 0, flow_l_per_s: 50_000 }]
   outlook = ahead(reservoir, gates, [shift_of(hours_of(12, other_releases: outlet), [0, 3000])])
@@ -275,7 +263,7 @@ test "a bottom outlet clears a gate, and isn't part of the blend" {
 }
 
 test "an overturn is foreseen, and doesn't happen to the reservoir itself" {
-  reservoir = lake(water(8, 1), water(11, 3))
+  reservoir = two_band_lake(water_of(8, 1000), water_of(11, 3000))
   gale = Weather { ..still, air_millidegrees: 2000, humidity_percent: 80, wind_mm_per_s: 15_000 }
   outlook = ahead(reservoir, floor_and_middle, [shift_of(hours_of(48, gale), [3000, 0])])
   expect hours_where(outlook, hour => hour.layering is :overturn_near) == from_to(1, 7)
@@ -312,11 +300,11 @@ test "a bad plan is refused, and a fortnight isn't" {
 }
 
 test "an hour of the greatest flow of the thickest mud is judged" {
-  thickest = water(8, 100_000)
+  thickest = water_of(8, 100_000_000)
   reservoir = Reservoir(Setup {
     contours: [contour(0, 1_000_000_000), contour(30_000, 1_000_000_000)],
     bands: [Band { top_mm: 20_000, quality: thickest }],
-    sediment: Sediment { settling_mm_per_day: 0, bed_oxygen_mg_per_m2_day: 0 },
+    sediment: inert,
   })
 
   gates = List.filled(2, gate(0, 100_000_000))

@@ -4,44 +4,24 @@ import /reservoir { Reservoir }
 import /src/advice { Advice, Gate, Misses, Present, Request, no_misses }
 import /src/blend { Limits }
 import /src/input { Refusal }
-import /src/lake { Band, Sediment, Setup }
-import /src/samples { band, contour, drinkable, square_lake }
-import /src/water { Quality }
+import /src/samples { band, cool_limits, gate, square_lake, two_band_lake, water_of }
 
-fn water(celsius: Int, silt_ug_per_l: Int, oxygen_ug_per_l: Int = 9000) -> Quality {
-  Quality { millidegrees: celsius * 1000, silt_ug_per_l, oxygen_ug_per_l }
-}
-
-fn lake(lower: Quality, upper: Quality) -> Reservoir {
-  Reservoir(Setup {
-    contours: [contour(0, 1_000_000), contour(30_000, 1_000_000)],
-    bands: [Band { top_mm: 10_000, quality: lower }, Band { top_mm: 20_000, quality: upper }],
-    sediment: Sediment { settling_mm_per_day: 0, bed_oxygen_mg_per_m2_day: 0 },
-  })
-}
-
-fn clearer_above() -> Reservoir { lake(water(8, 3000), water(16, 2600)) }
-
-fn gate(height_mm: Int, capacity_l_per_s: Int = 3000) -> Gate {
-  Gate { height_mm, capacity_l_per_s }
-}
+fn clearer_above() -> Reservoir { two_band_lake(water_of(8, 3000), water_of(16, 2600)) }
 
 const low_and_high: List<Gate> = [gate(5000), gate(15_000)]
-const limits = Limits { ..drinkable, min_millidegrees: 2000, max_millidegrees: 18_000 }
 const widest_margin = 100_000_000
 
 // Asks for 3,000 L/s, from gates that are set to these flows.
 fn Reservoir.ask(self, flows: [Int], margin: Int, gates: [Gate] = low_and_high) -> Advice {
   present = Present { flows_l_per_s: flows, margin_ug_per_l: margin }
-  @advise(Request { gates, demand_l_per_s: 3000, limits, present })
+  @advise(Request { gates, demand_l_per_s: 3000, limits: cool_limits, present })
 }
 
-fn Advice.flows(self) -> List<Int> { @draws.map(draw => draw.flow_l_per_s) }
 fn Advice.keeps(self, flows: [Int]) -> Bool { @flows() == flows and @is_unchanged }
 fn Advice.changes_to(self, flows: [Int]) -> Bool { @flows() == flows and not @is_unchanged }
 
 test "without present flows, advice never says that there's no change" {
-  request = Request { gates: low_and_high, demand_l_per_s: 3000, limits }
+  request = Request { gates: low_and_high, demand_l_per_s: 3000, limits: cool_limits }
   expect clearer_above().advise(request).changes_to([0, 3000])
   expect clearer_above().advise(Request { ..request, demand_l_per_s: 0 }).changes_to([0, 0])
 }
@@ -58,7 +38,7 @@ test "flows that don't add up to exactly the demand are changed" {
 test "flows with at most the margin more silt are kept, and judged like any advice" {
   advice = clearer_above().ask([3000, 0], margin: 400)
   expect advice.keeps([3000, 0]) and advice.is_acceptable and advice.flow_l_per_s == 3000
-  expect advice.quality == water(8, 3000) and advice.clearest_gate == 1
+  expect advice.quality == water_of(8, 3000) and advice.clearest_gate == 1
   expect clearer_above().ask([3000, 0], margin: 399).changes_to([0, 3000])
 }
 
@@ -68,11 +48,13 @@ test "the margin goes by the silt that's shown" {
   expect clearer_above().ask([1000, 2000], margin: 133).changes_to([0, 3000])
 
   // The best blend has 2,666.7 µg/L and this one 2,666.9, so both show 2,667.
-  expect lake(water(8, 3000), water(20, 2600)).ask([502, 2498], margin: 0).keeps([502, 2498])
+  expect two_band_lake(water_of(8, 3000), water_of(20, 2600))
+    .ask([502, 2498], margin: 0)
+    .keeps([502, 2498])
 }
 
 test "flows that are too warm are changed" {
-  warm_above = lake(water(8, 3000), water(20, 2600))
+  warm_above = two_band_lake(water_of(8, 3000), water_of(20, 2600))
   advice = warm_above.ask([600, 2400], margin: 100)
   expect advice.keeps([600, 2400])
   expect advice.quality?.millidegrees == 17_600 and advice.quality?.silt_ug_per_l == 2680
@@ -80,20 +62,20 @@ test "flows that are too warm are changed" {
 }
 
 test "flows that are too cold are changed" {
-  cold_above = lake(water(4, 2600), water(1, 3000))
+  cold_above = two_band_lake(water_of(4, 2600), water_of(1, 3000))
   expect cold_above.ask([1000, 2000], margin: 1000).keeps([1000, 2000])
   expect cold_above.ask([999, 2001], margin: 1000).changes_to([3000, 0])
 }
 
 test "flows with too little oxygen are changed" {
-  stale_below = lake(water(8, 3000, 4000), water(16, 2600))
+  stale_below = two_band_lake(water_of(8, 3000, 4000), water_of(16, 2600))
   advice = stale_below.ask([2400, 600], margin: 1000)
   expect advice.keeps([2400, 600]) and advice.quality?.oxygen_ug_per_l == 5000
   expect stale_below.ask([3000, 0], margin: 1000).changes_to([0, 3000])
 }
 
 test "when every blend is too muddy, flows can still be kept, and are said to be too muddy" {
-  advice = lake(water(8, 21_000), water(16, 20_500)).ask([3000, 0], margin: 500)
+  advice = two_band_lake(water_of(8, 21_000), water_of(16, 20_500)).ask([3000, 0], margin: 500)
   expect advice.keeps([3000, 0]) and not advice.is_acceptable
   expect advice.misses == Misses { ..no_misses, too_muddy: true }
 }
@@ -114,21 +96,23 @@ test "no margin keeps a flow that's beyond its gate's capacity" {
 }
 
 test "no margin keeps flows over a silt limit that some blend keeps" {
-  near_the_limit = lake(water(8, 10_001), water(16, 9999))
+  near_the_limit = two_band_lake(water_of(8, 10_001), water_of(16, 9999))
   expect near_the_limit.ask([1500, 1500], widest_margin).keeps([1500, 1500])
   expect near_the_limit.ask([1501, 1499], widest_margin).changes_to([0, 3000])
 }
 
 test "no margin keeps muddy flows that are over a tenth muddier than the clearest blend" {
-  expect lake(water(8, 22_000), water(16, 20_000)).ask([3000, 0], widest_margin).keeps([3000, 0])
-  expect lake(water(8, 22_001), water(16, 20_000))
+  expect two_band_lake(water_of(8, 22_000), water_of(16, 20_000))
+    .ask([3000, 0], widest_margin)
+    .keeps([3000, 0])
+  expect two_band_lake(water_of(8, 22_001), water_of(16, 20_000))
     .ask([3000, 0], widest_margin)
     .changes_to([0, 3000])
 }
 
 test "the margin isn't added to an allowance that the advice has already used" {
   // The advice takes 21,500 µg/L to keep cool, but the tenth is still over 20,000.
-  warm_above = lake(water(8, 24_000), water(24, 20_000))
+  warm_above = two_band_lake(water_of(8, 24_000), water_of(24, 20_000))
   expect warm_above.ask([1500, 1500], margin: 500).keeps([1500, 1500])
   expect warm_above.ask([1500, 1500], margin: 499).changes_to([1125, 1875])
   expect warm_above.ask([1501, 1499], widest_margin).changes_to([1125, 1875])
@@ -143,7 +127,7 @@ test "acceptable flows are kept, whatever the margin, where the advice would mis
   ])
 
   gates = [gate(2500), gate(7500), gate(12_500), gate(17_500)]
-  exact = Limits { ..limits, min_millidegrees: 19_055, max_millidegrees: 19_055 }
+  exact = Limits { ..cool_limits, min_millidegrees: 19_055, max_millidegrees: 19_055 }
   tight = Limits { ..exact, max_silt_ug_per_l: 9219, min_oxygen_ug_per_l: 7302 }
   request = Request { gates, demand_l_per_s: 3000, limits: tight }
   otherwise = reservoir.advise(request)
@@ -159,7 +143,7 @@ test "acceptable flows are kept, whatever the margin, where the advice would mis
 }
 
 test "flows that miss a limit are no change if they'd be suggested anyway" {
-  warm = lake(water(22, 3000), water(24, 2600))
+  warm = two_band_lake(water_of(22, 3000), water_of(24, 2600))
   changed = warm.ask([0, 3000], margin: 1000)
   expect changed.changes_to([3000, 0]) and changed.misses == Misses { ..no_misses, too_warm: true }
   expect warm.ask([3000, 0], margin: 1000) == Advice { ..changed, is_unchanged: true }

@@ -4,12 +4,12 @@ import random { Rng }
 import /reservoir { Reservoir }
 import /src/advice { Gate, Misses, Request, no_misses }
 import /src/blend { Limits }
-import /src/lake { Band, Conditions, Sediment, Setup }
+import /src/lake { Band, Conditions, Setup }
 import /src/outflow { Delivery, Release }
 import /src/outlook { Outlook }
 import /src/plan { Hour, Plan, Shift }
 import /src/river { Inflow }
-import /src/samples { contour, drinkable }
+import /src/samples { contour, drinkable, fine_clay }
 import /src/water { Quality }
 import /src/weather { Weather }
 
@@ -38,7 +38,7 @@ fn Scene.new(edit rng: Rng, gate_count: Size) -> Scene {
   reservoir = Reservoir(Setup {
     contours: [contour(0, 200_000), contour(10_000, 200_000)],
     bands,
-    sediment: Sediment { settling_mm_per_day: 150, bed_oxygen_mg_per_m2_day: 900 },
+    sediment: fine_clay,
   })
 
   demand_l_per_s = rng.between(300, 3000)
@@ -85,7 +85,7 @@ fn Scene.outlook(self, limits: Limits, own_flows_l_per_s: [Int]? = none) -> Outl
 
 fn Scene.ordinary_flows(self, limits: Limits) -> List<Int> {
   request = Request { gates: @gates, demand_l_per_s: @demand_l_per_s, limits }
-  @reservoir.advise(request).draws.map(draw => draw.flow_l_per_s)
+  @reservoir.advise(request).flows()
 }
 
 fn usable(gate: Gate, reservoir: Reservoir) -> Int {
@@ -96,7 +96,8 @@ fn any_limits(edit rng: Rng) -> Limits {
   Limits { ..drinkable, min_millidegrees: rng.between(2000, 10_000), max_millidegrees: 18_000 }
 }
 
-// Judges what the gates delivered in an hour, straight from the ticket's words.
+// Judges an hour's deliveries plainly, with none of the library's code. Their litres are held
+// against the demand, and their mean quality against each limit.
 fn misses_of(deliveries: [Delivery], demand_l_per_s: Int, limits: Limits) -> Misses {
   var litres = 0, silt = 0, oxygen = 0, warmth = 0
   for delivery in deliveries {
@@ -331,8 +332,9 @@ fn grid(capacities: [Int], total: Int, step: Int) -> List<List<Int>> {
     .flat_map(flow => grid(capacities[1..], total - flow, step).map(rest => [flow] + rest))
 }
 
-// Says whether another choice is clearly better in the ticket's order: by a fiftieth of the silt,
-// or by 0.05 mg/L of oxygen or 0.05 °C.
+// Says whether another choice is clearly better, by a fiftieth of the silt, or by 0.05 mg/L of
+// oxygen or 0.05 °C. The supply comes first, then the silt limit or the allowance, then oxygen,
+// then temperature, and last clearness.
 fn is_beaten(found: Worst, others: [Worst], limit_ug_per_l: Int) -> Bool {
   expect others.all(other => other.short >= found.short)
 

@@ -3,8 +3,8 @@
 
 import random { Rng }
 import /reservoir { Reservoir }
-import /src/lake { Conditions, Sediment, Setup }
-import /src/samples { band, mild, valley }
+import /src/lake { Conditions, Setup }
+import /src/samples { band, inert, mild, valley }
 import /src/weather { Weather }
 
 // The water is clear, and has more oxygen in each band than in the one beneath.
@@ -20,8 +20,7 @@ fn winter_valley(edit rng: Rng) -> Reservoir {
     )
   })
 
-  sediment = Sediment { settling_mm_per_day: 0, bed_oxygen_mg_per_m2_day: 0 }
-  Reservoir(Setup { contours: valley(), bands, sediment })
+  Reservoir(Setup { contours: valley(), bands, sediment: inert })
 }
 
 test "weather never moves water past other water unmixed, or leaves a coarse profile" (seed: u32) {
