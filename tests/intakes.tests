@@ -2,29 +2,39 @@
 
 import random { Rng }
 import /reservoir { Reservoir }
-import /src/advice { Gate, Request }
+import /src/advice { Gate, Present, Request }
 import /src/lake { Conditions, Setup }
 import /src/outflow { Release }
 import /src/plan { Hour, Plan }
 import /src/river { Inflow }
 import /src/samples {
-  band, contour, cool_limits, fine_clay, gate, quality, shift_of, square_lake, still,
+  band, contour, cool_limits, fine_clay, gate, quality, shift_of, square_lake, still, two_band_lake,
+  water_of,
 }
 import /src/weather { Weather }
 
-// Follows the advice for an hour. Says whether it was acceptable, and yet delivered too much silt.
-fn is_misled(edit reservoir: Reservoir, gates: [Gate], inflows: [Inflow], seconds: Int) -> Bool {
-  advice = reservoir.advise(Request { gates, demand_l_per_s: 3000, limits: cool_limits })
+// This river slides in between the lake's two bands, at about 10 m.
+const sliding_mud: List<Inflow> = [
+  Inflow { flow_l_per_s: 2500, quality: water_of(13, 200_000), distance_m: 2000, width_m: 100 },
+]
+
+fn clear_lake() -> Reservoir { two_band_lake(water_of(8, 3000), water_of(16, 5000)) }
+
+fn asking(gates: [Gate], present: Present? = none) -> Request {
+  Request { gates, demand_l_per_s: 3000, limits: cool_limits, present }
+}
+
+// Runs an hour of that river in steps of this length. Says whether it delivered too much silt.
+fn delivers_mud(edit reservoir: Reservoir, gates: [Gate], flows: [Int], seconds: Int) -> Bool {
   releases = List.filled_by(gates.size, i => Release {
     height_mm: gates[i].height_mm,
-    flow_l_per_s: advice.draws[i].flow_l_per_s,
+    flow_l_per_s: flows[i],
   })
 
-  conditions = Conditions { seconds, weather: still, inflows, releases }
+  conditions = Conditions { seconds, weather: still, inflows: sliding_mud, releases }
   budgets = List.filled_by(3600 / seconds, _ => reservoir.step(conditions).budget)
-  advice.is_acceptable
-    and budgets.sum(each => each.released_silt_mg) * 1000
-      > budgets.sum(each => each.released_litres) * cool_limits.max_silt_ug_per_l
+  budgets.sum(each => each.released_silt_mg) * 1000
+    > budgets.sum(each => each.released_litres) * cool_limits.max_silt_ug_per_l
 }
 
 test "acceptable advice isn't too muddy two hours running, when a river slides in at a gate" {
@@ -32,16 +42,50 @@ test "acceptable advice isn't too muddy two hours running, when a river slides i
 
   (height_mm, seconds) = (each(10_000, 9900, 9000), each(3600, 1800, 600, 60))
   gates = [gate(height_mm), gate(18_000)]
-  river = Inflow {
-    flow_l_per_s: 2500,
-    quality: quality(13.0, 200, 9),
-    distance_m: 2000,
-    width_m: 100,
+  var reservoir = clear_lake()
+  misled = List.filled_by(96, _ => {
+    advice = reservoir.advise(asking(gates))
+    delivers_mud(edit reservoir, gates, advice.flows(), seconds) and advice.is_acceptable
+  })
+
+  for hour in 1..96 { expect not (misled[hour - 1] and misled[hour]) }
+}
+
+// README.md quotes the next three tests.
+const under_and_over: List<Gate> = [gate(9000), gate(18_000)]
+
+test "a gate looks clear again once it's shut, so advice is surprised in every other hour" {
+  var reservoir = clear_lake(), muddy_hours = List<Int>()
+  for hour in 1..=96 {
+    advice = reservoir.advise(asking(under_and_over))
+    if delivers_mud(edit reservoir, under_and_over, advice.flows(), 3600) {
+      expect advice.is_acceptable and advice.flows() == [3000, 0]
+      muddy_hours.push(hour)
+    }
   }
 
-  var reservoir = square_lake([band(10_000, 8.0, 3, 9), band(20_000, 16.0, 5, 9)])
-  misled = List.filled_by(96, _ => is_misled(edit reservoir, gates, [river], seconds))
-  for hour in 1..96 { expect not (misled[hour - 1] and misled[hour]) }
+  expect muddy_hours == [42, 44, 46, 48, 50]
+}
+
+test "present flows with a margin keep advice from going back to that gate" {
+  var reservoir = clear_lake()
+  var flows = reservoir.advise(asking(under_and_over)).flows()
+  for _ in 0..96 {
+    expect not delivers_mud(edit reservoir, under_and_over, flows, 3600)
+
+    present = Present { flows_l_per_s: flows, margin_ug_per_l: 5000 }
+    flows = reservoir.advise(asking(under_and_over, present)).flows()
+  }
+}
+
+test "an outlook of one hour sees the mud that the gate would draw" {
+  hours = [Hour { weather: still, inflows: sliding_mud, other_releases: [] }]
+  shifts = [shift_of(hours)]
+  var reservoir = clear_lake()
+  for _ in 0..96 {
+    outlook = reservoir.look_ahead(Plan { gates: under_and_over, limits: cool_limits, shifts })
+    expect not delivers_mud(edit reservoir, under_and_over, outlook.shifts[0].flows_l_per_s, 3600)
+  }
 }
 
 // Returns a number whose order of magnitude is drawn evenly.
