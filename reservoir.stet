@@ -10,12 +10,13 @@ import ./src/advice {
 import ./src/basin { Contour, volume_below }
 import ./src/budget { Budget }
 import ./src/input { Refusal }
-import ./src/lake { Conditions, Lake, Setup, account_of, are_deliveries, opening, silt_in_bands }
+import ./src/lake { Conditions, Lake, account_of, are_deliveries, opening }
 import ./src/outflow { Delivery }
 import ./src/outlook { Outlook }
 import ./src/overturn { Layering, describes, have_mixed }
 import ./src/plan { Plan, PlanRefusal }
 import ./src/replay { foretells_shift }
+import ./src/setup { Setup, silt_in_bands }
 import ./src/stack { is_stable, litres_add_up }
 import ./src/water { Parcel, Quality, is_concentration, whole }
 

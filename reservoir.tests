@@ -1,10 +1,10 @@
 import ./src/advice { Gate }
 import ./src/blend { Limits }
 import ./src/input { Input }
-import ./src/lake { Band, Sediment }
 import ./src/outflow { Release }
 import ./src/river { Inflow }
 import ./src/samples { band, contour, drinkable, gate, inert, inflow, mild, quality, tank, valley }
+import ./src/setup { Band, Sediment }
 import ./src/weather { Weather }
 
 const clay = Sediment { settling_mm_per_day: 300, bed_oxygen_mg_per_m2_day: 1000 }

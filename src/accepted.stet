@@ -4,9 +4,10 @@
 import ./advice { Gate, Present, Request }
 import ./basin { Contour, volume_below, widens_upward }
 import ./input { Refusal }
-import ./lake { Band, Conditions, Setup }
+import ./lake { Conditions }
 import ./plan { Hour, Plan, PlanRefusal, Shift }
 import ./river { Inflow, total_flow }
+import ./setup { Band, Setup }
 import ./water { Quality }
 import ./weather { Weather }
 

@@ -1,8 +1,10 @@
 // The water in a basin, and the order in which things happen to it.
 
+part releasing
+
 import ./accepted
 import ./account { Account }
-import ./basin { Basin, Contour, volume_below, volume_grows }
+import ./basin { Basin, volume_below }
 import ./budget { Budget }
 import ./heat
 import ./input { Input, Refusal }
@@ -14,42 +16,11 @@ import ./oxygen
 import ./plume { Plume, litres_in_plumes, own_litres_in, silt_in_plumes }
 import ./river { Inflow, silt_brought, total_flow }
 import ./room { Room }
+import ./setup { Sediment, Setup, fill, silt_in_bands }
 import ./silt
 import ./stack { Slab, is_stable, litres_in, silt_in }
-import ./water { Parcel, Quality, saturated_oxygen, seconds_per_day, whole }
+import ./water { Parcel, saturated_oxygen, whole }
 import ./weather { Weather }
-
-// Water of one quality, from the top of the band before it, or the floor, up to this height.
-pub data Band { top_mm: Int, quality: Quality }
-
-// The silt in these bands, each of which is rounded down to a milligram.
-pub spec fn silt_in_bands(contours: [Contour], bands: [Band]) -> Int {
-  band = bands.last() else return 0
-  beneath = bands[..bands.size - 1]
-  litres = volume_below(contours, band.top_mm) - volume_below(contours, accepted.top_of(beneath))
-  silt_in_bands(contours, beneath) + litres * band.quality.silt_ug_per_l / 1000
-}
-
-// How a reservoir's silt and bed behave.
-pub data Sediment {
-  settling_mm_per_day: Int,       // About 100 for clay, and 1,000 for fine silt.
-  bed_oxygen_mg_per_m2_day: Int,  // What the bed uses at 20 °C, which is often 500 to 2,000.
-}
-
-fn Sediment.fall_m(self, seconds: F64) -> F64 {
-  F64(@settling_mm_per_day) / 1000.0 * seconds / seconds_per_day
-}
-
-// How a reservoir starts.
-pub data Setup {
-  // The basin's shape, from its deepest point, at height 0, up to the spillway's crest.
-  contours: [Contour],
-
-  // The water, from the floor up to the surface. With no bands, the basin is dry.
-  bands: [Band],
-
-  sediment: Sediment,
-}
 
 // What happens to a reservoir during one step. Each rate is steady for the whole step.
 pub data Conditions {
@@ -98,41 +69,6 @@ pub fn Lake.new(setup: Setup) -> Lake fails Refusal {
   stack.restack(edit lake.layers, room_for(lake.basin, lake.layers, []))
   lake.layering = overturn.assess_new(lake.layers, lake.survey())
   lake
-}
-
-// A run of very thin bands becomes one layer here, which is far quicker than merging them later.
-fn fill(basin: Basin, bands: [Band]) -> List<Parcel> fails Refusal {
-  claim succeeds == accepted.are_bands(bands, basin.crest_mm)
-  claim if fails refusal { accepted.is_fault_in_bands(refusal, bands) }
-  claim if succeeds {
-    litres_in(result) == volume_below(basin.contours, accepted.top_of(bands))
-  }
-
-  claim if succeeds { silt_in(result) == silt_in_bands(basin.contours, bands) }
-
-  var layers = List<Parcel>(), band_bottom_mm = 0, layer_bottom_mm = 0
-  for i, band in bands {
-    invariant band_bottom_mm == accepted.top_of(bands[..i])
-    invariant litres_in(layers) == volume_below(basin.contours, band_bottom_mm)
-    invariant silt_in(layers) == silt_in_bands(basin.contours, bands[..i])
-
-    Input.band_top_mm.check_between(band.top_mm, band_bottom_mm + 1, basin.crest_mm, i)
-    band.quality.check(i)
-    litres = basin.litres_below(band.top_mm) - basin.litres_below(band_bottom_mm)
-    proof volume_grows(basin.contours, band_bottom_mm, band.top_mm)
-    if litres > 0 {
-      layers.push(Parcel(litres, band.quality))
-      if layers.size > 1 and band.top_mm - layer_bottom_mm <= stack.min_thickness_mm {
-        stack.merge_with_next(edit layers, layers.size - 2)
-      } else {
-        layer_bottom_mm = band_bottom_mm
-      }
-    }
-
-    band_bottom_mm = band.top_mm
-  }
-
-  layers
 }
 
 pub fn Lake.litres(self) -> Int { stack.total_litres(@layers) + plume.total_litres(@plumes) }
@@ -362,92 +298,6 @@ fn Lake.land_plumes(edit self, leaving: Int) {
 fn Lake.draw_from_top(edit self, litres: Int) -> Parcel? {
   @land_plumes(leaving: litres)
   outflow.draw_from_top(edit @layers, litres)
-}
-
-// Returns what each gate lets out in these seconds.
-fn Lake.release_all(
-  edit self,
-  releases: [Release],
-  elapsed: ProofOnly<Int>,
-  seconds: Size,
-  edit budget: Budget,
-  drawn: ProofOnly<[Parcel?]>,
-) -> List<Parcel?> {
-  proved require are_deliveries(drawn, releases, elapsed, account_of(self, budget))
-  proved require budget.follows(Budget {})
-  claim add_up(drawn, result, budget)
-  claim every i, each in releases {
-    account_of(self, budget)
-      .allows(each, elapsed + seconds, litres_of(drawn[i]) + litres_of(result[i]))
-  }
-
-  claim opening(self, budget) == opening(old self, old budget) and budget.follows(old budget)
-
-  var leaving = List<Parcel?>.filled(releases.size, none)
-  for i, release in releases {
-    // The gates before this one have run for these seconds, and the rest haven't yet.
-    invariant every j, each in releases {
-      account_of(self, budget).allows(
-        each,
-        elapsed + if j < i { seconds } else { 0 },
-        litres_of(drawn[j]) + litres_of(leaving[j]),
-      )
-    }
-
-    leaving[i] = @release(release.height_mm, release.flow_l_per_s * seconds, edit budget)
-  }
-
-  leaving
-}
-
-// A gate lets out what was set, or else all the water that's above it.
-fn Lake.release(edit self, height_mm: Size, litres: Size, edit budget: Budget) -> Parcel? {
-  spec above = (old self).stored() - volume_below(old @basin.contours, height_mm)
-  claim litres_of(result)
-    == if height_mm < @basin.crest_mm { min(litres, max(above, 0)) } else { 0 }
-  claim budget.released_litres == old budget.released_litres + litres_of(result)
-  claim budget.released_silt_mg == old budget.released_silt_mg + silt_of(result)
-  claim opening(self, budget) == opening(old self, old budget)
-
-  // It leaves the water beneath it where it was.
-  claim if (old @plumes).is_empty() {
-    keeps_lowest(@layers, old @layers, volume_below(@basin.contours, height_mm))
-  }
-
-  // With river water on its way, and none arriving, it only draws that once the layers above run
-  // out.
-  claim if litres_in_plumes(@plumes) == litres_in_plumes(old @plumes) {
-    keeps_lowest(@layers, old @layers, min((old self).stacked_below(height_mm), litres_in(@layers)))
-  }
-
-  if height_mm >= @surface_mm() { return none }
-
-  leaving = min(litres, @litres() - @basin.litres_below(height_mm))
-  @land_plumes(leaving)
-  released = @draw_at(height_mm, leaving)
-  budget.released_litres += litres_of(released)
-  budget.released_silt_mg += silt_of(released)
-  released
-}
-
-// River water that's on its way holds up the surface, so the stack can have less above a gate than
-// is leaving. The gate then goes on to take the top of the stack, which stays level with it.
-fn Lake.draw_at(edit self, height_mm: Size, litres: Size) -> Parcel? {
-  proved require litres <= litres_in(@layers)
-  claim litres_of(result) == litres
-  claim litres_in(@layers) + litres_of(result) == litres_in(old @layers)
-  claim silt_in(@layers) + silt_of(result) == silt_in(old @layers)
-
-  // What's beneath the gate stays, apart from that.
-  claim keeps_lowest(
-    @layers,
-    old @layers,
-    min((old self).stacked_below(height_mm), litres_in(@layers)),
-  )
-
-  room = @room()
-  kept = min(room.litres_below(height_mm), room.stacked - litres)
-  outflow.draw_above(edit @layers, kept, litres)
 }
 
 fn Lake.surface_m2(self) -> F64 { @basin.area_at(@surface_mm()) }

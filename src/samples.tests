@@ -4,10 +4,10 @@ import /reservoir { Reservoir }
 import ./advice { Gate }
 import ./basin { Basin, Contour }
 import ./blend { Limits }
-import ./lake { Band, Sediment, Setup }
 import ./plan { Hour, Shift }
 import ./river { Inflow }
 import ./room { Room }
+import ./setup { Band, Sediment, Setup }
 import ./water { Parcel, Quality, whole }
 import ./weather { Weather }
 

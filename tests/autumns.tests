@@ -2,10 +2,11 @@
 
 import random { Rng }
 import /reservoir { Reservoir }
-import /src/lake { Conditions, Setup }
+import /src/lake { Conditions }
 import /src/outflow { Release }
 import /src/river { Inflow }
 import /src/samples { band, contour, fine_clay, mild, quality }
+import /src/setup { Setup }
 import /src/water { whole }
 import /src/weather { Weather }
 

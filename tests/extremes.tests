@@ -7,10 +7,11 @@ import /src/advice { Gate, Present, Request }
 import /src/basin { Contour }
 import /src/blend { Limits }
 import /src/input { Input }
-import /src/lake { Band, Conditions, Sediment, Setup }
+import /src/lake { Conditions }
 import /src/outflow { Release }
 import /src/plan { Hour, Plan, Shift }
 import /src/river { Inflow }
+import /src/setup { Band, Sediment, Setup }
 import /src/water { Quality }
 import /src/weather { Weather }
 

@@ -2,9 +2,10 @@
 
 import random
 import /reservoir { Reservoir }
-import /src/lake { Conditions, Setup }
+import /src/lake { Conditions }
 import /src/outflow { Release }
 import /src/samples { band, contour, fine_clay, inflow, still }
+import /src/setup { Setup }
 import /src/weather { Weather }
 
 const cool = Weather { ..still, air_millidegrees: 6000 }

@@ -3,7 +3,7 @@
 import random { Rng }
 import /reservoir { Reservoir }
 import /src/advice { Gate, Present, Request }
-import /src/lake { Conditions, Setup }
+import /src/lake { Conditions }
 import /src/outflow { Release }
 import /src/plan { Hour, Plan }
 import /src/river { Inflow }
@@ -11,6 +11,7 @@ import /src/samples {
   band, contour, cool_limits, fine_clay, gate, quality, shift_of, square_lake, still, two_band_lake,
   water_of,
 }
+import /src/setup { Setup }
 import /src/weather { Weather }
 
 // This river slides in between the lake's two bands, at about 10 m.

@@ -3,7 +3,6 @@
 import /reservoir { Reservoir }
 import /src/advice { Gate, Misses, Request, no_misses }
 import /src/input { Refusal }
-import /src/lake { Band, Setup }
 import /src/outflow { Release }
 import /src/outlook { GateOutlook, Outlook }
 import /src/plan { Hour, Plan, PlanRefusal, Shift }
@@ -12,6 +11,7 @@ import /src/river { Inflow }
 import /src/samples {
   contour, cool_limits, gate, inert, quality, shift_of, square_lake, still, two_band_lake, water_of,
 }
+import /src/setup { Band, Setup }
 import /src/weather { Weather }
 
 fn hours_of(

@@ -4,12 +4,13 @@ import random { Rng }
 import /reservoir { Reservoir }
 import /src/advice { Gate, Misses, Request, no_misses }
 import /src/blend { Limits }
-import /src/lake { Band, Conditions, Setup }
+import /src/lake { Conditions }
 import /src/outflow { Delivery, Release }
 import /src/outlook { Outlook }
 import /src/plan { Hour, Plan, Shift }
 import /src/river { Inflow }
 import /src/samples { contour, drinkable, fine_clay }
+import /src/setup { Band, Setup }
 import /src/water { Quality }
 import /src/weather { Weather }
 

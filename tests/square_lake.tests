@@ -2,10 +2,11 @@
 
 import /reservoir { Reservoir }
 import /src/advice { Request }
-import /src/lake { Band, Conditions }
+import /src/lake { Conditions }
 import /src/outflow { Delivery, Release }
 import /src/river { Inflow }
 import /src/samples { band, cool_limits, gate, square_lake, still, two_band_lake, water_of }
+import /src/setup { Band }
 import /src/water { Quality }
 import /src/weather { Weather }
 

@@ -3,8 +3,9 @@
 
 import random { Rng }
 import /reservoir { Reservoir }
-import /src/lake { Conditions, Setup }
+import /src/lake { Conditions }
 import /src/samples { band, inert, mild, valley }
+import /src/setup { Setup }
 import /src/weather { Weather }
 
 // The water is clear, and has more oxygen in each band than in the one beneath.
