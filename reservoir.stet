@@ -130,14 +130,14 @@ export fn Reservoir.step(edit self, conditions: Conditions) -> Report fails Refu
 
   conditions.check()
 
-  var budget = Budget {}, drawn = List<Parcel?>.filled(conditions.releases.size, none)
+  var budget = Budget {}, delivered = List<Parcel?>.filled(conditions.releases.size, none)
   var overturned = false, elapsed = 0
   while elapsed < conditions.seconds {
     invariant elapsed == conditions.seconds
       or (0 <= elapsed < conditions.seconds and elapsed % 3600 == 0)
     invariant opening(@lake, budget) == opening(old @lake, Budget {}) and budget.follows(Budget {})
     invariant has_rivers(budget, conditions.inflows, elapsed)
-    invariant are_deliveries(drawn, conditions.releases, elapsed, account_of(@lake, budget))
+    invariant are_deliveries(delivered, conditions.releases, elapsed, account_of(@lake, budget))
     invariant elapsed == 0 or @lake.stored() <= @lake.basin.capacity
     invariant if elapsed == 0 { not overturned and @lake.layering == old @lake.layering }
     invariant if 0 < elapsed <= 3600 {
@@ -151,14 +151,14 @@ export fn Reservoir.step(edit self, conditions: Conditions) -> Report fails Refu
 
     seconds = min(conditions.seconds - elapsed, longest_part_seconds)
     was_layered = @lake.layering is not :mixed
-    @lake.advance(conditions, proof_only(elapsed), seconds, edit budget, edit drawn)
+    @lake.advance(conditions, proof_only(elapsed), seconds, edit budget, edit delivered)
     elapsed += seconds
     if was_layered and @lake.layering is :mixed and not @lake.layers.is_empty() {
       overturned = true
     }
   }
 
-  Report { budget, deliveries: drawn.map(outflow.delivery_of), overturned }
+  Report { budget, deliveries: delivered.map(outflow.delivery_of), overturned }
 }
 
 // One horizontal layer of well-mixed water.

@@ -6,22 +6,40 @@ import ./room { Room }
 import ./stack { hold_the_same, litres_in, silt_in }
 import ./water { Parcel, merge }
 
-// Returns the µg/L of silt that each gate shows, or none if it's dry or shut.
-pub fn silt_at_gates(layers: [Parcel], room: Room, releases: [Release]) -> List<Int?> {
-  releases.map(release => {
-    if release.flow_l_per_s == 0 { return none }
-    shown_silt(layers[(try locate(layers, room, release)).0])
-  })
+// Watches the open gates for up to an hour. Its methods are given what each gate has `released` in
+// that time.
+pub type MudWatch { gates: List<OpenGate> }
+
+type OpenGate {
+  release: Size,  // Its position among the releases.
+  height_mm: Int,
+  shown_ug_per_l: Int,  // The silt that it showed as the watch began, or 0 if it was dry.
 }
+
+pub fn MudWatch.new(layers: [Parcel], room: Room, releases: [Release]) -> MudWatch {
+  var gates = List<OpenGate>()
+  for i, release in releases {
+    if release.flow_l_per_s == 0 { continue }
+
+    place = locate(layers, room, release.height_mm)
+    shown_ug_per_l = if place is some((at, _)) { shown_silt(layers[at]) } else { 0 }
+    gates.push(OpenGate { release: i, height_mm: release.height_mm, shown_ug_per_l })
+  }
+
+  MudWatch { gates }
+}
+
+// After this, its other methods change nothing.
+pub fn MudWatch.call_off(edit self) { @gates.clear() }
 
 // A gate that draws water down is left where that meets the water beneath, and river water on its
 // way then lifts a film of the lower over it. If that hides mud, the film joins the layer above.
-pub fn sweep_films(edit layers: List<Parcel>, room: Room, releases: [Release], drawn: [Parcel?]) {
+pub fn MudWatch.sweep_films(self, edit layers: List<Parcel>, room: Room, released: [Parcel?]) {
   claim hold_the_same(layers, old layers)
 
-  for i, release in releases {
-    water = drawn[i] else continue
-    (at, beneath) = locate(layers, room, release) else continue
+  for gate in @gates {
+    water = released[gate.release] else continue
+    (at, beneath) = locate(layers, room, gate.height_mm) else continue
     is_film = at < layers.size - 1 and beneath > 0 and layers[at].litres - beneath <= water.litres
     if is_film and is_muddier(water, shown_silt(layers[at])) {
       stack.split_layer(edit layers, at, beneath)
@@ -31,43 +49,37 @@ pub fn sweep_films(edit layers: List<Parcel>, room: Room, releases: [Release], d
 }
 
 // Water that's muddier than its gate showed, and than it shows now, mixes with the layer there on
-// its way out, so that the gate shows what it delivered. Returns the milligrams that stay behind.
-pub fn mix_unseen_mud(
+// its way out, so that the gate shows what it delivered.
+pub fn MudWatch.mix_unseen_mud(
+  self,
   edit layers: List<Parcel>,
   room: Room,
-  releases: [Release],
-  shown_before: [Int?],
-  edit drawn: [Parcel?],
-) -> Int {
-  claim litres_in(layers) == litres_in(old layers) and have_same_litres(drawn, old drawn)
-  claim silt_in(layers) == silt_in(old layers) + result
-  claim silt_drawn(drawn) == silt_drawn(old drawn) - result
+  edit released: [Parcel?],
+) {
+  claim litres_in(layers) == litres_in(old layers) and have_same_litres(released, old released)
+  claim silt_in(layers) + silt_drawn(released) == silt_in(old layers) + silt_drawn(old released)
 
-  var left_mg = 0
+  if @gates.is_empty() { return }
+
   loop {
-    invariant silt_in(layers) == silt_in(old layers) + left_mg
+    for gate in @gates {
+      water = released[gate.release] else continue
+      (at, _) = locate(layers, room, gate.height_mm) else continue
+      if not is_muddier(water, max(gate.shown_ug_per_l, shown_silt(layers[at]))) { continue }
 
-    for i, release in releases {
-      invariant silt_in(layers) == silt_in(old layers) + left_mg
-
-      water = drawn[i] else continue
-      (at, _) = locate(layers, room, release) else continue
-      if not is_muddier(water, max(shown_before[i] else 0, shown_silt(layers[at]))) { continue }
-
-      (leaving, staying) = merge(layers[at], water).split(water.litres)
-      left_mg += water.silt_mg - leaving.silt_mg
+      (mixture, staying) = merge(layers[at], water).split(water.litres)
       layers[at] = staying
-      drawn[i] = leaving
+      released[gate.release] = mixture
     }
 
     // A layer that has become too heavy mixes its way down, which could hide the mud again.
     count = layers.size
     stack.convect(edit layers)
-    if layers.size == count { return left_mg }
+    if layers.size == count { return }
   }
 }
 
-spec fn have_same_litres(a: [Parcel?], b: [Parcel?]) -> Bool {
+pub spec fn have_same_litres(a: [Parcel?], b: [Parcel?]) -> Bool {
   a.size == b.size
     and litres_drawn(a) == litres_drawn(b)
     and every i in 0..a.size { litres_of(a[i]) == litres_of(b[i]) }
@@ -82,7 +94,7 @@ fn shown_silt(water: Parcel) -> Int { water.quality().silt_ug_per_l }
 
 // Returns the position of the layer at a gate, and how many of its litres are beneath the gate, or
 // none if the gate is dry.
-fn locate(layers: [Parcel], room: Room, gate: Release) -> (Size, Int)? {
-  if gate.height_mm >= room.basin.height_of(room.stored) { return none }
-  stack.locate(layers, room.litres_below(gate.height_mm))
+fn locate(layers: [Parcel], room: Room, height_mm: Int) -> (Size, Int)? {
+  if height_mm >= room.basin.height_of(room.stored) { return none }
+  stack.locate(layers, room.litres_below(height_mm))
 }

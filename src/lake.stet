@@ -8,7 +8,7 @@ import ./basin { Basin, volume_below }
 import ./budget { Budget }
 import ./heat
 import ./input { Input, Refusal }
-import ./intake
+import ./intake { MudWatch, have_same_litres }
 import ./mixing
 import ./outflow { Release, keeps_lowest, litres_drawn, litres_of, silt_drawn, silt_of }
 import ./overturn { Layering }
@@ -18,7 +18,7 @@ import ./river { Inflow, silt_brought, total_flow }
 import ./room { Room }
 import ./setup { Sediment, Setup, fill, silt_in_bands }
 import ./silt
-import ./stack { Slab, is_stable, litres_in, silt_in }
+import ./stack { Slab, hold_the_same, is_stable, litres_in, silt_in }
 import ./water { Parcel, saturated_oxygen, whole }
 import ./weather { Weather }
 
@@ -66,7 +66,9 @@ pub fn Lake.new(setup: Setup) -> Lake fails Refusal {
   layers = fill(basin, setup.bands)
   var lake = Lake { basin, sediment: setup.sediment, layers }
   stack.convect(edit lake.layers)
-  stack.restack(edit lake.layers, room_for(lake.basin, lake.layers, []))
+  room = room_for(lake.basin, lake.layers, [])
+  stack.merge_thin_layers(edit lake.layers, room)
+  stack.split_and_sort(edit lake.layers, room)
   lake.layering = overturn.assess_new(lake.layers, lake.survey())
   lake
 }
@@ -108,6 +110,7 @@ pub fn Lake.survey(self) -> List<Slab> {
 }
 
 pub spec fn Lake.stored(self) -> Int { litres_in(@layers) + litres_in_plumes(@plumes) }
+spec fn Lake.suspended(self) -> Int { silt_in(@layers) + silt_in_plumes(@plumes) }
 
 // The litres of the stack that are below a height. With no river water on its way, that's all that
 // the basin holds there.
@@ -133,46 +136,26 @@ pub fn Lake.layer_at(self, height_mm: Size) -> Size? {
 // The water and silt that there must have been before the budget's gains and losses. Keeping these
 // the same is what it means for a budget to be complete.
 pub spec fn opening(lake: Lake, budget: Budget) -> (Int, Int) {
-  silt_mg = silt_in(lake.layers) + silt_in_plumes(lake.plumes)
-  (lake.stored() - budget.litres_gained(), silt_mg - budget.silt_gained())
+  (lake.stored() - budget.litres_gained(), lake.suspended() - budget.silt_gained())
 }
 
 pub spec fn account_of(lake: Lake, budget: Budget) -> Account {
   Account { contours: lake.basin.contours, opening_litres: opening(lake, budget).0, budget }
 }
 
-// What the gates have drawn in this many seconds is right for each, and adds up to the budget's.
-pub spec fn are_deliveries(
-  drawn: [Parcel?],
-  releases: [Release],
-  seconds: Int,
-  account: Account,
-) -> Bool {
-  drawn.size == releases.size
-    and litres_drawn(drawn) == account.budget.released_litres
-    and silt_drawn(drawn) == account.budget.released_silt_mg
-    and every i, release in releases { account.allows(release, seconds, litres_of(drawn[i])) }
-}
-
-// What the gates had drawn, and what's now leaving them, add up to the budget's releases.
-spec fn add_up(drawn: [Parcel?], leaving: [Parcel?], budget: Budget) -> Bool {
-  drawn.size == leaving.size
-    and litres_drawn(drawn) + litres_drawn(leaving) == budget.released_litres
-    and silt_drawn(drawn) + silt_drawn(leaving) == budget.released_silt_mg
-}
-
-// Runs the model for a short time. `drawn` has what each release has delivered so far.
+// Runs the model for up to an hour. `delivered` has what each release has let out in the `elapsed`
+// seconds of the step so far.
 pub fn Lake.advance(
   edit self,
   conditions: Conditions,
   elapsed: ProofOnly<Int>,
   seconds: Size,
   edit budget: Budget,
-  edit drawn: [Parcel?],
+  edit delivered: [Parcel?],
 ) {
   proved require accepted.are_conditions(conditions) and budget.follows(Budget {})
-  proved require are_deliveries(drawn, conditions.releases, elapsed, account_of(self, budget))
-  claim are_deliveries(drawn, conditions.releases, elapsed + seconds, account_of(self, budget))
+  proved require are_deliveries(delivered, conditions.releases, elapsed, account_of(self, budget))
+  claim are_deliveries(delivered, conditions.releases, elapsed + seconds, account_of(self, budget))
   claim budget.river_litres == old budget.river_litres + total_flow(conditions.inflows) * seconds
   claim budget.river_silt_mg == old budget.river_silt_mg + silt_brought(conditions.inflows, seconds)
   claim budget.follows(old budget) and @stored() <= @basin.capacity
@@ -180,42 +163,46 @@ pub fn Lake.advance(
   claim is_stable(@layers) and overturn.describes(@layering, @layers)
   claim if old @layering is not :mixed { (@layering is :mixed) == overturn.have_mixed(@layers) }
 
-  releases = conditions.releases
-  shown = intake.silt_at_gates(@layers, @room(), releases)
+  var watch = MudWatch(@layers, @room(), conditions.releases)
+
+  // Water comes and goes.
   @evaporate(conditions.weather, F64(seconds), edit budget)
-  budget.settled_silt_mg += plume.travel(edit @plumes, seconds, @sediment.fall_m(F64(seconds)))
-  @receive_all(conditions.inflows, seconds, edit budget)
-  has_river_water = not @plumes.is_empty()
-  @land_plumes(leaving: 0)
+  @run_rivers(conditions.inflows, seconds, edit budget, edit watch)
   @rain(conditions.weather, F64(seconds), edit budget)
-  var leaving = @release_all(releases, elapsed, seconds, edit budget, proof_only(drawn))
+  var released = @release_all(conditions.releases, seconds)
   @spill(edit budget)
 
-  // Only river water brings mud to a gate faster than the gate draws it down.
-  if has_river_water {
-    intake.sweep_films(edit @layers, room_for(@basin, @layers, @plumes), releases, leaving)
-  }
-
-  // A film of rain or river water that was left on top would shield the lake from the weather.
-  stack.merge_thin_layers(edit @layers, room_for(@basin, @layers, @plumes))
+  // What's left settles, warms and mixes.
+  @merge_films(watch, released)
   @settle(F64(seconds), edit budget)
   @warm_and_mix(conditions.weather, F64(seconds))
+  @restack(watch, edit released)
+
+  deliver(released, edit delivered, edit budget)
+  @layering = overturn.assess(@layering, @layers, @survey(), conditions.weather.wind_m_per_s())
+}
+
+// A film of rain or river water that was left on top would shield the lake from the weather, and
+// one at a gate could hide mud.
+fn Lake.merge_films(edit self, watch: MudWatch, released: [Parcel?]) {
+  claim hold_the_same(@layers, old @layers)
+
+  room = room_for(@basin, @layers, @plumes)
+  watch.sweep_films(edit @layers, room, released)
+  stack.merge_thin_layers(edit @layers, room)
+}
+
+// Leaves the layers as the profile will show them. Which mud has gone unseen is only known once the
+// thin ones have merged, and mixing it in can change their order.
+fn Lake.restack(edit self, watch: MudWatch, edit released: [Parcel?]) {
+  claim is_stable(@layers)
+  claim litres_in(@layers) == litres_in(old @layers) and have_same_litres(released, old released)
+  claim silt_in(@layers) + silt_drawn(released) == silt_in(old @layers) + silt_drawn(old released)
 
   room = room_for(@basin, @layers, @plumes)
   stack.merge_thin_layers(edit @layers, room)
-  if has_river_water {
-    budget.released_silt_mg -= intake.mix_unseen_mud(
-      edit @layers,
-      room,
-      releases,
-      shown,
-      edit leaving,
-    )
-  }
-
-  outflow.collect_each(edit drawn, leaving)
+  watch.mix_unseen_mud(edit @layers, room, edit released)
   stack.split_and_sort(edit @layers, room)
-  @layering = overturn.assess(@layering, @layers, @survey(), conditions.weather.wind_m_per_s())
 }
 
 // Lets the silt fall, and the decay in it and in the bed use up oxygen.
@@ -241,19 +228,31 @@ fn Lake.warm_and_mix(edit self, weather: Weather, seconds: F64) {
   oxygen.aerate(edit @layers, surface_m2, weather.wind_m_per_s(), seconds)
 }
 
-fn Lake.receive_all(edit self, inflows: [Inflow], seconds: Size, edit budget: Budget) {
+// Moves on the river water that's on its way, takes in more, and lands what has reached the dam.
+fn Lake.run_rivers(
+  edit self,
+  inflows: [Inflow],
+  seconds: Size,
+  edit budget: Budget,
+  edit watch: MudWatch,
+) {
   proved require accepted.are_inflows(inflows)
   claim opening(self, budget) == opening(old self, old budget)
   claim budget.river_litres == old budget.river_litres + total_flow(inflows) * seconds
   claim budget.river_silt_mg == old budget.river_silt_mg + silt_brought(inflows, seconds)
   claim budget.follows(old budget)
 
+  budget.settled_silt_mg += plume.travel(edit @plumes, seconds, @sediment.fall_m(F64(seconds)))
   for i, inflow in inflows {
     invariant budget.river_litres == old budget.river_litres + total_flow(inflows[..i]) * seconds
     invariant budget.river_silt_mg == old budget.river_silt_mg + silt_brought(inflows[..i], seconds)
 
     @receive(i, inflow, seconds, edit budget)
   }
+
+  // Only river water brings mud to a gate faster than the gate draws it down.
+  if @plumes.is_empty() { watch.call_off() }
+  @land_plumes(litres_leaving: 0)
 }
 
 fn Lake.receive(edit self, index: Size, inflow: Inflow, seconds: Int, edit budget: Budget) {
@@ -278,25 +277,25 @@ fn Lake.receive(edit self, index: Size, inflow: Inflow, seconds: Int, edit budge
 }
 
 // Adds the plumes that have reached the dam to the stack. They can't fill more than half of the
-// lake once `leaving` litres have gone, so they give back lake water, and then the oldest arrive
+// lake once `litres_leaving` have gone, so they give back lake water, and then the oldest arrive
 // early.
-fn Lake.land_plumes(edit self, leaving: Int) {
+fn Lake.land_plumes(edit self, litres_leaving: Int) {
   claim opening(self, Budget {}) == opening(old self, Budget {})
-  claim min(leaving, @stored()) <= litres_in(@layers)
+  claim min(litres_leaving, @stored()) <= litres_in(@layers)
   claim if (old @plumes).is_empty() { identical(self, old self) }
   claim if litres_in_plumes(@plumes) == litres_in_plumes(old @plumes) {
     identical(@layers, old @layers)
   }
 
-  claim plume.are_left_to_travel(@plumes, old @plumes, ((old self).stored() - leaving) / 2)
+  claim plume.are_left_to_travel(@plumes, old @plumes, ((old self).stored() - litres_leaving) / 2)
 
-  for water in plume.arrive(edit @plumes, room_litres: (@litres() - leaving) / 2) {
+  for water in plume.arrive(edit @plumes, room_litres: (@litres() - litres_leaving) / 2) {
     @layers.insert(stack.resting_place(@layers, water), water)
   }
 }
 
 fn Lake.draw_from_top(edit self, litres: Int) -> Parcel? {
-  @land_plumes(leaving: litres)
+  @land_plumes(litres_leaving: litres)
   outflow.draw_from_top(edit @layers, litres)
 }
 

@@ -41,24 +41,6 @@ pub fn collect(edit drawn: Parcel?, parcel: Parcel) {
   drawn = if drawn is some(earlier) { merge(earlier, parcel) } else { parcel }
 }
 
-// Pours what each gate has just drawn into what it had drawn before.
-pub fn collect_each(edit drawn: [Parcel?], latest: [Parcel?]) {
-  proved require drawn.size == latest.size
-  claim drawn.size == latest.size
-  claim litres_drawn(drawn) == litres_drawn(old drawn) + litres_drawn(latest)
-  claim silt_drawn(drawn) == silt_drawn(old drawn) + silt_drawn(latest)
-  claim every i in 0..drawn.size {
-    litres_of(drawn[i]) == litres_of((old drawn)[i]) + litres_of(latest[i])
-  }
-
-  for i, water in latest {
-    invariant litres_drawn(drawn) == litres_drawn(old drawn) + litres_drawn(latest[..i])
-    invariant silt_drawn(drawn) == silt_drawn(old drawn) + silt_drawn(latest[..i])
-
-    collect(edit drawn[i], water else continue)
-  }
-}
-
 // The lowest `kept` litres are where they were. The layers that lie wholly within them are
 // untouched, and one that's partly within them is still there, with at least that part.
 pub spec fn keeps_lowest(layers: [Parcel], before: [Parcel], kept: Int) -> Bool {

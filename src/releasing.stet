@@ -2,50 +2,88 @@
 
 part of lake
 
-// Returns what each gate lets out in these seconds.
-fn Lake.release_all(
-  edit self,
+// What the gates have let out in this many seconds is right for each, and adds up to the budget's.
+pub spec fn are_deliveries(
+  delivered: [Parcel?],
   releases: [Release],
-  elapsed: ProofOnly<Int>,
-  seconds: Size,
-  edit budget: Budget,
-  drawn: ProofOnly<[Parcel?]>,
-) -> List<Parcel?> {
-  proved require are_deliveries(drawn, releases, elapsed, account_of(self, budget))
-  proved require budget.follows(Budget {})
-  claim add_up(drawn, result, budget)
-  claim every i, each in releases {
-    account_of(self, budget)
-      .allows(each, elapsed + seconds, litres_of(drawn[i]) + litres_of(result[i]))
+  seconds: Int,
+  account: Account,
+) -> Bool {
+  delivered.size == releases.size
+    and litres_drawn(delivered) == account.budget.released_litres
+    and silt_drawn(delivered) == account.budget.released_silt_mg
+    and every i, release in releases { account.allows(release, seconds, litres_of(delivered[i])) }
+}
+
+// Adds what the gates have just released to the step's deliveries, and to its budget.
+fn deliver(released: [Parcel?], edit delivered: [Parcel?], edit budget: Budget) {
+  proved require delivered.size == released.size
+  claim budget.released_litres == old budget.released_litres + litres_drawn(released)
+  claim budget.released_silt_mg == old budget.released_silt_mg + silt_drawn(released)
+  claim delivered.size == released.size
+  claim litres_drawn(delivered) == litres_drawn(old delivered) + litres_drawn(released)
+  claim silt_drawn(delivered) == silt_drawn(old delivered) + silt_drawn(released)
+  claim every i in 0..delivered.size {
+    litres_of(delivered[i]) == litres_of((old delivered)[i]) + litres_of(released[i])
   }
 
-  claim opening(self, budget) == opening(old self, old budget) and budget.follows(old budget)
+  for i, each in released {
+    invariant litres_drawn(delivered) == litres_drawn(old delivered) + litres_drawn(released[..i])
+    invariant silt_drawn(delivered) == silt_drawn(old delivered) + silt_drawn(released[..i])
 
-  var leaving = List<Parcel?>.filled(releases.size, none)
+    water = each else continue
+    outflow.collect(edit delivered[i], water)
+    budget.released_litres += water.litres
+    budget.released_silt_mg += water.silt_mg
+  }
+}
+
+// The gate let out no more than was set, or than was above it before the releases began. It only
+// let out less than was set if they have left nothing above it.
+spec fn could_let_out(
+  litres: Int,
+  release: Release,
+  seconds: Int,
+  before: Lake,
+  after: Lake,
+) -> Bool {
+  if release.height_mm >= before.basin.crest_mm { return litres == 0 }
+
+  set = release.flow_l_per_s * seconds
+  beneath = volume_below(before.basin.contours, release.height_mm)
+  0 <= litres <= min(set, max(before.stored() - beneath, 0))
+    and (litres == set or after.stored() <= beneath)
+}
+
+// Returns what each gate lets out in these seconds. It isn't in the budget until it's delivered,
+// since some of its silt may yet stay behind.
+fn Lake.release_all(edit self, releases: [Release], seconds: Size) -> List<Parcel?> {
+  claim result.size == releases.size
+  claim @stored() + litres_drawn(result) == (old self).stored()
+  claim @suspended() + silt_drawn(result) == (old self).suspended()
+  claim every i, release in releases {
+    could_let_out(litres_of(result[i]), release, seconds, old self, self)
+  }
+
+  var released = List<Parcel?>.filled(releases.size, none)
   for i, release in releases {
-    // The gates before this one have run for these seconds, and the rest haven't yet.
-    invariant every j, each in releases {
-      account_of(self, budget).allows(
-        each,
-        elapsed + if j < i { seconds } else { 0 },
-        litres_of(drawn[j]) + litres_of(leaving[j]),
-      )
+    invariant every j in 0..i {
+      could_let_out(litres_of(released[j]), releases[j], seconds, old self, self)
     }
 
-    leaving[i] = @release(release.height_mm, release.flow_l_per_s * seconds, edit budget)
+    released[i] = @release(release.height_mm, release.flow_l_per_s * seconds)
   }
 
-  leaving
+  released
 }
 
 // A gate lets out what was set, or else all the water that's above it.
-fn Lake.release(edit self, height_mm: Size, litres: Size, edit budget: Budget) -> Parcel? {
+fn Lake.release(edit self, height_mm: Size, set_litres: Size) -> Parcel? {
   spec above = (old self).stored() - volume_below(old @basin.contours, height_mm)
   claim litres_of(result)
-    == if height_mm < @basin.crest_mm { min(litres, max(above, 0)) } else { 0 }
-  claim budget.released_litres == old budget.released_litres + litres_of(result)
-  claim budget.released_silt_mg == old budget.released_silt_mg + silt_of(result)
-  claim opening(self, budget) == opening(old self, old budget)
+    == if height_mm < @basin.crest_mm { min(set_litres, max(above, 0)) } else { 0 }
+  claim @stored() + litres_of(result) == (old self).stored()
+  claim @suspended() + silt_of(result) == (old self).suspended()
 
   // It leaves the water beneath it where it was.
   claim if (old @plumes).is_empty() {
@@ -60,12 +98,9 @@ fn Lake.release(edit self, height_mm: Size, litres: Size, edit budget: Budget) -
 
   if height_mm >= @surface_mm() { return none }
 
-  leaving = min(litres, @litres() - @basin.litres_below(height_mm))
-  @land_plumes(leaving)
-  released = @draw_at(height_mm, leaving)
-  budget.released_litres += litres_of(released)
-  budget.released_silt_mg += silt_of(released)
-  released
+  litres = min(set_litres, @litres() - @basin.litres_below(height_mm))
+  @land_plumes(litres_leaving: litres)
+  @draw_at(height_mm, litres)
 }
 
 // River water that's on its way holds up the surface, so the stack can have less above a gate than

@@ -140,16 +140,7 @@ pub fn convect(edit layers: List<Parcel>) {
   }
 }
 
-// Merges thin layers, splits thick ones, and leaves them in order of density.
-pub fn restack(edit layers: List<Parcel>, room: Room) {
-  claim hold_the_same(layers, old layers)
-  claim is_stable(layers)
-
-  merge_thin_layers(edit layers, room)
-  split_and_sort(edit layers, room)
-}
-
-// The rest of `restack`, for layers of which none is thin.
+// Splits the layers that are too thick, and leaves them all in order of density.
 pub fn split_and_sort(edit layers: List<Parcel>, room: Room) {
   claim hold_the_same(layers, old layers)
   claim is_stable(layers)
@@ -169,6 +160,7 @@ fn sort_by_density(edit layers: List<Parcel>) {
   layers.sort_with((a, b) => a.density() > b.density())
 }
 
+// Merges each layer that's too thin with a neighbor. That can leave them out of order.
 pub fn merge_thin_layers(edit layers: List<Parcel>, room: Room) {
   claim hold_the_same(layers, old layers)
 

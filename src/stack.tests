@@ -3,6 +3,12 @@ import ./samples { all_of, contour, parcel, tank, valley }
 
 fn temperatures(layers: [Parcel]) -> List<Int> { layers.map(layer => layer.quality().millidegrees) }
 
+// This is how a lake leaves its layers, when it's new and after each step.
+pub fn restack(edit layers: List<Parcel>, room: Room) {
+  merge_thin_layers(edit layers, room)
+  split_and_sort(edit layers, room)
+}
+
 test "cold water on top mixes down only as far as it's heavier" {
   var layers: List<Parcel> = [6.0, 16.0, 20.0, 9.0].map(celsius => parcel(100, celsius))
   convect(edit layers)
