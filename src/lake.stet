@@ -273,7 +273,7 @@ fn Lake.receive(edit self, index: Size, inflow: Inflow, seconds: Int, edit budge
   budget.river_silt_mg += water.silt_mg
   contrast = if @layers.last() is some(top) { water.kg_per_m3() - top.kg_per_m3() } else { 0.0 }
   dragged = river.plunge(edit @layers, @survey(), water)
-  plume.launch(edit @plumes, Plume(index, inflow, water, seconds, contrast, dragged))
+  plume.launch(edit @plumes, Plume(index, inflow, water, dragged, seconds, contrast))
 }
 
 // Adds the plumes that have reached the dam to the stack. They can't fill more than half of the
@@ -289,7 +289,7 @@ fn Lake.land_plumes(edit self, litres_leaving: Int) {
 
   claim plume.are_left_to_travel(@plumes, old @plumes, ((old self).stored() - litres_leaving) / 2)
 
-  for water in plume.arrive(edit @plumes, room_litres: (@litres() - litres_leaving) / 2) {
+  for water in plume.unload(edit @plumes, room_litres: (@litres() - litres_leaving) / 2) {
     @layers.insert(stack.resting_place(@layers, water), water)
   }
 }

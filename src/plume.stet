@@ -1,6 +1,6 @@
 // River water on its way to the dam. No gate can reach it until it arrives and joins the stack.
 
-import ./outflow { collect, litres_of, silt_of }
+import ./outflow { collect, litres_drawn, litres_of, silt_drawn, silt_of }
 import ./river { Inflow }
 import ./stack { litres_in, silt_in }
 import ./water { Parcel, gravity, merge, toward, water_kg_per_m3 }
@@ -18,9 +18,9 @@ pub fn Plume.litres(self) -> Int { @own.litres + litres_of(@dragged) }
 pub spec fn Plume.silt_mg(self) -> Int { @own.silt_mg + silt_of(@dragged) }
 
 // Returns its water as it would reach the dam.
-pub fn Plume.water(self) -> Parcel { blend(@own, @dragged) }
+pub fn Plume.water(self) -> Parcel { diluted(@own, @dragged) }
 
-fn blend(own: Parcel, dragged: Parcel?) -> Parcel {
+fn diluted(own: Parcel, dragged: Parcel?) -> Parcel {
   if dragged is some(lake_water) { merge(own, lake_water) } else { own }
 }
 
@@ -51,9 +51,9 @@ pub fn Plume.new(
   river: Size,
   inflow: Inflow,
   own: Parcel,
+  dragged: Parcel?,
   seconds: Int,
   contrast: F64,
-  dragged: Parcel? = none,
 ) -> Plume {
   claim identical((result.own, result.dragged), (own, dragged))
 
@@ -65,7 +65,7 @@ pub fn Plume.new(
     river,
     own,
     dragged,
-    thickness_m: blend(own, dragged).m3() / (width_m * speed * F64(seconds)),
+    thickness_m: diluted(own, dragged).m3() / (width_m * speed * F64(seconds)),
     seconds_left: F64(inflow.distance_m) / speed,
   }
 }
@@ -134,10 +134,9 @@ spec fn is_still_coming(plume: Plume, was: Plume) -> Bool {
   identical((plume.river, plume.own, plume.seconds_left), (was.river, was.own, was.seconds_left))
 }
 
-// Removes and returns the water that has reached the dam. If the rest of the rivers' own is more
-// than there's room for upstream, the newer pushes the oldest there early. Lake water only gets the
-// room that's left over, so the newest plumes give theirs back.
-pub fn arrive(edit plumes: List<Plume>, room_litres: Int) -> List<Parcel> {
+// Removes and returns all the water that's to join the layers, so that no more than `room_litres`
+// stays on its way. It's in the order of its plumes, which decides how equally dense waters stack.
+pub fn unload(edit plumes: List<Plume>, room_litres: Int) -> List<Parcel> {
   claim litres_in_plumes(plumes) + litres_in(result) == litres_in_plumes(old plumes)
   claim silt_in_plumes(plumes) + silt_in(result) == silt_in_plumes(old plumes)
   claim if (old plumes).is_empty() { plumes.is_empty() and result.is_empty() }
@@ -145,48 +144,85 @@ pub fn arrive(edit plumes: List<Plume>, room_litres: Int) -> List<Parcel> {
   claim are_left_to_travel(plumes, old plumes, room_litres)
 
   // Each release asks, and there's usually nothing to do.
-  if plumes.all(plume => plume.seconds_left > 0.0) and total_litres(plumes) <= room_litres {
+  if plumes.all(plume => plume.is_on_its_way()) and total_litres(plumes) <= room_litres {
     return []
   }
 
-  var arrived = List<Parcel>(), traveling = List<Plume>()
+  spare_litres = hurry_the_oldest(edit plumes, room_litres)
+  given_back = give_back_lake_water(edit plumes, spare_litres)
 
-  // This has the rivers' own water, and the lake water of the plumes that are going on.
-  var upstream = plumes.sum(plume => plume.own_litres_upstream())
-  for at, plume in plumes {
-    invariant litres_in_plumes(traveling) + litres_in(arrived) == litres_in_plumes(plumes[..at])
-    invariant silt_in_plumes(traveling) + silt_in(arrived) == silt_in_plumes(plumes[..at])
-    invariant upstream
-      == litres_in_plumes(traveling) + plumes[at..].sum(each => each.own_litres_upstream())
-    invariant upstream <= litres_in_plumes(traveling) + own_litres_in(plumes[at..])
-    invariant traveling.all(each => each.seconds_left > 0.0)
-    invariant traveling.is_empty() or upstream <= room_litres
-    invariant every i in 0..at {
-      if plumes[i].seconds_left > 0.0 and own_litres_in(plumes[i..]) <= room_litres {
-        traveling.any(each => is_still_coming(each, plumes[i]))
-      }
-    }
+  var joining = List<Parcel>()
+  for i, plume in plumes {
+    invariant litres_in(joining) + litres_in_plumes(on_their_way(plumes[..i]))
+      == litres_in_plumes(plumes[..i]) + litres_drawn(given_back[..i])
+    invariant silt_in(joining) + silt_in_plumes(on_their_way(plumes[..i]))
+      == silt_in_plumes(plumes[..i]) + silt_drawn(given_back[..i])
 
-    if plume.seconds_left > 0.0 and upstream <= room_litres {
-      var going_on = plume
-      if going_on.give_back(keeping: room_litres - upstream) is some(lake_water) {
-        arrived.push(lake_water)
-      }
-
-      upstream += litres_of(going_on.dragged)
-      traveling.push(going_on)
-    } else {
-      arrived.push(plume.water())
-      upstream -= plume.own_litres_upstream()
-    }
+    if given_back[i] is some(lake_water) { joining.push(lake_water) }
+    if not plume.is_on_its_way() { joining.push(plume.water()) }
   }
 
-  plumes = traveling
-  arrived
+  plumes.retain(plume => plume.is_on_its_way())
+  joining
 }
 
-fn Plume.own_litres_upstream(self) -> Int {
-  if @seconds_left > 0.0 { @own.litres } else { 0 }
+fn Plume.is_on_its_way(self) -> Bool { @seconds_left > 0.0 }
+
+fn Plume.own_litres_on_way(self) -> Int {
+  if @is_on_its_way() { @own.litres } else { 0 }
+}
+
+spec fn on_their_way(plumes: [Plume]) -> [Plume] { plumes.filter(plume => plume.is_on_its_way()) }
+spec fn own_on_way(plumes: [Plume]) -> Int { plumes.sum(plume => plume.own_litres_on_way()) }
+
+spec fn dragged_on_way(plumes: [Plume]) -> Int {
+  plumes.sum(plume => if plume.is_on_its_way() { litres_of(plume.dragged) } else { 0 })
+}
+
+// While the rivers' own water is more than there's room for, the newer pushes the oldest to the
+// dam. Returns the litres of room that it leaves over.
+fn hurry_the_oldest(edit plumes: List<Plume>, room_litres: Int) -> Size {
+  claim plumes.size == (old plumes).size
+  claim litres_in_plumes(plumes) == litres_in_plumes(old plumes)
+  claim silt_in_plumes(plumes) == silt_in_plumes(old plumes)
+  claim own_on_way(plumes) + result == max(room_litres, 0)
+  claim every i, was in old plumes {
+    if own_litres_in((old plumes)[i..]) <= room_litres { identical(plumes[i], was) }
+  }
+
+  var own_litres = plumes.sum(plume => plume.own_litres_on_way())
+  for i in 0..plumes.size {
+    invariant own_litres == own_on_way(plumes) == own_on_way((old plumes)[i..])
+
+    if own_litres <= room_litres { break }
+
+    own_litres -= plumes[i].own_litres_on_way()
+    plumes[i].seconds_left = 0.0
+  }
+
+  max(room_litres, 0) - own_litres
+}
+
+// The plumes that are on their way keep at most this much lake water in all, and the oldest have
+// first call on it. Returns what each plume gives back.
+fn give_back_lake_water(edit plumes: List<Plume>, most_litres: Size) -> List<Parcel?> {
+  claim result.size == plumes.size == (old plumes).size
+  claim litres_in_plumes(plumes) + litres_drawn(result) == litres_in_plumes(old plumes)
+  claim silt_in_plumes(plumes) + silt_drawn(result) == silt_in_plumes(old plumes)
+  claim own_on_way(plumes) == own_on_way(old plumes) and dragged_on_way(plumes) <= most_litres
+  claim every i, was in old plumes { is_still_coming(plumes[i], was) }
+
+  var given_back = List<Parcel?>.filled(plumes.size, none), spare_litres = most_litres
+  for i in 0..plumes.size {
+    invariant dragged_on_way(plumes[..i]) + spare_litres == most_litres
+
+    if not plumes[i].is_on_its_way() { continue }
+
+    given_back[i] = plumes[i].give_back(keeping: spare_litres)
+    spare_litres -= litres_of(plumes[i].dragged)
+  }
+
+  given_back
 }
 
 // Removes and returns the lake water that it has beyond this many litres.

@@ -3,7 +3,8 @@ import ./samples { inflow, parcel, quality }
 
 // An hour of a river that's 20 km from the dam, in a valley that's 300 m wide.
 fn hour_of(index: Size, m3_per_s: Int, contrast: F64) -> Plume {
-  Plume(index, inflow(m3_per_s, 12.0, 100), parcel(m3_per_s * 3_600_000, 12.0, 100), 3600, contrast)
+  water = parcel(m3_per_s * 3_600_000, 12.0, 100)
+  Plume(index, inflow(m3_per_s, 12.0, 100), water, none, 3600, contrast)
 }
 
 test "a larger or heavier flood comes sooner, and even a trickle comes in the end" {
@@ -37,7 +38,7 @@ test "what's due arrives, and then the oldest of the rest until there's room for
     hour_of(2, 2, 1.0),
     hour_of(3, 3, 1.0),
   ]
-  _ = arrive(edit plumes, room_m3_per_s * 3_600_000)
+  _ = unload(edit plumes, room_m3_per_s * 3_600_000)
   expect plumes.map(plume => Int(plume.river)) == staying
 }
 
@@ -46,10 +47,17 @@ test "lake water gets only the room that the rivers' own leaves, and the oldest 
     each((22, [11, 11], 0), (15, [11, 4], 7), (12, [11, 1], 10), (5, [4, 1], 17), (2, [1, 1], 20))
   plume = Plume { ..hour_of(0, 1, 1.0), dragged: parcel(36_000_000, 8.0) }
   var plumes = List.filled(2, plume)
-  arrived = arrive(edit plumes, room_m3_per_s * 3_600_000)
+  joining = unload(edit plumes, room_m3_per_s * 3_600_000)
   expect plumes.map(each => each.litres() / 3_600_000) == litres
-  expect arrived.sum(water => water.litres) == given_back * 3_600_000
-  expect arrived.all(water => water.quality() == quality(8.0))
+  expect joining.sum(water => water.litres) == given_back * 3_600_000
+  expect joining.all(water => water.quality() == quality(8.0))
+}
+
+test "water that's given back and water that's due join the layers in the order of their plumes" {
+  dragging = Plume { ..hour_of(0, 1, 1.0), dragged: parcel(500, 8.0) }
+  due = Plume { ..hour_of(1, 2, 1.0), seconds_left: 0.0 }
+  var plumes: List<Plume> = [dragging, due, dragging]
+  expect unload(edit plumes, 7_200_000).map(water => water.litres) == [500, 7_200_000, 500]
 }
 
 // By Hazen's rule, what settles depends only on the flow and on the area of bed that it crosses.
@@ -59,13 +67,13 @@ test "the silt that reaches the dam is a settling tank's, whatever the steps" (s
   settling_m_per_s = 10.0 * rng.float() / 86_400.0
   water = parcel(m3_per_s * 3_600_000, 12.0, 100)
   river = inflow(m3_per_s, 12.0, 100, distance_m)
-  var plumes: List<Plume> = [Plume(0, river, water, 3600, 5.0 * rng.float())]
+  var plumes: List<Plume> = [Plume(0, river, water, none, 3600, 5.0 * rng.float())]
 
   var arrived = List<Parcel>()
   while arrived.is_empty() {
     seconds = rng.between(1, 3600)
     _ = travel(edit plumes, seconds, settling_m_per_s * F64(seconds))
-    arrived = arrive(edit plumes, water.litres)
+    arrived = unload(edit plumes, water.litres)
   }
 
   left = (-settling_m_per_s * F64(distance_m * river.width_m) / F64(m3_per_s)).exp()
