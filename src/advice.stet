@@ -1,12 +1,11 @@
-// Suggests which gates to draw from, and says plainly what that would deliver. The verdict is
-// worked out afresh from the flows, in whole numbers, so it doesn't depend on how good the search
-// was.
+// Suggests which gates to draw from, and says plainly what that would deliver.
 
 part proofs/advice
 
 import ./accepted
 import ./blend { Limits, Source }
 import ./input { Input, Refusal }
+import ./mixture { Misses, Mixture, no_misses }
 import ./water { Quality }
 
 // An intake in the dam. Give one that's out of service no capacity.
@@ -46,15 +45,6 @@ pub fn Request.check(self) fails Refusal {
 
 // The flow that's suggested for one gate, and the water that's at it. A dry gate has none.
 pub data Draw { flow_l_per_s: Int, quality: Quality? }
-
-// The ways in which a blend isn't what was asked for.
-pub data Misses {
-  too_little_water: Bool,
-  too_muddy: Bool,
-  too_little_oxygen: Bool,
-  too_cold: Bool,
-  too_warm: Bool,
-}
 
 // A suggested blend of gates.
 pub data Advice {
@@ -327,9 +317,8 @@ fn clearest_source(sources: [Source]) -> Size? {
   if sources[best].capacity > 0 { best } else { none }
 }
 
-// The flows and the demand may be in any one unit, such as the litres of a whole hour. Those times
-// their silt can be too much for an Int.
-pub fn judge(take draws: List<Draw>, demand: Int, limits: Limits, clearest_gate: Size?) -> Advice {
+// Returns the advice that suggests these draws, with what they'd deliver and miss.
+fn judge(take draws: List<Draw>, demand: Int, limits: Limits, clearest_gate: Size?) -> Advice {
   claim is_honest(result, demand, limits)
   claim if flow_in(old draws) >= 0 and limits.min_millidegrees <= limits.max_millidegrees {
     shows_the_blend(result, limits)
@@ -338,52 +327,22 @@ pub fn judge(take draws: List<Draw>, demand: Int, limits: Limits, clearest_gate:
   claim result.draws == old draws and result.clearest_gate == clearest_gate
   claim not result.is_unchanged
 
-  var flow = 0, silt = i128(0), oxygen = 0, warmth = 0
+  var mixed = Mixture {}
   for i, draw in draws {
     // Each total is the sum that `is_honest` speaks of, over the draws so far.
-    invariant flow == flow_in(draws[..i]) and silt == silt_in(draws[..i])
-    invariant oxygen == oxygen_in(draws[..i]) and warmth == warmth_in(draws[..i])
+    invariant mixed.amount == flow_in(draws[..i]) and mixed.silt == silt_in(draws[..i])
+    invariant mixed.oxygen == oxygen_in(draws[..i]) and mixed.warmth == warmth_in(draws[..i])
 
-    flow += draw.flow_l_per_s
-    water = draw.quality else continue
-    silt += i128(draw.flow_l_per_s) * water.silt_ug_per_l
-    oxygen += draw.flow_l_per_s * water.oxygen_ug_per_l
-    warmth += draw.flow_l_per_s * water.millidegrees
+    mixed.pour(draw.flow_l_per_s, draw.quality)
   }
 
-  misses = Misses {
-    too_little_water: flow < demand,
-    too_muddy: silt > i128(limits.max_silt_ug_per_l) * flow,
-    too_little_oxygen: oxygen < limits.min_oxygen_ug_per_l * flow,
-    too_cold: warmth < limits.min_millidegrees * flow,
-    too_warm: warmth > limits.max_millidegrees * flow,
-  }
-
-  // Each is rounded so that a blend which misses a limit never appears to be at it.
-  quality: Quality? = if flow == 0 {
-    none
-  } else {
-    Quality {
-      millidegrees: if misses.too_warm { warmth.ceil_div(flow) } else { warmth.floor_div(flow) },
-      silt_ug_per_l: Int((silt + flow - 1).floor_div(flow)),
-      oxygen_ug_per_l: oxygen.floor_div(flow),
-    }
-  }
-
+  misses = mixed.misses(demand, limits)
   Advice {
     is_acceptable: misses == no_misses,
     misses,
     draws,
-    flow_l_per_s: flow,
-    quality,
+    flow_l_per_s: mixed.amount,
+    quality: mixed.quality(limits),
     clearest_gate,
   }
-}
-
-pub const no_misses = Misses {
-  too_little_water: false,
-  too_muddy: false,
-  too_little_oxygen: false,
-  too_cold: false,
-  too_warm: false,
 }

@@ -3,7 +3,8 @@
 
 import /reservoir { Reservoir }
 import ./accepted { hours_in }
-import ./advice { Misses, Request, no_misses }
+import ./advice { Request }
+import ./mixture { Misses, no_misses }
 import ./plan { Hour, Plan }
 import ./rehearsal { HourOutlook, run_hour }
 import ./replay { after_hours, after_shifts, foretells_all, foretells_shift, is_still }

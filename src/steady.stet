@@ -1,9 +1,9 @@
 // Finds the steady flows whose worst hours are best, supposing that the water at each gate is known
 // for every hour and doesn't depend on the flows.
 
-import ./advice { Draw }
 import ./blend { Limits, Source, allot, is_allotment, margins, only, total_capacity }
 import ./faults { Faults, worse_of }
+import ./mixture { Mixture }
 import ./plan { seconds_per_hour }
 import ./simplex { Constraint }
 import ./water { Quality }
@@ -35,13 +35,12 @@ pub fn propose(hours: [Waters], sources: [Source], total: Size, limits: Limits) 
 }
 
 fn faults_of(waters: Waters, flows: [Int], limits: Limits) -> Faults {
-  draws = List.filled_by(flows.size, i => Draw {
-    flow_l_per_s: if waters[i] is none { 0 } else { flows[i] },
-    quality: waters[i],
-  })
+  var mixed = Mixture {}
+  for i, water in waters {
+    if water is not none { mixed.pour(flows[i], water) }
+  }
 
-  blend = advice.judge(draws, flows.sum(), limits, none)
-  Faults((flows.sum() - blend.flow_l_per_s) * seconds_per_hour, blend.quality, limits)
+  Faults((flows.sum() - mixed.amount) * seconds_per_hour, mixed.quality(limits), limits)
 }
 
 fn worst_hours(faults: [Faults]) -> List<Size> {

@@ -1,6 +1,7 @@
 // Asks for advice when all the water is too muddy, or nearly so, as it can be after a flood.
 
-import /src/advice { Advice, Misses, Request, no_misses }
+import /src/advice { Advice, Request }
+import /src/mixture { Misses, no_misses }
 import /src/samples { cool_limits, gate, two_band_lake, water_of }
 import /src/water { Quality }
 

@@ -1,8 +1,9 @@
 // Looks ahead on a lake with straight sides, 1 km² in area, that has two bands of water.
 
 import /reservoir { Reservoir }
-import /src/advice { Gate, Misses, Request, no_misses }
+import /src/advice { Gate, Request }
 import /src/input { Refusal }
+import /src/mixture { Misses, no_misses }
 import /src/outflow { Release }
 import /src/outlook { GateOutlook, Outlook }
 import /src/plan { Hour, Plan, PlanRefusal, Shift }

@@ -2,9 +2,10 @@
 
 import random { Rng }
 import /reservoir { Reservoir }
-import /src/advice { Gate, Misses, Request, no_misses }
+import /src/advice { Gate, Request }
 import /src/blend { Limits }
 import /src/lake { Conditions }
+import /src/mixture { Misses, no_misses }
 import /src/outflow { Delivery, Release }
 import /src/outlook { Outlook }
 import /src/plan { Hour, Plan, Shift }
