@@ -1,7 +1,8 @@
 // Rules that compare two calls of the library.
 
 import ./reservoir { Reservoir }
-import ./src/advice { Request, heeds_present }
+import ./src/advice { Request }
+import ./src/present { heeds_present }
 
 // Advice is either exactly the present flows, when those should be kept, or exactly what it would
 // be without them.

@@ -15,6 +15,7 @@ import ./src/outflow { Delivery }
 import ./src/outlook { Outlook }
 import ./src/overturn { Layering, describes, have_mixed }
 import ./src/plan { Plan, PlanRefusal }
+import ./src/present
 import ./src/replay { foretells_shift }
 import ./src/setup { Setup, silt_in_bands }
 import ./src/stack { is_stable, litres_add_up }
@@ -316,14 +317,14 @@ export fn Reservoir.advise(self, request: Request) -> Advice fails Refusal {
 
   // It says that there's no change exactly when its flows are the present ones.
   claim if succeeds {
-    result.is_unchanged == advice.has_present_flows(result, request)
+    result.is_unchanged == present.has_present_flows(result, request)
   }
 
   // If the gates can pass the present flows, and those are acceptable, then so is the advice.
-  claim if succeeds { advice.is_no_worse_than_present(result, request) }
+  claim if succeeds { present.is_no_worse_than_present(result, request) }
 
   request.check()
-  advice.advise(request, request.gates.map(gate => @quality_at(gate.height_mm)))
+  present.advise(request, request.gates.map(gate => @quality_at(gate.height_mm)))
 }
 
 // Runs a plan's hours on a copy of the reservoir, each as one step, and says what would happen.

@@ -1,11 +1,12 @@
 // Exactly which inputs the library accepts, for the claims to go by. The limits are written out,
 // and aren't taken from input.stet, so that a slip in either one fails a proof.
 
-import ./advice { Gate, Present, Request }
+import ./advice { Gate, Request }
 import ./basin { Contour, volume_below, widens_upward }
 import ./input { Refusal }
 import ./lake { Conditions }
 import ./plan { Hour, Plan, PlanRefusal, Shift }
+import ./present { Present }
 import ./river { Inflow, total_flow }
 import ./setup { Band, Setup }
 import ./water { Quality }

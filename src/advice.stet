@@ -1,4 +1,5 @@
-// Suggests which gates to draw from, and says plainly what that would deliver.
+// Suggests which gates to draw from, and says plainly what that would deliver. present.stet decides
+// whether to leave them as they are instead.
 
 part proofs/advice
 
@@ -6,17 +7,11 @@ import ./accepted
 import ./blend { Limits, Source }
 import ./input { Input, Refusal }
 import ./mixture { Misses, Mixture, no_misses }
+import ./present { Present }
 import ./water { Quality }
 
 // An intake in the dam. Give one that's out of service no capacity.
 pub data Gate { height_mm: Int, capacity_l_per_s: Int }
-
-// How the gates are set now, and how much more silt the operator would put up with to leave them
-// so.
-pub data Present {
-  flows_l_per_s: [Int],  // One for each gate.
-  margin_ug_per_l: Int,
-}
 
 // What the operator wants to deliver, and the gates to choose from.
 pub data Request { gates: [Gate], demand_l_per_s: Int, limits: Limits, present: Present? = none }
@@ -129,7 +124,7 @@ pub spec fn holds_back_silt(draws: [Draw], request: Request) -> Bool {
 }
 
 // What holds of all advice, whether its flows were found or kept.
-spec fn is_sound(advice: Advice, request: Request, waters: [Quality?]) -> Bool {
+pub spec fn is_sound(advice: Advice, request: Request, waters: [Quality?]) -> Bool {
   shows_the_blend(advice, request.limits)
     and is_honest(advice, request.demand_l_per_s, request.limits)
     and advice.draws.size == waters.size == request.gates.size
@@ -145,127 +140,43 @@ spec fn is_sound(advice: Advice, request: Request, waters: [Quality?]) -> Bool {
     and holds_back_silt(advice.draws, request)
 }
 
-pub spec fn has_present_flows(advice: Advice, request: Request) -> Bool {
-  request.present is some(present) and flows_of(advice.draws) == present.flows_l_per_s
-}
-
-// The operator is never told to leave acceptable flows for some that aren't.
-pub spec fn is_no_worse_than_present(advice: Advice, request: Request) -> Bool {
-  present = request.present else return true
-  draws = with_flows(advice.draws, present.flows_l_per_s)
-  can_pass = draws.size == request.gates.size
-    and every i, draw in draws { draw.flow_l_per_s <= usable(request.gates[i], draw.quality) }
-
-  if can_pass and meet_every_limit(draws, request) { advice.is_acceptable }
-}
-
-spec fn meet_every_limit(draws: [Draw], request: Request) -> Bool {
-  (demand, limits) = (request.demand_l_per_s, request.limits)
-  flow_in(draws) == demand
-    and silt_in(draws) <= limits.max_silt_ug_per_l * demand
-    and oxygen_in(draws) >= limits.min_oxygen_ug_per_l * demand
-    and limits.min_millidegrees * demand <= warmth_in(draws) <= limits.max_millidegrees * demand
-}
-
-// The present flows are kept exactly when they should be, and otherwise make no difference.
-// `otherwise` is the advice without them.
-pub spec fn heeds_present(advice: Advice, otherwise: Advice, request: Request) -> Bool {
-  if request.present is some(present) and should_keep(present, otherwise, request) {
-    has_present_flows(advice, request) and advice.clearest_gate == otherwise.clearest_gate
-  } else {
-    advice == otherwise
-  }
-}
-
-// No margin outweighs the gates' capacities, or the rules on silt that hold of all advice.
-spec fn should_keep(present: Present, otherwise: Advice, request: Request) -> Bool {
-  draws = with_flows(otherwise.draws, present.flows_l_per_s)
-  present.flows_l_per_s == flows_of(otherwise.draws)
-    or (would_do(draws, otherwise, request, present.margin_ug_per_l)
-      and is_alternative(draws, otherwise.draws, request.gates)
-      and holds_back_silt(draws, request))
-}
-
-// The draws are just the demand, within the limits on oxygen and temperature. They have at most the
-// margin more silt than the other advice shows, or else meet every limit where that misses one.
-spec fn would_do(draws: [Draw], otherwise: Advice, request: Request, margin_ug_per_l: Int) -> Bool {
-  (demand, limits) = (request.demand_l_per_s, request.limits)
-  best = otherwise.quality else return false
-  flow_in(draws) == demand > 0
-    and oxygen_in(draws) >= limits.min_oxygen_ug_per_l * demand
-    and limits.min_millidegrees * demand <= warmth_in(draws) <= limits.max_millidegrees * demand
-    and (silt_in(draws) <= (best.silt_ug_per_l + margin_ug_per_l) * demand
-      or (meet_every_limit(draws, request) and not otherwise.is_acceptable))
-}
-
 // The same water, drawn at other flows.
-spec fn with_flows(draws: [Draw], flows: [Int]) -> [Draw] {
+pub spec fn with_flows(draws: [Draw], flows: [Int]) -> [Draw] {
   range_list(0, min(draws.size, flows.size)).map(i => Draw { ..draws[i], flow_l_per_s: flows[i] })
 }
 
-// `waters` has the water at each gate, or none if it's dry. The request has to have been checked.
-pub fn advise(request: Request, waters: [Quality?]) -> Advice {
-  require waters.size == request.gates.size
-  proved require accepted.is_request(request)
-  claim is_sound(result, request, waters)
-  claim result.is_unchanged == has_present_flows(result, request)
-  claim is_no_worse_than_present(result, request)
-  claim if advise_afresh(Request { ..request, present: none }, waters) returns otherwise {
-    heeds_present(result, otherwise, request)
-      and (result.is_acceptable or not otherwise.is_acceptable)
-  }
+// Says whether draws that didn't come from the search keep the rules that its own always do, on the
+// gates' capacities and on silt.
+pub fn may_suggest(draws: [Draw], request: Request, waters: [Quality?]) -> Bool {
+  proved require accepted.is_request(request) and draws.size == waters.size == request.gates.size
+  proved require every i, draw in draws { draw.quality == waters[i] }
+  claim result
+    == (holds_back_silt(draws, request) and every i, draw in draws {
+      0 <= draw.flow_l_per_s <= usable(request.gates[i], waters[i])
+    })
 
-  fresh = advise_afresh(Request { ..request, present: none }, waters)
-  present = request.present else return fresh
-  flows = present.flows_l_per_s
-  held = judge(draws_of(flows, waters), request.demand_l_per_s, request.limits, fresh.clearest_gate)
-  sources = sources_of(request.gates, waters)
-  prove flows_of(held.draws) == flows
-  prove with_flows(fresh.draws, flows) == held.draws
-  prove if are_from(held.draws, sources) {
-    holds_back_silt(held.draws, request) == blend.holds_back_silt(flows, sources, request.limits)
+  (flows, sources) = (draws.map(draw => draw.flow_l_per_s), sources_of(request.gates, waters))
+  prove flows == flows_of(draws)
+  prove if are_from(draws, sources) {
+    holds_back_silt(draws, request) == blend.holds_back_silt(flows, sources, request.limits)
   } by {
-    draws_hold_back_silt(held.draws, request, sources)
+    draws_hold_back_silt(draws, request, sources)
   }
 
-  prove if are_from(held.draws, sources) and held.flow_l_per_s == request.demand_l_per_s {
-    is_alternative(held.draws, fresh.draws, request.gates)
-  }
-
-  prove if not held.misses.too_muddy { holds_back_silt(held.draws, request) }
-
-  is_unchanged = held.draws == fresh.draws
-    or (is_near_enough(held, fresh, request, present.margin_ug_per_l)
-      and blend.may_suggest(flows, sources, request.limits))
-
-  if is_unchanged { Advice { ..held, is_unchanged } } else { fresh }
+  blend.may_suggest(flows, sources, request.limits)
 }
 
-// Says whether the present blend is just the demand, keeps to oxygen and temperature, and shows at
-// most the margin more silt than the fresh one. The search can overlook every acceptable blend, and
-// the margin then doesn't apply to one that the operator has found.
-fn is_near_enough(held: Advice, fresh: Advice, request: Request, margin_ug_per_l: Int) -> Bool {
-  proved require is_honest(held, request.demand_l_per_s, request.limits)
-  proved require shows_the_blend(held, request.limits)
-  claim result == would_do(held.draws, fresh, request, margin_ug_per_l)
-
-  (some(held_water), some(fresh_water)) = (held.quality, fresh.quality) else return false
-  held.flow_l_per_s == request.demand_l_per_s
-    and not (held.misses.too_little_oxygen or held.misses.too_cold or held.misses.too_warm)
-    and (held_water.silt_ug_per_l <= fresh_water.silt_ug_per_l + margin_ug_per_l
-      or (held.is_acceptable and not fresh.is_acceptable))
-}
-
-fn sources_of(gates: [Gate], waters: [Quality?]) -> List<Source> {
+pub fn sources_of(gates: [Gate], waters: [Quality?]) -> List<Source> {
   List.filled_by(waters.size, i => source_of(gates[i], waters[i]))
 }
 
-fn draws_of(flows: [Int], waters: [Quality?]) -> List<Draw> {
+pub fn draws_of(flows: [Int], waters: [Quality?]) -> List<Draw> {
   List.filled_by(waters.size, i => Draw { flow_l_per_s: flows[i], quality: waters[i] })
 }
 
-// Returns the best blend that it finds, however the gates are set now.
-fn advise_afresh(request: Request, waters: [Quality?]) -> Advice {
+// Returns the best blend that it finds, however the gates are set now. `waters` has the water at
+// each gate, or none if it's dry. The request has to have been checked.
+pub fn advise_afresh(request: Request, waters: [Quality?]) -> Advice {
   require waters.size == request.gates.size
   proved require accepted.is_request(request)
   claim is_sound(result, request, waters) and not result.is_unchanged
@@ -318,7 +229,7 @@ fn clearest_source(sources: [Source]) -> Size? {
 }
 
 // Returns the advice that suggests these draws, with what they'd deliver and miss.
-fn judge(take draws: List<Draw>, demand: Int, limits: Limits, clearest_gate: Size?) -> Advice {
+pub fn judge(take draws: List<Draw>, demand: Int, limits: Limits, clearest_gate: Size?) -> Advice {
   claim is_honest(result, demand, limits)
   claim if flow_in(old draws) >= 0 and limits.min_millidegrees <= limits.max_millidegrees {
     shows_the_blend(result, limits)

@@ -31,7 +31,7 @@ pub fn suggest(reservoir: Reservoir, request: Request, hours: [Hour]) -> List<In
   claim can_be_suggested(result, request, reservoir.surface_mm())
 
   waters = water_at(request.gates, reservoir)
-  ordinary = advice.advise(request, waters).flows()
+  ordinary = advice.advise_afresh(request, waters).flows()
   var search = Search {
     reservoir,
     request,

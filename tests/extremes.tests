@@ -3,13 +3,14 @@
 
 import random { Rng }
 import /reservoir { Report, Reservoir }
-import /src/advice { Gate, Present, Request }
+import /src/advice { Gate, Request }
 import /src/basin { Contour }
 import /src/blend { Limits }
 import /src/input { Input }
 import /src/lake { Conditions }
 import /src/outflow { Release }
 import /src/plan { Hour, Plan, Shift }
+import /src/present { Present }
 import /src/river { Inflow }
 import /src/setup { Band, Sediment, Setup }
 import /src/water { Quality }

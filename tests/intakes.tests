@@ -2,10 +2,11 @@
 
 import random { Rng }
 import /reservoir { Reservoir }
-import /src/advice { Gate, Present, Request }
+import /src/advice { Gate, Request }
 import /src/lake { Conditions }
 import /src/outflow { Release }
 import /src/plan { Hour, Plan }
+import /src/present { Present }
 import /src/river { Inflow }
 import /src/samples {
   band, contour, cool_limits, fine_clay, gate, quality, shift_of, square_lake, still, two_band_lake,

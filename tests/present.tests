@@ -1,10 +1,11 @@
 // Asks for advice with the gates already set, on a lake with a gate in each of two waters.
 
 import /reservoir { Reservoir }
-import /src/advice { Advice, Gate, Present, Request }
+import /src/advice { Advice, Gate, Request }
 import /src/blend { Limits }
 import /src/input { Refusal }
 import /src/mixture { Misses, no_misses }
+import /src/present { Present }
 import /src/samples { band, cool_limits, gate, square_lake, two_band_lake, water_of }
 
 fn clearer_above() -> Reservoir { two_band_lake(water_of(8, 3000), water_of(16, 2600)) }

@@ -2,7 +2,7 @@
 
 part of advice
 
-spec fn flows_of(draws: [Draw]) -> [Int] { draws.map(draw => draw.flow_l_per_s) }
+pub spec fn flows_of(draws: [Draw]) -> [Int] { draws.map(draw => draw.flow_l_per_s) }
 
 spec fn are_from(draws: [Draw], sources: [Source]) -> Bool {
   draws.size == sources.size and every i, draw in draws {
