@@ -2,7 +2,7 @@
 
 part proofs/blend
 
-import ./simplex { Constraint }
+import ./sharing { Sharing, Spread, insets_l_per_s }
 import ./water { Quality }
 
 // What the blended water has to be like. A blend that's exactly at a limit meets it.
@@ -100,10 +100,6 @@ fn score(flows: [Int], rules: [Rule; 4]) -> Score {
   (max(silt, 0), max(oxygen, 0), max(cold, 0) + max(warm, 0), silt)
 }
 
-// The best blend often sits right on a limit, and rounding it to whole L/s can tip it over. So it's
-// also sought inside the limits, by what moving this many L/s between sources could change.
-pub const margins = [0.0, 0.25, 2.0]
-
 // Returns a flow for each source, which together have about the lowest score that there is.
 pub fn search(sources: [Source], total: Size, limits: Limits) -> List<Int> {
   proved require total <= total_capacity(sources) and limits.max_silt_ug_per_l >= 0
@@ -183,10 +179,10 @@ fn search_pools(sources: [Source], total: Size, limits: Limits) -> List<Int> {
   if score(best, rules) is (_, 0, 0, _) { return best }
 
   proof silt_rule_weighs_the_load(rules[0], best, sources, max_silt_ug_per_l)
-  for margin in margins {
+  for inset in insets_l_per_s {
     invariant is_allotment(best, sources, total) and rules[0].weigh(best) <= 0
 
-    var flows = allot(solve(sources, total, rules, margin), sources, total)
+    var flows = allot(solve(sources, total, rules, inset), sources, total)
     polish(edit flows, sources, rules)
     if score(flows, rules) < score(best, rules) { best = flows }
   }
@@ -321,61 +317,31 @@ fn could_beat(wishes: [F64], best: [Int], rules: [Rule; 4]) -> Bool {
   }
 }
 
-// Finds the best flows that needn't be whole. The unknowns are each source's share of the total,
-// and then how far each rule is missed.
-fn solve(sources: [Source], total: Int, rules: [Rule; 4], margin: F64) -> List<F64> {
-  count = sources.size + rules.size
-  no_misses = List.filled(rules.size, 0.0)
-
-  // The shares add up to 1 at most, and the first goal is to get them there.
-  var constraints: List<Constraint> = [
-    Constraint { weights: List.filled(sources.size, 1.0) + no_misses, most: 1.0 },
-  ]
-  var goals: List<List<F64>> = [List.filled(sources.size, -1.0) + no_misses]
-  for i, source in sources {
-    constraints.push(Constraint {
-      weights: only(i, count),
-      most: F64(source.capacity) / F64(total),
-    })
-  }
-
+// Finds the best flows that needn't be whole. How far each rule is missed is a cost.
+fn solve(sources: [Source], total: Int, rules: [Rule; 4], inset_l_per_s: F64) -> List<F64> {
+  var program = Sharing(sources, total, cost_count: rules.size)
   for r, rule in rules {
-    var weights = rule.weights(sources, total, margin) + no_misses
-    weights[sources.size + r] = -1.0
-    constraints.push(Constraint { weights, most: 0.0 })
-    goals.push(only(sources.size + r, count))
+    program.charge(r, rule.weights(sources, total, inset_l_per_s))
   }
 
-  goals.push(rules[0].weights(sources, total, 0.0) + no_misses)
-  simplex.minimize(count, goals, constraints)[..sources.size].map(share => share * F64(total))
+  program.break_ties_by(rules[0].weights(sources, total, 0.0))
+  program.solve()
 }
 
-// Returns weights that pick out one unknown.
-pub fn only(unknown: Int, count: Size) -> List<F64> {
-  List.filled_by(count, i => if i == unknown { 1.0 } else { 0.0 })
-}
-
-// Returns the excesses scaled to about 1, and made stricter by what moving `margin` L/s could
-// change. The shares add up to 1, so what's carried can be spread over them.
-fn Rule.weights(self, sources: [Source], total: Int, margin: F64) -> List<F64> {
-  var lowest = 0, highest = 0
-  for i, excess in @excesses {
-    if sources[i].capacity > 0 {
-      (lowest, highest) = (min(lowest, excess), max(highest, excess))
-    }
-  }
-
-  // If every source meets the rule, or none does, rounding can't tip a blend over it.
-  tightening = if lowest < 0 < highest { margin / F64(total) } else { 0.0 }
-  spread = F64(max(highest - lowest, 1))
+// Returns the excesses scaled to about 1, and made stricter by the inset. The shares add up to 1,
+// so what's carried can be spread over them.
+fn Rule.weights(self, sources: [Source], total: Int, inset_l_per_s: F64) -> List<F64> {
+  spread = Spread(@excesses, sources)
+  tightening = if spread.spans_the_limit() { inset_l_per_s / F64(total) } else { 0.0 }
+  scale = F64(max(spread.width(), 1))
   List.filled_by(sources.size, i => if sources[i].capacity > 0 {
-    (F64(@excesses[i]) + F64(@carried) / F64(total)) / spread + tightening
+    (F64(@excesses[i]) + F64(@carried) / F64(total)) / scale + tightening
   } else {
     0.0
   })
 }
 
-// This only has to take back what rounding and the margins cost, which is a few L/s.
+// This only has to take back what rounding and the insets cost, which is a few L/s.
 const polishing_rounds = 8
 
 // Moves 1 L/s at a time from one source to another, wherever that improves the score.

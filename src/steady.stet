@@ -1,11 +1,11 @@
 // Finds the steady flows whose worst hours are best, supposing that the water at each gate is known
 // for every hour and doesn't depend on the flows.
 
-import ./blend { Limits, Source, allot, is_allotment, margins, only, total_capacity }
+import ./blend { Limits, Source, allot, is_allotment, total_capacity }
 import ./faults { Faults, worse_of }
 import ./mixture { Mixture }
 import ./plan { seconds_per_hour }
-import ./simplex { Constraint }
+import ./sharing { Sharing, Spread, insets_l_per_s }
 import ./water { Quality }
 
 // The water at each gate in one hour, or none where it doesn't last the hour.
@@ -58,7 +58,7 @@ fn solve_whole(hours: [Waters], sources: [Source], total: Size, limits: Limits) 
   claim is_allotment(result, sources, total)
 
   choices =
-    margins.map(margin => allot(solve(hours, sources, total, limits, margin), sources, total))
+    insets_l_per_s.map(inset => allot(solve(hours, sources, total, limits, inset), sources, total))
   choices.min_by(flows => {
     var worst = Faults {}
     for waters in hours { worst = worse_of(worst, faults_of(waters, flows, limits)) }
@@ -88,29 +88,17 @@ fn bounds_for(waters: Waters, limits: Limits) -> List<Bound> {
   ]
 }
 
-// Finds the best flows that needn't be whole. The unknowns are each source's share of the total,
-// and then the goals.
-fn solve(hours: [Waters], sources: [Source], total: Int, limits: Limits, margin: F64) -> List<F64> {
-  count = sources.size + Goal.all.size
-  no_goals = List.filled(Goal.all.size, 0.0)
-
-  // The shares add up to 1 at most, and the first goal is to get them there.
-  var constraints: List<Constraint> = [
-    Constraint { weights: List.filled(sources.size, 1.0) + no_goals, most: 1.0 },
-  ]
-  var goals: List<List<F64>> = [List.filled(sources.size, -1.0) + no_goals]
-  for i, source in sources {
-    constraints.push(Constraint {
-      weights: only(i, count),
-      most: F64(source.capacity) / F64(total),
-    })
-  }
-
+// Finds the best flows that needn't be whole. Each goal is a cost.
+fn solve(
+  hours: [Waters],
+  sources: [Source],
+  total: Int,
+  limits: Limits,
+  inset_l_per_s: F64,
+) -> List<F64> {
+  var program = Sharing(sources, total, cost_count: Goal.all.size)
   bounds = hours.flat_map(waters => bounds_for(waters, limits))
   for goal in Goal.all {
-    unknown = sources.size + Int(goal)
-    goals.push(only(unknown, count))
-
     // A goal's hours are compared with each other, so they all need the same scale.
     own = bounds.filter(bound => bound.goal == goal)
     largest = own.flat_map(bound => bound.amounts.map(amount => amount.abs())).max() else 0
@@ -118,26 +106,19 @@ fn solve(hours: [Waters], sources: [Source], total: Int, limits: Limits, margin:
       // One that no gate is over can't hold the blend back.
       if bound.amounts.all(amount => amount <= 0) { continue }
 
-      tightening = margin * F64(bound.swing(sources)) / F64(total)
-      var weights =
-        bound.amounts.map(amount => (F64(amount) + tightening) / F64(largest)) + no_goals
-      weights[unknown] = -1.0
-      constraints.push(Constraint { weights, most: 0.0 })
+      spread = Spread(bound.amounts, sources)
+      tightening = if spread.spans_the_limit() {
+        inset_l_per_s * F64(spread.width()) / F64(total)
+      } else {
+        0.0
+      }
+
+      program.charge(
+        Int(goal),
+        bound.amounts.map(amount => (F64(amount) + tightening) / F64(largest)),
+      )
     }
   }
 
-  simplex.minimize(count, goals, constraints)[..sources.size].map(share => share * F64(total))
-}
-
-// Returns the most that moving 1 L/s between sources could change, or 0 if they're all on the same
-// side of the limit.
-fn Bound.swing(self, sources: [Source]) -> Int {
-  var lowest = 0, highest = 0
-  for i, amount in @amounts {
-    if sources[i].capacity > 0 {
-      (lowest, highest) = (min(lowest, amount), max(highest, amount))
-    }
-  }
-
-  if lowest < 0 < highest { highest - lowest } else { 0 }
+  program.solve()
 }
