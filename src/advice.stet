@@ -199,7 +199,7 @@ pub spec fn usable(gate: Gate, water: Quality?) -> Int {
   if water is none { 0 } else { gate.capacity_l_per_s }
 }
 
-pub fn source_of(gate: Gate, water: Quality?) -> Source {
+fn source_of(gate: Gate, water: Quality?) -> Source {
   quality = water else return Source {
     capacity: 0,
     quality: Quality { millidegrees: 0, silt_ug_per_l: 0, oxygen_ug_per_l: 0 },

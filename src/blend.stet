@@ -202,22 +202,22 @@ fn silt_of(flows: [Int], sources: [Source]) -> Int {
   silt
 }
 
-// Returns the silt limit that a blend is chosen by, given the µg/s that the clearest one carries.
-// If even that's too muddy, a tenth more is allowed, so that oxygen and temperature aren't given up
-// to save a trace.
-pub fn allowed_silt(least_silt: Int, total: Size, limit_ug_per_l: Int) -> Int {
+// Returns the silt limit that a blend is chosen by, given the silt that the clearest one shows. If
+// even that's too muddy, a tenth more is allowed, so that oxygen and temperature aren't given up to
+// save a trace.
+pub fn allowance(clearest_ug_per_l: Int, limit_ug_per_l: Int) -> Int {
+  if clearest_ug_per_l <= limit_ug_per_l { return limit_ug_per_l }
+  clearest_ug_per_l + clearest_ug_per_l / 10
+}
+
+// The same, given the µg/s that the clearest blend carries in this total flow.
+fn allowed_silt(least_silt: Int, total: Size, limit_ug_per_l: Int) -> Int {
   claim if total > 0 and limit_ug_per_l >= 0 {
     is_allowance(result, least_silt, total, limit_ug_per_l)
   }
 
-  claim if total > 0 and limit_ug_per_l >= 0 {
-    is_whole_allowance(result, least_silt, total, limit_ug_per_l)
-  }
-
-  if least_silt <= limit_ug_per_l * total { return limit_ug_per_l }
-
-  clearest_ug_per_l = least_silt.ceil_div(total)
-  clearest_ug_per_l + clearest_ug_per_l / 10
+  if total == 0 { return limit_ug_per_l }
+  allowance(least_silt.ceil_div(total), limit_ug_per_l)
 }
 
 // Says whether flows that didn't come from the search keep the rules that its own always do. Each

@@ -3,7 +3,7 @@
 
 import /reservoir { Reservoir }
 import ./accepted
-import ./advice { Request, source_of }
+import ./advice { Request, sources_of }
 import ./blend { Limits, Source, is_allotment }
 import ./faults { Faults, worse_of }
 import ./plan { Hour, seconds_per_hour }
@@ -36,7 +36,7 @@ pub fn suggest(reservoir: Reservoir, request: Request, hours: [Hour]) -> List<In
     reservoir,
     request,
     hours,
-    sources: List.filled_by(waters.size, i => source_of(request.gates[i], waters[i])),
+    sources: sources_of(request.gates, waters),
     limits: request.limits,
     last_seen: List.filled(hours.size, waters),
   }
@@ -61,15 +61,17 @@ pub fn suggest(reservoir: Reservoir, request: Request, hours: [Hour]) -> List<In
 // Flows, and how they did in the hours that they've been run for.
 type Trial {
   flows: List<Int>,
-  worst: Faults = Faults {},
-  litres_short: Int = 0,      // In all of those hours together.
-  waters: List<Waters> = [],  // For each hour.
+  worst: Faults = Faults {},    // Each is that of its own worst hour.
+  total_litres_short: Int = 0,  // In all of those hours together.
+  waters: List<Waters> = [],    // For each hour.
 }
 
-// A lower score is better. Water is only held back if that leaves more for the worst hour, and
-// never for its quality.
-fn Trial.score(self, allowed_silt_ug_per_l: Int) -> (Int, Int, (Int, Int, Int, Int)) {
-  (@worst.litres_short, @litres_short, @worst.quality_score(allowed_silt_ug_per_l))
+// The worst hour comes first, so water is only held back if that leaves more for it.
+fn Trial.shortfall(self) -> (Int, Int) { (@worst.litres_short, @total_litres_short) }
+
+// A lower score is better. Water is never held back for its quality.
+fn Trial.score(self, allowed_silt_ug_per_l: Int) -> ((Int, Int), (Int, Int, Int, Int)) {
+  (@shortfall(), @worst.quality_score(allowed_silt_ug_per_l))
 }
 
 type Search {
@@ -108,7 +110,7 @@ fn Search.attempt(edit self, flows: [Int]) -> Bool {
     waters = seen.at_gates
 
     litres_short = @request.demand_l_per_s * seconds_per_hour - seen.litres
-    trial.litres_short += litres_short
+    trial.total_litres_short += litres_short
     trial.worst = worse_of(trial.worst, Faults(litres_short, seen.quality, @limits))
     if @finished.first() is some(best) and trial.score(allowed) >= best.score(allowed) {
       @dropped.push(flows)
@@ -176,8 +178,10 @@ fn Search.try_each_gate_alone(edit self) {
 
 // Raises the silt limit to a tenth over the clearest flows so far, if even those are too muddy.
 fn Search.set_allowance(edit self) {
-  clearest = @finished.min_by(trial => trial.score(0)) else panic("nothing has been tried")
-  allowed = blend.allowed_silt(clearest.worst.silt_ug_per_l, 1, @request.limits.max_silt_ug_per_l)
+  // Flows only count as clearer if they give as much water.
+  clearest = @finished.min_by(trial => (trial.shortfall(), trial.worst.silt_ug_per_l))
+    else panic("nothing has been tried")
+  allowed = blend.allowance(clearest.worst.silt_ug_per_l, @request.limits.max_silt_ug_per_l)
   @limits.max_silt_ug_per_l = allowed
   @finished.sort_by(trial => trial.score(allowed))
   @dropped.clear()

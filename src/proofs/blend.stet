@@ -184,11 +184,16 @@ proof fn silt_rule_weighs_the_load(rule: Rule, flows: [Int], sources: [Source], 
 }
 
 // The clearest blend, which carries `least`, keeps to it. It's the limit itself, unless that blend
-// is over the limit, and then it's at most a tenth more than that blend shows.
+// is over the limit. Then it's the most whole µg/L that are within a tenth of what that blend
+// shows.
 spec fn is_allowance(allowed: Int, least: Int, flow: Int, limit: Int) -> Bool {
   flow > 0
     and least <= allowed * flow
-    and (allowed == limit or (least > limit * flow and 10 * allowed <= 11 * least.ceil_div(flow)))
+    and if least <= limit * flow {
+      allowed == limit
+    } else {
+      allowed > limit and 10 * allowed <= 11 * least.ceil_div(flow) < 10 * (allowed + 1)
+    }
 }
 
 proof fn allowance_holds_back_silt(
@@ -207,13 +212,6 @@ proof fn allowance_holds_back_silt(
   claim holds_back_silt(flows, sources, limits)
 }
 
-// If the clearest blend is over the limit, a µg/L more would be over a tenth more than it shows.
-spec fn is_whole_allowance(allowed: Int, least: Int, flow: Int, limit: Int) -> Bool {
-  flow > 0
-    and allowed >= limit
-    and (least <= limit * flow or 10 * (allowed + 1) > 11 * least.ceil_div(flow))
-}
-
 // Flows that are over the allowance aren't clear enough beside the clearest blend.
 proof fn allowance_is_exact(
   flows: [Int],
@@ -226,9 +224,7 @@ proof fn allowance_is_exact(
 
   require is_allotment(flows, sources, total), is_allotment(clearest, sources, total)
   require has_least_silt(clearest, sources)
-  require total == 0
-    or (is_allowance(allowed, least, total, limit)
-      and is_whole_allowance(allowed, least, total, limit))
+  require total == 0 or is_allowance(allowed, least, total, limit)
 
   claim holds_back_silt(flows, sources, limits) == (load(flows, sources) <= allowed * total)
 
