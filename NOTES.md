@@ -54,8 +54,6 @@
   slides under other water.
 - Water that's as dense as the top layer mixes with it in any step, even with no wind. So bands that
   differ only in oxygen don't last.
-- What comes or goes is rounded to whole litres and milligrams in each step, and no fraction is
-  carried over to the next.
 - Water over the last contour spills at once, from the top.
 - Evaporation leaves its silt behind. Silt that reaches the bed never rises again.
 - Releases are taken in the order that they're listed. A step doesn't know a gate's capacity, and
@@ -78,10 +76,8 @@
   takes to raise one, both against the wind and in density.
 
 **Advice**
-- Advice goes by the water that's at the gates now, and doesn't avoid mud that's still on its way.
-- When no blend meets every limit, the demand is supplied first. Then the blend keeps to silt (its
-  limit, or README.md's allowance), then to oxygen, then to temperature, or gets as near as it can.
-  Of blends that do equally well, it's the clearest. Any amount of oxygen comes before temperature.
+- A blend gets as near as it can to a limit that it can't keep, whatever that costs the later ones. So
+  any amount of oxygen comes before temperature. Of blends that do equally well, it's the clearest.
 - A gate that's a millimetre under the surface counts in full. If a gate needs cover, give it a higher
   height or no capacity.
 - Flows are whole L/s. The search for a blend that only just fits gives up after a fixed number of

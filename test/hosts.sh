@@ -24,3 +24,10 @@ sed -n '/Mud is on its way/,/has overturned/p' dist/year.txt | grep -q 'could ov
 # Its outlook has a line for each shift of the week, and says when the mud will reach a gate.
 test "$(grep -c '^    > .* to .* acceptable$' dist/year.txt)" = 14
 grep -q '> The 35 m gate is muddy from hour' dist/year.txt
+
+# README.md's example prints what that page says it does.
+readme_block() { sed -n '/^```'"$1"'$/,/^```$/p' README.md | grep -v '^```'; }
+readme_block c > dist/example.c
+cc -O2 -Wall -Wextra -Werror -iquote dist/c dist/example.c dist/c/libreservoir.a -pthread -lm -o dist/example
+dist/example > dist/example.txt
+readme_block text | diff - dist/example.txt
