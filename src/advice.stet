@@ -156,7 +156,6 @@ pub fn may_suggest(draws: [Draw], request: Request, waters: [Quality?]) -> Bool 
     })
 
   (flows, sources) = (draws.map(draw => draw.flow_l_per_s), sources_of(request.gates, waters))
-  prove flows == flows_of(draws)
   prove if are_from(draws, sources) {
     holds_back_silt(draws, request) == blend.holds_back_silt(flows, sources, request.limits)
   } by {

@@ -243,12 +243,7 @@ fn Lake.run_rivers(
   claim budget.follows(old budget)
 
   budget.settled_silt_mg += plume.travel(edit @plumes, seconds, @sediment.fall_m(F64(seconds)))
-  for i, inflow in inflows {
-    invariant budget.river_litres == old budget.river_litres + total_flow(inflows[..i]) * seconds
-    invariant budget.river_silt_mg == old budget.river_silt_mg + silt_brought(inflows[..i], seconds)
-
-    @receive(i, inflow, seconds, edit budget)
-  }
+  for i, inflow in inflows { @receive(i, inflow, seconds, edit budget) }
 
   // Only river water brings mud to a gate faster than the gate draws it down.
   if @plumes.is_empty() { watch.call_off() }

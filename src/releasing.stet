@@ -67,10 +67,6 @@ fn Lake.release_all(edit self, releases: [Release], seconds: Size) -> List<Parce
 
   var released = List<Parcel?>.filled(releases.size, none)
   for i, release in releases {
-    invariant every j in 0..i {
-      could_let_out(litres_of(released[j]), releases[j], seconds, old self, self)
-    }
-
     released[i] = @release(release.height_mm, release.flow_l_per_s * seconds)
   }
 

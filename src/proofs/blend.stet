@@ -233,6 +233,8 @@ proof fn allowance_is_exact(
   } else {
     other = Blend { flows: clearest }
     prove total > 0
+
+    // The clearest blend is the one that shows them to be too muddy.
     prove not is_clear_enough(load(flows, sources), load(other.flows, sources), total, limit)
   }
 }
