@@ -150,19 +150,26 @@ pub fn unload(edit plumes: List<Plume>, room_litres: Int) -> List<Parcel> {
 
   spare_litres = hurry_the_oldest(edit plumes, room_litres)
   given_back = give_back_lake_water(edit plumes, spare_litres)
+  joining = water_to_join(plumes, given_back)
+  plumes.retain(plume => plume.is_on_its_way())
+  joining
+}
+
+// Returns what each plume has given back, and all the water of each one that's at the dam.
+fn water_to_join(plumes: [Plume], given_back: [Parcel?]) -> List<Parcel> {
+  proved require given_back.size == plumes.size
+  claim litres_in(result) == litres_drawn(given_back) + litres_at_dam(plumes)
+  claim silt_in(result) == silt_drawn(given_back) + silt_at_dam(plumes)
 
   var joining = List<Parcel>()
   for i, plume in plumes {
-    invariant litres_in(joining) + litres_in_plumes(on_their_way(plumes[..i]))
-      == litres_in_plumes(plumes[..i]) + litres_drawn(given_back[..i])
-    invariant silt_in(joining) + silt_in_plumes(on_their_way(plumes[..i]))
-      == silt_in_plumes(plumes[..i]) + silt_drawn(given_back[..i])
+    invariant litres_in(joining) == litres_drawn(given_back[..i]) + litres_at_dam(plumes[..i])
+    invariant silt_in(joining) == silt_drawn(given_back[..i]) + silt_at_dam(plumes[..i])
 
     if given_back[i] is some(lake_water) { joining.push(lake_water) }
     if not plume.is_on_its_way() { joining.push(plume.water()) }
   }
 
-  plumes.retain(plume => plume.is_on_its_way())
   joining
 }
 
@@ -172,7 +179,14 @@ fn Plume.own_litres_on_way(self) -> Int {
   if @is_on_its_way() { @own.litres } else { 0 }
 }
 
-spec fn on_their_way(plumes: [Plume]) -> [Plume] { plumes.filter(plume => plume.is_on_its_way()) }
+spec fn litres_at_dam(plumes: [Plume]) -> Int {
+  plumes.sum(plume => if plume.is_on_its_way() { 0 } else { plume.litres() })
+}
+
+spec fn silt_at_dam(plumes: [Plume]) -> Int {
+  plumes.sum(plume => if plume.is_on_its_way() { 0 } else { plume.silt_mg() })
+}
+
 spec fn own_on_way(plumes: [Plume]) -> Int { plumes.sum(plume => plume.own_litres_on_way()) }
 
 spec fn dragged_on_way(plumes: [Plume]) -> Int {
