@@ -18,6 +18,7 @@ type OpenGate {
 
 pub fn MudWatch.new(layers: [Parcel], room: Room, releases: [Release]) -> MudWatch {
   var gates = List<OpenGate>()
+  gates.reserve(releases.size)
   for i, release in releases {
     if release.flow_l_per_s == 0 { continue }
 
